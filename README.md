@@ -1,0 +1,2 @@
+# speakable
+A Stet package that numbers the legal words of an invented language.

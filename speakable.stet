@@ -1,0 +1,3 @@
+// Numbers the legal words of an invented language.
+
+pub module
