@@ -1,0 +1,102 @@
+// Compiles a grammar into an automaton. Each state stands for all that the rules need to remember
+// of a word so far. That includes every place in every shape that the word could have reached, so a
+// word that divides in several ways still has only one path.
+import ./automaton { Automaton, State }
+import ./grammar { Grammar, Harmony, Shape, Sound }
+
+data Context {
+  // Whether the sounds so far divide into whole syllables.
+  is_whole: Bool,
+  // For each slot of each shape, whether the next sound could go there.
+  open_slots: List<List<Bool>>,
+  // For each ban, whether the last sound is one of its first sounds.
+  armed_bans: List<Bool>,
+  // For each group of each harmony rule, whether it allows all the sounds so far.
+  open_groups: List<List<Bool>>,
+}
+
+fn start(grammar: Grammar) -> Context {
+  Context {
+    is_whole: true,
+    open_slots: grammar.shapes.map(shape => List.filled_by(shape.slots.size, slot => slot == 0)),
+    armed_bans: List.filled(grammar.bans.size, false),
+    open_groups: grammar.harmonies.map(harmony => List.filled(harmony.groups.size, true)),
+  }
+}
+
+// Returns the context after one more sound, or none if no legal word goes on that way.
+fn Context.after(self, grammar: Grammar, sound: Sound) -> Context? {
+  for rule, ban in grammar.bans {
+    if @armed_bans[rule] and ban.second.has(sound) { return none }
+  }
+
+  open_groups = List.filled_by(
+    grammar.harmonies.size,
+    rule => groups_after(grammar.harmonies[rule], @open_groups[rule], sound),
+  )
+  if open_groups.any(groups => not groups.has(true)) { return none }
+
+  is_whole = any index, shape in grammar.shapes {
+    fills(shape, @open_slots[index], shape.slots.size - 1, sound)
+  }
+
+  open_slots = List.filled_by(
+    grammar.shapes.size,
+    index => slots_after(grammar.shapes[index], @open_slots[index], sound, is_whole),
+  )
+  if not is_whole and not open_slots.any(slots => slots.has(true)) { return none }
+
+  armed_bans = grammar.bans.map(ban => ban.first.has(sound))
+  Context { is_whole, open_slots, armed_bans, open_groups }
+}
+
+fn groups_after(harmony: Harmony, open: [Bool], sound: Sound) -> List<Bool> {
+  List.filled_by(harmony.groups.size, group => open[group] and harmony.allows(group, sound))
+}
+
+fn slots_after(shape: Shape, open: [Bool], sound: Sound, is_whole: Bool) -> List<Bool> {
+  List.filled_by(shape.slots.size, slot => if slot == 0 {
+    is_whole
+  } else {
+    fills(shape, open, slot - 1, sound)
+  })
+}
+
+fn fills(shape: Shape, open: [Bool], slot: Size, sound: Sound) -> Bool {
+  open[slot] and shape.slots[slot].has(sound)
+}
+
+// The contexts that have been reached, each at the position of its state. The context none is the
+// dead end that every hopeless word goes to.
+type Reached { contexts: List<Context?>, states: Map<Context?, Size> }
+
+fn Reached.state_for(edit self, take context: Context?) -> Size {
+  if @states.get(context) is some(state) { return state }
+  state = @contexts.size
+  @states[context] = state
+  @contexts.push(context)
+  state
+}
+
+// Returns an automaton that accepts the legal words and the empty one, or none if that takes more
+// than `max_states` states.
+pub fn compile(grammar: Grammar, sound_count: Size, max_states: Size) -> Automaton? {
+  var reached = Reached { contexts: [], states: Map() }, states = List<State>()
+  _ = reached.state_for(start(grammar))
+  while states.size < reached.contexts.size {
+    decreases max_states - states.size
+
+    context = copy reached.contexts[states.size]
+    var next = List<Size>()
+    for sound in 0..sound_count {
+      next.push(
+        reached.state_for(if context is some(live) { live.after(grammar, sound) } else { none })
+      )
+      if reached.contexts.size > max_states { return none }
+    }
+
+    states.push(State { is_final: context is some(live) and live.is_whole, next })
+  }
+
+  Automaton { sound_count, states }
+}

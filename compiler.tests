@@ -1,0 +1,42 @@
+import ./grammar { Ban }
+
+type Three = Int where 0 <= it <= 2
+type Sounds = List<Three> where it.size <= 3
+type Sets = List<Sounds> where 1 <= it.size <= 3
+type Rules = List<Sets> where it.size <= 3
+type Bans = List<(Three, Sounds)> where it.size <= 2
+
+fn set(sounds: [Three]) -> Set<Sound> { Set.of(sounds.map(sound => Sound(sound))) }
+
+fn accepts_word(automaton: Automaton, word: [Sound]) -> Bool {
+  var state: Size = 0
+  for sound in word { state = automaton.states[state].next[sound] }
+  automaton.states[state].is_final
+}
+
+test "the automaton accepts the words that break no rule" (
+  shapes: Rules,
+  bans: Bans,
+  harmonies: Rules,
+) {
+  grammar = Grammar {
+    shapes: shapes.map(slots => Shape { slots: slots.map(slot => set(slot)) }),
+    bans: bans.map(((first, second)) => Ban { first: set([first]), second: set(second) }),
+    harmonies: harmonies.map(groups => Harmony { groups: groups.map(group => set(group)) }),
+  }
+
+  automaton = compile(grammar, 3, 10_000) else panic("a small grammar fits")
+  for length in 1..=5 {
+    for digits in 0..3.pow(length) {
+      word = List.filled_by(length, at => Sound(digits / 3.pow(at) % 3))
+      expect accepts_word(automaton, word) == (grammar.breach(word) is none)
+    }
+  }
+}
+
+test "the limit on states is exact" {
+  // The states are: before a syllable, inside one, and the dead end.
+  grammar = Grammar { shapes: [Shape { slots: [set([0]), set([1])] }], bans: [], harmonies: [] }
+  expect compile(grammar, 2, 3)?.states.size == 3
+  expect compile(grammar, 2, 2) is none
+}
