@@ -1,0 +1,138 @@
+// A language as its inventor writes it, and the step that turns its names into numbered sounds.
+import ./alphabet { Alphabet }
+import ./grammar { Ban, Grammar, Harmony, Shape, Sound }
+
+pub data Definition {
+  // The order in which sounds first appear here is the language's alphabetical order.
+  classes: List<SoundClass>,
+  // Each is a run of class names, such as "CVN".
+  shapes: List<Text>,
+  forbidden: List<Neighbors> = [],
+  harmonies: List<HarmonyRule> = [],
+  // The length limit. A sound counts once, however many letters it has.
+  max_sounds: Size,
+  // Written between sounds that would be read as another, as in s'h beside sh. It has to be ASCII
+  // punctuation that's in no sound.
+  separator: Char = '\'',
+}
+
+// A sound may have several letters, and be in several classes.
+pub data SoundClass { name: Char, sounds: List<Text> }
+
+// `second` may not come straight after `first`. Each is a sound or the name of a class.
+pub data Neighbors { first: Text, second: Text }
+
+// A word has to keep to one group, apart from the sounds that are in none. A group lists sounds or
+// the names of classes, and groups may overlap.
+pub data HarmonyRule { name: Text, groups: List<List<Text>> }
+
+pub type DefinitionError =
+  | bad_separator(Char)
+  | bad_sound(Text)
+  | separator_in_sound(Text)
+  | duplicate_class(Char)
+  | class_named_like_sound(Char)
+  | empty_shape(Text)
+  | unknown_class(name: Char, shape: Text)
+  | unknown_name(Text)
+  | no_groups(harmony: Text)
+
+DefinitionError is Shown {
+  fn text(self) -> Text {
+    match self {
+      :bad_separator(separator) => "the separator \"{separator}\" isn't ASCII punctuation"
+      :bad_sound(sound) => "the sound \"{sound}\" is empty, or has a space or a control character"
+      :separator_in_sound(sound) =>
+        "the sound \"{sound}\" has the separator in it, so set another separator"
+      :duplicate_class(name) => "two classes are named {name}"
+      :class_named_like_sound(name) => "{name} is both a class and a sound"
+      :empty_shape(shape) => "the shape \"{shape}\" has no classes"
+      :unknown_class(name, shape) => "\"{name}\" in the shape \"{shape}\" isn't a class"
+      :unknown_name(name) => "\"{name}\" is neither a sound nor a class"
+      :no_groups(harmony) => "the harmony rule \"{harmony}\" has no groups"
+    }
+  }
+}
+
+// The sounds that each name stands for.
+type Names { sounds: Map<Text, Sound>, classes: Map<Text, Set<Sound>> }
+
+// The grammar's bans and harmonies are in the order of the definition's.
+pub fn resolve(definition: Definition) -> (Alphabet, Grammar) {
+  separator = ascii_punctuation(definition.separator)
+    else fail DefinitionError.bad_separator(definition.separator)
+  names = Names(definition.classes, separator)
+  grammar = Grammar {
+    shapes: definition.shapes.map(shape => names.shape(shape)),
+    bans: definition.forbidden.map(pair => Ban {
+      first: names.find(pair.first),
+      second: names.find(pair.second),
+    }),
+    harmonies: definition.harmonies.map(rule => names.harmony(rule)),
+  }
+
+  (Alphabet { spellings: names.sounds.keys(), separator }, grammar)
+}
+
+fn ascii_punctuation(c: Char) -> Ascii? {
+  if c is '!'..='/' | ':'..='@' | '['..='`' | '{'..='~' { Ascii.of(Int(c)) } else { none }
+}
+
+fn Names.new(classes: [SoundClass], separator: Ascii) -> Names {
+  var names = Names { sounds: Map(), classes: Map() }
+  for class in classes {
+    if names.classes.has("{class.name}") { fail DefinitionError.duplicate_class(class.name) }
+
+    var members = Set<Sound>()
+    for spelling in class.sounds {
+      check_spelling(spelling, separator)
+      unused = names.sounds.size
+      members.add(names.sounds.get_or_insert(spelling, unused))
+    }
+
+    names.classes["{class.name}"] = members
+  }
+
+  // A rule that used such a name could mean either.
+  for class in classes {
+    if names.sounds.has("{class.name}") { fail DefinitionError.class_named_like_sound(class.name) }
+  }
+
+  names
+}
+
+fn check_spelling(spelling: Str, separator: Ascii) {
+  // "p t k" is three sounds that were run together, and would put spaces inside words.
+  if spelling.is_empty() or spelling.chars.any(c => c.is_space() or c.is_unsafe_to_print()) {
+    fail DefinitionError.bad_sound(spelling)
+  }
+
+  if spelling.has(separator) { fail DefinitionError.separator_in_sound(spelling) }
+}
+
+fn Names.find(self, name: Str) -> Set<Sound> {
+  if @sounds.get(name) is some(sound) { return Set.of([sound]) }
+  @classes.get(name) else fail DefinitionError.unknown_name(name)
+}
+
+fn Names.shape(self, shape: Str) -> Shape {
+  var slots = List<Set<Sound>>()
+  for name in shape.chars {
+    slots.push(@classes.get("{name}") else fail DefinitionError.unknown_class(name, shape))
+  }
+
+  if slots.is_empty() { fail DefinitionError.empty_shape(shape) }
+  Shape { slots }
+}
+
+fn Names.harmony(self, rule: HarmonyRule) -> Harmony {
+  var groups = List<Set<Sound>>()
+  for names in rule.groups {
+    var group = Set<Sound>()
+    for name in names { group.add_all(@find(name)) }
+    groups.push(group)
+  }
+
+  if groups.is_empty() { fail DefinitionError.no_groups(rule.name) }
+  Harmony { groups }
+}
