@@ -78,6 +78,17 @@ fn Reached.state_for(edit self, take context: Context?) -> Size {
   state
 }
 
+// Estimates the memory that a state takes while it's compiled. Its context is kept twice.
+pub fn bytes_per_state(grammar: Grammar, sound_count: Size) -> Int {
+  list_overhead = 40
+  context = 4 * list_overhead
+    + grammar.bans.size
+    + grammar.shapes.sum(shape => list_overhead + shape.slots.size)
+    + grammar.harmonies.sum(harmony => list_overhead + harmony.groups.size)
+
+  2 * context + 8 * sound_count
+}
+
 // Returns an automaton that accepts the legal words and the empty one, or none if that takes more
 // than `max_states` states.
 pub fn compile(grammar: Grammar, sound_count: Size, max_states: Size) -> Automaton? {
@@ -86,13 +97,14 @@ pub fn compile(grammar: Grammar, sound_count: Size, max_states: Size) -> Automat
   while states.size < reached.contexts.size {
     decreases max_states - states.size
 
+    if reached.contexts.size > max_states { return none }
+
     context = copy reached.contexts[states.size]
     var next = List<Size>()
     for sound in 0..sound_count {
       next.push(
         reached.state_for(if context is some(live) { live.after(grammar, sound) } else { none })
       )
-      if reached.contexts.size > max_states { return none }
     }
 
     states.push(State { is_final: context is some(live) and live.is_whole, next })

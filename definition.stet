@@ -36,6 +36,7 @@ pub type DefinitionError =
   | unknown_class(name: Char, shape: Text)
   | unknown_name(Text)
   | no_groups(harmony: Text)
+  | too_large(max_bytes: Size)
 
 DefinitionError is Shown {
   fn text(self) -> Text {
@@ -50,6 +51,7 @@ DefinitionError is Shown {
       :unknown_class(name, shape) => "\"{name}\" in the shape \"{shape}\" isn't a class"
       :unknown_name(name) => "\"{name}\" is neither a sound nor a class"
       :no_groups(harmony) => "the harmony rule \"{harmony}\" has no groups"
+      :too_large(max_bytes) => "the language needs more memory than max_bytes, which is {max_bytes}"
     }
   }
 }

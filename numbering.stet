@@ -13,6 +13,13 @@ pub type Numbering {
   totals: List<Nat>,
 }
 
+// Estimates the memory for one state's counts. It has one for each length, and they get longer.
+pub fn bytes_per_state(sound_count: Size, max_sounds: Size) -> i128 {
+  bits_per_sound = 64 - u64(sound_count).leading_zeros()
+  average_bytes = 48 + i128(max_sounds) * bits_per_sound / 16
+  average_bytes * (max_sounds + 1)
+}
+
 pub fn Numbering.new(take automaton: Automaton, max_sounds: Size) -> Numbering {
   var counts: List<List<Nat>> = [
     automaton.states.map(state => Nat.from_u64(if state.is_final { 1 } else { 0 })),
