@@ -41,6 +41,17 @@ pub fn Alphabet.read(self, text: [u8]) -> List<Sound> {
   word
 }
 
+// Given the first few sounds that were read from a text, returns the byte offset of the next.
+pub fn Alphabet.offset_after(self, text: [u8], sounds: [Sound]) -> Size {
+  var at: Size = 0
+  for sound in sounds {
+    at += @spellings[sound].size
+    if text.get(at) == @separator { at += 1 }
+  }
+
+  at
+}
+
 // Returns the longest sound that the text starts with.
 fn Alphabet.longest_sound(self, text: [u8]) -> Sound? {
   var longest: Sound? = none

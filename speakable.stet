@@ -6,10 +6,10 @@
 pub module
 
 import big { Nat }
-import ./alphabet { Alphabet }
+import ./alphabet { Alphabet, Unreadable }
 import ./compiler
 import ./definition
-import ./grammar { Grammar, Sound }
+import ./grammar { Breach, Grammar, Sound }
 import ./numbering { Numbering }
 
 pub type Definition = definition.Definition
@@ -33,6 +33,36 @@ pub data OutOfRange { count: Nat }
 OutOfRange is Shown {
   fn text(self) -> Text {
     "the number has to be below {@count}, which is how many words there are"
+  }
+}
+
+// Why a text has no number. If it has several faults, the one that's listed first here is given,
+// apart from the two about spelling, which go by position. `at` is a byte offset into the text.
+pub type Violation =
+  | empty
+  | unknown_sound(at: Size, letter: Char)
+  | needless_separator(at: Size)
+  // No shape fits the start of `rest`, which follows the longest run of whole syllables.
+  | shape(at: Size, rest: Text)
+  // The sound `second`, which is at `at`, may not follow the sound `first`.
+  | neighbors(at: Size, first: Text, second: Text, rule: Neighbors)
+  // No group of the rule with this name has both `sound` and the sounds before it.
+  | harmony(at: Size, sound: Text, rule: Text)
+  // The word keeps every rule but the length limit.
+  | too_long(sounds: Size, max_sounds: Size)
+
+Violation is Shown {
+  fn text(self) -> Text {
+    match self {
+      :empty => "a word needs at least one sound"
+      :unknown_sound(_, letter) => "no sound can be read at \"{letter}\""
+      :needless_separator(_) => "a separator only goes between sounds that would be read as another"
+      :shape(_, rest) => "no syllable shape fits at \"{rest}\""
+      :neighbors(_, first, second, rule) =>
+        "\"{second}\" can't follow \"{first}\", since {rule.first} + {rule.second} is forbidden"
+      :harmony(_, sound, rule) => "\"{sound}\" breaks {rule} harmony with the sounds before it"
+      :too_long(sounds, max_sounds) => "the word has {sounds} sounds, and the limit is {max_sounds}"
+    }
   }
 }
 
@@ -67,4 +97,65 @@ pub fn Language.word(self, number: Nat) -> Text fails OutOfRange {
 // The same as `word`, for a number that isn't already a Nat.
 pub fn Language.word_for_u64(self, number: u64) -> Text fails OutOfRange {
   @word(Nat.from_u64(number))
+}
+
+// Returns the word's number.
+pub fn Language.number(self, word: Str) -> Nat fails Violation {
+  sounds = @read(word)
+  if @numbering.number(sounds) is some(number) { return number }
+  @check_rules(word, sounds)
+  panic("the automaton accepts every legal word")
+}
+
+// Returns the rule that the word breaks, or none if it has a number.
+pub fn Language.violation(self, word: Str) -> Violation? {
+  @check_rules(word, @read(word)) catch violation { return violation }
+  none
+}
+
+// Returns the word's syllables. If it divides in several ways, this gives the one with the fewest,
+// and among those the one whose later syllables are longest, as in pa.ta and not pat.a.
+pub fn Language.syllables(self, word: Str) -> List<Text> fails Violation {
+  sounds = @read(word)
+  @check_rules(word, sounds)
+  syllables = @grammar.syllables(sounds) else panic("a legal word divides into syllables")
+  syllables.map(syllable => @alphabet.spell(syllable))
+}
+
+fn Language.read(self, word: Str) -> List<Sound> {
+  @alphabet.read(word) catch Unreadable { at } {
+    if word[at] == @alphabet.separator { fail Violation.needless_separator(at) }
+    (letter, _) = word.bytes.decode_char(at) else panic("a sound ends where a character does")
+    fail Violation.unknown_sound(at, letter)
+  }
+}
+
+fn Language.check_rules(self, word: Str, sounds: [Sound]) {
+  if @grammar.breach(sounds) is some(breach) { fail @describe(breach, word, sounds) }
+  if sounds.size > @numbering.max_sounds {
+    fail Violation.too_long(sounds.size, @numbering.max_sounds)
+  }
+}
+
+// Puts a breach in terms of the caller's text and definition.
+fn Language.describe(self, breach: Breach, word: Str, sounds: [Sound]) -> Violation {
+  spellings = @alphabet.spellings
+  match breach {
+    :empty => :empty
+    :shape(at) => {
+      offset = @alphabet.offset_after(word, sounds[..at])
+      :shape(offset, word[offset..])
+    }
+    :ban(rule, at) => :neighbors(
+      @alphabet.offset_after(word, sounds[..at]),
+      spellings[sounds[at - 1]],
+      spellings[sounds[at]],
+      @definition.forbidden[rule],
+    )
+    :harmony(rule, at) => :harmony(
+      @alphabet.offset_after(word, sounds[..at]),
+      spellings[sounds[at]],
+      @definition.harmonies[rule].name,
+    )
+  }
 }

@@ -50,3 +50,77 @@ test "a language that wouldn't fit in memory is refused" {
   expect Language(Definition { classes: [], shapes: [], max_sounds: 1 << 56 }) fails :too_large(_)
   expect Language(tiny(["CV"], 4), 10_000) succeeds
 }
+
+fn sample() -> Language {
+  Language(Definition {
+    classes: [class('C', "k s h sh n"), class('V', "a ä i"), class('F', "n s")],
+    shapes: ["V", "CV", "CVF"],
+    forbidden: [Neighbors { first: "n", second: "k" }, Neighbors { first: "V", second: "V" }],
+    harmonies: [HarmonyRule { name: "backness", groups: [["a"], ["ä"]] }],
+    max_sounds: 6,
+  }) catch e {
+    panic("{e}")
+  }
+}
+
+test "every number's word converts back to it" {
+  language = sample()
+  count = language.count().to_u64() else panic("the sample is small")
+  for number in 0..count {
+    expect language.number(language.word_for_u64(number)) == nat(number)
+  }
+}
+
+test "s and h are a different word from sh" {
+  language = sample()
+  expect language.number("kas'ha") != language.number("kasha")
+  expect language.syllables("kas'ha") == ["kas", "ha"]
+  expect language.syllables("kasha") == ["ka", "sha"]
+}
+
+fn violation_of(word: Str) -> Violation? { sample().violation(word) }
+
+test violation_of {
+  "kansi"     => none
+  ""          => :empty
+  "käxa"      => :unknown_sound(3, 'x')
+  "Ka"        => :unknown_sound(0, 'K')
+  "kaŋ"       => :unknown_sound(2, 'ŋ')
+  "ka'sa"     => :needless_separator(2)
+  "käsk"      => :shape(4, "k")
+  "kas'h"     => :shape(4, "h")
+  "kka"       => :shape(0, "kka")
+  "shanka"    => :neighbors(4, "n", "k", Neighbors { first: "n", second: "k" })
+  "kai"       => :neighbors(2, "a", "i", Neighbors { first: "V", second: "V" })
+  "käs'hika"  => :harmony(8, "a", "backness")
+  "shashasha" => none
+  "kakakan"   => :too_long(7, 6)
+  "kakakakä"  => :harmony(7, "ä", "backness")
+}
+
+test "an illegal word has no number and no breakdown" {
+  language = sample()
+  expect language.number("kanka") fails :neighbors(3, "n", "k", _)
+  expect language.syllables("kanka") fails :neighbors(3, "n", "k", _)
+  expect language.number("kakakan") fails :too_long(7, 6)
+  expect language.number("") fails :empty
+}
+
+fn message_for(word: Str) -> Text? { violation_of(word).map(violation => "{violation}") }
+
+test message_for {
+  "kax"     => `no sound can be read at "x"`
+  "kask"    => `no syllable shape fits at "k"`
+  "kai"     => `"i" can't follow "a", since V + V is forbidden`
+  "kakä"    => `"ä" breaks backness harmony with the sounds before it`
+  "kakakan" => "the word has 7 sounds, and the limit is 6"
+}
+
+test "any text either has a number or breaks a rule" (text: Text) {
+  language = sample()
+  if language.violation(text) is none {
+    expect language.word(language.number(text)) == text
+  } else {
+    expect language.number(text) fails _
+  }
+}
