@@ -1,11 +1,13 @@
 // A language as its inventor writes it, and the step that turns its names into numbered sounds.
 import ./alphabet { Alphabet }
 import ./grammar { Ban, Grammar, Harmony, Shape, Sound }
+import ./pattern
 
 pub data Definition {
   // The order in which sounds first appear here is the language's alphabetical order.
   classes: List<SoundClass>,
-  // Each is a run of class names, such as "CVN".
+  // Each is a run of class names, such as "CVN". Parentheses make a part optional, as in
+  // "(C(L))V(N)".
   shapes: List<Text>,
   forbidden: List<Neighbors> = [],
   harmonies: List<HarmonyRule> = [],
@@ -33,6 +35,7 @@ pub type DefinitionError =
   | duplicate_class(Char)
   | class_named_like_sound(Char)
   | empty_shape(Text)
+  | unbalanced_shape(Text)
   | unknown_class(name: Char, shape: Text)
   | unknown_name(Text)
   | no_groups(harmony: Text)
@@ -48,6 +51,7 @@ DefinitionError is Shown {
       :duplicate_class(name) => "two classes are named {name}"
       :class_named_like_sound(name) => "{name} is both a class and a sound"
       :empty_shape(shape) => "the shape \"{shape}\" has no classes"
+      :unbalanced_shape(shape) => "the parentheses in the shape \"{shape}\" don't pair up"
       :unknown_class(name, shape) => "\"{name}\" in the shape \"{shape}\" isn't a class"
       :unknown_name(name) => "\"{name}\" is neither a sound nor a class"
       :no_groups(harmony) => "the harmony rule \"{harmony}\" has no groups"
@@ -60,12 +64,12 @@ DefinitionError is Shown {
 type Names { sounds: Map<Text, Sound>, classes: Map<Text, Set<Sound>> }
 
 // The grammar's bans and harmonies are in the order of the definition's.
-pub fn resolve(definition: Definition) -> (Alphabet, Grammar) {
+pub fn resolve(definition: Definition, max_bytes: Size) -> (Alphabet, Grammar) {
   separator = ascii_punctuation(definition.separator)
     else fail DefinitionError.bad_separator(definition.separator)
   names = Names(definition.classes, separator)
   grammar = Grammar {
-    shapes: definition.shapes.map(shape => names.shape(shape)),
+    shapes: names.shapes(definition.shapes, max_bytes),
     bans: definition.forbidden.map(pair => Ban {
       first: names.find(pair.first),
       second: names.find(pair.second),
@@ -117,14 +121,29 @@ fn Names.find(self, name: Str) -> Set<Sound> {
   @classes.get(name) else fail DefinitionError.unknown_name(name)
 }
 
-fn Names.shape(self, shape: Str) -> Shape {
-  var slots = List<Set<Sound>>()
-  for name in shape.chars {
-    slots.push(@classes.get("{name}") else fail DefinitionError.unknown_class(name, shape))
+fn Names.shapes(self, written: [Text], max_bytes: Size) -> List<Shape> {
+  // This is an estimate, for a slot whose class has every sound.
+  bytes_per_slot = 64 + 32 * @sounds.size
+  var shapes = List<Shape>(), slots_left = max_bytes / bytes_per_slot
+  for shape in written {
+    forms = pattern.expand(shape, slots_left) catch e {
+      match e {
+        :unbalanced => fail DefinitionError.unbalanced_shape(shape)
+        :too_many_slots => fail DefinitionError.too_large(max_bytes)
+      }
+    }
+
+    if forms.is_empty() { fail DefinitionError.empty_shape(shape) }
+    for form in forms {
+      slots = form.map(
+        name => @classes.get("{name}") else fail DefinitionError.unknown_class(name, shape)
+      )
+      shapes.push(Shape { slots })
+      slots_left -= form.size
+    }
   }
 
-  if slots.is_empty() { fail DefinitionError.empty_shape(shape) }
-  Shape { slots }
+  shapes
 }
 
 fn Names.harmony(self, rule: HarmonyRule) -> Harmony {

@@ -16,16 +16,18 @@ fn with_class(name: Char, sounds: [Text]) -> Definition {
   definition
 }
 
+fn resolved(definition: Definition) -> (Alphabet, Grammar) { resolve(definition, 1 << 20) }
+
 fn set(sounds: [Sound]) -> Set<Sound> { Set.of(sounds) }
 
 test "a sound in several classes is one sound" {
-  (alphabet, grammar) = resolve(sample())
+  (alphabet, grammar) = resolved(sample())
   expect alphabet.spellings == ["t", "n", "ng", "a", "e", "m"]
   expect grammar.shapes == [Shape { slots: [set([0, 1, 2]), set([3, 4]), set([1, 2, 5])] }]
 }
 
 test "a rule names sounds or classes" {
-  (_, grammar) = resolve(Definition {
+  (_, grammar) = resolved(Definition {
     ..sample(),
     forbidden: [Neighbors { first: "N", second: "t" }],
     harmonies: [HarmonyRule { name: "nasal", groups: [["N", "a"], ["e"]] }],
@@ -37,41 +39,49 @@ test "a rule names sounds or classes" {
 
 test "a sound has to be visible" {
   sound = each("", "p t", "p\n", "p\u{a0}t", "\u{7}")
-  expect resolve(with_class('X', [sound])) fails :bad_sound(_)
+  expect resolved(with_class('X', [sound])) fails :bad_sound(_)
 }
 
 test "a glottal stop needs another separator" {
-  expect resolve(with_class('X', ["k'"])) fails :separator_in_sound("k'")
-  expect resolve(Definition { ..with_class('X', ["k'"]), separator: '.' }) succeeds
-  expect resolve(Definition {
+  expect resolved(with_class('X', ["k'"])) fails :separator_in_sound("k'")
+  expect resolved(Definition { ..with_class('X', ["k'"]), separator: '.' }) succeeds
+  expect resolved(Definition {
     ..sample(),
     separator: each('x', '7', ' ', '·'),
   }) fails :bad_separator(_)
 }
 
 test "a name has to mean one thing" {
-  expect resolve(with_class('C', ["p"])) fails :duplicate_class('C')
-  expect resolve(with_class('X', ["V"])) fails :class_named_like_sound('V')
-  expect resolve(with_class('t', ["p"])) fails :class_named_like_sound('t')
+  expect resolved(with_class('C', ["p"])) fails :duplicate_class('C')
+  expect resolved(with_class('X', ["V"])) fails :class_named_like_sound('V')
+  expect resolved(with_class('t', ["p"])) fails :class_named_like_sound('t')
 }
 
 test "a mistyped name is refused, since its rule would never apply" {
-  expect resolve(Definition { ..sample(), shapes: ["CW"] }) fails :unknown_class('W', "CW")
-  expect resolve(Definition {
+  expect resolved(Definition { ..sample(), shapes: ["CW"] }) fails :unknown_class('W', "CW")
+  expect resolved(Definition {
     ..sample(),
     forbidden: [Neighbors { first: "t", second: "q" }],
   }) fails :unknown_name("q")
 
-  expect resolve(Definition {
+  expect resolved(Definition {
     ..sample(),
     harmonies: [HarmonyRule { name: "height", groups: [["a"], ["i"]] }],
   }) fails :unknown_name("i")
 }
 
 test "a shape needs a class, and a harmony rule a group" {
-  expect resolve(Definition { ..sample(), shapes: [""] }) fails :empty_shape("")
-  expect resolve(Definition {
+  expect resolved(Definition { ..sample(), shapes: [""] }) fails :empty_shape("")
+  expect resolved(Definition {
     ..sample(),
     harmonies: [HarmonyRule { name: "height", groups: [] }],
   }) fails :no_groups("height")
+}
+
+test "a shape's optional parts are written out" {
+  (_, grammar) = resolved(Definition { ..sample(), shapes: ["(C)V(N)", "N"] })
+  expect grammar.shapes.map(shape => shape.slots.size).sorted() == [1, 1, 2, 2, 3]
+  expect resolved(Definition { ..sample(), shapes: ["(CV"] }) fails :unbalanced_shape("(CV")
+  expect resolved(Definition { ..sample(), shapes: ["()"] }) fails :empty_shape("()")
+  expect resolved(Definition { ..sample(), shapes: ["(C)(V)".repeat(40)] }) fails :too_large(_)
 }

@@ -70,7 +70,7 @@ Violation is Shown {
 // :too_large if it estimates that it would need more memory than `max_bytes`.
 pub fn Language.new(source: Definition, max_bytes: Size = default_max_bytes) -> Language
     fails DefinitionError {
-  (alphabet, grammar) = definition.resolve(source)
+  (alphabet, grammar) = definition.resolve(source, max_bytes)
   sound_count = alphabet.spellings.size
   state_bytes = compiler.bytes_per_state(grammar, sound_count)
     + numbering.bytes_per_state(sound_count, source.max_sounds)

@@ -1,0 +1,23 @@
+fn forms_of(pattern: Str) -> Text {
+  expand(pattern, 1000).map(form => form.map(c => "{c}").join("")).sorted().join(" ")
+}
+
+test forms_of {
+  "CV"      => "CV"
+  "(C)V(N)" => "CV CVN V VN"
+  "(C(L))V" => "CLV CV V"
+  "(CL)V"   => "CLV V"
+  "(C)(C)V" => "CCV CV V"
+  "(C)(V)"  => "C CV V"
+  "()"      => ""
+}
+
+test "parentheses have to pair up" {
+  expect expand(each("(CV", "C)V", ")C("), 1000) fails :unbalanced
+}
+
+test "the limit counts the slots of distinct forms" {
+  expect expand("(C)(C)V", 6) succeeds
+  expect expand("(C)(C)V", 5) fails :too_many_slots
+  expect expand("(A)(B)".repeat(40), 1000) fails :too_many_slots
+}
