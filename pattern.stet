@@ -33,7 +33,7 @@ fn joined(starts: Set<Form>, ends: Set<Form>, max_slots: Int) -> Set<Form> {
   var forms = Set<Form>(), slots = 0
   for start in starts {
     for end in ends {
-      form = start + end
+      form = copy start + end
       if forms.has(form) { continue }
       slots += form.size
       if slots > max_slots { fail PatternError.too_many_slots }

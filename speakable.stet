@@ -18,7 +18,7 @@ pub type Neighbors = definition.Neighbors
 pub type HarmonyRule = definition.HarmonyRule
 pub type DefinitionError = definition.DefinitionError
 
-pub const default_max_bytes = 256 * 1024 * 1024
+pub const default_max_bytes = 1024 * 1024 * 1024
 
 pub type Language {
   definition: Definition,

@@ -1,0 +1,58 @@
+// Runs a language about the size of English through the built package, with numbers of 256 bits.
+import big { Nat }
+import random
+import speakable { Definition, HarmonyRule, Language, Neighbors, SoundClass }
+
+const consonants = "p b t d k g f v th dh s z sh zh h ch j m n ng l r w y"
+const vowels = "a e i o u aa ee ii oo uu ai au oi ei ou ä ö ü"
+
+fn list(sounds: Str) -> List<Text> { sounds.words().map(sound => copy sound) }
+
+fn definition() -> Definition {
+  var forbidden = List<Neighbors>()
+  for i, first in list(consonants) {
+    for j, second in list(consonants) {
+      if i == j or (7 * i + 3 * j) % 5 == 0 { forbidden.push(Neighbors { first, second }) }
+    }
+  }
+
+  Definition {
+    classes: [
+      SoundClass { name: 'C', sounds: list(consonants) },
+      SoundClass { name: 'V', sounds: list(vowels) },
+      SoundClass { name: 'S', sounds: list("s sh") },
+      SoundClass { name: 'L', sounds: list("l r w y") },
+      SoundClass { name: 'N', sounds: list("m n ng l r") },
+    ],
+    shapes: ["((S)C(L))V(N)(C)(C)(S)"],
+    forbidden,
+    harmonies: [
+      HarmonyRule { name: "backness", groups: [list("a o u aa oo uu"), list("ä ö ü")] },
+      HarmonyRule { name: "rounding", groups: [list("o u oo uu ö ü"), list("a e i ä")] },
+    ],
+    max_sounds: 64,
+  }
+}
+
+fn main() {
+  start = Clock.monotonic()
+  language = Language(definition())
+  compiled = Clock.monotonic()
+
+  rounds = 20_000
+  var rng = random.new(1)
+  for _ in 0..rounds {
+    number = Nat.from_bytes(List.filled_by(32, _ => u8(rng.below(256))))
+    word = language.word(number)
+    if language.number(word) != number { panic("{word} doesn't convert back to {number}") }
+    if language.violation(word) is some(violation) { panic("{word}: {violation}") }
+  }
+
+  each_took = (Clock.monotonic() - compiled) / rounds
+  Console.print("compiled in {compiled - start}, and each round took {each_took}")
+
+  // Text from outside may be far longer than any word.
+  if language.violation("ta".repeat(500_000)) != :too_long(1_000_000, 64) {
+    panic("a very long word wasn't refused for its length")
+  }
+}
