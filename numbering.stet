@@ -4,14 +4,19 @@ import big { Nat }
 import ./automaton { Automaton }
 import ./grammar { Sound }
 
+part proofs/numbering
+
 pub type Numbering {
-  automaton: Automaton,
+  pub readonly automaton: Automaton,
   pub readonly max_sounds: Size,
   // counts[length][state] is how many ways that many more sounds lead from it to a final state.
   counts: List<List<Nat>>,
   // totals[length] is how many words have at most that many sounds.
   totals: List<Nat>,
 }
+  claim @counts.size == @max_sounds + 1 and @totals.size == @max_sounds + 1
+  claim every length, row in @counts { are_counts(row, @automaton, length) }
+  claim every length, total in @totals { total.value() == words_up_to(@automaton, length) }
 
 // Estimates the memory for one state's counts. It has one for each length, and they get longer.
 pub fn bytes_per_state(sound_count: Size, max_sounds: Size) -> i128 {
@@ -21,12 +26,27 @@ pub fn bytes_per_state(sound_count: Size, max_sounds: Size) -> i128 {
 }
 
 pub fn Numbering.new(take automaton: Automaton, max_sounds: Size) -> Numbering {
+  claim result.automaton == old automaton and result.max_sounds == max_sounds
+
   var counts: List<List<Nat>> = [
     automaton.states.map(state => Nat.from_u64(if state.is_final { 1 } else { 0 })),
   ]
   var totals: List<Nat> = [Nat.zero()]
   for length in 0..max_sounds {
-    longer = automaton.states.map(state => sum_at(counts[length], state.next))
+    invariant counts.size == length + 1 and totals.size == length + 1
+    invariant every done, row in counts { are_counts(row, automaton, done) }
+    invariant every done, total in totals { total.value() == words_up_to(automaton, done) }
+
+    var longer = List<Nat>()
+    for state in 0..automaton.states.size {
+      invariant longer.size == state
+      invariant every done, count in longer {
+        count.value() == endings(automaton, done, length + 1)
+      }
+
+      longer.push(sum_before(automaton, counts, state, length, automaton.sound_count))
+    }
+
     totals.push(totals[length].add(longer[0]))
     counts.push(longer)
   }
@@ -34,28 +54,51 @@ pub fn Numbering.new(take automaton: Automaton, max_sounds: Size) -> Numbering {
   Numbering { automaton, max_sounds, counts, totals }
 }
 
-fn sum_at(counts: [Nat], states: [Size]) -> Nat {
+// Counts the endings from `state` that have a sound before `sound`, and then `length` more.
+fn sum_before(
+  automaton: Automaton,
+  counts: [List<Nat>],
+  state: Size,
+  length: Size,
+  sound: Sound,
+) -> Nat {
+  proved require state < automaton.states.size and sound <= automaton.sound_count
+  proved require length < counts.size and are_counts(counts[length], automaton, length)
+  claim result.value() == endings_before(automaton, state, length, sound)
+
   var sum = Nat.zero()
-  for state in states {
-    if not counts[state].is_zero() { sum = sum.add(counts[state]) }
+  for earlier in 0..sound {
+    invariant sum.value() == endings_before(automaton, state, length, earlier)
+
+    count = counts[length][automaton.states[state].next[earlier]]
+    if not count.is_zero() { sum = sum.add(count) }
   }
 
   sum
 }
 
-pub fn Numbering.count(self) -> Nat { @totals[@max_sounds] }
+pub fn Numbering.count(self) -> Nat {
+  claim result.value() == words_up_to(@automaton, @max_sounds)
+
+  @totals[@max_sounds]
+}
 
 // Returns none if the word is empty, too long or not accepted.
 pub fn Numbering.number(self, word: [Sound]) -> Nat? {
   require every sound in word { sound < @automaton.sound_count }
+  claim (result is not none) == @has(word)
+  claim if result is some(number) { number.value() == position(@automaton, word) }
 
   if not 1 <= word.size <= @max_sounds { return none }
 
   var number = @totals[word.size - 1], state: Size = 0
   for at, sound in word {
-    next = @automaton.states[state].next
-    number = number.add(sum_at(@counts[word.size - at - 1], next[..sound]))
-    state = next[sound]
+    invariant state < @automaton.states.size
+    invariant @automaton.run(state, word[at..]) == @automaton.run(0, word)
+    invariant number.value() + rank(@automaton, state, word[at..]) == position(@automaton, word)
+
+    number = number.add(sum_before(@automaton, @counts, state, word.size - at - 1, sound))
+    state = @automaton.states[state].next[sound]
   }
 
   if @automaton.states[state].is_final { number } else { none }
@@ -63,26 +106,104 @@ pub fn Numbering.number(self, word: [Sound]) -> Nat? {
 
 // Returns none if the number isn't below the count.
 pub fn Numbering.word(self, number: Nat) -> List<Sound>? {
+  claim (result is not none) == (number.value() < words_up_to(@automaton, @max_sounds))
+  claim if result is some(word) { @has(word) and position(@automaton, word) == number.value() }
+
+  proof totals_grow(@automaton, @max_sounds)
   length = try @totals.find_where(total => number.compare(total) < 0)
   var offset = number.checked_sub(@totals[length - 1]) else panic("no earlier total is above it")
   var word = List<Sound>(), state: Size = 0
-  for remaining in reverse 0..length {
-    next = @automaton.states[state].next
-    sound = pick(@counts[remaining], next, edit offset)
+  for at in 0..length {
+    invariant word.size == at and @automaton.has_sounds(word)
+    invariant state < @automaton.states.size and state == @automaton.run(0, word)
+    invariant offset.value() < endings(@automaton, state, length - at)
+    invariant words_up_to(@automaton, length - 1)
+        + rank_of_start(@automaton, 0, word, length)
+        + offset.value()
+      == number.value()
+
+    sound = @pick(state, length - at - 1, edit offset)
+    proof one_more_sound(@automaton, 0, word, sound, length)
     word.push(sound)
-    state = next[sound]
+    state = @automaton.states[state].next[sound]
   }
 
+  proof rank_of_whole(@automaton, 0, word)
   word
 }
 
-// Finds the sound whose block of words has `offset` in it, and makes `offset` relative to that
-// block.
-fn pick(counts: [Nat], next: [Size], edit offset: Nat) -> Sound {
-  for sound, state in next {
-    if counts[state].is_zero() { continue }
-    offset = offset.checked_sub(counts[state]) else return sound
+// Finds the sound whose block of endings has `offset` in it, and makes `offset` relative to that
+// block. `length` sounds come after it.
+fn Numbering.pick(self, state: Size, length: Size, edit offset: Nat) -> Sound {
+  proved require state < @automaton.states.size and length < @max_sounds
+  proved require offset.value() < endings(@automaton, state, length + 1)
+  claim result < @automaton.sound_count
+  claim offset.value() + endings_before(@automaton, state, length, result) == (old offset).value()
+  claim offset.value() < endings(@automaton, @automaton.step(state, result), length)
+
+  for sound, next in @automaton.states[state].next {
+    invariant offset.value() + endings_before(@automaton, state, length, sound)
+      == (old offset).value()
+
+    count = @counts[length][next]
+    if count.is_zero() { continue }
+    offset = offset.checked_sub(count) else return sound
   }
 
   panic("an offset is below its state's count")
+}
+
+// Whether the word is one of those that are numbered.
+pub spec fn Numbering.has(self, word: [Sound]) -> Bool {
+  1 <= word.size <= @max_sounds and @automaton.accepts(word)
+}
+
+// A word's number. It doesn't depend on the length limit.
+pub spec fn position(automaton: Automaton, word: [Sound]) -> Int {
+  words_up_to(automaton, word.size - 1) + rank(automaton, 0, word)
+}
+
+pub spec fn words_up_to(automaton: Automaton, length: Int) -> Int {
+  claim result >= 0
+
+  if length <= 0 {
+    0
+  } else {
+    words_up_to(automaton, length - 1) + endings(automaton, 0, length)
+  }
+}
+
+// How many endings from `state` are as long as this one, and come before it.
+spec fn rank(automaton: Automaton, state: Int, word: [Sound]) -> Int {
+  claim result >= 0
+
+  if word.size == 0 { return 0 }
+  endings_before(automaton, state, word.size - 1, word[0])
+    + rank(automaton, automaton.step(state, word[0]), word[1..])
+}
+
+// How many lists of `length` sounds lead from `state` to a final state.
+spec fn endings(automaton: Automaton, state: Int, length: Int) -> Int {
+  claim result >= 0
+  decreases (max(length, 0), 0, 0)
+
+  if length <= 0 {
+    return if automaton.is_final(state) { 1 } else { 0 }
+  }
+
+  endings_before(automaton, state, length - 1, automaton.sound_count)
+}
+
+spec fn endings_before(automaton: Automaton, state: Int, length: Int, sound: Int) -> Int {
+  claim result >= 0
+  decreases (max(length, 0), 1, max(sound, 0))
+
+  if sound <= 0 { return 0 }
+  endings_before(automaton, state, length, sound - 1)
+    + endings(automaton, automaton.step(state, sound - 1), length)
+}
+
+spec fn are_counts(row: [Nat], automaton: Automaton, length: Int) -> Bool {
+  row.size == automaton.states.size
+    and every state, count in row { count.value() == endings(automaton, state, length) }
 }
