@@ -28,24 +28,34 @@ pub type Breach =
 // A group allows its own sounds, and the neutral ones that are in no group.
 pub fn Harmony.allows(self, group: Size, sound: Sound) -> Bool {
   require group < @groups.size
+  claim result == @admits(group, sound)
 
   @groups[group].has(sound) or not @groups.any(other => other.has(sound))
 }
 
 // Returns the first rule that the word breaks, or none if it's legal.
 pub fn Grammar.breach(self, word: [Sound]) -> Breach? {
+  claim (result is none) == @is_legal(word)
+  claim if result is some(breach) { @is_broken(breach, word) }
+
   if word.is_empty() { return :empty }
 
   divided = @longest_divisible(word)
   if divided < word.size { return :shape(at: divided) }
 
   for at in 1..word.size {
+    invariant @keeps_bans(word, at)
+
     for rule, ban in @bans {
+      invariant every earlier in 0..rule { not @bans[earlier].is_broken_at(word, at) }
+
       if ban.first.has(word[at - 1]) and ban.second.has(word[at]) { return :ban(rule, at) }
     }
   }
 
   for rule, harmony in @harmonies {
+    invariant every earlier in 0..rule { @harmonies[earlier].is_kept(word, word.size) }
+
     at = harmony.longest_agreeing(word)
     if at < word.size { return :harmony(rule, at) }
   }
@@ -55,9 +65,23 @@ pub fn Grammar.breach(self, word: [Sound]) -> Breach? {
 
 // Returns the size of the longest start of the word that one group allows.
 fn Harmony.longest_agreeing(self, word: [Sound]) -> Size {
+  claim result <= word.size and @is_kept(word, result)
+  claim if result < word.size {
+    not @is_kept(word, result + 1) and not @is_kept(word, word.size)
+  }
+
   var longest: Size = 0
+  prove @group_admits(0, word, 0)
   for group in 0..@groups.size {
-    longest = max(longest, word.find_where(sound => not @allows(group, sound)) else word.size)
+    invariant longest <= word.size and @is_kept(word, longest)
+    invariant every earlier in 0..group {
+      every end in longest + 1..word.size + 1 { not @group_admits(earlier, word, end) }
+    }
+
+    agreeing = word.find_where(sound => not @allows(group, sound)) else word.size
+    prove @group_admits(group, word, agreeing)
+    prove if agreeing < word.size { not @admits(group, word[agreeing]) }
+    longest = max(longest, agreeing)
   }
 
   longest
@@ -68,21 +92,38 @@ data Division { syllables: Size, last_start: Size }
 
 // Returns the best division of each start of the word, by its size.
 fn Grammar.divisions(self, word: [Sound]) -> List<Division?> {
+  claim result.size == word.size + 1
+  claim every end, division in result { @is_division(division, word, end) }
+
   var best: List<Division?> = [Division { syllables: 0, last_start: 0 }]
-  for end in 1..word.size + 1 { best.push(@best_division(word[..end], best)) }
+  for end in 1..word.size + 1 {
+    invariant best.size == end
+    invariant every done, division in best { @is_division(division, word, done) }
+
+    best.push(@best_division(word, end, best))
+  }
 
   best
 }
 
 // The fewest syllables win, and then the longest last one, which gives "pa.ta" and not "pat.a".
-fn Grammar.best_division(self, word: [Sound], shorter: [Division?]) -> Division? {
-  require shorter.size == word.size
+fn Grammar.best_division(self, word: [Sound], end: Size, shorter: [Division?]) -> Division? {
+  proved require 0 < end <= word.size and shorter.size == end
+  proved require every done, division in shorter { @is_division(division, word, done) }
+  claim @is_division(result, word, end)
 
   var best: Division? = none
-  for shape in @shapes {
-    start = Size.of(word.size - shape.slots.size) else continue
+  for index, shape in @shapes {
+    invariant if best is not none { @divides(word, end) and @is_division(best, word, end) }
+    invariant if best is none {
+      every earlier in @shapes[..index] {
+        not (earlier.ends_at(word, end) and @divides(word, end - earlier.slots.size))
+      }
+    }
+
+    start = Size.of(end - shape.slots.size) else continue
     before = shorter[start] else continue
-    if not shape.fits(word[start..]) { continue }
+    if not shape.fits(word, start) { continue }
 
     syllables = before.syllables + 1
     if best is some(other) and (other.syllables, other.last_start) <= (syllables, start) {
@@ -95,25 +136,126 @@ fn Grammar.best_division(self, word: [Sound], shorter: [Division?]) -> Division?
   best
 }
 
-fn Shape.fits(self, sounds: [Sound]) -> Bool {
-  sounds.size == @slots.size and every at, slot in @slots { slot.has(sounds[at]) }
+fn Shape.fits(self, word: [Sound], start: Size) -> Bool {
+  require start + @slots.size <= word.size
+  claim result == @ends_at(word, start + @slots.size)
+
+  every at, slot in @slots { slot.has(word[start + at]) }
 }
 
 fn Grammar.longest_divisible(self, word: [Sound]) -> Size {
+  claim result <= word.size and @divides(word, result)
+  claim every end in result + 1..word.size + 1 { not @divides(word, end) }
+
   @divisions(word).find_last_where(division => division is not none)
     else panic("no sounds at all divide into no syllables")
 }
 
 // Cuts a word into syllables, or returns none if the shapes give no way to.
 pub fn Grammar.syllables(self, word: [Sound]) -> List<List<Sound>>? {
+  claim (result is not none) == @divides(word, word.size)
+  claim if result is some(syllables) { @is_breakdown(syllables, word) }
+
   divisions = @divisions(word)
   var syllables = List<List<Sound>>(), end = word.size
   while end > 0 {
+    invariant 0 <= end <= word.size and @divides(word, end) == @divides(word, word.size)
+    invariant @is_breakdown(syllables, word[end..])
+    decreases end
+
     start = (try divisions[end]).last_start
-    syllables.push(copy word[start..end])
+    syllable = copy word[start..end]
+    prove any shape in @shapes { shape.is_filled_by(syllable) }
+    prove word[start..] == syllable + word[end..]
+    syllables.insert(0, syllable)
     end = start
   }
 
-  syllables.reverse()
   syllables
+}
+
+// The rules, as the claims state them. Where one takes an `end`, it's about the sounds before that.
+
+pub spec fn Grammar.is_legal(self, word: [Sound]) -> Bool {
+  word.size > 0
+    and @divides(word, word.size)
+    and @keeps_bans(word, word.size)
+    and @keeps_harmonies(word, word.size)
+}
+
+// Whether the sounds are a run of whole syllables.
+pub spec fn Grammar.divides(self, word: [Sound], end: Int) -> Bool {
+  decreases max(end, 0)
+
+  if end <= 0 { return end == 0 }
+  any shape in @shapes {
+    shape.ends_at(word, end) and @divides(word, end - shape.slots.size)
+  }
+}
+
+// Whether the last few sounds are a syllable of this shape.
+pub spec fn Shape.ends_at(self, word: [Sound], end: Int) -> Bool {
+  @slots.size <= end <= word.size
+    and every at, slot in @slots { slot.has(word[end - @slots.size + at]) }
+}
+
+pub spec fn Grammar.keeps_bans(self, word: [Sound], end: Int) -> Bool {
+  every at in 1..end {
+    every ban in @bans { not ban.is_broken_at(word, at) }
+  }
+}
+
+pub spec fn Ban.is_broken_at(self, word: [Sound], at: Int) -> Bool {
+  1 <= at < word.size and @first.has(word[at - 1]) and @second.has(word[at])
+}
+
+pub spec fn Grammar.keeps_harmonies(self, word: [Sound], end: Int) -> Bool {
+  every harmony in @harmonies { harmony.is_kept(word, end) }
+}
+
+pub spec fn Harmony.is_kept(self, word: [Sound], end: Int) -> Bool {
+  any group in 0..@groups.size { @group_admits(group, word, end) }
+}
+
+pub spec fn Harmony.group_admits(self, group: Int, word: [Sound], end: Int) -> Bool {
+  end <= word.size and every at in 0..end { @admits(group, word[at]) }
+}
+
+pub spec fn Harmony.admits(self, group: Int, sound: Sound) -> Bool {
+  0 <= group < @groups.size
+    and if any other in @groups { other.has(sound) } { @groups[group].has(sound) } else { true }
+}
+
+// Whether the word really breaks that rule, in that place.
+pub spec fn Grammar.is_broken(self, breach: Breach, word: [Sound]) -> Bool {
+  match breach {
+    :empty => word.size == 0
+    :shape(at) => at < word.size
+      and @divides(word, at)
+      and every end in at + 1..word.size + 1 { not @divides(word, end) }
+    :ban(rule, at) => rule < @bans.size and @bans[rule].is_broken_at(word, at)
+    :harmony(rule, at) => rule < @harmonies.size
+      and at < word.size
+      and @harmonies[rule].is_kept(word, at)
+      and not @harmonies[rule].is_kept(word, at + 1)
+  }
+}
+
+pub spec fn Grammar.is_breakdown(self, syllables: [List<Sound>], word: [Sound]) -> Bool {
+  syllables.flat_map(syllable => syllable) == word and every syllable in syllables {
+    any shape in @shapes { shape.is_filled_by(syllable) }
+  }
+}
+
+pub spec fn Shape.is_filled_by(self, syllable: [Sound]) -> Bool {
+  syllable.size == @slots.size and every at, slot in @slots { slot.has(syllable[at]) }
+}
+
+spec fn Grammar.is_division(self, division: Division?, word: [Sound], end: Int) -> Bool {
+  found = division else return not @divides(word, end)
+  @divides(word, end)
+    and (end == 0
+      or (@divides(word, found.last_start) and any shape in @shapes {
+        shape.slots.size == end - found.last_start and shape.ends_at(word, end)
+      }))
 }
