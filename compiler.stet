@@ -4,6 +4,8 @@
 import ./automaton { Automaton, State }
 import ./grammar { Grammar, Harmony, Shape, Sound }
 
+part proofs/compiler
+
 data Context {
   // Whether the sounds so far divide into whole syllables.
   is_whole: Bool,
@@ -16,6 +18,8 @@ data Context {
 }
 
 fn start(grammar: Grammar) -> Context {
+  claim result.is_start(grammar)
+
   Context {
     is_whole: true,
     open_slots: grammar.shapes.map(shape => List.filled_by(shape.slots.size, slot => slot == 0)),
@@ -26,7 +30,13 @@ fn start(grammar: Grammar) -> Context {
 
 // Returns the context after one more sound, or none if no legal word goes on that way.
 fn Context.after(self, grammar: Grammar, sound: Sound) -> Context? {
+  proved require @is_sized_for(grammar)
+  claim is_step(grammar, self, sound, result)
+  claim if result is some(next) { next.is_sized_for(grammar) }
+
   for rule, ban in grammar.bans {
+    invariant every earlier in 0..rule { not @trips(grammar, earlier, sound) }
+
     if @armed_bans[rule] and ban.second.has(sound) { return none }
   }
 
@@ -34,6 +44,11 @@ fn Context.after(self, grammar: Grammar, sound: Sound) -> Context? {
     grammar.harmonies.size,
     rule => groups_after(grammar.harmonies[rule], @open_groups[rule], sound),
   )
+  prove every rule, groups in open_groups {
+    groups.size == grammar.harmonies[rule].groups.size
+      and every group, is_open in groups { is_open == @keeps_open(grammar, rule, group, sound) }
+  }
+
   if open_groups.any(groups => not groups.has(true)) { return none }
 
   is_whole = any index, shape in grammar.shapes {
@@ -44,6 +59,12 @@ fn Context.after(self, grammar: Grammar, sound: Sound) -> Context? {
     grammar.shapes.size,
     index => slots_after(grammar.shapes[index], @open_slots[index], sound, is_whole),
   )
+  prove every index, slots in open_slots {
+    slots.size == grammar.shapes[index].slots.size
+      and slots[0] == is_whole
+      and every slot in 1..slots.size { slots[slot] == @takes(grammar, index, slot - 1, sound) }
+  }
+
   if not is_whole and not open_slots.any(slots => slots.has(true)) { return none }
 
   armed_bans = grammar.bans.map(ban => ban.first.has(sound))
@@ -69,8 +90,12 @@ fn fills(shape: Shape, open: [Bool], slot: Size, sound: Sound) -> Bool {
 // The contexts that have been reached, each at the position of its state. The context none is the
 // dead end that every hopeless word goes to.
 type Reached { contexts: List<Context?>, states: Map<Context?, Size> }
+  claim every context, state in @states { state < @contexts.size and @contexts[state] == context }
 
 fn Reached.state_for(edit self, take context: Context?) -> Size {
+  claim result < @contexts.size and @contexts[result] == old context
+  claim @contexts == old @contexts or @contexts == old @contexts + [old context]
+
   if @states.get(context) is some(state) { return state }
   state = @contexts.size
   @states[context] = state
@@ -92,23 +117,69 @@ pub fn bytes_per_state(grammar: Grammar, sound_count: Size) -> Int {
 // Returns an automaton that accepts the legal words and the empty one, or none if that takes more
 // than `max_states` states.
 pub fn compile(grammar: Grammar, sound_count: Size, max_states: Size) -> Automaton? {
+  claim if result is some(automaton) {
+    automaton.sound_count == sound_count and is_compiled(automaton, grammar)
+  }
+
   var reached = Reached { contexts: [], states: Map() }, states = List<State>()
   _ = reached.state_for(start(grammar))
   while states.size < reached.contexts.size {
+    invariant states.size <= reached.contexts.size and are_well_formed(grammar, reached.contexts)
+    invariant every at, state in states {
+      is_state_of(grammar, reached.contexts, at, state, sound_count)
+    }
+
     decreases max_states - states.size
 
     if reached.contexts.size > max_states { return none }
 
-    context = copy reached.contexts[states.size]
-    var next = List<Size>()
-    for sound in 0..sound_count {
-      next.push(
-        reached.state_for(if context is some(live) { live.after(grammar, sound) } else { none })
-      )
+    spec known = reached.contexts
+    state = reached.explore(grammar, states.size, sound_count)
+    prove every at, earlier in states {
+      is_state_of(grammar, reached.contexts, at, earlier, sound_count)
+    } by {
+      stays_state_of(grammar, known, reached.contexts, at, earlier, sound_count)
     }
 
-    states.push(State { is_final: context is some(live) and live.is_whole, next })
+    states.push(state)
   }
 
-  Automaton { sound_count, states }
+  automaton = Automaton { sound_count, states }
+  prove every word: List<Sound> { agrees_on(automaton, grammar, word) } by {
+    accepts_legal_words(grammar, reached.contexts, automaton, word)
+  }
+
+  automaton
+}
+
+// Makes the state for the context at `at`, and adds any new contexts that it leads to.
+fn Reached.explore(edit self, grammar: Grammar, at: Size, sound_count: Size) -> State {
+  proved require at < @contexts.size and are_well_formed(grammar, @contexts)
+  claim (old @contexts).is_prefix_of(@contexts) and are_well_formed(grammar, @contexts)
+  claim is_state_of(grammar, @contexts, at, result, sound_count)
+
+  context = copy @contexts[at]
+  var next = List<Size>()
+  for sound in 0..sound_count {
+    invariant (old @contexts).is_prefix_of(@contexts) and are_well_formed(grammar, @contexts)
+    invariant next.size == sound
+    invariant every done, target in next {
+      target < @contexts.size and is_step(grammar, context, done, @contexts[target])
+    }
+
+    next.push(@state_for(if context is some(live) { live.after(grammar, sound) } else { none }))
+  }
+
+  State { is_final: context is some(live) and live.is_whole, next }
+}
+
+// Whether the automaton accepts the grammar's legal words, and no others but the empty one.
+pub spec fn is_compiled(automaton: Automaton, grammar: Grammar) -> Bool {
+  every word: List<Sound> { agrees_on(automaton, grammar, word) }
+}
+
+pub spec fn agrees_on(automaton: Automaton, grammar: Grammar, word: [Sound]) -> Bool {
+  word.size == 0
+    or not automaton.has_sounds(word)
+    or automaton.accepts(word) == grammar.is_legal(word)
 }
