@@ -3,6 +3,8 @@
 // two. So each list of sounds has one spelling, and no two share it.
 import ./grammar { Sound }
 
+part proofs/alphabet
+
 pub data Alphabet { spellings: List<Text>, separator: Ascii }
   where every sound, spelling in spellings {
     not spelling.is_empty()
@@ -15,10 +17,13 @@ pub data Unreadable { at: Size }
 
 pub fn Alphabet.spell(self, word: [Sound]) -> Text {
   require every sound in word { sound < @spellings.size }
+  claim result.bytes == @spelled(word)
 
   // This goes backward, since what follows a sound decides whether it needs a separator.
   var text = ""
-  for sound in reverse word {
+  for at, sound in reverse word {
+    invariant text.bytes == @spelled(word[at..])
+
     var longer = copy @spellings[sound]
     if @runs_on(sound, text) { longer.push(@separator) }
     longer.add(text)
@@ -30,8 +35,20 @@ pub fn Alphabet.spell(self, word: [Sound]) -> Text {
 
 // Refuses a separator that isn't needed, since two texts would otherwise share a number.
 pub fn Alphabet.read(self, text: [u8]) -> List<Sound> {
+  claim succeeds == (@parsed(text) is not none)
+  claim if succeeds { @parsed(text) is some(sounds) and result == sounds }
+
   var word = List<Sound>(), at: Size = 0
   while at < text.size {
+    invariant at <= text.size
+    invariant if @parsed(text[at..]) is some(rest) {
+      @parsed(text) is some(all) and all == word + rest
+    } else {
+      @parsed(text) is none
+    }
+
+    decreases text.size - at
+
     sound = @longest_sound(text[at..]) else fail Unreadable { at }
     word.push(sound)
     at += @spellings[sound].size
@@ -54,8 +71,12 @@ pub fn Alphabet.offset_after(self, text: [u8], sounds: [Sound]) -> Size {
 
 // Returns the longest sound that the text starts with.
 fn Alphabet.longest_sound(self, text: [u8]) -> Sound? {
+  claim result == @longest_among(@spellings.size, text)
+
   var longest: Sound? = none
   for sound, spelling in @spellings {
+    invariant longest == @longest_among(sound, text)
+
     if not text.starts_with(spelling) { continue }
     if longest is some(other) and @spellings[other].size >= spelling.size { continue }
     longest = sound
@@ -66,10 +87,67 @@ fn Alphabet.longest_sound(self, text: [u8]) -> Sound? {
 
 // Whether the sound would be read as a longer one, if `rest` came straight after it.
 fn Alphabet.runs_on(self, sound: Sound, rest: [u8]) -> Bool {
+  claim result == @needs_separator(sound, rest)
+
   own = @spellings[sound].bytes
   @spellings.any(
     other => other.size > own.size
       and other.bytes.starts_with(own)
       and rest.starts_with(other.bytes[own.size..])
   )
+}
+
+pub spec fn Alphabet.has_sounds(self, word: [Sound]) -> Bool {
+  every sound in word { sound < @spellings.size }
+}
+
+pub spec fn Alphabet.spelled(self, word: [Sound]) -> [u8] {
+  if word.size == 0 { return [] }
+  rest = @spelled(word[1..])
+  @letters(word[0]) + if @needs_separator(word[0], rest) { [@separator] + rest } else { rest }
+}
+
+// The sounds that a reader finds in the text, or none if it gets stuck.
+pub spec fn Alphabet.parsed(self, text: [u8]) -> [Sound]? {
+  decreases text.size
+
+  if text.size == 0 { return [] }
+  sound = try @longest_among(@spellings.size, text)
+  rest = text[@letters(sound).size..]
+  is_separated = rest.size > 0 and rest[0] == @separator and @needs_separator(sound, rest[1..])
+  [sound] + try @parsed(if is_separated { rest[1..] } else { rest })
+}
+
+spec fn Alphabet.letters(self, sound: Int) -> [u8] {
+  if 0 <= sound < @spellings.size { @spellings[sound].bytes } else { [] }
+}
+
+spec fn Alphabet.needs_separator(self, sound: Sound, rest: [u8]) -> Bool {
+  any other in 0..@spellings.size {
+    @letters(other).size > @letters(sound).size
+      and @letters(other).is_prefix_of(@letters(sound) + rest)
+  }
+}
+
+// The longest of the first `count` sounds that the text starts with.
+spec fn Alphabet.longest_among(self, count: Int, text: [u8]) -> Sound? {
+  require count <= @spellings.size
+  claim if result is some(sound) {
+    sound < count and @letters(sound).size > 0 and @letters(sound).is_prefix_of(text)
+  }
+
+  claim every other in 0..count {
+    if @letters(other).is_prefix_of(text) {
+      result is some(sound) and @letters(other).size <= @letters(sound).size
+    }
+  }
+
+  if count <= 0 { return none }
+  before = @longest_among(count - 1, text)
+  if not @letters(count - 1).is_prefix_of(text) { return before }
+  if before is some(sound) and @letters(sound).size >= @letters(count - 1).size {
+    before
+  } else {
+    count - 1
+  }
 }
