@@ -87,6 +87,7 @@ fn Alphabet.longest_sound(self, text: [u8]) -> Sound? {
 
 // Whether the sound would be read as a longer one, if `rest` came straight after it.
 fn Alphabet.runs_on(self, sound: Sound, rest: [u8]) -> Bool {
+  require sound < @spellings.size
   claim result == @needs_separator(sound, rest)
 
   own = @spellings[sound].bytes

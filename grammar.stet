@@ -254,6 +254,7 @@ pub spec fn Shape.is_filled_by(self, syllable: [Sound]) -> Bool {
 spec fn Grammar.is_division(self, division: Division?, word: [Sound], end: Int) -> Bool {
   found = division else return not @divides(word, end)
   @divides(word, end)
+    and found.syllables <= end
     and (end == 0
       or (@divides(word, found.last_start) and any shape in @shapes {
         shape.slots.size == end - found.last_start and shape.ends_at(word, end)

@@ -12,6 +12,8 @@ import ./definition
 import ./grammar { Breach, Grammar, Sound }
 import ./numbering { Numbering }
 
+part proofs/speakable
+
 pub type Definition = definition.Definition
 pub type SoundClass = definition.SoundClass
 pub type Neighbors = definition.Neighbors
@@ -26,6 +28,11 @@ pub type Language {
   grammar: Grammar,
   numbering: Numbering,
 }
+  claim @numbering.automaton.sound_count == @alphabet.spellings.size
+  claim compiler.is_compiled(@numbering.automaton, @grammar)
+  claim @numbering.max_sounds == @definition.max_sounds
+  claim @grammar.bans.size == @definition.forbidden.size
+  claim @grammar.harmonies.size == @definition.harmonies.size
 
 // No word has this number. The numbers run from 0 to `count` - 1.
 pub data OutOfRange { count: Nat }
@@ -70,6 +77,8 @@ Violation is Shown {
 // :too_large if it estimates that it would need more memory than `max_bytes`.
 pub fn Language.new(source: Definition, max_bytes: Size = default_max_bytes) -> Language
     fails DefinitionError {
+  claim if succeeds { result.definition == source }
+
   (alphabet, grammar) = definition.resolve(source, max_bytes)
   sound_count = alphabet.spellings.size
   state_bytes = compiler.bytes_per_state(grammar, sound_count)
@@ -86,22 +95,41 @@ pub fn Language.new(source: Definition, max_bytes: Size = default_max_bytes) -> 
 }
 
 // Returns how many legal words there are within the length limit.
-pub fn Language.count(self) -> Nat { @numbering.count() }
+pub fn Language.count(self) -> Nat {
+  claim result.value() == @word_count()
+
+  @numbering.count()
+}
 
 // Returns the word that has this number.
 pub fn Language.word(self, number: Nat) -> Text fails OutOfRange {
+  claim never panics
+  claim succeeds == (number.value() < @word_count())
+  claim if succeeds { @is_word(result) and @number_of(result) == number.value() }
+
   sounds = @numbering.word(number) else fail OutOfRange { count: @count() }
+  proof alphabet.reads_back(@alphabet, sounds)
+  prove compiler.agrees_on(@numbering.automaton, @grammar, sounds)
   @alphabet.spell(sounds)
 }
 
 // The same as `word`, for a number that isn't already a Nat.
 pub fn Language.word_for_u64(self, number: u64) -> Text fails OutOfRange {
+  claim succeeds == (number < @word_count())
+  claim if succeeds { @is_word(result) and @number_of(result) == number }
+
   @word(Nat.from_u64(number))
 }
 
 // Returns the word's number.
 pub fn Language.number(self, word: Str) -> Nat fails Violation {
+  // The exceptions only work out what to say about a word that's being refused.
+  claim never panics except [Language.misspelling, Language.describe, Alphabet.offset_after]
+  claim succeeds == @is_word(word)
+  claim if succeeds { result.value() == @number_of(word) }
+
   sounds = @read(word)
+  prove compiler.agrees_on(@numbering.automaton, @grammar, sounds)
   if @numbering.number(sounds) is some(number) { return number }
   @check_rules(word, sounds)
   panic("the automaton accepts every legal word")
@@ -109,6 +137,8 @@ pub fn Language.number(self, word: Str) -> Nat fails Violation {
 
 // Returns the rule that the word breaks, or none if it has a number.
 pub fn Language.violation(self, word: Str) -> Violation? {
+  claim (result is none) == @is_word(word)
+
   @check_rules(word, @read(word)) catch violation { return violation }
   none
 }
@@ -116,6 +146,15 @@ pub fn Language.violation(self, word: Str) -> Violation? {
 // Returns the word's syllables. If it divides in several ways, this gives the one with the fewest,
 // and among those the one whose later syllables are longest, as in pa.ta and not pat.a.
 pub fn Language.syllables(self, word: Str) -> List<Text> fails Violation {
+  claim succeeds == @is_word(word)
+  claim if succeeds {
+    @alphabet.parsed(word) is some(sounds) and any cut: List<List<Sound>> {
+      @grammar.is_breakdown(cut, sounds)
+        and cut.size == result.size
+        and every at, syllable in cut { result[at].bytes == @alphabet.spelled(syllable) }
+    }
+  }
+
   sounds = @read(word)
   @check_rules(word, sounds)
   syllables = @grammar.syllables(sounds) else panic("a legal word divides into syllables")
@@ -123,14 +162,24 @@ pub fn Language.syllables(self, word: Str) -> List<Text> fails Violation {
 }
 
 fn Language.read(self, word: Str) -> List<Sound> {
-  @alphabet.read(word) catch Unreadable { at } {
-    if word[at] == @alphabet.separator { fail Violation.needless_separator(at) }
-    (letter, _) = word.bytes.decode_char(at) else panic("a sound ends where a character does")
-    fail Violation.unknown_sound(at, letter)
+  claim succeeds == (@alphabet.parsed(word) is not none)
+  claim if succeeds {
+    @alphabet.parsed(word) is some(sounds) and result == sounds and @alphabet.has_sounds(result)
   }
+
+  proof alphabet.spells_back(@alphabet, word)
+  @alphabet.read(word) catch Unreadable { at } { fail @misspelling(word, at) }
+}
+
+fn Language.misspelling(self, word: Str, at: Size) -> Violation {
+  if word[at] == @alphabet.separator { return :needless_separator(at) }
+  (letter, _) = word.bytes.decode_char(at) else panic("a sound ends where a character does")
+  :unknown_sound(at, letter)
 }
 
 fn Language.check_rules(self, word: Str, sounds: [Sound]) {
+  claim succeeds == (@grammar.is_legal(sounds) and sounds.size <= @definition.max_sounds)
+
   if @grammar.breach(sounds) is some(breach) { fail @describe(breach, word, sounds) }
   if sounds.size > @numbering.max_sounds {
     fail Violation.too_long(sounds.size, @numbering.max_sounds)
@@ -158,4 +207,19 @@ fn Language.describe(self, breach: Breach, word: Str, sounds: [Sound]) -> Violat
       @definition.harmonies[rule].name,
     )
   }
+}
+
+// Whether the text spells a legal word that's within the length limit.
+pub spec fn Language.is_word(self, text: [u8]) -> Bool {
+  @alphabet.parsed(text) is some(sounds)
+    and @grammar.is_legal(sounds)
+    and sounds.size <= @definition.max_sounds
+}
+
+pub spec fn Language.number_of(self, text: [u8]) -> Int {
+  numbering.position(@numbering.automaton, @alphabet.parsed(text) else [])
+}
+
+pub spec fn Language.word_count(self) -> Int {
+  numbering.words_up_to(@numbering.automaton, @definition.max_sounds)
 }

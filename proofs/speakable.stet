@@ -1,0 +1,39 @@
+// Carries the facts about numbering and spelling over to a Language's texts.
+part of speakable
+
+// Spelling loses no word: any sounds that keep the rules are spelled as a text that has a number.
+pub proof fn legal_sounds_are_a_word(language: Language, sounds: [Sound]) {
+  require language.alphabet.has_sounds(sounds)
+  require language.grammar.is_legal(sounds) and sounds.size <= language.definition.max_sounds
+  claim language.is_word(language.alphabet.spelled(sounds))
+
+  alphabet.reads_back(language.alphabet, sounds)
+}
+
+pub proof fn number_is_in_range(language: Language, word: [u8]) {
+  require language.is_word(word)
+  claim 0 <= language.number_of(word) < language.word_count()
+
+  alphabet.spells_back(language.alphabet, word)
+  if language.alphabet.parsed(word) is some(sounds) {
+    prove compiler.agrees_on(language.numbering.automaton, language.grammar, sounds)
+    numbering.position_is_in_range(
+      language.numbering.automaton, sounds, language.definition.max_sounds,
+    )
+  }
+}
+
+pub proof fn numbers_are_distinct(language: Language, a: [u8], b: [u8]) {
+  require language.is_word(a) and language.is_word(b)
+  claim if language.number_of(a) == language.number_of(b) { a == b }
+
+  alphabet.spells_back(language.alphabet, a)
+  alphabet.spells_back(language.alphabet, b)
+  if language.number_of(a) == language.number_of(b)
+      and language.alphabet.parsed(a) is some(first)
+      and language.alphabet.parsed(b) is some(second) {
+    prove compiler.agrees_on(language.numbering.automaton, language.grammar, first)
+    prove compiler.agrees_on(language.numbering.automaton, language.grammar, second)
+    numbering.positions_are_distinct(language.numbering.automaton, first, second)
+  }
+}
