@@ -21,9 +21,7 @@ pub fn Alphabet.spell(self, word: [Sound]) -> Text {
 
   // This goes backward, since what follows a sound decides whether it needs a separator.
   var text = ""
-  for at, sound in reverse word {
-    invariant text.bytes == @spelled(word[at..])
-
+  for sound in reverse word {
     var longer = copy @spellings[sound]
     if @runs_on(sound, text) { longer.push(@separator) }
     longer.add(text)
@@ -40,7 +38,6 @@ pub fn Alphabet.read(self, text: [u8]) -> List<Sound> {
 
   var word = List<Sound>(), at: Size = 0
   while at < text.size {
-    invariant at <= text.size
     invariant if @parsed(text[at..]) is some(rest) {
       @parsed(text) is some(all) and all == word + rest
     } else {

@@ -124,7 +124,8 @@ pub fn compile(grammar: Grammar, sound_count: Size, max_states: Size) -> Automat
   var reached = Reached { contexts: [], states: Map() }, states = List<State>()
   _ = reached.state_for(start(grammar))
   while states.size < reached.contexts.size {
-    invariant states.size <= reached.contexts.size and are_well_formed(grammar, reached.contexts)
+    // Each finished state has a true step for every sound. The contexts after those are still to
+    // do.
     invariant every at, state in states {
       is_state_of(grammar, reached.contexts, at, state, sound_count)
     }
@@ -133,13 +134,7 @@ pub fn compile(grammar: Grammar, sound_count: Size, max_states: Size) -> Automat
 
     if reached.contexts.size > max_states { return none }
 
-    spec known = reached.contexts
     state = reached.explore(grammar, states.size, sound_count)
-    prove every at, earlier in states {
-      is_state_of(grammar, reached.contexts, at, earlier, sound_count)
-    } by {
-      stays_state_of(grammar, known, reached.contexts, at, earlier, sound_count)
-    }
 
     states.push(state)
   }
@@ -161,11 +156,7 @@ fn Reached.explore(edit self, grammar: Grammar, at: Size, sound_count: Size) -> 
   context = copy @contexts[at]
   var next = List<Size>()
   for sound in 0..sound_count {
-    invariant (old @contexts).is_prefix_of(@contexts) and are_well_formed(grammar, @contexts)
     invariant next.size == sound
-    invariant every done, target in next {
-      target < @contexts.size and is_step(grammar, context, done, @contexts[target])
-    }
 
     next.push(@state_for(if context is some(live) { live.after(grammar, sound) } else { none }))
   }

@@ -54,8 +54,6 @@ pub fn Grammar.breach(self, word: [Sound]) -> Breach? {
   }
 
   for rule, harmony in @harmonies {
-    invariant every earlier in 0..rule { @harmonies[earlier].is_kept(word, word.size) }
-
     at = harmony.longest_agreeing(word)
     if at < word.size { return :harmony(rule, at) }
   }
@@ -71,7 +69,6 @@ fn Harmony.longest_agreeing(self, word: [Sound]) -> Size {
   }
 
   var longest: Size = 0
-  prove @group_admits(0, word, 0)
   for group in 0..@groups.size {
     invariant longest <= word.size and @is_kept(word, longest)
     invariant every earlier in 0..group {
@@ -79,8 +76,6 @@ fn Harmony.longest_agreeing(self, word: [Sound]) -> Size {
     }
 
     agreeing = word.find_where(sound => not @allows(group, sound)) else word.size
-    prove @group_admits(group, word, agreeing)
-    prove if agreeing < word.size { not @admits(group, word[agreeing]) }
     longest = max(longest, agreeing)
   }
 
@@ -96,12 +91,7 @@ fn Grammar.divisions(self, word: [Sound]) -> List<Division?> {
   claim every end, division in result { @is_division(division, word, end) }
 
   var best: List<Division?> = [Division { syllables: 0, last_start: 0 }]
-  for end in 1..word.size + 1 {
-    invariant best.size == end
-    invariant every done, division in best { @is_division(division, word, done) }
-
-    best.push(@best_division(word, end, best))
-  }
+  for end in 1..word.size + 1 { best.push(@best_division(word, end, best)) }
 
   best
 }
@@ -114,7 +104,6 @@ fn Grammar.best_division(self, word: [Sound], end: Size, shorter: [Division?]) -
 
   var best: Division? = none
   for index, shape in @shapes {
-    invariant if best is not none { @divides(word, end) and @is_division(best, word, end) }
     invariant if best is none {
       every earlier in @shapes[..index] {
         not (earlier.ends_at(word, end) and @divides(word, end - earlier.slots.size))
@@ -165,8 +154,6 @@ pub fn Grammar.syllables(self, word: [Sound]) -> List<List<Sound>>? {
 
     start = (try divisions[end]).last_start
     syllable = copy word[start..end]
-    prove any shape in @shapes { shape.is_filled_by(syllable) }
-    prove word[start..] == syllable + word[end..]
     syllables.insert(0, syllable)
     end = start
   }

@@ -34,8 +34,6 @@ pub fn Numbering.new(take automaton: Automaton, max_sounds: Size) -> Numbering {
   var totals: List<Nat> = [Nat.zero()]
   for length in 0..max_sounds {
     invariant counts.size == length + 1 and totals.size == length + 1
-    invariant every done, row in counts { are_counts(row, automaton, done) }
-    invariant every done, total in totals { total.value() == words_up_to(automaton, done) }
 
     var longer = List<Nat>()
     for state in 0..automaton.states.size {
@@ -68,8 +66,6 @@ fn sum_before(
 
   var sum = Nat.zero()
   for earlier in 0..sound {
-    invariant sum.value() == endings_before(automaton, state, length, earlier)
-
     count = counts[length][automaton.states[state].next[earlier]]
     if not count.is_zero() { sum = sum.add(count) }
   }
@@ -93,7 +89,6 @@ pub fn Numbering.number(self, word: [Sound]) -> Nat? {
 
   var number = @totals[word.size - 1], state: Size = 0
   for at, sound in word {
-    invariant state < @automaton.states.size
     invariant @automaton.run(state, word[at..]) == @automaton.run(0, word)
     invariant number.value() + rank(@automaton, state, word[at..]) == position(@automaton, word)
 
@@ -116,6 +111,8 @@ pub fn Numbering.word(self, number: Nat) -> List<Sound>? {
   for at in 0..length {
     invariant word.size == at and @automaton.has_sounds(word)
     invariant state < @automaton.states.size and state == @automaton.run(0, word)
+
+    // The word is the offset-th of those that start with the sounds so far.
     invariant offset.value() < endings(@automaton, state, length - at)
     invariant words_up_to(@automaton, length - 1)
         + rank_of_start(@automaton, 0, word, length)

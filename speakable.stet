@@ -109,7 +109,6 @@ pub fn Language.word(self, number: Nat) -> Text fails OutOfRange {
 
   sounds = @numbering.word(number) else fail OutOfRange { count: @count() }
   proof alphabet.reads_back(@alphabet, sounds)
-  prove compiler.agrees_on(@numbering.automaton, @grammar, sounds)
   @alphabet.spell(sounds)
 }
 
@@ -129,7 +128,6 @@ pub fn Language.number(self, word: Str) -> Nat fails Violation {
   claim if succeeds { result.value() == @number_of(word) }
 
   sounds = @read(word)
-  prove compiler.agrees_on(@numbering.automaton, @grammar, sounds)
   if @numbering.number(sounds) is some(number) { return number }
   @check_rules(word, sounds)
   panic("the automaton accepts every legal word")

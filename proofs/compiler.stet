@@ -105,18 +105,6 @@ spec fn is_state_of(
     }
 }
 
-proof fn stays_state_of(
-  grammar: Grammar,
-  known: [Context?],
-  more: [Context?],
-  at: Int,
-  state: State,
-  sound_count: Int,
-) {
-  require known.is_prefix_of(more) and is_state_of(grammar, known, at, state, sound_count)
-  claim is_state_of(grammar, more, at, state, sound_count)
-}
-
 // What a context means, for the sounds of a word before `end`.
 
 // Whether whole syllables, and then the shape's slots before `slot`, make up the sounds.
@@ -195,24 +183,6 @@ proof fn groups_advance(grammar: Grammar, word: [Sound], end: Int) {
   }
 }
 
-proof fn stays_hopeless(grammar: Grammar, word: [Sound], end: Int) {
-  require 0 <= end < word.size and is_hopeless(grammar, word, end)
-  claim is_hopeless(grammar, word, end + 1)
-
-  shapes_advance(grammar, word, end)
-  groups_advance(grammar, word, end)
-}
-
-proof fn death_is_hopeless(grammar: Grammar, live: Context, word: [Sound], end: Int) {
-  require 0 <= end < word.size
-    and live.describes(grammar, word, end)
-    and live.dies(grammar, word[end])
-  claim is_hopeless(grammar, word, end + 1)
-
-  shapes_advance(grammar, word, end)
-  groups_advance(grammar, word, end)
-}
-
 proof fn next_describes(grammar: Grammar, live: Context, next: Context, word: [Sound], end: Int) {
   require 0 <= end < word.size
     and live.describes(grammar, word, end)
@@ -230,21 +200,8 @@ proof fn step_tracks(grammar: Grammar, context: Context?, next: Context?, word: 
   claim tracks(grammar, next, word, end + 1)
 
   if context is some(live) {
-    if next is some(after) {
-      next_describes(grammar, live, after, word, end)
-    } else {
-      death_is_hopeless(grammar, live, word, end)
-    }
-  } else {
-    stays_hopeless(grammar, word, end)
+    if next is some(after) { next_describes(grammar, live, after, word, end) }
   }
-}
-
-proof fn start_tracks(grammar: Grammar, first: Context, word: [Sound]) {
-  require first.is_start(grammar)
-  claim tracks(grammar, first, word, 0)
-
-  prove every harmony in grammar.harmonies { harmony.group_admits(0, word, 0) }
 }
 
 proof fn run_tracks(
@@ -265,8 +222,6 @@ proof fn run_tracks(
   claim word.size == 0
     or automaton.is_final(automaton.run(state, word[end..])) == grammar.is_legal(word)
   decreases word.size - end
-
-  prove is_state_of(grammar, contexts, state, automaton.states[state], automaton.sound_count)
 
   if end < word.size {
     next = automaton.step(state, word[end])
@@ -289,7 +244,6 @@ proof fn accepts_legal_words(
   claim agrees_on(automaton, grammar, word)
 
   if automaton.has_sounds(word) and contexts[0] is some(first) {
-    start_tracks(grammar, first, word)
     run_tracks(grammar, contexts, automaton, 0, word, 0)
   }
 }

@@ -8,9 +8,6 @@ pub proof fn positions_are_distinct(automaton: Automaton, a: [Sound], b: [Sound]
 
   rank_is_in_range(automaton, 0, a)
   rank_is_in_range(automaton, 0, b)
-  totals_grow(automaton, a.size - 1)
-  totals_grow(automaton, b.size - 1)
-  prove a.size == b.size
   ranks_are_distinct(automaton, 0, a, b)
 }
 
@@ -19,7 +16,6 @@ pub proof fn position_is_in_range(automaton: Automaton, word: [Sound], max_sound
   claim 0 <= position(automaton, word) < words_up_to(automaton, max_sounds)
 
   rank_is_in_range(automaton, 0, word)
-  totals_grow(automaton, max_sounds)
 }
 
 proof fn totals_grow(automaton: Automaton, length: Int) {
@@ -75,7 +71,6 @@ proof fn ranks_are_distinct(automaton: Automaton, state: Int, a: [Sound], b: [So
       blocks_are_in_order(automaton, state, a.size - 1, b[0], a[0])
     }
 
-    prove a[0] == b[0]
     ranks_are_distinct(automaton, automaton.step(state, a[0]), a[1..], b[1..])
   }
 }
@@ -108,7 +103,6 @@ proof fn one_more_sound(
       + endings_before(automaton, automaton.run(state, start), length - start.size - 1, sound)
 
   if start.size > 0 {
-    prove (start + [sound])[1..] == start[1..] + [sound]
     one_more_sound(automaton, automaton.step(state, start[0]), start[1..], sound, length - 1)
   }
 }

@@ -16,7 +16,6 @@ pub proof fn number_is_in_range(language: Language, word: [u8]) {
 
   alphabet.spells_back(language.alphabet, word)
   if language.alphabet.parsed(word) is some(sounds) {
-    prove compiler.agrees_on(language.numbering.automaton, language.grammar, sounds)
     numbering.position_is_in_range(
       language.numbering.automaton, sounds, language.definition.max_sounds,
     )
