@@ -109,6 +109,8 @@ test "an illegal word has no number and no breakdown" {
 fn message_for(word: Str) -> Text? { violation_of(word).map(violation => "{violation}") }
 
 test message_for {
+  ""        => "a word needs at least one sound"
+  "ka'ka"   => "a separator only goes between sounds that would be read as another"
   "kax"     => `no sound can be read at "x"`
   "kask"    => `no syllable shape fits at "k"`
   "kai"     => `"i" can't follow "a", since V + V is forbidden`
@@ -123,4 +125,43 @@ test "any text either has a number or breaks a rule" (text: Text) {
   } else {
     expect language.number(text) fails _
   }
+}
+
+test "with another separator, an apostrophe can be a sound" {
+  language = Language(Definition {
+    classes: [class('C', "k ' k'")],
+    shapes: ["C"],
+    max_sounds: 2,
+    separator: '.',
+  })
+
+  expect all_words(language) == "k ' k' kk k.' kk' 'k '' 'k' k'k k'' k'k'"
+  expect language.number("k.'") == nat(4) and language.number("k'") == nat(2)
+}
+
+test "harmony groups that overlap in every way are refused before they fill memory" {
+  vowels = List.filled_by(40, at => "v{at}x")
+  groups = vowels.map(left_out => vowels.filter(vowel => vowel != left_out))
+  source = Definition {
+    classes: [SoundClass { name: 'V', sounds: vowels }],
+    shapes: ["V"],
+    harmonies: [HarmonyRule { name: "all but one", groups }],
+    max_sounds: 40,
+  }
+
+  expect Language(source, 1 << 20) fails :too_large(1_048_576)
+}
+
+fn refusal_of(source: Definition) -> Text {
+  _ = Language(source, 1 << 20) catch e { return "{e}" }
+  "accepted"
+}
+
+test "a refused definition says what to mend" {
+  expect refusal_of(tiny(["CW"], 4)) == `"W" in the shape "CW" isn't a class`
+  expect refusal_of(tiny(["(CV"], 4)) == `the parentheses in the shape "(CV" don't pair up`
+  expect refusal_of(tiny(["CV"], 1_000_000))
+    == "the language needs more memory than max_bytes, which is 1048576"
+  expect refusal_of(Definition { ..tiny(["CV"], 4), classes: [class('C', "t'")] })
+    == `the sound "t'" has the separator in it, so set another separator`
 }
