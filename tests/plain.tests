@@ -1,0 +1,144 @@
+// A slow model of a language, written from SPEC.md and README.md. It tries every way to cut a word,
+// and calls none of the package's code.
+import speakable { Definition, HarmonyRule, Neighbors, Violation }
+
+pub type Word = List<Text>
+
+// The sounds, in alphabetical order.
+pub fn sounds_of(definition: Definition) -> List<Text> {
+  var sounds = List<Text>()
+  for class in definition.classes {
+    for sound in class.sounds { sounds.push_unique(sound) }
+  }
+
+  sounds
+}
+
+fn is_named(definition: Definition, name: Str, sound: Str) -> Bool {
+  name == sound
+    or definition.classes.any(class => "{class.name}" == name and class.sounds.has(sound))
+}
+
+// The position of the parenthesis that closes the one that the shape starts with.
+fn closing(shape: [Char]) -> Int {
+  var depth = 0
+  for at, c in shape {
+    if c == '(' { depth += 1 }
+    if c == ')' { depth -= 1 }
+    if depth == 0 { return at }
+  }
+
+  panic("a test's parentheses pair up")
+}
+
+fn matches(definition: Definition, shape: [Char], sounds: [Text]) -> Bool {
+  if shape.is_empty() { return sounds.is_empty() }
+  if shape[0] == '(' {
+    end = closing(shape)
+    return matches(definition, shape[end + 1..], sounds)
+      or matches(definition, copy shape[1..end] + shape[end + 1..], sounds)
+  }
+
+  sounds.size > 0
+    and is_named(definition, "{shape[0]}", sounds[0])
+    and matches(definition, shape[1..], sounds[1..])
+}
+
+fn divisions(definition: Definition, sounds: [Text]) -> List<List<Word>> {
+  var found = List<List<Word>>()
+  if sounds.is_empty() { found.push([]) }
+  for cut in 1..=sounds.size {
+    syllable = sounds[..cut]
+    if not definition.shapes.any(shape => matches(definition, shape.char_list(), syllable)) {
+      continue
+    }
+
+    for rest in divisions(definition, sounds[cut..]) { found.push([copy syllable] + rest) }
+  }
+
+  found
+}
+
+fn breaks(definition: Definition, pair: Neighbors, first: Str, second: Str) -> Bool {
+  is_named(definition, pair.first, first) and is_named(definition, pair.second, second)
+}
+
+fn keeps_neighbors(definition: Definition, sounds: [Text]) -> Bool {
+  every at in 1..sounds.size {
+    not definition.forbidden.any(pair => breaks(definition, pair, sounds[at - 1], sounds[at]))
+  }
+}
+
+fn is_in(definition: Definition, group: [Text], sound: Str) -> Bool {
+  group.any(name => is_named(definition, name, sound))
+}
+
+fn agrees(definition: Definition, rule: HarmonyRule, sounds: [Text]) -> Bool {
+  vowels = sounds.filter(sound => rule.groups.any(group => is_in(definition, group, sound)))
+  rule.groups.any(group => vowels.all(vowel => is_in(definition, group, vowel)))
+}
+
+// This leaves out the length limit.
+pub fn is_legal(definition: Definition, sounds: [Text]) -> Bool {
+  sounds.size > 0
+    and keeps_neighbors(definition, sounds)
+    and definition.harmonies.all(rule => agrees(definition, rule, sounds))
+    and divisions(definition, sounds).size > 0
+}
+
+fn longest_sound(definition: Definition, text: Str) -> Text? {
+  sounds_of(definition).filter(sound => text.starts_with(sound)).max_by(sound => sound.size)
+}
+
+// A separator follows each sound that a reader would otherwise take for a longer one.
+pub fn spelled(definition: Definition, sounds: [Text]) -> Text {
+  if sounds.is_empty() { return "" }
+  rest = spelled(definition, sounds[1..])
+  joined = "{sounds[0]}{rest}"
+  if longest_sound(definition, joined) == sounds[0] { return joined }
+  "{sounds[0]}{definition.separator}{rest}"
+}
+
+// Whether the word really breaks that rule, in that place, and none that's reported ahead of it.
+pub fn is_true(violation: Violation, definition: Definition, sounds: [Text]) -> Bool {
+  text = spelled(definition, sounds)
+  var position = Map<Int, Int>()
+  for at in 0..sounds.size {
+    position[text.size - spelled(definition, sounds[at..]).size] = at
+  }
+
+  match violation {
+    :shape(offset, rest) => position.get(offset) is some(at)
+      and rest == text[offset..]
+      and divisions(definition, sounds[..at]).size > 0
+      and every end in at + 1..sounds.size + 1 { divisions(definition, sounds[..end]).is_empty() }
+    :neighbors(offset, first, second, rule) => position.get(offset) is some(at)
+      and sounds[at - 1] == first
+      and sounds[at] == second
+      and definition.forbidden.has(rule)
+      and breaks(definition, rule, first, second)
+      and divisions(definition, sounds).size > 0
+    :harmony(offset, sound, name) => position.get(offset) is some(at)
+      and sounds[at] == sound
+      and definition.harmonies.any(
+        rule => rule.name == name
+          and agrees(definition, rule, sounds[..at])
+          and not agrees(definition, rule, sounds[..at + 1])
+      )
+      and divisions(definition, sounds).size > 0
+      and keeps_neighbors(definition, sounds)
+    :too_long(size, limit) => size == sounds.size
+      and limit == definition.max_sounds
+      and size > limit
+      and is_legal(definition, sounds)
+    :empty | :unknown_sound(_, _) | :needless_separator(_) => false
+  }
+}
+
+pub fn preferred_breakdown(definition: Definition, sounds: [Text]) -> List<Text> {
+  best = divisions(definition, sounds)
+      .min_by(choice => (choice.size, choice.reversed().map(syllable => -syllable.size)))
+    else panic("a legal word divides")
+
+  best.map(syllable => spelled(definition, syllable))
+}
