@@ -165,3 +165,33 @@ test "it agrees on nested optional parts and rules about classes, however spelli
     separator: '-',
   })
 }
+
+test "every short text is a word's spelling, or is refused at a place where it can't be read" {
+  sounds = each(Script.all).sounds.map(sound => copy sound)
+  definition = Definition {
+    classes: [SoundClass { name: 'C', sounds }],
+    shapes: ["C"],
+    max_sounds: 5,
+  }
+
+  language = Language(definition)
+  var keys = ["'", "é"].map(key => copy key)
+  for c in sounds.join("").chars { keys.push_unique("{c}") }
+
+  for length in 1..=5 {
+    for typed in every_word(keys, length) {
+      text = typed.join("")
+      violation = language.violation(text)
+      expect (violation is none) == (plain.read(definition, text) is not none)
+      match violation {
+        none => {}
+        some(:needless_separator(at)) => expect text[at..].starts_with("'")
+        some(:unknown_sound(at, letter)) => {
+          expect letter != '\'' and text[at..].starts_with("{letter}")
+          expect not sounds.any(sound => text[at..].starts_with(sound))
+        }
+        some(other) => panic("{text} is refused with: {other}")
+      }
+    }
+  }
+}

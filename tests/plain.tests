@@ -20,7 +20,7 @@ fn is_named(definition: Definition, name: Str, sound: Str) -> Bool {
 }
 
 // The position of the parenthesis that closes the one that the shape starts with.
-fn closing(shape: [Char]) -> Int {
+pub fn closing(shape: [Char]) -> Int {
   var depth = 0
   for at, c in shape {
     if c == '(' { depth += 1 }
@@ -97,6 +97,18 @@ pub fn spelled(definition: Definition, sounds: [Text]) -> Text {
   joined = "{sounds[0]}{rest}"
   if longest_sound(definition, joined) == sounds[0] { return joined }
   "{sounds[0]}{definition.separator}{rest}"
+}
+
+// The sounds that have this spelling, if any do.
+pub fn read(definition: Definition, text: Str) -> Word? {
+  var sounds = List<Text>(), rest = text
+  while not rest.is_empty() {
+    sound = try longest_sound(definition, rest)
+    rest = rest[sound.size..].trim_prefix("{definition.separator}")
+    sounds.push(sound)
+  }
+
+  if spelled(definition, sounds) == text { sounds } else { none }
 }
 
 // Whether the word really breaks that rule, in that place, and none that's reported ahead of it.
