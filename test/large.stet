@@ -6,6 +6,32 @@ import speakable { Definition, HarmonyRule, Language, Neighbors, SoundClass }
 const consonants = "p b t d k g f v th dh s z sh zh h ch j m n ng l r w y"
 const vowels = "a e i o u aa ee ii oo uu ai au oi ei ou ä ö ü"
 
+// slow/large_reference.py works these out without the package. If one changes, so have the codes
+// that people were given.
+const count =
+  "418535424506639404779198051471336520792832264516405102434087722071159505584416303506062037970794"
+
+const pinned_words = [
+  ("0", "a"),
+  ("18", "pa"),
+  ("2027", "biai"),
+  ("1000000", "oonoig"),
+  ("1000000000", "oookoioop"),
+  ("4294967296", "dauzuuohv"),
+  ("1000000000000000", "uujouongjaidheeei"),
+  ("18446744073709551616", "wauvkaaaoiaeioutouau"),
+  ("1000000000000000000000000000000", "ouraifdchoiuwthjusz'haiuubouf"),
+  ("340282366920938463463374607431768211456", "noozeechoigdodhchuueitchbwaathkouaishjoop"),
+  (
+    "115792089237316195423570985008687907853269984665640564039457584007913129639936",
+    "saaaagailiishainrseeuuuuzhshyeiiiaidfvoopshdoukaudhraathoaizheichaalfaubchvudhdaah",
+  ),
+  (
+    "418535424506639404779198051471336520792832264516405102434087722071159505584416303506062037970793",
+    "üüüüüüüüüüüüüüüüüüüüüüüüüüüüüüüüüüüüüüüüüüüüüüüüüüüüüüüüüüüüüüüü",
+  ),
+]
+
 fn list(sounds: Str) -> List<Text> { sounds.words().map(sound => copy sound) }
 
 fn definition() -> Definition {
@@ -34,6 +60,15 @@ fn definition() -> Definition {
   }
 }
 
+fn check_pins(language: Language) {
+  if "{language.count()}" != count { panic("the count is {language.count()}") }
+  for (digits, word) in pinned_words {
+    number = Nat.parse_decimal(digits) else panic("a pinned number is decimal")
+    if language.word(number) != word { panic("word {number} is {language.word(number)}") }
+    if language.number(word) != number { panic("{word} has the number {language.number(word)}") }
+  }
+}
+
 fn main() {
   start = Clock.monotonic()
   language = Language(definition())
@@ -50,6 +85,8 @@ fn main() {
 
   each_took = (Clock.monotonic() - compiled) / rounds
   Console.print("compiled in {compiled - start}, and each round took {each_took}")
+
+  check_pins(language)
 
   // Text from outside may be far longer than any word.
   if language.violation("ta".repeat(500_000)) != :too_long(1_000_000, 64) {
