@@ -1,7 +1,9 @@
 // A language as its inventor writes it, and the step that turns its names into numbered sounds.
 import ./alphabet { Alphabet }
 import ./grammar { Ban, Grammar, Harmony, Shape, Sound }
-import ./pattern
+import ./pattern { Form }
+
+part meaning, proofs/definition
 
 pub data Definition {
   // The order in which sounds first appear here is the language's alphabetical order.
@@ -61,19 +63,29 @@ DefinitionError is Shown {
 }
 
 // The sounds that each name stands for.
-type Names { sounds: Map<Text, Sound>, classes: Map<Text, Set<Sound>> }
+type Names {
+  sounds: Map<Text, Sound>,
+  classes: Map<Text, Set<Sound>>,
+  source: ProofOnly<List<SoundClass>>,
+}
+  claim numbers(@sounds, alphabet_of(@source))
+  claim lists_classes(@classes, @source, alphabet_of(@source))
+  claim every class in @source { not is_sound(@source, "{class.name}") }
 
 // The grammar's bans and harmonies are in the order of the definition's.
 pub fn resolve(definition: Definition, max_bytes: Size) -> (Alphabet, Grammar) {
+  claim if succeeds {
+    result.0.spellings == alphabet_of(definition.classes)
+      and Int(result.0.separator) == Int(definition.separator)
+      and definition.resolves_to(result.1)
+  }
+
   separator = ascii_punctuation(definition.separator)
     else fail DefinitionError.bad_separator(definition.separator)
   names = Names(definition.classes, separator)
   grammar = Grammar {
     shapes: names.shapes(definition.shapes, max_bytes),
-    bans: definition.forbidden.map(pair => Ban {
-      first: names.find(pair.first),
-      second: names.find(pair.second),
-    }),
+    bans: definition.forbidden.map(pair => names.ban(pair)),
     harmonies: definition.harmonies.map(rule => names.harmony(rule)),
   }
 
@@ -85,22 +97,39 @@ fn ascii_punctuation(c: Char) -> Ascii? {
 }
 
 fn Names.new(classes: [SoundClass], separator: Ascii) -> Names {
-  var names = Names { sounds: Map(), classes: Map() }
-  for class in classes {
+  claim if succeeds { result.source == classes }
+
+  var names = Names { sounds: Map(), classes: Map(), source: proof_only(classes) }
+  spec var seen: [Text] = []
+  for done, class in classes {
+    invariant names.source == classes
+    invariant seen == classes[..done].flat_map(each => each.sounds)
+    invariant numbers(names.sounds, without_repeats(seen))
+    invariant lists_classes(names.classes, classes[..done], without_repeats(seen))
+
+    spec earlier = seen
     if names.classes.has("{class.name}") { fail DefinitionError.duplicate_class(class.name) }
 
     var members = Set<Sound>()
-    for spelling in class.sounds {
+    for at, spelling in class.sounds {
+      invariant seen == earlier + class.sounds[..at]
+      invariant numbers(names.sounds, without_repeats(seen))
+      invariant lists_classes(names.classes, classes[..done], without_repeats(seen))
+      invariant lists(members, class.sounds[..at], without_repeats(seen))
+
       check_spelling(spelling, separator)
       unused = names.sounds.size
       members.add(names.sounds.get_or_insert(spelling, unused))
+      spec seen = seen + [spelling]
     }
 
     names.classes["{class.name}"] = members
   }
 
   // A rule that used such a name could mean either.
-  for class in classes {
+  for done, class in classes {
+    invariant every earlier in classes[..done] { not is_sound(classes, "{earlier.name}") }
+
     if names.sounds.has("{class.name}") { fail DefinitionError.class_named_like_sound(class.name) }
   }
 
@@ -116,16 +145,23 @@ fn check_spelling(spelling: Str, separator: Ascii) {
   if spelling.has(separator) { fail DefinitionError.separator_in_sound(spelling) }
 }
 
-fn Names.find(self, name: Str) -> Set<Sound> {
+fn Names.find(self, name: Text) -> Set<Sound> {
+  claim if succeeds { is_set_of(@source, name, result) }
+
   if @sounds.get(name) is some(sound) { return Set.of([sound]) }
   @classes.get(name) else fail DefinitionError.unknown_name(name)
 }
 
 fn Names.shapes(self, written: [Text], max_bytes: Size) -> List<Shape> {
+  claim if succeeds { are_shapes_of(@source, written, result) }
+
   // This is an estimate, for a slot whose class has every sound.
   bytes_per_slot = 64 + 32 * @sounds.size
   var shapes = List<Shape>(), slots_left = max_bytes / bytes_per_slot
-  for shape in written {
+  for done, shape in written {
+    invariant keeps_forms(@source, written[..done], shapes)
+    invariant every made in shapes { is_written(@source, written, made) }
+
     forms = pattern.expand(shape, slots_left) catch e {
       match e {
         :unbalanced => fail DefinitionError.unbalanced_shape(shape)
@@ -134,11 +170,15 @@ fn Names.shapes(self, written: [Text], max_bytes: Size) -> List<Shape> {
     }
 
     if forms.is_empty() { fail DefinitionError.empty_shape(shape) }
-    for form in forms {
-      slots = form.map(
-        name => @classes.get("{name}") else fail DefinitionError.unknown_class(name, shape)
-      )
+    prove every form: Form { forms.has(form) == has_form(shape, form) }
+    for at, form in forms {
+      invariant keeps_forms(@source, written[..done], shapes)
+      invariant every made in shapes { is_written(@source, written, made) }
+      invariant every earlier in forms[..at] { is_kept(@source, earlier, shapes) }
+
+      slots = form.map(name => @slot(name, shape))
       shapes.push(Shape { slots })
+      prove has_form(shape, form) and is_shape_of(@source, form, shapes[shapes.size - 1])
       slots_left -= form.size
     }
   }
@@ -146,11 +186,36 @@ fn Names.shapes(self, written: [Text], max_bytes: Size) -> List<Shape> {
   shapes
 }
 
+fn Names.slot(self, name: Char, shape: Str) -> Set<Sound> {
+  claim if succeeds { is_slot_of(@source, name, result) }
+
+  prove every class in @source { ("{class.name}" == "{name}") == (class.name == name) } by {
+    names_differ(class.name, name)
+  }
+
+  @classes.get("{name}") else fail DefinitionError.unknown_class(name, shape)
+}
+
+fn Names.ban(self, pair: Neighbors) -> Ban {
+  claim if succeeds { is_ban_of(@source, pair, result) }
+
+  Ban { first: @find(pair.first), second: @find(pair.second) }
+}
+
 fn Names.harmony(self, rule: HarmonyRule) -> Harmony {
+  claim if succeeds { are_groups_of(@source, rule.groups, result.groups) }
+
   var groups = List<Set<Sound>>()
-  for names in rule.groups {
+  for done, names in rule.groups {
+    invariant are_groups_of(@source, rule.groups[..done], groups)
+
     var group = Set<Sound>()
-    for name in names { group.add_all(@find(name)) }
+    for at, name in names {
+      invariant is_group_of(@source, names[..at], group)
+
+      group.add_all(@find(name))
+    }
+
     groups.push(group)
   }
 
