@@ -99,6 +99,16 @@ pub spec fn Alphabet.has_sounds(self, word: [Sound]) -> Bool {
   every sound in word { sound < @spellings.size }
 }
 
+// Each sound's own spelling.
+pub spec fn Alphabet.named(self, word: [Sound]) -> [Text] {
+  claim result.size == word.size
+  claim every at, sound in word {
+    if sound < @spellings.size { result[at] == @spellings[sound] }
+  }
+
+  word.map(sound => @spellings.get(sound) else "")
+}
+
 pub spec fn Alphabet.spelled(self, word: [Sound]) -> [u8] {
   if word.size == 0 { return [] }
   rest = @spelled(word[1..])

@@ -2,6 +2,56 @@
 // calls none of the code. Here a word is a list of its sounds' spellings.
 part of definition
 
+// This leaves out the length limit.
+pub spec fn Definition.is_legal(self, word: [Text]) -> Bool {
+  word.size > 0 and @divides(word) and @keeps_neighbors(word) and @keeps_harmonies(word)
+}
+
+// Whether the sounds are a run of whole syllables.
+pub spec fn Definition.divides(self, sounds: [Text]) -> Bool {
+  decreases sounds.size
+
+  sounds.size == 0
+    or any cut in 0..sounds.size { @divides(sounds[..cut]) and @is_syllable(sounds[cut..]) }
+}
+
+pub spec fn Definition.is_syllable(self, sounds: [Text]) -> Bool {
+  any shape in @shapes {
+    any form: Form { has_form(shape, form) and @fills(form, sounds) }
+  }
+}
+
+spec fn Definition.fills(self, form: Form, sounds: [Text]) -> Bool {
+  sounds.size == form.size and every at, name in form { is_in_class(@classes, name, sounds[at]) }
+}
+
+pub spec fn Definition.keeps_neighbors(self, word: [Text]) -> Bool {
+  every at in 1..word.size {
+    every pair in @forbidden { not @is_pair(pair, word[at - 1], word[at]) }
+  }
+}
+
+pub spec fn Definition.is_pair(self, pair: Neighbors, first: Text, second: Text) -> Bool {
+  covers(@classes, pair.first, first) and covers(@classes, pair.second, second)
+}
+
+pub spec fn Definition.keeps_harmonies(self, word: [Text]) -> Bool {
+  every rule in @harmonies { @agrees(rule, word) }
+}
+
+// Whether one of the groups has all of the sounds that aren't neutral.
+pub spec fn Definition.agrees(self, rule: HarmonyRule, sounds: [Text]) -> Bool {
+  any group in rule.groups {
+    every sound in sounds {
+      is_in_group(@classes, group, sound) or @is_neutral(rule, sound)
+    }
+  }
+}
+
+spec fn Definition.is_neutral(self, rule: HarmonyRule, sound: Text) -> Bool {
+  every group in rule.groups { not is_in_group(@classes, group, sound) }
+}
+
 // Each sound once, in the order in which they first appear.
 pub spec fn alphabet_of(classes: [SoundClass]) -> [Text] {
   without_repeats(classes.flat_map(class => class.sounds))

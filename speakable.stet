@@ -38,6 +38,9 @@ pub type Language {
   grammar: Grammar,
   numbering: Numbering,
 }
+  claim @alphabet.spellings == definition.alphabet_of(@definition.classes)
+  claim Int(@alphabet.separator) == Int(@definition.separator)
+  claim @definition.resolves_to(@grammar)
   claim @numbering.automaton.sound_count == @alphabet.spellings.size
   claim compiler.is_compiled(@numbering.automaton, @grammar)
   claim @numbering.max_sounds == @definition.max_sounds
@@ -157,7 +160,7 @@ pub fn Language.syllables(self, word: Str) -> List<Text> fails Violation {
   claim succeeds == @is_word(word)
   claim if succeeds {
     @alphabet.parsed(word) is some(sounds) and any cut: List<List<Sound>> {
-      @grammar.is_breakdown(cut, sounds)
+      @is_breakdown(cut, sounds)
         and cut.size == result.size
         and every at, syllable in cut { result[at].bytes == @alphabet.spelled(syllable) }
     }
@@ -166,6 +169,7 @@ pub fn Language.syllables(self, word: Str) -> List<Text> fails Violation {
   sounds = @read(word)
   @check_rules(word, sounds)
   syllables = @grammar.syllables(sounds) else panic("a legal word divides into syllables")
+  proof same_breakdowns(self, syllables, sounds)
   syllables.map(syllable => @alphabet.spell(syllable))
 }
 
@@ -217,11 +221,25 @@ fn Language.describe(self, breach: Breach, word: Str, sounds: [Sound]) -> Violat
   }
 }
 
-// Whether the text spells a legal word that's within the length limit.
+// Whether the text spells a word that the definition allows, and that's within the length limit.
 pub spec fn Language.is_word(self, text: [u8]) -> Bool {
   @alphabet.parsed(text) is some(sounds)
-    and @grammar.is_legal(sounds)
+    and @is_legal(sounds)
     and sounds.size <= @definition.max_sounds
+}
+
+spec fn Language.is_legal(self, sounds: [Sound]) -> Bool {
+  claim if @alphabet.has_sounds(sounds) { result == @grammar.is_legal(sounds) } by {
+    definition.same_words(@definition, @grammar, sounds, @alphabet.named(sounds))
+  }
+
+  @definition.is_legal(@alphabet.named(sounds))
+}
+
+// Whether the cut has these sounds in order, and each of its parts has one of the shapes.
+spec fn Language.is_breakdown(self, cut: [List<Sound>], sounds: [Sound]) -> Bool {
+  cut.flat_map(syllable => syllable) == sounds
+    and every syllable in cut { @definition.is_syllable(@alphabet.named(syllable)) }
 }
 
 pub spec fn Language.number_of(self, text: [u8]) -> Int {

@@ -4,6 +4,8 @@ part of definition
 // What the code does, rule by rule.
 
 pub spec fn Definition.resolves_to(self, grammar: Grammar) -> Bool {
+  opaque
+
   are_shapes_of(@classes, @shapes, grammar.shapes)
     and grammar.bans.size == @forbidden.size
     and grammar.harmonies.size == @harmonies.size
@@ -94,4 +96,128 @@ proof fn names_differ(a: Char, b: Char) {
 
   utf8_one(Int(a))
   utf8_one(Int(b))
+}
+
+// What that means for words.
+
+// Whether `texts` are the spellings of `sounds`.
+pub spec fn Definition.spells(self, sounds: [Sound], texts: [Text]) -> Bool {
+  texts.size == sounds.size and every at, sound in sounds {
+    sound < alphabet_of(@classes).size and texts[at] == alphabet_of(@classes)[sound]
+  }
+}
+
+pub proof fn same_syllables(
+  definition: Definition,
+  grammar: Grammar,
+  sounds: [Sound],
+  texts: [Text],
+) {
+  require definition.resolves_to(grammar) and definition.spells(sounds, texts)
+  claim definition.is_syllable(texts) == any shape in grammar.shapes { shape.is_filled_by(sounds) }
+
+  prove are_shapes_of(definition.classes, definition.shapes, grammar.shapes)
+  prove every shape in grammar.shapes {
+    every form: Form {
+      if is_shape_of(definition.classes, form, shape) {
+        definition.fills(form, texts) == shape.is_filled_by(sounds)
+      }
+    }
+  }
+}
+
+pub proof fn same_divisions(
+  definition: Definition,
+  grammar: Grammar,
+  sounds: [Sound],
+  texts: [Text],
+  end: Int,
+) {
+  require definition.resolves_to(grammar) and definition.spells(sounds, texts)
+  require 0 <= end <= sounds.size
+  claim grammar.divides(sounds, end) == definition.divides(texts[..end])
+  decreases end
+
+  prove every cut in 0..end {
+    grammar.divides(sounds, cut) == definition.divides(texts[..end][..cut])
+  } by {
+    same_divisions(definition, grammar, sounds, texts, cut)
+    prove texts[..end][..cut] == texts[..cut]
+  }
+
+  prove every cut in 0..end {
+    definition.is_syllable(texts[..end][cut..]) == any shape in grammar.shapes {
+      shape.slots.size == end - cut and shape.ends_at(sounds, end)
+    }
+  } by {
+    same_syllables(definition, grammar, sounds[cut..end], texts[..end][cut..])
+  }
+
+  if grammar.shapes.first_where(
+    shape => shape.ends_at(sounds, end) and grammar.divides(sounds, end - shape.slots.size)
+  ) is some(last) {
+    start = end - last.slots.size
+    prove definition.divides(texts[..end][..start])
+      and definition.is_syllable(texts[..end][start..])
+  }
+}
+
+pub proof fn same_neighbors(
+  definition: Definition,
+  grammar: Grammar,
+  sounds: [Sound],
+  texts: [Text],
+) {
+  require definition.resolves_to(grammar) and definition.spells(sounds, texts)
+  claim grammar.bans.size == definition.forbidden.size
+  claim every rule, pair in definition.forbidden {
+    every at in 1..sounds.size {
+      grammar.bans[rule].is_broken_at(sounds, at)
+        == definition.is_pair(pair, texts[at - 1], texts[at])
+    }
+  }
+
+  claim grammar.keeps_bans(sounds, sounds.size) == definition.keeps_neighbors(texts)
+}
+
+pub proof fn same_harmony(
+  definition: Definition,
+  grammar: Grammar,
+  rule: Int,
+  sounds: [Sound],
+  texts: [Text],
+  end: Int,
+) {
+  require definition.resolves_to(grammar) and definition.spells(sounds, texts)
+  require 0 <= rule < definition.harmonies.size and 0 <= end <= sounds.size
+  claim grammar.harmonies.size == definition.harmonies.size
+  claim grammar.harmonies[rule].is_kept(sounds, end)
+    == definition.agrees(definition.harmonies[rule], texts[..end])
+
+  written = definition.harmonies[rule]
+  harmony = grammar.harmonies[rule]
+  prove are_groups_of(definition.classes, written.groups, harmony.groups)
+  prove every group, names in written.groups {
+    every at in 0..end {
+      harmony.admits(group, sounds[at])
+        == (is_in_group(definition.classes, names, texts[at])
+          or definition.is_neutral(written, texts[at]))
+    }
+  }
+}
+
+pub proof fn same_words(definition: Definition, grammar: Grammar, sounds: [Sound], texts: [Text]) {
+  require definition.resolves_to(grammar) and definition.spells(sounds, texts)
+  claim grammar.is_legal(sounds) == definition.is_legal(texts)
+
+  prove texts[..sounds.size] == texts
+
+  same_divisions(definition, grammar, sounds, texts, sounds.size)
+  same_neighbors(definition, grammar, sounds, texts)
+  prove grammar.harmonies.size == definition.harmonies.size
+  prove every rule, written in definition.harmonies {
+    grammar.harmonies[rule].is_kept(sounds, sounds.size) == definition.agrees(written, texts)
+  } by {
+    same_harmony(definition, grammar, rule, sounds, texts, sounds.size)
+  }
 }

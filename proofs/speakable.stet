@@ -4,7 +4,7 @@ part of speakable
 // Spelling loses no word: any sounds that keep the rules are spelled as a text that has a number.
 pub proof fn legal_sounds_are_a_word(language: Language, sounds: [Sound]) {
   require language.alphabet.has_sounds(sounds)
-  require language.grammar.is_legal(sounds) and sounds.size <= language.definition.max_sounds
+  require language.is_legal(sounds) and sounds.size <= language.definition.max_sounds
   claim language.is_word(language.alphabet.spelled(sounds))
 
   alphabet.reads_back(language.alphabet, sounds)
@@ -34,5 +34,24 @@ pub proof fn numbers_are_distinct(language: Language, a: [u8], b: [u8]) {
     prove compiler.agrees_on(language.numbering.automaton, language.grammar, first)
     prove compiler.agrees_on(language.numbering.automaton, language.grammar, second)
     numbering.positions_are_distinct(language.numbering.automaton, first, second)
+  }
+}
+
+proof fn same_breakdowns(language: Language, cut: [List<Sound>], sounds: [Sound]) {
+  require language.alphabet.has_sounds(sounds)
+  claim language.is_breakdown(cut, sounds) == language.grammar.is_breakdown(cut, sounds)
+
+  if cut.flat_map(syllable => syllable) == sounds {
+    prove every syllable in cut {
+      language.definition.is_syllable(language.alphabet.named(syllable))
+        == any shape in language.grammar.shapes { shape.is_filled_by(syllable) }
+    } by {
+      definition.same_syllables(
+        language.definition,
+        language.grammar,
+        syllable,
+        language.alphabet.named(syllable),
+      )
+    }
   }
 }
