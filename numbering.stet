@@ -155,6 +155,12 @@ pub spec fn Numbering.has(self, word: [Sound]) -> Bool {
   1 <= word.size <= @max_sounds and @automaton.accepts(word)
 }
 
+// Shorter words come first, and then the first sound that differs decides.
+pub spec fn comes_before(a: [Sound], b: [Sound]) -> Bool {
+  if a.size != b.size { return a.size < b.size }
+  a.size > 0 and if a[0] == b[0] { comes_before(a[1..], b[1..]) } else { a[0] < b[0] }
+}
+
 // A word's number. It doesn't depend on the length limit.
 pub spec fn position(automaton: Automaton, word: [Sound]) -> Int {
   words_up_to(automaton, word.size - 1) + rank(automaton, 0, word)

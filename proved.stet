@@ -34,3 +34,11 @@ pub fn produces_a_violation(language: Language, number: Nat) -> Bool {
 
   language.violation(language.word(number)) is not none
 }
+
+pub fn has_smaller_number(language: Language, a: Str, b: Str) -> Bool {
+  claim if succeeds { result == language.comes_before(a, b) }
+
+  is_smaller = language.number(a).compare(language.number(b)) < 0
+  proof speakable.numbers_are_in_order(language, a, b)
+  is_smaller
+}

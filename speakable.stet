@@ -249,3 +249,8 @@ pub spec fn Language.number_of(self, text: [u8]) -> Int {
 pub spec fn Language.word_count(self) -> Int {
   numbering.words_up_to(@numbering.automaton, @definition.max_sounds)
 }
+
+// Whether `a` has fewer sounds than `b`, or as many and is first in the definition's alphabet.
+pub spec fn Language.comes_before(self, a: [u8], b: [u8]) -> Bool {
+  numbering.comes_before(@alphabet.parsed(a) else [], @alphabet.parsed(b) else [])
+}

@@ -11,6 +11,17 @@ pub proof fn positions_are_distinct(automaton: Automaton, a: [Sound], b: [Sound]
   ranks_are_distinct(automaton, 0, a, b)
 }
 
+pub proof fn positions_are_in_order(automaton: Automaton, a: [Sound], b: [Sound]) {
+  require a.size > 0 and b.size > 0 and automaton.accepts(a) and automaton.accepts(b)
+  claim (position(automaton, a) < position(automaton, b)) == comes_before(a, b)
+
+  rank_is_in_range(automaton, 0, a)
+  rank_is_in_range(automaton, 0, b)
+  totals_grow(automaton, a.size - 1)
+  totals_grow(automaton, b.size - 1)
+  if a.size == b.size { ranks_are_in_order(automaton, 0, a, b) }
+}
+
 pub proof fn position_is_in_range(automaton: Automaton, word: [Sound], max_sounds: Int) {
   require 1 <= word.size <= max_sounds and automaton.accepts(word)
   claim 0 <= position(automaton, word) < words_up_to(automaton, max_sounds)
@@ -72,6 +83,29 @@ proof fn ranks_are_distinct(automaton: Automaton, state: Int, a: [Sound], b: [So
     }
 
     ranks_are_distinct(automaton, automaton.step(state, a[0]), a[1..], b[1..])
+  }
+}
+
+proof fn ranks_are_in_order(automaton: Automaton, state: Int, a: [Sound], b: [Sound]) {
+  require automaton.has_sounds(a) and automaton.is_final(automaton.run(state, a))
+  require automaton.has_sounds(b) and automaton.is_final(automaton.run(state, b))
+  require a.size == b.size
+  claim (rank(automaton, state, a) < rank(automaton, state, b)) == comes_before(a, b)
+
+  if a.size > 0 {
+    rank_is_in_range(automaton, automaton.step(state, a[0]), a[1..])
+    rank_is_in_range(automaton, automaton.step(state, b[0]), b[1..])
+    if a[0] < b[0] {
+      blocks_are_in_order(automaton, state, a.size - 1, a[0], b[0])
+    }
+
+    if b[0] < a[0] {
+      blocks_are_in_order(automaton, state, a.size - 1, b[0], a[0])
+    }
+
+    if a[0] == b[0] {
+      ranks_are_in_order(automaton, automaton.step(state, a[0]), a[1..], b[1..])
+    }
   }
 }
 

@@ -37,6 +37,29 @@ pub proof fn numbers_are_distinct(language: Language, a: [u8], b: [u8]) {
   }
 }
 
+pub proof fn numbers_are_in_order(language: Language, a: [u8], b: [u8]) {
+  require language.is_word(a) and language.is_word(b)
+  claim (language.number_of(a) < language.number_of(b)) == language.comes_before(a, b)
+
+  is_accepted(language, a)
+  is_accepted(language, b)
+  numbering.positions_are_in_order(
+    language.numbering.automaton,
+    language.alphabet.parsed(a) else [],
+    language.alphabet.parsed(b) else [],
+  )
+}
+
+proof fn is_accepted(language: Language, word: [u8]) {
+  require language.is_word(word)
+  claim language.alphabet.parsed(word) is some(sounds) and language.numbering.has(sounds)
+
+  alphabet.spells_back(language.alphabet, word)
+  if language.alphabet.parsed(word) is some(sounds) {
+    prove compiler.agrees_on(language.numbering.automaton, language.grammar, sounds)
+  }
+}
+
 proof fn same_breakdowns(language: Language, cut: [List<Sound>], sounds: [Sound]) {
   require language.alphabet.has_sounds(sounds)
   claim language.is_breakdown(cut, sounds) == language.grammar.is_breakdown(cut, sounds)
