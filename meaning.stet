@@ -52,6 +52,14 @@ spec fn Definition.is_neutral(self, rule: HarmonyRule, sound: Text) -> Bool {
   every group in rule.groups { not is_in_group(@classes, group, sound) }
 }
 
+// Whether the two have the same sounds in the same order, and allow the same words, however their
+// rules are written and whatever their length limits are.
+pub spec fn Definition.has_same_words(self, other: Definition) -> Bool {
+  alphabet_of(@classes) == alphabet_of(other.classes)
+    and @separator == other.separator
+    and every word: List<Text> { @is_legal(word) == other.is_legal(word) }
+}
+
 // Each sound once, in the order in which they first appear.
 pub spec fn alphabet_of(classes: [SoundClass]) -> [Text] {
   without_repeats(classes.flat_map(class => class.sounds))

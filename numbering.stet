@@ -4,7 +4,7 @@ import big { Nat }
 import ./automaton { Automaton }
 import ./grammar { Sound }
 
-part proofs/numbering
+part proofs/numbering, proofs/stability
 
 pub type Numbering {
   pub readonly automaton: Automaton,

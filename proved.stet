@@ -1,7 +1,8 @@
 // The package's promises, stated about the calls that a user makes. This file is only here for its
 // proofs, and users can't import it.
 import big { Nat }
-import ./speakable { Language }
+import ./definition
+import ./speakable { Definition, Language }
 
 pub fn number_converts_back(language: Language, number: Nat) -> Nat {
   claim succeeds == (number.value() < language.word_count())
@@ -41,4 +42,40 @@ pub fn has_smaller_number(language: Language, a: Str, b: Str) -> Bool {
   is_smaller = language.number(a).compare(language.number(b)) < 0
   proof speakable.numbers_are_in_order(language, a, b)
   is_smaller
+}
+
+// Whether a code still has its number once the language is compiled again from `changed`.
+pub fn keeps_its_number(source: Definition, changed: Definition, word: Str) -> Bool {
+  claim if succeeds and source.has_same_words(changed) and source.max_sounds <= changed.max_sounds {
+    result
+  }
+
+  short = Language(source)
+  long = Language(changed)
+  proof if source.has_same_words(changed) and source.max_sounds <= changed.max_sounds {
+    speakable.numbers_are_kept(short, long, word)
+  }
+
+  number = short.number(word)
+  again = long.number(word) catch _ { return false }
+  again.compare(number) == 0
+}
+
+// Whether a number still has its word once the length limit is changed.
+pub fn keeps_its_word(source: Definition, max_sounds: Size, number: Nat) -> Bool {
+  claim if succeeds and source.max_sounds <= max_sounds { result }
+
+  changed = Definition { ..source, max_sounds }
+  short = Language(source)
+  long = Language(changed)
+  word = short.word(number)
+  proof if source.max_sounds <= max_sounds {
+    definition.limit_is_ignored(source, changed)
+    speakable.numbers_are_kept(short, long, word)
+    speakable.number_is_in_range(long, word)
+  }
+
+  again = long.word(number) catch _ { return false }
+  proof if source.max_sounds <= max_sounds { speakable.numbers_are_distinct(long, word, again) }
+  again == word
 }

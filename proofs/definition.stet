@@ -221,3 +221,25 @@ pub proof fn same_words(definition: Definition, grammar: Grammar, sounds: [Sound
     same_harmony(definition, grammar, rule, sounds, texts, sounds.size)
   }
 }
+
+// The length limit has no part in which words are legal.
+pub proof fn limit_is_ignored(a: Definition, b: Definition) {
+  require b == Definition { ..a, max_sounds: b.max_sounds }
+  claim a.has_same_words(b)
+
+  prove every word: List<Text> { a.is_legal(word) == b.is_legal(word) } by {
+    divide_alike(a, b, word)
+  }
+}
+
+proof fn divide_alike(a: Definition, b: Definition, sounds: [Text]) {
+  require a.classes == b.classes and a.shapes == b.shapes
+  claim a.divides(sounds) == b.divides(sounds)
+  decreases sounds.size
+
+  prove every cut in 0..sounds.size { a.divides(sounds[..cut]) == b.divides(sounds[..cut]) } by {
+    divide_alike(a, b, sounds[..cut])
+  }
+
+  prove every cut in 0..sounds.size { a.is_syllable(sounds[cut..]) == b.is_syllable(sounds[cut..]) }
+}

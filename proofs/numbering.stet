@@ -29,6 +29,13 @@ pub proof fn position_is_in_range(automaton: Automaton, word: [Sound], max_sound
   rank_is_in_range(automaton, 0, word)
 }
 
+pub proof fn longer_words_come_later(automaton: Automaton, word: [Sound], max_sounds: Int) {
+  require 0 <= max_sounds < word.size
+  claim position(automaton, word) >= words_up_to(automaton, max_sounds)
+
+  totals_grow(automaton, word.size - 1)
+}
+
 proof fn totals_grow(automaton: Automaton, length: Int) {
   claim every shorter in 0..length + 1 {
     words_up_to(automaton, shorter) <= words_up_to(automaton, length)

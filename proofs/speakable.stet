@@ -50,6 +50,34 @@ pub proof fn numbers_are_in_order(language: Language, a: [u8], b: [u8]) {
   )
 }
 
+pub proof fn numbers_are_kept(short: Language, long: Language, word: [u8]) {
+  require short.definition.has_same_words(long.definition)
+  require short.definition.max_sounds <= long.definition.max_sounds
+  claim short.is_word(word) == (long.is_word(word) and long.number_of(word) < short.word_count())
+  claim if short.is_word(word) { long.number_of(word) == short.number_of(word) }
+
+  a = short.numbering.automaton
+  b = long.numbering.automaton
+  prove short.alphabet == long.alphabet
+  prove every sounds: List<Sound> {
+    sounds.size == 0 or a.accepts(sounds) == b.accepts(sounds)
+  } by {
+    prove compiler.agrees_on(a, short.grammar, sounds)
+      and compiler.agrees_on(b, long.grammar, sounds)
+    prove short.is_legal(sounds) == long.is_legal(sounds)
+  }
+
+  if short.alphabet.parsed(word) is some(sounds) and sounds.size <= long.definition.max_sounds {
+    alphabet.spells_back(short.alphabet, word)
+    prove short.is_legal(sounds) == long.is_legal(sounds)
+    numbering.same_positions(a, b, sounds)
+    if short.is_word(word) { number_is_in_range(short, word) }
+    if sounds.size > short.definition.max_sounds {
+      numbering.longer_words_come_later(a, sounds, short.definition.max_sounds)
+    }
+  }
+}
+
 proof fn is_accepted(language: Language, word: [u8]) {
   require language.is_word(word)
   claim language.alphabet.parsed(word) is some(sounds) and language.numbering.has(sounds)
