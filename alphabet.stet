@@ -35,6 +35,9 @@ pub fn Alphabet.spell(self, word: [Sound]) -> Text {
 pub fn Alphabet.read(self, text: [u8]) -> List<Sound> {
   claim succeeds == (@parsed(text) is not none)
   claim if succeeds { @parsed(text) is some(sounds) and result == sounds }
+  claim if fails Unreadable { at } {
+    at < text.size and (not is_utf8(text) or is_utf8(text[at..]))
+  }
 
   var word = List<Sound>(), at: Size = 0
   while at < text.size {
@@ -44,9 +47,11 @@ pub fn Alphabet.read(self, text: [u8]) -> List<Sound> {
       @parsed(text) is none
     }
 
+    invariant at <= text.size and (not is_utf8(text) or is_utf8(text[at..]))
     decreases text.size - at
 
     sound = @longest_sound(text[at..]) else fail Unreadable { at }
+    proof if is_utf8(text) { rest_is_utf8(text[at..], @spellings[sound]) }
     word.push(sound)
     at += @spellings[sound].size
     if text.get(at) == @separator and @runs_on(sound, text[at + 1..]) { at += 1 }
@@ -55,10 +60,18 @@ pub fn Alphabet.read(self, text: [u8]) -> List<Sound> {
   word
 }
 
-// Given the first few sounds that were read from a text, returns the byte offset of the next.
-pub fn Alphabet.offset_after(self, text: [u8], sounds: [Sound]) -> Size {
+// Given the sounds that were read from a text, returns the byte offset of the one at `index`.
+pub fn Alphabet.offset_of(self, text: [u8], sounds: [Sound], index: Size) -> Size {
+  proved require @has_sounds(sounds) and @spelled(sounds) == text and index <= sounds.size
+  claim never panics
+  claim result <= text.size and text[result..] == @spelled(sounds[index..])
+
   var at: Size = 0
-  for sound in sounds {
+  for done, sound in sounds[..index] {
+    invariant at <= text.size and text[at..] == @spelled(sounds[done..])
+
+    proof never_starts_with_separator(self, sounds[done + 1..])
+    prove sounds[done..][1..] == sounds[done + 1..]
     at += @spellings[sound].size
     if text.get(at) == @separator { at += 1 }
   }

@@ -117,6 +117,7 @@ pub fn Language.count(self) -> Nat {
 // Returns the word that has this number.
 pub fn Language.word(self, number: Nat) -> Text fails OutOfRange {
   claim never panics
+  claim terminates
   claim succeeds == (number.value() < @word_count())
   claim if succeeds { @is_word(result) and @number_of(result) == number.value() }
 
@@ -127,6 +128,8 @@ pub fn Language.word(self, number: Nat) -> Text fails OutOfRange {
 
 // The same as `word`, for a number that isn't already a Nat.
 pub fn Language.word_for_u64(self, number: u64) -> Text fails OutOfRange {
+  claim never panics
+  claim terminates
   claim succeeds == (number < @word_count())
   claim if succeeds { @is_word(result) and @number_of(result) == number }
 
@@ -135,8 +138,8 @@ pub fn Language.word_for_u64(self, number: u64) -> Text fails OutOfRange {
 
 // Returns the word's number.
 pub fn Language.number(self, word: Str) -> Nat fails Violation {
-  // The exceptions only work out what to say about a word that's being refused.
-  claim never panics except [Language.misspelling, Language.describe, Alphabet.offset_after]
+  claim never panics
+  claim terminates
   claim succeeds == @is_word(word)
   claim if succeeds { result.value() == @number_of(word) }
 
@@ -148,6 +151,8 @@ pub fn Language.number(self, word: Str) -> Nat fails Violation {
 
 // Returns the rule that the word breaks, or none if it has a number.
 pub fn Language.violation(self, word: Str) -> Violation? {
+  claim never panics
+  claim terminates
   claim (result is none) == @is_word(word)
 
   @check_rules(word, @read(word)) catch violation { return violation }
@@ -157,6 +162,8 @@ pub fn Language.violation(self, word: Str) -> Violation? {
 // Returns the word's syllables. If it divides in several ways, this gives the one with the fewest,
 // and among those the one whose later syllables are longest, as in pa.ta and not pat.a.
 pub fn Language.syllables(self, word: Str) -> List<Text> fails Violation {
+  claim never panics
+  claim terminates
   claim succeeds == @is_word(word)
   claim if succeeds {
     @alphabet.parsed(word) is some(sounds) and any cut: List<List<Sound>> {
@@ -176,7 +183,10 @@ pub fn Language.syllables(self, word: Str) -> List<Text> fails Violation {
 fn Language.read(self, word: Str) -> List<Sound> {
   claim succeeds == (@alphabet.parsed(word) is not none)
   claim if succeeds {
-    @alphabet.parsed(word) is some(sounds) and result == sounds and @alphabet.has_sounds(result)
+    @alphabet.parsed(word) is some(sounds)
+      and result == sounds
+      and @alphabet.has_sounds(result)
+      and @alphabet.spelled(result) == word
   }
 
   proof alphabet.spells_back(@alphabet, word)
@@ -184,12 +194,18 @@ fn Language.read(self, word: Str) -> List<Sound> {
 }
 
 fn Language.misspelling(self, word: Str, at: Size) -> Violation {
+  proved require at < word.size and is_utf8(word.bytes[at..])
+  claim never panics
+
+  proof utf8_rest(word.bytes[at..])
   if word[at] == @alphabet.separator { return :needless_separator(at) }
   (letter, _) = word.bytes.decode_char(at) else panic("a sound ends where a character does")
   :unknown_sound(at, letter)
 }
 
 fn Language.check_rules(self, word: Str, sounds: [Sound]) {
+  proved require @alphabet.has_sounds(sounds) and @alphabet.spelled(sounds) == word
+  claim never panics
   claim succeeds == (@grammar.is_legal(sounds) and sounds.size <= @definition.max_sounds)
 
   if @grammar.breach(sounds) is some(breach) { fail @describe(breach, word, sounds) }
@@ -200,21 +216,26 @@ fn Language.check_rules(self, word: Str, sounds: [Sound]) {
 
 // Puts a breach in terms of the caller's text and definition.
 fn Language.describe(self, breach: Breach, word: Str, sounds: [Sound]) -> Violation {
+  proved require @alphabet.has_sounds(sounds) and @alphabet.spelled(sounds) == word
+  proved require @grammar.is_broken(breach, sounds)
+  claim never panics
+
   spellings = @alphabet.spellings
   match breach {
     :empty => :empty
     :shape(at) => {
-      offset = @alphabet.offset_after(word, sounds[..at])
+      offset = @alphabet.offset_of(word, sounds, at)
+      proof alphabet.spelling_is_utf8(@alphabet, sounds[at..])
       :shape(offset, word[offset..])
     }
     :ban(rule, at) => :neighbors(
-      @alphabet.offset_after(word, sounds[..at]),
+      @alphabet.offset_of(word, sounds, at),
       spellings[sounds[at - 1]],
       spellings[sounds[at]],
       @definition.forbidden[rule],
     )
     :harmony(rule, at) => :harmony(
-      @alphabet.offset_after(word, sounds[..at]),
+      @alphabet.offset_of(word, sounds, at),
       spellings[sounds[at]],
       @definition.harmonies[rule].name,
     )

@@ -40,3 +40,25 @@ proof fn separator_ends_sound(alphabet: Alphabet, sound: Sound, rest: [u8]) {
     alphabet.letters(sound) + ([alphabet.separator] + rest),
   ) == sound
 }
+
+pub proof fn spelling_is_utf8(alphabet: Alphabet, word: [Sound]) {
+  require alphabet.has_sounds(word)
+  claim is_utf8(alphabet.spelled(word))
+
+  if word.size > 0 {
+    rest = alphabet.spelled(word[1..])
+    spelling_is_utf8(alphabet, word[1..])
+    utf8_join([alphabet.separator], rest)
+    utf8_join(alphabet.letters(word[0]), rest)
+    utf8_join(alphabet.letters(word[0]), [alphabet.separator] + rest)
+  }
+}
+
+// A sound ends where a character does.
+proof fn rest_is_utf8(text: [u8], spelling: [u8]) {
+  require is_utf8(text) and is_utf8(spelling) and spelling.size > 0 and spelling.is_prefix_of(text)
+  claim is_utf8(text[spelling.size..])
+
+  utf8_match(text, spelling, 0)
+  utf8_chars_cut(text, spelling.size)
+}
