@@ -35,6 +35,7 @@ pub fn Alphabet.spell(self, word: [Sound]) -> Text {
 pub fn Alphabet.read(self, text: [u8]) -> List<Sound> {
   claim succeeds == (@parsed(text) is not none)
   claim if succeeds { @parsed(text) is some(sounds) and result == sounds }
+  claim if fails Unreadable { at } { @is_stuck_at(text, at) }
   claim if fails Unreadable { at } {
     at < text.size and (not is_utf8(text) or is_utf8(text[at..]))
   }
@@ -48,6 +49,7 @@ pub fn Alphabet.read(self, text: [u8]) -> List<Sound> {
     }
 
     invariant at <= text.size and (not is_utf8(text) or is_utf8(text[at..]))
+    invariant @unread(text[at..]) == @unread(text)
     decreases text.size - at
 
     sound = @longest_sound(text[at..]) else fail Unreadable { at }
@@ -134,9 +136,31 @@ pub spec fn Alphabet.parsed(self, text: [u8]) -> [Sound]? {
 
   if text.size == 0 { return [] }
   sound = try @longest_among(@spellings.size, text)
+  [sound] + try @parsed(@after(sound, text))
+}
+
+// Whether a reader gets as far as this byte offset, and finds that no sound starts there.
+pub spec fn Alphabet.is_stuck_at(self, text: [u8], at: Int) -> Bool {
+  0 <= at < text.size
+    and @unread(text) == text.size - at
+    and every spelling in @spellings { not spelling.bytes.is_prefix_of(text[at..]) }
+}
+
+// How many bytes are left when a reader stops.
+spec fn Alphabet.unread(self, text: [u8]) -> Int {
+  decreases text.size
+
+  sound = @longest_among(@spellings.size, text) else return text.size
+  @unread(@after(sound, text))
+}
+
+// What follows the sound that the text starts with, and the separator if it needs one.
+spec fn Alphabet.after(self, sound: Sound, text: [u8]) -> [u8] {
+  require @letters(sound).size <= text.size
+
   rest = text[@letters(sound).size..]
   is_separated = rest.size > 0 and rest[0] == @separator and @needs_separator(sound, rest[1..])
-  [sound] + try @parsed(if is_separated { rest[1..] } else { rest })
+  if is_separated { rest[1..] } else { rest }
 }
 
 spec fn Alphabet.letters(self, sound: Int) -> [u8] {

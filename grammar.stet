@@ -36,7 +36,9 @@ pub fn Harmony.allows(self, group: Size, sound: Sound) -> Bool {
 // Returns the first rule that the word breaks, or none if it's legal.
 pub fn Grammar.breach(self, word: [Sound]) -> Breach? {
   claim (result is none) == @is_legal(word)
-  claim if result is some(breach) { @is_broken(breach, word) }
+  claim if result is some(breach) {
+    @is_broken(breach, word) and @keeps_earlier_rules(breach, word)
+  }
 
   if word.is_empty() { return :empty }
 
@@ -225,6 +227,15 @@ pub spec fn Grammar.is_broken(self, breach: Breach, word: [Sound]) -> Bool {
       and at < word.size
       and @harmonies[rule].is_kept(word, at)
       and not @harmonies[rule].is_kept(word, at + 1)
+  }
+}
+
+// Shapes are reported ahead of bans, and bans ahead of harmony.
+pub spec fn Grammar.keeps_earlier_rules(self, breach: Breach, word: [Sound]) -> Bool {
+  match breach {
+    :empty | :shape(_) => true
+    :ban(_, _) => @divides(word, word.size)
+    :harmony(_, _) => @divides(word, word.size) and @keeps_bans(word, word.size)
   }
 }
 

@@ -52,6 +52,18 @@ spec fn Definition.is_neutral(self, rule: HarmonyRule, sound: Text) -> Bool {
   every group in rule.groups { not is_in_group(@classes, group, sound) }
 }
 
+// Whether the sounds before `at` are the longest run of whole syllables that the word starts with.
+pub spec fn Definition.stops_dividing_at(self, word: [Text], at: Int) -> Bool {
+  0 <= at < word.size
+    and @divides(word[..at])
+    and every end in at + 1..word.size + 1 { not @divides(word[..end]) }
+}
+
+// Whether the sound at `at` is the first that leaves the word with no group.
+pub spec fn Definition.stops_agreeing_at(self, rule: HarmonyRule, word: [Text], at: Int) -> Bool {
+  0 <= at < word.size and @agrees(rule, word[..at]) and not @agrees(rule, word[..at + 1])
+}
+
 // Whether the two have the same sounds in the same order, and allow the same words, however their
 // rules are written and whatever their length limits are.
 pub spec fn Definition.has_same_words(self, other: Definition) -> Bool {

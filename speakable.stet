@@ -142,6 +142,7 @@ pub fn Language.number(self, word: Str) -> Nat fails Violation {
   claim terminates
   claim succeeds == @is_word(word)
   claim if succeeds { result.value() == @number_of(word) }
+  claim if fails violation { @is_true(violation, word) }
 
   sounds = @read(word)
   if @numbering.number(sounds) is some(number) { return number }
@@ -154,6 +155,7 @@ pub fn Language.violation(self, word: Str) -> Violation? {
   claim never panics
   claim terminates
   claim (result is none) == @is_word(word)
+  claim if result is some(violation) { @is_true(violation, word) }
 
   @check_rules(word, @read(word)) catch violation { return violation }
   none
@@ -165,6 +167,7 @@ pub fn Language.syllables(self, word: Str) -> List<Text> fails Violation {
   claim never panics
   claim terminates
   claim succeeds == @is_word(word)
+  claim if fails violation { @is_true(violation, word) }
   claim if succeeds {
     @alphabet.parsed(word) is some(sounds) and any cut: List<List<Sound>> {
       @is_breakdown(cut, sounds)
@@ -182,6 +185,7 @@ pub fn Language.syllables(self, word: Str) -> List<Text> fails Violation {
 
 fn Language.read(self, word: Str) -> List<Sound> {
   claim succeeds == (@alphabet.parsed(word) is not none)
+  claim if fails violation { @is_misspelled(violation, word) }
   claim if succeeds {
     @alphabet.parsed(word) is some(sounds)
       and result == sounds
@@ -195,7 +199,9 @@ fn Language.read(self, word: Str) -> List<Sound> {
 
 fn Language.misspelling(self, word: Str, at: Size) -> Violation {
   proved require at < word.size and is_utf8(word.bytes[at..])
+  proved require @alphabet.is_stuck_at(word, at)
   claim never panics
+  claim @is_misspelled(result, word)
 
   proof utf8_rest(word.bytes[at..])
   if word[at] == @alphabet.separator { return :needless_separator(at) }
@@ -207,9 +213,11 @@ fn Language.check_rules(self, word: Str, sounds: [Sound]) {
   proved require @alphabet.has_sounds(sounds) and @alphabet.spelled(sounds) == word
   claim never panics
   claim succeeds == (@grammar.is_legal(sounds) and sounds.size <= @definition.max_sounds)
+  claim if fails violation { @breaks_rule(violation, word, sounds) }
 
   if @grammar.breach(sounds) is some(breach) { fail @describe(breach, word, sounds) }
   if sounds.size > @numbering.max_sounds {
+    prove @is_legal(sounds)
     fail Violation.too_long(sounds.size, @numbering.max_sounds)
   }
 }
@@ -217,9 +225,11 @@ fn Language.check_rules(self, word: Str, sounds: [Sound]) {
 // Puts a breach in terms of the caller's text and definition.
 fn Language.describe(self, breach: Breach, word: Str, sounds: [Sound]) -> Violation {
   proved require @alphabet.has_sounds(sounds) and @alphabet.spelled(sounds) == word
-  proved require @grammar.is_broken(breach, sounds)
+  proved require @grammar.is_broken(breach, sounds) and @grammar.keeps_earlier_rules(breach, sounds)
   claim never panics
+  claim @breaks_rule(result, word, sounds)
 
+  proof breach_is_true(self, breach, sounds)
   spellings = @alphabet.spellings
   match breach {
     :empty => :empty
@@ -274,4 +284,58 @@ pub spec fn Language.word_count(self) -> Int {
 // Whether `a` has fewer sounds than `b`, or as many and is first in the definition's alphabet.
 pub spec fn Language.comes_before(self, a: [u8], b: [u8]) -> Bool {
   numbering.comes_before(@alphabet.parsed(a) else [], @alphabet.parsed(b) else [])
+}
+
+// Whether the text really has this fault, in this place, and none that's reported ahead of it.
+pub spec fn Language.is_true(self, violation: Violation, text: [u8]) -> Bool {
+  if @alphabet.parsed(text) is some(sounds) {
+    @breaks_rule(violation, text, sounds)
+  } else {
+    @is_misspelled(violation, text)
+  }
+}
+
+spec fn Language.is_misspelled(self, violation: Violation, text: [u8]) -> Bool {
+  match violation {
+    :needless_separator(at) => @alphabet.is_stuck_at(text, at) and text[at] == @alphabet.separator
+    :unknown_sound(at, letter) => @alphabet.is_stuck_at(text, at)
+      and text[at] != @alphabet.separator
+      and "{letter}".is_prefix_of(text[at..])
+    else => false
+  }
+}
+
+spec fn Language.breaks_rule(self, violation: Violation, text: [u8], sounds: [Sound]) -> Bool {
+  word = @alphabet.named(sounds)
+  match violation {
+    :empty => text.size == 0
+    :shape(at, rest) => at <= text.size and rest == text[at..] and any index in 0..word.size {
+      @is_offset(at, text, sounds, index) and @definition.stops_dividing_at(word, index)
+    }
+    :neighbors(at, first, second, pair) => @definition.divides(word)
+      and @definition.forbidden.has(pair)
+      and @definition.is_pair(pair, first, second)
+      and any index in 1..word.size {
+        @is_offset(at, text, sounds, index) and word[index - 1] == first and word[index] == second
+      }
+    :harmony(at, sound, name) => @definition.divides(word)
+      and @definition.keeps_neighbors(word)
+      and any index in 0..word.size {
+        @is_offset(at, text, sounds, index)
+          and word[index] == sound
+          and any rule in @definition.harmonies {
+            rule.name == name and @definition.stops_agreeing_at(rule, word, index)
+          }
+      }
+    :too_long(size, limit) => @definition.is_legal(word)
+      and size == word.size
+      and limit == @definition.max_sounds
+      and size > limit
+    :unknown_sound(_, _) | :needless_separator(_) => false
+  }
+}
+
+// Whether the sound at `index` starts at the byte offset `at`.
+spec fn Language.is_offset(self, at: Int, text: [u8], sounds: [Sound], index: Int) -> Bool {
+  0 <= index <= sounds.size and at == text.size - @alphabet.spelled(sounds[index..]).size
 }

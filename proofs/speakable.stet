@@ -106,3 +106,36 @@ proof fn same_breakdowns(language: Language, cut: [List<Sound>], sounds: [Sound]
     }
   }
 }
+
+// A breach of the grammar is one of the definition.
+proof fn breach_is_true(language: Language, breach: Breach, sounds: [Sound]) {
+  spec source = language.definition
+  spec word = language.alphabet.named(sounds)
+
+  require language.alphabet.has_sounds(sounds)
+  require language.grammar.is_broken(breach, sounds)
+  require language.grammar.keeps_earlier_rules(breach, sounds)
+
+  claim match breach {
+    :empty => true
+    :shape(at) => source.stops_dividing_at(word, at)
+    :ban(rule, at) =>
+      source.divides(word) and source.is_pair(source.forbidden[rule], word[at - 1], word[at])
+    :harmony(rule, at) => source.divides(word)
+      and source.keeps_neighbors(word)
+      and source.stops_agreeing_at(source.harmonies[rule], word, at)
+  }
+
+  prove every end in 0..sounds.size + 1 {
+    language.grammar.divides(sounds, end) == source.divides(word[..end])
+  } by {
+    definition.same_divisions(source, language.grammar, sounds, word, end)
+  }
+
+  prove word[..sounds.size] == word
+  definition.same_neighbors(source, language.grammar, sounds, word)
+  if breach is :harmony(rule, at) {
+    definition.same_harmony(source, language.grammar, rule, sounds, word, at)
+    definition.same_harmony(source, language.grammar, rule, sounds, word, at + 1)
+  }
+}
