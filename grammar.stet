@@ -1,6 +1,8 @@
 // Says which words are legal, and finds the rule that an illegal one breaks. Here a word is a list
 // of sounds, and has no spelling.
 
+part proofs/grammar
+
 // A sound's position in the alphabet.
 pub type Sound = Size
 
@@ -91,9 +93,15 @@ data Division { syllables: Size, last_start: Size }
 fn Grammar.divisions(self, word: [Sound]) -> List<Division?> {
   claim result.size == word.size + 1
   claim every end, division in result { @is_division(division, word, end) }
+  claim every end, division in result { @is_best(division, word, end, result[..end]) }
 
   var best: List<Division?> = [Division { syllables: 0, last_start: 0 }]
-  for end in 1..word.size + 1 { best.push(@best_division(word, end, best)) }
+  for end in 1..word.size + 1 {
+    invariant best.size == end
+    invariant every done, division in best { @is_best(division, word, done, best[..done]) }
+
+    best.push(@best_division(word, end, best))
+  }
 
   best
 }
@@ -103,6 +111,7 @@ fn Grammar.best_division(self, word: [Sound], end: Size, shorter: [Division?]) -
   proved require 0 < end <= word.size and shorter.size == end
   proved require every done, division in shorter { @is_division(division, word, done) }
   claim @is_division(result, word, end)
+  claim @is_best(result, word, end, shorter)
 
   var best: Division? = none
   for index, shape in @shapes {
@@ -111,6 +120,9 @@ fn Grammar.best_division(self, word: [Sound], end: Size, shorter: [Division?]) -
         not (earlier.ends_at(word, end) and @divides(word, end - earlier.slots.size))
       }
     }
+
+    invariant if best is some(found) { found.follows(shorter) }
+    invariant every earlier in @shapes[..index] { earlier.is_no_better(best, word, shorter) }
 
     start = Size.of(end - shape.slots.size) else continue
     before = shorter[start] else continue
@@ -146,12 +158,17 @@ fn Grammar.longest_divisible(self, word: [Sound]) -> Size {
 pub fn Grammar.syllables(self, word: [Sound]) -> List<List<Sound>>? {
   claim (result is not none) == @divides(word, word.size)
   claim if result is some(syllables) { @is_breakdown(syllables, word) }
+  claim if result is some(syllables) { @has_fewest(syllables.size, word) }
 
   divisions = @divisions(word)
   var syllables = List<List<Sound>>(), end = word.size
   while end > 0 {
     invariant 0 <= end <= word.size and @divides(word, end) == @divides(word, word.size)
     invariant @is_breakdown(syllables, word[end..])
+    invariant if divisions[word.size] is some(whole) {
+      divisions[end] is some(left) and left.syllables + syllables.size == whole.syllables
+    }
+
     decreases end
 
     start = (try divisions[end]).last_start
@@ -160,6 +177,7 @@ pub fn Grammar.syllables(self, word: [Sound]) -> List<List<Sound>>? {
     end = start
   }
 
+  proof none_is_shorter(self, word, divisions)
   syllables
 }
 
@@ -245,16 +263,13 @@ pub spec fn Grammar.is_breakdown(self, syllables: [List<Sound>], word: [Sound]) 
   }
 }
 
-pub spec fn Shape.is_filled_by(self, syllable: [Sound]) -> Bool {
-  syllable.size == @slots.size and every at, slot in @slots { slot.has(syllable[at]) }
+// Whether no breakdown of the word has fewer syllables than this.
+pub spec fn Grammar.has_fewest(self, count: Int, word: [Sound]) -> Bool {
+  every other: List<List<Sound>> {
+    if @is_breakdown(other, word) { count <= other.size }
+  }
 }
 
-spec fn Grammar.is_division(self, division: Division?, word: [Sound], end: Int) -> Bool {
-  found = division else return not @divides(word, end)
-  @divides(word, end)
-    and found.syllables <= end
-    and (end == 0
-      or (@divides(word, found.last_start) and any shape in @shapes {
-        shape.slots.size == end - found.last_start and shape.ends_at(word, end)
-      }))
+pub spec fn Shape.is_filled_by(self, syllable: [Sound]) -> Bool {
+  syllable.size == @slots.size and every at, slot in @slots { slot.has(syllable[at]) }
 }

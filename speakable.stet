@@ -176,10 +176,21 @@ pub fn Language.syllables(self, word: Str) -> List<Text> fails Violation {
     }
   }
 
+  claim if succeeds and @alphabet.parsed(word) is some(sounds) {
+    every other: List<List<Sound>> {
+      if @is_breakdown(other, sounds) { result.size <= other.size }
+    }
+  }
+
   sounds = @read(word)
   @check_rules(word, sounds)
   syllables = @grammar.syllables(sounds) else panic("a legal word divides into syllables")
-  proof same_breakdowns(self, syllables, sounds)
+  prove every cut: List<List<Sound>> {
+    @is_breakdown(cut, sounds) == @grammar.is_breakdown(cut, sounds)
+  } by {
+    same_breakdowns(self, cut, sounds)
+  }
+
   syllables.map(syllable => @alphabet.spell(syllable))
 }
 

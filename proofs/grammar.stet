@@ -1,0 +1,86 @@
+// Shows that the division that's kept for each start of a word has the fewest syllables.
+part of grammar
+
+spec fn Grammar.is_division(self, division: Division?, word: [Sound], end: Int) -> Bool {
+  found = division else return not @divides(word, end)
+  @divides(word, end)
+    and found.syllables <= end
+    and (end == 0
+      or (@divides(word, found.last_start) and any shape in @shapes {
+        shape.slots.size == end - found.last_start and shape.ends_at(word, end)
+      }))
+}
+
+// `shorter` has the divisions of the starts before `end`.
+spec fn Grammar.is_best(
+  self,
+  division: Division?,
+  word: [Sound],
+  end: Int,
+  shorter: [Division?],
+) -> Bool {
+  if end == 0 { return division is some(found) and found.syllables == 0 }
+  (if division is some(found) { found.follows(shorter) })
+    and every shape in @shapes { shape.is_no_better(division, word, shorter) }
+}
+
+spec fn Division.follows(self, shorter: [Division?]) -> Bool {
+  @last_start < shorter.size
+    and shorter[@last_start] is some(before)
+    and @syllables == before.syllables + 1
+}
+
+// Whether ending in a syllable of this shape would take at least as many syllables as `best` does.
+spec fn Shape.is_no_better(self, best: Division?, word: [Sound], shorter: [Division?]) -> Bool {
+  if @ends_at(word, shorter.size) and shorter[shorter.size - @slots.size] is some(before) {
+    best is some(found) and found.syllables <= before.syllables + 1
+  } else {
+    true
+  }
+}
+
+spec fn Grammar.are_best(self, divisions: [Division?], word: [Sound]) -> Bool {
+  divisions.size == word.size + 1
+    and every end, division in divisions { @is_best(division, word, end, divisions[..end]) }
+}
+
+proof fn none_is_shorter(grammar: Grammar, word: [Sound], divisions: [Division?]) {
+  require grammar.are_best(divisions, word)
+  claim if divisions[word.size] is some(whole) { grammar.has_fewest(whole.syllables, word) }
+
+  prove every other: List<List<Sound>> {
+    if grammar.is_breakdown(other, word) {
+      divisions[word.size] is some(whole) and whole.syllables <= other.size
+    }
+  } by {
+    prove word[..word.size] == word
+    is_not_shorter(grammar, word, divisions, other, word.size)
+  }
+}
+
+proof fn is_not_shorter(
+  grammar: Grammar,
+  word: [Sound],
+  divisions: [Division?],
+  other: [List<Sound>],
+  end: Int,
+) {
+  require grammar.are_best(divisions, word)
+  require 0 <= end <= word.size and grammar.is_breakdown(other, word[..end])
+  claim divisions[end] is some(best) and best.syllables <= other.size
+  decreases other.size
+
+  prove grammar.is_best(divisions[end], word, end, divisions[..end])
+
+  if other.last() is some(last) {
+    rest = other[..other.size - 1]
+    start = end - last.size
+    prove other.flat_map(syllable => syllable) == rest.flat_map(syllable => syllable) + last
+    prove rest.flat_map(syllable => syllable) == word[..start] and last == word[start..end]
+    is_not_shorter(grammar, word, divisions, rest, start)
+    if grammar.shapes.first_where(shape => shape.is_filled_by(last)) is some(shape) {
+      prove shape.ends_at(word, end)
+      prove shape.is_no_better(divisions[end], word, divisions[..end])
+    }
+  }
+}
