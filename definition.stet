@@ -80,38 +80,51 @@ pub fn resolve(definition: Definition, max_bytes: Size) -> (Alphabet, Grammar) {
       and definition.resolves_to(result.1)
   }
 
+  claim if succeeds { definition.is_valid() }
+  claim if fails error { error is :too_large(_) or definition.has_fault(error) }
+
   separator = ascii_punctuation(definition.separator)
     else fail DefinitionError.bad_separator(definition.separator)
   names = Names(definition.classes, separator)
   grammar = Grammar {
     shapes: names.shapes(definition.shapes, max_bytes),
     bans: definition.forbidden.map(pair => names.ban(pair)),
-    harmonies: definition.harmonies.map(rule => names.harmony(rule)),
+    harmonies: names.harmonies(definition.harmonies),
   }
 
   (Alphabet { spellings: names.sounds.keys(), separator }, grammar)
 }
 
 fn ascii_punctuation(c: Char) -> Ascii? {
+  claim (result is not none) == is_punctuation(c)
+
   if c is '!'..='/' | ':'..='@' | '['..='`' | '{'..='~' { Ascii.of(Int(c)) } else { none }
 }
 
 fn Names.new(classes: [SoundClass], separator: Ascii) -> Names {
-  claim if succeeds { result.source == classes }
+  claim if succeeds { result.source == classes and are_clean(classes, separator) }
+  claim if fails error { is_class_fault(classes, separator, error) }
 
   var names = Names { sounds: Map(), classes: Map(), source: proof_only(classes) }
   spec var seen: [Text] = []
   for done, class in classes {
-    invariant names.source == classes
+    invariant names.source == classes and are_clean(classes[..done], separator)
     invariant seen == classes[..done].flat_map(each => each.sounds)
     invariant numbers(names.sounds, without_repeats(seen))
     invariant lists_classes(names.classes, classes[..done], without_repeats(seen))
+
+    prove every other in classes[..done] {
+      ("{other.name}" == "{class.name}") == (other.name == class.name)
+    } by {
+      names_differ(other.name, class.name)
+    }
 
     spec earlier = seen
     if names.classes.has("{class.name}") { fail DefinitionError.duplicate_class(class.name) }
 
     var members = Set<Sound>()
     for at, spelling in class.sounds {
+      invariant every sound in class.sounds[..at] { is_clean(sound, separator) }
       invariant seen == earlier + class.sounds[..at]
       invariant numbers(names.sounds, without_repeats(seen))
       invariant lists_classes(names.classes, classes[..done], without_repeats(seen))
@@ -136,7 +149,13 @@ fn Names.new(classes: [SoundClass], separator: Ascii) -> Names {
   names
 }
 
-fn check_spelling(spelling: Str, separator: Ascii) {
+fn check_spelling(spelling: Text, separator: Ascii) {
+  claim succeeds == is_clean(spelling, separator)
+  claim if fails error {
+    (error is :bad_sound(sound) and sound == spelling and not is_visible(spelling))
+      or (error is :separator_in_sound(other) and other == spelling and spelling.has(separator))
+  }
+
   // "p t k" is three sounds that were run together, and would put spaces inside words.
   if spelling.is_empty() or spelling.chars.any(c => c.is_space() or c.is_unsafe_to_print()) {
     fail DefinitionError.bad_sound(spelling)
@@ -147,6 +166,8 @@ fn check_spelling(spelling: Str, separator: Ascii) {
 
 fn Names.find(self, name: Text) -> Set<Sound> {
   claim if succeeds { is_set_of(@source, name, result) }
+  claim succeeds == is_defined(@source, name)
+  claim if fails error { error is :unknown_name(unknown) and unknown == name }
 
   if @sounds.get(name) is some(sound) { return Set.of([sound]) }
   @classes.get(name) else fail DefinitionError.unknown_name(name)
@@ -154,11 +175,19 @@ fn Names.find(self, name: Text) -> Set<Sound> {
 
 fn Names.shapes(self, written: [Text], max_bytes: Size) -> List<Shape> {
   claim if succeeds { are_shapes_of(@source, written, result) }
+  claim if succeeds {
+    every shape in written { is_clear(@source, shape) }
+  }
+
+  claim if fails error {
+    error is :too_large(_) or any shape in written { is_shape_fault(@source, shape, error) }
+  }
 
   // This is an estimate, for a slot whose class has every sound.
   bytes_per_slot = 64 + 32 * @sounds.size
   var shapes = List<Shape>(), slots_left = max_bytes / bytes_per_slot
   for done, shape in written {
+    invariant every earlier in written[..done] { is_clear(@source, earlier) }
     invariant keeps_forms(@source, written[..done], shapes)
     invariant every made in shapes { is_written(@source, written, made) }
 
@@ -169,12 +198,15 @@ fn Names.shapes(self, written: [Text], max_bytes: Size) -> List<Shape> {
       }
     }
 
-    if forms.is_empty() { fail DefinitionError.empty_shape(shape) }
     prove every form: Form { forms.has(form) == has_form(shape, form) }
+    if forms.is_empty() { fail DefinitionError.empty_shape(shape) }
+    prove has_form(shape, forms[0])
     for at, form in forms {
       invariant keeps_forms(@source, written[..done], shapes)
       invariant every made in shapes { is_written(@source, written, made) }
-      invariant every earlier in forms[..at] { is_kept(@source, earlier, shapes) }
+      invariant every earlier in forms[..at] {
+        is_kept(@source, earlier, shapes) and are_classes(@source, earlier)
+      }
 
       slots = form.map(name => @slot(name, shape))
       shapes.push(Shape { slots })
@@ -188,6 +220,10 @@ fn Names.shapes(self, written: [Text], max_bytes: Size) -> List<Shape> {
 
 fn Names.slot(self, name: Char, shape: Str) -> Set<Sound> {
   claim if succeeds { is_slot_of(@source, name, result) }
+  claim succeeds == is_class(@source, name)
+  claim if fails error {
+    error is :unknown_class(unknown, text) and unknown == name and text == shape
+  }
 
   prove every class in @source { ("{class.name}" == "{name}") == (class.name == name) } by {
     names_differ(class.name, name)
@@ -198,20 +234,48 @@ fn Names.slot(self, name: Char, shape: Str) -> Set<Sound> {
 
 fn Names.ban(self, pair: Neighbors) -> Ban {
   claim if succeeds { is_ban_of(@source, pair, result) }
+  claim succeeds == (is_defined(@source, pair.first) and is_defined(@source, pair.second))
+  claim if fails error {
+    error is :unknown_name(name)
+      and not is_defined(@source, name)
+      and (pair.first == name or pair.second == name)
+  }
 
   Ban { first: @find(pair.first), second: @find(pair.second) }
 }
 
+fn Names.harmonies(self, rules: [HarmonyRule]) -> List<Harmony> {
+  claim if succeeds { are_harmonies_of(@source, rules, result) }
+  claim if fails error {
+    any rule in rules { is_harmony_fault(@source, rule, error) }
+  }
+
+  var harmonies = List<Harmony>()
+  for done, rule in rules {
+    invariant are_harmonies_of(@source, rules[..done], harmonies)
+
+    harmonies.push(@harmony(rule))
+  }
+
+  harmonies
+}
+
 fn Names.harmony(self, rule: HarmonyRule) -> Harmony {
   claim if succeeds { are_groups_of(@source, rule.groups, result.groups) }
+  claim if succeeds {
+    every names in rule.groups { are_defined(@source, names) }
+  }
+
+  claim if fails error { is_harmony_fault(@source, rule, error) }
 
   var groups = List<Set<Sound>>()
   for done, names in rule.groups {
     invariant are_groups_of(@source, rule.groups[..done], groups)
+    invariant every earlier in rule.groups[..done] { are_defined(@source, earlier) }
 
     var group = Set<Sound>()
     for at, name in names {
-      invariant is_group_of(@source, names[..at], group)
+      invariant is_group_of(@source, names[..at], group) and are_defined(@source, names[..at])
 
       group.add_all(@find(name))
     }

@@ -107,3 +107,72 @@ spec fn has_form(shape: Text, form: Form) -> Bool {
 
   form.size > 0 and pattern.stands_for(shape.chars.remaining(), form)
 }
+
+// The mistakes that a definition is refused for. Being too large isn't one.
+
+pub spec fn Definition.is_valid(self) -> Bool {
+  every error: DefinitionError { not @has_fault(error) }
+}
+
+pub spec fn Definition.has_fault(self, error: DefinitionError) -> Bool {
+  match error {
+    :bad_separator(separator) => separator == @separator and not is_punctuation(separator)
+    :bad_sound(_) | :separator_in_sound(_) | :duplicate_class(_) | :class_named_like_sound(_) =>
+      is_class_fault(@classes, Int(@separator), error)
+    :empty_shape(shape) | :unbalanced_shape(shape) | :unknown_class(_, shape) =>
+      @shapes.has(shape) and is_shape_fault(@classes, shape, error)
+    :unknown_name(name) => not is_defined(@classes, name)
+      and ((any pair in @forbidden { pair.first == name or pair.second == name })
+        or any rule in @harmonies { rule.mentions(name) })
+    :no_groups(name) => any rule in @harmonies { rule.name == name and rule.groups.size == 0 }
+    :too_large(_) => false
+  }
+}
+
+spec fn is_class_fault(classes: [SoundClass], separator: Int, error: DefinitionError) -> Bool {
+  match error {
+    :bad_sound(sound) => is_listed(classes, sound) and not is_visible(sound)
+    :separator_in_sound(sound) => is_listed(classes, sound)
+      and any byte in sound.bytes { byte == separator }
+    :duplicate_class(name) => any at, class in classes {
+      class.name == name and is_class(classes[..at], name)
+    }
+    :class_named_like_sound(name) => is_class(classes, name) and is_sound(classes, "{name}")
+    else => false
+  }
+}
+
+spec fn is_shape_fault(classes: [SoundClass], shape: Text, error: DefinitionError) -> Bool {
+  match error {
+    :empty_shape(text) => text == shape and every form: Form { not has_form(shape, form) }
+    :unbalanced_shape(text) => text == shape and not pattern.is_balanced(shape.chars.remaining())
+    :unknown_class(name, text) => text == shape
+      and not is_class(classes, name)
+      and any form: Form { has_form(shape, form) and form.has(name) }
+    else => false
+  }
+}
+
+spec fn is_punctuation(c: Char) -> Bool {
+  '!' <= c <= '~' and not ('0' <= c <= '9' or 'A' <= c <= 'Z' or 'a' <= c <= 'z')
+}
+
+spec fn is_visible(sound: Text) -> Bool {
+  sound.size > 0 and every c in sound.chars { not c.is_space() and not c.is_unsafe_to_print() }
+}
+
+spec fn is_listed(classes: [SoundClass], sound: Text) -> Bool {
+  any class in classes { class.sounds.has(sound) }
+}
+
+spec fn is_class(classes: [SoundClass], name: Char) -> Bool {
+  any class in classes { class.name == name }
+}
+
+spec fn is_defined(classes: [SoundClass], name: Text) -> Bool {
+  is_sound(classes, name) or any class in classes { "{class.name}" == name }
+}
+
+spec fn HarmonyRule.mentions(self, name: Text) -> Bool {
+  any group in @groups { group.has(name) }
+}

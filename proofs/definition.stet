@@ -8,11 +8,8 @@ pub spec fn Definition.resolves_to(self, grammar: Grammar) -> Bool {
 
   are_shapes_of(@classes, @shapes, grammar.shapes)
     and grammar.bans.size == @forbidden.size
-    and grammar.harmonies.size == @harmonies.size
     and (every rule, pair in @forbidden { is_ban_of(@classes, pair, grammar.bans[rule]) })
-    and every rule, harmony in @harmonies {
-      are_groups_of(@classes, harmony.groups, grammar.harmonies[rule].groups)
-    }
+    and are_harmonies_of(@classes, @harmonies, grammar.harmonies)
 }
 
 spec fn is_set_of(classes: [SoundClass], name: Text, set: Set<Sound>) -> Bool {
@@ -34,6 +31,17 @@ spec fn is_group_of(classes: [SoundClass], names: [Text], set: Set<Sound>) -> Bo
 spec fn are_groups_of(classes: [SoundClass], written: [List<Text>], groups: [Set<Sound>]) -> Bool {
   groups.size == written.size
     and every at, names in written { is_group_of(classes, names, groups[at]) }
+}
+
+spec fn are_harmonies_of(
+  classes: [SoundClass],
+  rules: [HarmonyRule],
+  harmonies: [Harmony],
+) -> Bool {
+  harmonies.size == rules.size and every at, rule in rules {
+    are_groups_of(classes, rule.groups, harmonies[at].groups)
+      and every names in rule.groups { are_defined(classes, names) }
+  }
 }
 
 spec fn is_slot_of(classes: [SoundClass], name: Char, set: Set<Sound>) -> Bool {
@@ -88,6 +96,41 @@ spec fn lists_classes(
 ) -> Bool {
   sets.size == classes.size and every at, entry in sets.entry_list() {
     entry.key == "{classes[at].name}" and lists(entry.value, classes[at].sounds, spellings)
+  }
+}
+
+spec fn is_clean(spelling: Text, separator: Int) -> Bool {
+  is_visible(spelling) and every byte in spelling.bytes { byte != separator }
+}
+
+spec fn are_clean(classes: [SoundClass], separator: Int) -> Bool {
+  every at, class in classes {
+    not is_class(classes[..at], class.name)
+      and every sound in class.sounds { is_clean(sound, separator) }
+  }
+}
+
+spec fn is_clear(classes: [SoundClass], shape: Text) -> Bool {
+  pattern.is_balanced(shape.chars.remaining())
+    and (any form: Form { has_form(shape, form) })
+    and every form: Form {
+      if has_form(shape, form) { are_classes(classes, form) }
+    }
+}
+
+spec fn are_classes(classes: [SoundClass], form: Form) -> Bool {
+  every name in form { is_class(classes, name) }
+}
+
+spec fn are_defined(classes: [SoundClass], names: [Text]) -> Bool {
+  every name in names { is_defined(classes, name) }
+}
+
+spec fn is_harmony_fault(classes: [SoundClass], rule: HarmonyRule, error: DefinitionError) -> Bool {
+  match error {
+    :unknown_name(name) => not is_defined(classes, name) and rule.mentions(name)
+    :no_groups(name) => name == rule.name and rule.groups.size == 0
+    else => false
   }
 }
 
