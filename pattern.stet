@@ -24,8 +24,9 @@ pub fn expand(pattern: Str, max_slots: Int) -> List<Form> {
 
   chars = pattern.char_list()
 
-  // `outer` has the forms of what came before each parenthesis that's still open.
-  var forms = only([]), outer = List<Set<Form>>()
+  // `outer` has the forms of what came before each parenthesis that's still open. They count
+  // toward the limit, or each level of nesting could take that much memory.
+  var forms = only([]), outer = List<Set<Form>>(), slots_left = max_slots
   for at, c in chars {
     invariant depth(chars[..at]) == outer.size
     invariant tracks(chars[..at], outer, forms)
@@ -34,20 +35,22 @@ pub fn expand(pattern: Str, max_slots: Int) -> List<Form> {
     spec was = forms
     match c {
       '(' => {
+        slots_left -= slot_count(forms)
         outer.push(replace(edit forms, only([])))
         proof after_opening(chars[..at], was_outer, was, forms)
       }
       ')' => {
         proof stays_unbalanced(chars, at + 1)
         before = outer.pop() else fail PatternError.unbalanced
+        slots_left += slot_count(before)
         forms.add([])
         spec inner = forms
-        forms = joined(before, forms, max_slots)
+        forms = joined(before, forms, slots_left)
         proof after_closing(chars[..at], was_outer, was, inner, forms)
       }
       else => {
         name = only([c])
-        forms = joined(forms, name, max_slots)
+        forms = joined(forms, name, slots_left)
         proof after_name(chars[..at], c, outer, was, name, forms)
       }
     }
@@ -64,6 +67,12 @@ fn only(take form: Form) -> Set<Form> {
   claim every other: Form { result.has(other) == (other == form) }
 
   Set.of([form])
+}
+
+fn slot_count(forms: Set<Form>) -> Int {
+  var slots = 0
+  for form in forms { slots += form.size }
+  slots
 }
 
 fn joined(starts: Set<Form>, ends: Set<Form>, max_slots: Int) -> Set<Form> {
