@@ -165,3 +165,43 @@ test "a refused definition says what to mend" {
   expect refusal_of(Definition { ..tiny(["CV"], 4), classes: [class('C', "t'")] })
     == `the sound "t'" has the separator in it, so set another separator`
 }
+
+table Key | letter: Text {
+  c       | "C"
+  v       | "V"
+  open    | "("
+  close   | ")"
+  sound   | "t"
+  blank   | ""
+}
+
+type Keys = List<Key> where it.size <= 6
+type Lists = List<Keys> where it.size <= 3
+type Budget = Int where 0 <= it <= 1 << 20
+
+fn texts(keys: [Key]) -> List<Text> { keys.map(key => key.letter) }
+
+test "compiling never panics, on odd rules or at any limit" (
+  shapes: Lists,
+  forbidden: List<(Key, Key)>,
+  groups: Lists?,
+  max_sounds: Size,
+  max_bytes: Budget,
+) {
+  source = Definition {
+    classes: [class('C', "t p"), class('V', each("a t", ""))],
+    shapes: shapes.map(keys => texts(keys).join("")),
+    forbidden: forbidden.first_items(2)
+      .map(((first, second)) => Neighbors { first: first.letter, second: second.letter }),
+    harmonies: if groups is some(lists) {
+      [HarmonyRule { name: "", groups: lists.map(keys => texts(keys)) }]
+    } else {
+      []
+    },
+    max_sounds,
+  }
+
+  language = Language(source, max_bytes) catch _ { return }
+  last = language.count().checked_sub(nat(1)) else return
+  expect language.number(language.word(last)) == last
+}
