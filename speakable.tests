@@ -205,3 +205,30 @@ test "compiling never panics, on odd rules or at any limit" (
   last = language.count().checked_sub(nat(1)) else return
   expect language.number(language.word(last)) == last
 }
+
+test "the other errors are worded too" {
+  expect "{OutOfRange { count: nat(10) }}"
+    == "the number has to be below 10, which is how many words there are"
+  expect "{DefinitionError.bad_separator('x')}" == `the separator "x" isn't ASCII punctuation`
+  expect "{DefinitionError.bad_sound("p t")}"
+    == `the sound "p t" is empty, or has a space or a control character`
+  expect "{DefinitionError.duplicate_class('C')}" == "two classes are named C"
+  expect "{DefinitionError.class_named_like_sound('t')}" == "t is both a class and a sound"
+  expect "{DefinitionError.empty_shape("()")}" == `the shape "()" has no classes`
+  expect "{DefinitionError.unknown_name("q")}" == `"q" is neither a sound nor a class`
+  expect "{DefinitionError.no_groups("height")}" == `the harmony rule "height" has no groups`
+}
+
+test "the README's example gives the answers that it shows" {
+  language = Language(Definition {
+    classes: [class('C', "k t m s h sh"), class('V', "a o ä ö i"), class('F', "n s")],
+    shapes: ["CV(F)"],
+    forbidden: [Neighbors { first: "n", second: "m" }],
+    harmonies: [HarmonyRule { name: "backness", groups: [["a", "o"], ["ä", "ö"]] }],
+    max_sounds: 8,
+  })
+
+  expect language.count() == nat(412_698)
+  expect language.word_for_u64(2027) == "sämös" and language.number("kasha") == nat(105)
+  expect language.syllables("tonshi") == ["ton", "shi"]
+}
