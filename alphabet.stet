@@ -48,6 +48,7 @@ pub fn Alphabet.read(self, text: [u8]) -> List<Sound> {
       @parsed(text) is none
     }
 
+    // The reader stays on a character boundary, so a refusal can name the letter that it's at.
     invariant at <= text.size and (not is_utf8(text) or is_utf8(text[at..]))
     invariant @unread(text[at..]) == @unread(text)
     decreases text.size - at
@@ -73,7 +74,6 @@ pub fn Alphabet.offset_of(self, text: [u8], sounds: [Sound], index: Size) -> Siz
     invariant at <= text.size and text[at..] == @spelled(sounds[done..])
 
     proof never_starts_with_separator(self, sounds[done + 1..])
-    prove sounds[done..][1..] == sounds[done + 1..]
     at += @spellings[sound].size
     if text.get(at) == @separator { at += 1 }
   }

@@ -156,8 +156,6 @@ fn Reached.explore(edit self, grammar: Grammar, at: Size, sound_count: Size) -> 
   context = copy @contexts[at]
   var next = List<Size>()
   for sound in 0..sound_count {
-    invariant next.size == sound
-
     next.push(@state_for(if context is some(live) { live.after(grammar, sound) } else { none }))
   }
 

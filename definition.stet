@@ -225,10 +225,6 @@ fn Names.slot(self, name: Char, shape: Str) -> Set<Sound> {
     error is :unknown_class(unknown, text) and unknown == name and text == shape
   }
 
-  prove every class in @source { ("{class.name}" == "{name}") == (class.name == name) } by {
-    names_differ(class.name, name)
-  }
-
   @classes.get("{name}") else fail DefinitionError.unknown_class(name, shape)
 }
 
@@ -251,11 +247,7 @@ fn Names.harmonies(self, rules: [HarmonyRule]) -> List<Harmony> {
   }
 
   var harmonies = List<Harmony>()
-  for done, rule in rules {
-    invariant are_harmonies_of(@source, rules[..done], harmonies)
-
-    harmonies.push(@harmony(rule))
-  }
+  for rule in rules { harmonies.push(@harmony(rule)) }
 
   harmonies
 }
@@ -271,7 +263,6 @@ fn Names.harmony(self, rule: HarmonyRule) -> Harmony {
   var groups = List<Set<Sound>>()
   for done, names in rule.groups {
     invariant are_groups_of(@source, rule.groups[..done], groups)
-    invariant every earlier in rule.groups[..done] { are_defined(@source, earlier) }
 
     var group = Set<Sound>()
     for at, name in names {

@@ -96,12 +96,7 @@ fn Grammar.divisions(self, word: [Sound]) -> List<Division?> {
   claim every end, division in result { @is_best(division, word, end, result[..end]) }
 
   var best: List<Division?> = [Division { syllables: 0, last_start: 0 }]
-  for end in 1..word.size + 1 {
-    invariant best.size == end
-    invariant every done, division in best { @is_best(division, word, done, best[..done]) }
-
-    best.push(@best_division(word, end, best))
-  }
+  for end in 1..word.size + 1 { best.push(@best_division(word, end, best)) }
 
   best
 }
@@ -121,7 +116,7 @@ fn Grammar.best_division(self, word: [Sound], end: Size, shorter: [Division?]) -
       }
     }
 
-    invariant if best is some(found) { found.follows(shorter) }
+    // No shape that's been tried would take fewer syllables.
     invariant every earlier in @shapes[..index] { earlier.is_no_better(best, word, shorter) }
 
     start = Size.of(end - shape.slots.size) else continue

@@ -104,7 +104,6 @@ pub fn Numbering.word(self, number: Nat) -> List<Sound>? {
   claim (result is not none) == (number.value() < words_up_to(@automaton, @max_sounds))
   claim if result is some(word) { @has(word) and position(@automaton, word) == number.value() }
 
-  proof totals_grow(@automaton, @max_sounds)
   length = try @totals.find_where(total => number.compare(total) < 0)
   var offset = number.checked_sub(@totals[length - 1]) else panic("no earlier total is above it")
   var word = List<Sound>(), state: Size = 0

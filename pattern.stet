@@ -54,8 +54,6 @@ pub fn expand(pattern: Str, max_slots: Int) -> List<Form> {
         proof after_name(chars[..at], c, outer, was, name, forms)
       }
     }
-
-    prove chars[..at + 1] == chars[..at] + [c]
   }
 
   if not outer.is_empty() { fail PatternError.unbalanced }
@@ -84,8 +82,6 @@ fn joined(starts: Set<Form>, ends: Set<Form>, max_slots: Int) -> Set<Form> {
     invariant every form in forms { is_joined(form, starts, ends) }
 
     for end in ends {
-      invariant every form in forms { is_joined(form, starts, ends) }
-
       form = copy start + end
       prove splits(form, start.size, starts, ends)
       if forms.has(form) { continue }

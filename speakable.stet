@@ -216,7 +216,6 @@ fn Language.misspelling(self, word: Str, at: Size) -> Violation {
   claim never panics
   claim @is_misspelled(result, word)
 
-  proof utf8_rest(word.bytes[at..])
   if word[at] == @alphabet.separator { return :needless_separator(at) }
   (letter, _) = word.bytes.decode_char(at) else panic("a sound ends where a character does")
   :unknown_sound(at, letter)

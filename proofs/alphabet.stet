@@ -49,8 +49,6 @@ pub proof fn spelling_is_utf8(alphabet: Alphabet, word: [Sound]) {
     rest = alphabet.spelled(word[1..])
     spelling_is_utf8(alphabet, word[1..])
     utf8_join([alphabet.separator], rest)
-    utf8_join(alphabet.letters(word[0]), rest)
-    utf8_join(alphabet.letters(word[0]), [alphabet.separator] + rest)
   }
 }
 
@@ -60,5 +58,4 @@ proof fn rest_is_utf8(text: [u8], spelling: [u8]) {
   claim is_utf8(text[spelling.size..])
 
   utf8_match(text, spelling, 0)
-  utf8_chars_cut(text, spelling.size)
 }

@@ -134,12 +134,7 @@ spec fn is_harmony_fault(classes: [SoundClass], rule: HarmonyRule, error: Defini
   }
 }
 
-proof fn names_differ(a: Char, b: Char) {
-  claim ("{a}" == "{b}") == (a == b)
-
-  utf8_one(Int(a))
-  utf8_one(Int(b))
-}
+proof fn names_differ(a: Char, b: Char) { claim ("{a}" == "{b}") == (a == b) }
 
 // What that means for words.
 
@@ -159,7 +154,6 @@ pub proof fn same_syllables(
   require definition.resolves_to(grammar) and definition.spells(sounds, texts)
   claim definition.is_syllable(texts) == any shape in grammar.shapes { shape.is_filled_by(sounds) }
 
-  prove are_shapes_of(definition.classes, definition.shapes, grammar.shapes)
   prove every shape in grammar.shapes {
     every form: Form {
       if is_shape_of(definition.classes, form, shape) {
@@ -185,7 +179,6 @@ pub proof fn same_divisions(
     grammar.divides(sounds, cut) == definition.divides(texts[..end][..cut])
   } by {
     same_divisions(definition, grammar, sounds, texts, cut)
-    prove texts[..end][..cut] == texts[..cut]
   }
 
   prove every cut in 0..end {
@@ -239,7 +232,6 @@ pub proof fn same_harmony(
 
   written = definition.harmonies[rule]
   harmony = grammar.harmonies[rule]
-  prove are_groups_of(definition.classes, written.groups, harmony.groups)
   prove every group, names in written.groups {
     every at in 0..end {
       harmony.admits(group, sounds[at])
@@ -257,7 +249,6 @@ pub proof fn same_words(definition: Definition, grammar: Grammar, sounds: [Sound
 
   same_divisions(definition, grammar, sounds, texts, sounds.size)
   same_neighbors(definition, grammar, sounds, texts)
-  prove grammar.harmonies.size == definition.harmonies.size
   prove every rule, written in definition.harmonies {
     grammar.harmonies[rule].is_kept(sounds, sounds.size) == definition.agrees(written, texts)
   } by {
@@ -283,6 +274,4 @@ proof fn divide_alike(a: Definition, b: Definition, sounds: [Text]) {
   prove every cut in 0..sounds.size { a.divides(sounds[..cut]) == b.divides(sounds[..cut]) } by {
     divide_alike(a, b, sounds[..cut])
   }
-
-  prove every cut in 0..sounds.size { a.is_syllable(sounds[cut..]) == b.is_syllable(sounds[cut..]) }
 }

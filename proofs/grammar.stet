@@ -53,7 +53,6 @@ proof fn none_is_shorter(grammar: Grammar, word: [Sound], divisions: [Division?]
       divisions[word.size] is some(whole) and whole.syllables <= other.size
     }
   } by {
-    prove word[..word.size] == word
     is_not_shorter(grammar, word, divisions, other, word.size)
   }
 }
@@ -70,17 +69,9 @@ proof fn is_not_shorter(
   claim divisions[end] is some(best) and best.syllables <= other.size
   decreases other.size
 
-  prove grammar.is_best(divisions[end], word, end, divisions[..end])
-
   if other.last() is some(last) {
     rest = other[..other.size - 1]
     start = end - last.size
-    prove other.flat_map(syllable => syllable) == rest.flat_map(syllable => syllable) + last
-    prove rest.flat_map(syllable => syllable) == word[..start] and last == word[start..end]
     is_not_shorter(grammar, word, divisions, rest, start)
-    if grammar.shapes.first_where(shape => shape.is_filled_by(last)) is some(shape) {
-      prove shape.ends_at(word, end)
-      prove shape.is_no_better(divisions[end], word, divisions[..end])
-    }
   }
 }

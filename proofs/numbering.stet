@@ -16,9 +16,6 @@ pub proof fn positions_are_in_order(automaton: Automaton, a: [Sound], b: [Sound]
   claim (position(automaton, a) < position(automaton, b)) == comes_before(a, b)
 
   rank_is_in_range(automaton, 0, a)
-  rank_is_in_range(automaton, 0, b)
-  totals_grow(automaton, a.size - 1)
-  totals_grow(automaton, b.size - 1)
   if a.size == b.size { ranks_are_in_order(automaton, 0, a, b) }
 }
 
@@ -32,16 +29,6 @@ pub proof fn position_is_in_range(automaton: Automaton, word: [Sound], max_sound
 pub proof fn longer_words_come_later(automaton: Automaton, word: [Sound], max_sounds: Int) {
   require 0 <= max_sounds < word.size
   claim position(automaton, word) >= words_up_to(automaton, max_sounds)
-
-  totals_grow(automaton, word.size - 1)
-}
-
-proof fn totals_grow(automaton: Automaton, length: Int) {
-  claim every shorter in 0..length + 1 {
-    words_up_to(automaton, shorter) <= words_up_to(automaton, length)
-  }
-
-  if length > 0 { totals_grow(automaton, length - 1) }
 }
 
 // The endings that start with one sound all come before those that start with a later one.
@@ -101,7 +88,6 @@ proof fn ranks_are_in_order(automaton: Automaton, state: Int, a: [Sound], b: [So
 
   if a.size > 0 {
     rank_is_in_range(automaton, automaton.step(state, a[0]), a[1..])
-    rank_is_in_range(automaton, automaton.step(state, b[0]), b[1..])
     if a[0] < b[0] {
       blocks_are_in_order(automaton, state, a.size - 1, a[0], b[0])
     }

@@ -63,19 +63,6 @@ proof fn chains_associate(
         .first_where(first => is_lead(outer, form[..first]) and forms.has(form[first..]))
       is some(first) {
     prove is_joined(form[first..], starts, ends)
-    if range_list(0, form.size - first + 1)
-          .first_where(second => splits(form[first..], second, starts, ends))
-        is some(second) {
-      prove form[..first + second][..first] == form[..first]
-      prove form[..first + second][first..] == form[first..][..second]
-      prove is_chain(outer, starts, form[..first + second]) and ends.has(form[first + second..])
-    }
-  }
-
-  prove every cut in 0..form.size + 1 {
-    every first in 0..cut + 1 {
-      if starts.has(form[..cut][first..]) and ends.has(form[cut..]) { forms.has(form[first..]) }
-    }
   }
 }
 
@@ -97,13 +84,6 @@ proof fn after_name(
   require every other: Form { name.has(other) == (other == [c]) }
   require is_product(next, forms, name)
   claim tracks(pattern + [c], outer, next)
-
-  prove every form: Form { tracks_form(pattern + [c], outer, next, form) } by {
-    chains_associate(outer, forms, name, next, form)
-    if form.size > 0 {
-      prove tracks_form(pattern, outer, forms, form[..form.size - 1])
-    }
-  }
 }
 
 proof fn after_closing(
@@ -122,13 +102,10 @@ proof fn after_closing(
     tracks_form(pattern + [')'], outer[..outer.size - 1], next, form)
   } by {
     chains_associate(outer[..outer.size - 1], outer[outer.size - 1], inner, next, form)
-    prove tracks_form(pattern, outer, forms, form)
   }
 }
 
 proof fn at_the_end(pattern: [Char], outer: [Set<Form>], forms: Set<Form>) {
   require outer.size == 0 and tracks(pattern, outer, forms)
-  claim every form: Form { forms.has(form) == stands_for(pattern, form) } by {
-    prove tracks_form(pattern, outer, forms, form)
-  }
+  claim every form: Form { forms.has(form) == stands_for(pattern, form) }
 }

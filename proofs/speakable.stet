@@ -42,7 +42,6 @@ pub proof fn numbers_are_in_order(language: Language, a: [u8], b: [u8]) {
   claim (language.number_of(a) < language.number_of(b)) == language.comes_before(a, b)
 
   is_accepted(language, a)
-  is_accepted(language, b)
   numbering.positions_are_in_order(
     language.numbering.automaton,
     language.alphabet.parsed(a) else [],
@@ -58,18 +57,14 @@ pub proof fn numbers_are_kept(short: Language, long: Language, word: [u8]) {
 
   a = short.numbering.automaton
   b = long.numbering.automaton
-  prove short.alphabet == long.alphabet
   prove every sounds: List<Sound> {
     sounds.size == 0 or a.accepts(sounds) == b.accepts(sounds)
   } by {
-    prove compiler.agrees_on(a, short.grammar, sounds)
-      and compiler.agrees_on(b, long.grammar, sounds)
     prove short.is_legal(sounds) == long.is_legal(sounds)
   }
 
   if short.alphabet.parsed(word) is some(sounds) and sounds.size <= long.definition.max_sounds {
     alphabet.spells_back(short.alphabet, word)
-    prove short.is_legal(sounds) == long.is_legal(sounds)
     numbering.same_positions(a, b, sounds)
     if short.is_word(word) { number_is_in_range(short, word) }
     if sounds.size > short.definition.max_sounds {
@@ -83,9 +78,6 @@ proof fn is_accepted(language: Language, word: [u8]) {
   claim language.alphabet.parsed(word) is some(sounds) and language.numbering.has(sounds)
 
   alphabet.spells_back(language.alphabet, word)
-  if language.alphabet.parsed(word) is some(sounds) {
-    prove compiler.agrees_on(language.numbering.automaton, language.grammar, sounds)
-  }
 }
 
 proof fn same_breakdowns(language: Language, cut: [List<Sound>], sounds: [Sound]) {
@@ -132,7 +124,6 @@ proof fn breach_is_true(language: Language, breach: Breach, sounds: [Sound]) {
     definition.same_divisions(source, language.grammar, sounds, word, end)
   }
 
-  prove word[..sounds.size] == word
   definition.same_neighbors(source, language.grammar, sounds, word)
   if breach is :harmony(rule, at) {
     definition.same_harmony(source, language.grammar, rule, sounds, word, at)

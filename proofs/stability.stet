@@ -48,11 +48,7 @@ proof fn same_endings(a: Automaton, b: Automaton, start: [Sound], length: Int) {
   claim endings(a, a.run(0, start), length) == endings(b, b.run(0, start), length)
   decreases (length, 0, 0)
 
-  if length > 0 {
-    same_endings_before(a, b, start, length - 1, a.sound_count)
-  } else {
-    prove a.accepts(start) == b.accepts(start)
-  }
+  if length > 0 { same_endings_before(a, b, start, length - 1, a.sound_count) }
 }
 
 proof fn same_endings_before(a: Automaton, b: Automaton, start: [Sound], length: Int, sound: Int) {
