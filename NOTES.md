@@ -18,6 +18,7 @@
 - The empty text isn't a word, even if every part of a shape is optional.
 - A separator that isn't needed is refused, so that each word has one text.
 - A text with several faults is refused for its spelling first, then shapes, neighbors, harmony and length. So `:too_long` means that the word is otherwise legal. It gets no breakdown either.
+- Each syllable of a breakdown is spelled on its own, so `kas'ha` gives `kas` and `ha`, with no separator.
 - A shape violation points just past the longest run of whole syllables that the word starts with.
 - A definition is refused if a sound is empty or has a space or a control character, two classes share a name, a class is named like a sound, a shape has no class, or a harmony rule has no groups.
 - The separator is one ASCII punctuation mark. Parentheses in a shape always mark an optional part, and never name a class.

@@ -59,18 +59,29 @@ Words are numbered from 0, shortest first, and then in the order in which their 
 Compile a language once, and keep it. The demo's takes about a millisecond. One the size of English, with two harmony rules and words of up to 64 sounds, takes about 3 s and 125 MB, and then tens of microseconds for each word. `Language.new` fails with `:too_large` if it estimates that it needs more than its second argument, `max_bytes`, which is 1 GiB by default.
 
 ## What's proved
-The proofs start from the rules as lists of sounds, and hold for every language and every word.
-- A text has a number exactly when it spells a word that divides into the shapes, has no forbidden neighbors anywhere, keeps every harmony rule and is within the limit.
+The proofs start from the `Definition` as you write it, and hold for every language that compiles and every text. meaning.stet says what a definition means, and proved.stet has the promises that span several calls.
+- A text has a number exactly when it spells a word that divides into your shapes, with each optional part kept or left out, has no forbidden neighbors anywhere, keeps every harmony rule and is within the limit.
 - Every such word has one spelling and one number, and no two share either. The numbers are those from 0 to just below `count()`.
-- A number's word converts back to that number, and a word's number to that word. Neither conversion can panic on the way.
+- A number's word converts back to that number, and a word's number to that word.
 - No produced word breaks a rule, and `violation` is none for just the words that have numbers.
-- A breakdown is the word's own sounds in order, and each syllable has one of the shapes.
-- The shape, neighbor or harmony rule that's found is one that the sounds really break, at that sound.
+- Words are numbered shortest first, and then in the order in which their sounds first appear in `classes`.
+- Raising `max_sounds` keeps every word's number, and the new words come after the old ones. Rewriting the rules keeps the numbers too, if they allow the same words and you keep the sounds, their order and the separator.
+- A breakdown is the word's own sounds in order, each syllable has one of the shapes, and no other breakdown has fewer syllables.
+- A `Violation` is true of the text: the rule that it names is yours and is really broken, by those sounds, at that byte offset. Spelling is reported ahead of shapes, then neighbors, harmony and length.
+- `word`, `word_for_u64`, `number`, `syllables` and `violation` never panic and always end, whatever number or text they're given. `Language.new` always ends.
+- A definition that has a mistake, such as a name that isn't defined, is refused. Every `DefinitionError` but `:too_large` names a mistake that it really has.
+
+The proofs rely on the claims of Stet's standard library and of `big`. They don't cover time, or running out of memory. `number`, `syllables` and `violation` read the whole of a text before they refuse it as too long, so limit the size of what people send.
 
 ## What's only tested
-- Turning a `Definition` into those lists of sounds: class names, optional parts, and the errors.
-- Wording a broken rule as a `Violation`, with its names and byte offset.
-- The order of the words, that raising the limit keeps their numbers, and which breakdown is chosen.
-- That compiling, `syllables` and explaining a refusal never panic. The memory estimate was only measured by hand.
+- That `Language.new` never panics. Its indexes and sums are checked at run time.
+- When a definition is `:too_large`. No proof says that one which fits is accepted, and the memory estimate was only measured by hand.
+- Which breakdown is chosen among those with the fewest syllables.
+- The wording of the messages, and the `count` in an `OutOfRange`.
 
-tests/model.tests compares the package with a brute-force model on generated languages, and test/large.stet runs the English-sized one.
+| Test | What it checks |
+|-|-|
+| tests/model.tests | Every word of small generated languages, and every short text, against the brute-force model in tests/plain.tests |
+| tests/sampled.tests | Random words and numbers of languages with large classes, long shapes and many rules, against the same model |
+| test/large.stet | The English-sized language in the built package, with its count and twelve words pinned |
+| slow/large_reference.py | Those pins, by counting in another way without the package. Run it by hand if you change that language |

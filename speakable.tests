@@ -16,7 +16,7 @@ fn tiny(take shapes: List<Text>, max_sounds: Size) -> Definition {
 test "words go by length, and then by the order of the definition's sounds" {
   language = Language(tiny(["CV", "CVC"], 4))
   expect all_words(language) == "ta pa tat tap pat pap tata tapa pata papa"
-  expect language.word(nat(10)) fails OutOfRange { .. }
+  expect language.word(nat(10)) fails OutOfRange { count } and count == nat(10)
 }
 
 test "a word that divides in two ways is counted once" {
