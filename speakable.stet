@@ -9,20 +9,10 @@ import big { Nat }
 import ./alphabet { Alphabet, Unreadable }
 import ./compiler
 import ./definition
-import ./grammar { Sound }
+import ./grammar { Breach, Grammar, Sound }
 import ./numbering { Numbering }
 
 part proofs/speakable
-
-pub type Breach = grammar.Breach
-
-pub type Harmony = grammar.Harmony
-
-pub type Ban = grammar.Ban
-
-pub type Shape = grammar.Shape
-
-pub type Grammar = grammar.Grammar
 
 pub type Definition = definition.Definition
 pub type SoundClass = definition.SoundClass

@@ -3,7 +3,7 @@ part of definition
 
 // What the code does, rule by rule.
 
-pub spec fn Definition.resolves_to(self, grammar: Grammar) -> Bool {
+internal spec fn Definition.resolves_to(self, grammar: Grammar) -> Bool {
   opaque
 
   are_shapes_of(@classes, @shapes, grammar.shapes)
@@ -139,7 +139,7 @@ proof fn names_differ(a: Char, b: Char) { claim ("{a}" == "{b}") == (a == b) }
 // What that means for words.
 
 // Whether `texts` are the spellings of `sounds`.
-pub spec fn Definition.spells(self, sounds: [Sound], texts: [Text]) -> Bool {
+internal spec fn Definition.spells(self, sounds: [Sound], texts: [Text]) -> Bool {
   texts.size == sounds.size and every at, sound in sounds {
     sound < alphabet_of(@classes).size and texts[at] == alphabet_of(@classes)[sound]
   }
