@@ -48,3 +48,77 @@ test "the limit is kept when every sound leads to a new state" {
 test "each length takes memory, however few states there are" {
   expect not fits(Definition { classes: [], shapes: [], max_sounds: 20_000 }, 1 << 20)
 }
+
+// Each amount is 0, or just over a power of two, where a list or a set has the most spare room.
+type Scale = Int where 0 <= it <= 8
+
+fn amount(scale: Int) -> Int {
+  if scale == 0 { 0 } else { (1 << (scale - 1)) + 1 }
+}
+
+type Naming = sounds | classes
+
+type Shape =
+  | plain(Scale)
+  | optional(Scale)
+  | alternating(Scale)
+  | nested(Scale)
+  | overlapping(Scale)
+
+type Rule { groups: Scale, naming: Naming }
+
+// Has every part of a definition that can be made large.
+type Draft {
+  vowels: Scale,
+  shapes: List<Shape>,
+  pairs: Scale,
+  naming: Naming,
+  harmonies: List<Rule>,
+  max_sounds: Scale,
+} where shapes.size <= 3 and harmonies.size <= 3
+
+fn Shape.written(self) -> Text {
+  match self {
+    :plain(scale) => "C" + "V".repeat(amount(scale))
+    :optional(scale) => "C" + "(V)".repeat(amount(scale))
+    :alternating(scale) => "C" + "(C)(V)".repeat(scale)
+    :nested(scale) => "C" + "(CV".repeat(amount(scale)) + ")".repeat(amount(scale))
+    :overlapping(scale) => "(V)C" + "V".repeat(2 * scale)
+  }
+}
+
+fn Draft.definition(self) -> Definition {
+  all = sounds(1 + amount(@vowels))
+  Definition {
+    classes: [SoundClass { name: 'C', sounds: all[..1] }, SoundClass { name: 'V', sounds: all }],
+    shapes: @shapes.map(shape => shape.written()),
+    forbidden: List.filled_by(amount(@pairs), at => Neighbors {
+      first: name(all, at, :sounds),
+      second: name(all, at, @naming),
+    }),
+    harmonies: @harmonies.map(rule => HarmonyRule {
+      name: "",
+      groups: List.filled_by(1 + amount(rule.groups), at => [name(all, at, rule.naming)]),
+    }),
+    max_sounds: 8 * amount(@max_sounds),
+  }
+}
+
+fn name(all: [Text], at: Int, naming: Naming) -> Text {
+  match naming {
+    :sounds => all[at % all.size]
+    :classes => "V"
+  }
+}
+
+// This closes in on the lowest limit that's accepted, since an estimate that's short shows there.
+test "no definition takes more than its limit, whether it's accepted or refused" (draft: Draft) {
+  set_time_limit(120s)
+  source = draft.definition()
+  var refused: Size = 0, accepted: Size = 2 << 20
+  expect not fits(source, refused)
+  for _ in 0..7 {
+    middle = (refused + accepted) / 2
+    if fits(source, middle) { accepted = middle } else { refused = middle }
+  }
+}
