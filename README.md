@@ -56,7 +56,7 @@ Numbers are `big.Nat`s, so they can be of any size. Make one with `Nat.from_u64`
 
 Words are numbered from 0, shortest first, and then in the order in which their sounds first appear in `classes`. Raising `max_sounds` only adds numbers at the end. **Any other change to the sounds, their order or the rules can renumber the words,** so fix a definition before you hand out codes. A code has no check digit, and a slip that gives another legal word isn't noticed.
 
-Compile a language once, and keep it. The demo's takes about a millisecond. One the size of English, with two harmony rules and words of up to 64 sounds, takes about 3 s and 125 MB, and then tens of microseconds for each word. `Language.new` fails with `:too_large` if it estimates that it needs more than its second argument, `max_bytes`, which is 1 GiB by default.
+Compile a language once, and keep it. The demo's takes about a millisecond. One the size of English, with two harmony rules and words of up to 64 sounds, takes about 3 s and 125 MB, and then tens of microseconds for each word. `Language.new` fails with `:too_large` if it estimates that it needs more than its second argument, `max_bytes`, which is 1 GiB by default. Accepted or refused, it takes no more than that, apart from up to 400 bytes for each sound, name and character of a shape that you wrote, and 16 KB.
 
 ## What's proved
 The proofs start from the `Definition` as you write it, and hold for every language that compiles and every text. meaning.stet says what a definition means, and proved.stet has the promises that span several calls.
@@ -75,7 +75,7 @@ The proofs rely on the claims of Stet's standard library and of `big`. They don'
 
 ## What's only tested
 - That `Language.new` never panics. Its indexes and sums are checked at run time.
-- When a definition is `:too_large`. No proof says that one which fits is accepted, and the memory estimate was only measured by hand.
+- When a definition is `:too_large`. No proof says that one which fits is accepted, or that `max_bytes` is kept.
 - Which breakdown is chosen among those with the fewest syllables.
 - The wording of the messages, and the `count` in an `OutOfRange`.
 
@@ -83,5 +83,6 @@ The proofs rely on the claims of Stet's standard library and of `big`. They don'
 |-|-|
 | tests/model.tests | Every word of small generated languages, and every short text, against the brute-force model in tests/plain.tests |
 | tests/sampled.tests | Random words and numbers of languages with large classes, long shapes and many rules, against the same model |
+| tests/memory.tests | Generated definitions, compiled under a cap on memory |
 | test/large.stet | The English-sized language in the built package, with its count and twelve words pinned |
 | slow/large_reference.py | Those pins, by counting in another way without the package. Run it by hand if you change that language |

@@ -103,7 +103,8 @@ fn Reached.state_for(edit self, take context: Context?) -> Size {
   state
 }
 
-// Estimates the memory that a state takes while it's compiled. Its context is kept twice.
+// Estimates the memory that a state takes while it's compiled. Its context is kept twice, and the
+// lists and the map that have an entry for it need room to grow.
 pub fn bytes_per_state(grammar: Grammar, sound_count: Size) -> Int {
   list_overhead = 40
   context = 4 * list_overhead
@@ -111,7 +112,7 @@ pub fn bytes_per_state(grammar: Grammar, sound_count: Size) -> Int {
     + grammar.shapes.sum(shape => list_overhead + shape.slots.size)
     + grammar.harmonies.sum(harmony => list_overhead + harmony.groups.size)
 
-  2 * context + 8 * sound_count
+  2 * context + 8 * sound_count + 512
 }
 
 // Returns an automaton that accepts the legal words and the empty one, or none if that takes more
@@ -134,8 +135,7 @@ pub fn compile(grammar: Grammar, sound_count: Size, max_states: Size) -> Automat
 
     if reached.contexts.size > max_states { return none }
 
-    state = reached.explore(grammar, states.size, sound_count)
-
+    state = try reached.explore(grammar, states.size, sound_count, max_states)
     states.push(state)
   }
 
@@ -147,16 +147,25 @@ pub fn compile(grammar: Grammar, sound_count: Size, max_states: Size) -> Automat
   automaton
 }
 
-// Makes the state for the context at `at`, and adds any new contexts that it leads to.
-fn Reached.explore(edit self, grammar: Grammar, at: Size, sound_count: Size) -> State {
+// Makes the state for the context at `at`, and adds any new contexts that it leads to. Each sound
+// may add one, so this gives up as soon as there are more than `max_states`.
+fn Reached.explore(
+  edit self,
+  grammar: Grammar,
+  at: Size,
+  sound_count: Size,
+  max_states: Size,
+) -> State? {
   proved require at < @contexts.size and are_well_formed(grammar, @contexts)
   claim (old @contexts).is_prefix_of(@contexts) and are_well_formed(grammar, @contexts)
-  claim is_state_of(grammar, @contexts, at, result, sound_count)
+  claim if result is some(state) { is_state_of(grammar, @contexts, at, state, sound_count) }
 
   context = copy @contexts[at]
   var next = List<Size>()
+  next.reserve(sound_count)
   for sound in 0..sound_count {
     next.push(@state_for(if context is some(live) { live.after(grammar, sound) } else { none }))
+    if @contexts.size > max_states { return none }
   }
 
   State { is_final: context is some(live) and live.is_whole, next }

@@ -1,5 +1,6 @@
 // A language as its inventor writes it, and the step that turns its names into numbered sounds.
 import ./alphabet { Alphabet }
+import ./budget { Budget }
 import ./grammar { Ban, Grammar, Harmony, Shape, Sound }
 import ./pattern { Form }
 
@@ -73,7 +74,7 @@ type Names {
   claim every class in @source { not is_sound(@source, "{class.name}") }
 
 // The grammar's bans and harmonies are in the order of the definition's.
-pub fn resolve(definition: Definition, max_bytes: Size) -> (Alphabet, Grammar) {
+pub fn resolve(definition: Definition, edit budget: Budget) -> (Alphabet, Grammar) {
   claim if succeeds {
     result.0.spellings == alphabet_of(definition.classes)
       and Int(result.0.separator) == Int(definition.separator)
@@ -87,9 +88,9 @@ pub fn resolve(definition: Definition, max_bytes: Size) -> (Alphabet, Grammar) {
     else fail DefinitionError.bad_separator(definition.separator)
   names = Names(definition.classes, separator)
   grammar = Grammar {
-    shapes: names.shapes(definition.shapes, max_bytes),
-    bans: definition.forbidden.map(pair => names.ban(pair)),
-    harmonies: names.harmonies(definition.harmonies),
+    shapes: names.shapes(definition.shapes, edit budget),
+    bans: names.bans(definition.forbidden, edit budget),
+    harmonies: names.harmonies(definition.harmonies, edit budget),
   }
 
   (Alphabet { spellings: names.sounds.keys(), separator }, grammar)
@@ -173,7 +174,13 @@ fn Names.find(self, name: Text) -> Set<Sound> {
   @classes.get(name) else fail DefinitionError.unknown_name(name)
 }
 
-fn Names.shapes(self, written: [Text], max_bytes: Size) -> List<Shape> {
+// Each slot, side of a ban and harmony group has its own set of sounds. This estimate has room for
+// the lists that hold the set, and for a slot's share of the forms that it was written out from.
+const bytes_per_set = 192
+
+fn set_bytes(sounds: Set<Sound>) -> i128 { bytes_per_set + 80 * i128(sounds.size) }
+
+fn Names.shapes(self, written: [Text], edit budget: Budget) -> List<Shape> {
   claim if succeeds { are_shapes_of(@source, written, result) }
   claim if succeeds {
     every shape in written { is_clear(@source, shape) }
@@ -183,18 +190,16 @@ fn Names.shapes(self, written: [Text], max_bytes: Size) -> List<Shape> {
     error is :too_large(_) or any shape in written { is_shape_fault(@source, shape, error) }
   }
 
-  // This is an estimate, for a slot whose class has every sound.
-  bytes_per_slot = 64 + 32 * @sounds.size
-  var shapes = List<Shape>(), slots_left = max_bytes / bytes_per_slot
+  var shapes = List<Shape>()
   for done, shape in written {
     invariant every earlier in written[..done] { is_clear(@source, earlier) }
     invariant keeps_forms(@source, written[..done], shapes)
     invariant every made in shapes { is_written(@source, written, made) }
 
-    forms = pattern.expand(shape, slots_left) catch e {
+    forms = pattern.expand(shape, budget.left / bytes_per_set) catch e {
       match e {
         :unbalanced => fail DefinitionError.unbalanced_shape(shape)
-        :too_many_slots => fail DefinitionError.too_large(max_bytes)
+        :too_many_slots => fail budget.refusal()
       }
     }
 
@@ -208,10 +213,15 @@ fn Names.shapes(self, written: [Text], max_bytes: Size) -> List<Shape> {
         is_kept(@source, earlier, shapes) and are_classes(@source, earlier)
       }
 
-      slots = form.map(name => @slot(name, shape))
+      var slots = List<Set<Sound>>()
+      for name in form {
+        slot = @slot(name, shape)
+        budget.spend(set_bytes(slot))
+        slots.push(slot)
+      }
+
       shapes.push(Shape { slots })
       prove has_form(shape, form) and is_shape_of(@source, form, shapes[shapes.size - 1])
-      slots_left -= form.size
     }
   }
 
@@ -228,6 +238,17 @@ fn Names.slot(self, name: Char, shape: Str) -> Set<Sound> {
   @classes.get("{name}") else fail DefinitionError.unknown_class(name, shape)
 }
 
+fn Names.bans(self, pairs: [Neighbors], edit budget: Budget) -> List<Ban> {
+  var bans = List<Ban>()
+  for pair in pairs {
+    ban = @ban(pair)
+    budget.spend(set_bytes(ban.first) + set_bytes(ban.second))
+    bans.push(ban)
+  }
+
+  bans
+}
+
 fn Names.ban(self, pair: Neighbors) -> Ban {
   claim if succeeds { is_ban_of(@source, pair, result) }
   claim succeeds == (is_defined(@source, pair.first) and is_defined(@source, pair.second))
@@ -240,25 +261,27 @@ fn Names.ban(self, pair: Neighbors) -> Ban {
   Ban { first: @find(pair.first), second: @find(pair.second) }
 }
 
-fn Names.harmonies(self, rules: [HarmonyRule]) -> List<Harmony> {
+fn Names.harmonies(self, rules: [HarmonyRule], edit budget: Budget) -> List<Harmony> {
   claim if succeeds { are_harmonies_of(@source, rules, result) }
   claim if fails error {
-    any rule in rules { is_harmony_fault(@source, rule, error) }
+    error is :too_large(_) or any rule in rules { is_harmony_fault(@source, rule, error) }
   }
 
   var harmonies = List<Harmony>()
-  for rule in rules { harmonies.push(@harmony(rule)) }
+  for rule in rules { harmonies.push(@harmony(rule, edit budget)) }
 
   harmonies
 }
 
-fn Names.harmony(self, rule: HarmonyRule) -> Harmony {
+fn Names.harmony(self, rule: HarmonyRule, edit budget: Budget) -> Harmony {
   claim if succeeds { are_groups_of(@source, rule.groups, result.groups) }
   claim if succeeds {
     every names in rule.groups { are_defined(@source, names) }
   }
 
-  claim if fails error { is_harmony_fault(@source, rule, error) }
+  claim if fails error {
+    error is :too_large(_) or is_harmony_fault(@source, rule, error)
+  }
 
   var groups = List<Set<Sound>>()
   for done, names in rule.groups {
@@ -271,6 +294,7 @@ fn Names.harmony(self, rule: HarmonyRule) -> Harmony {
       group.add_all(@find(name))
     }
 
+    budget.spend(set_bytes(group))
     groups.push(group)
   }
 

@@ -16,7 +16,10 @@ fn with_class(name: Char, sounds: [Text]) -> Definition {
   definition
 }
 
-fn resolved(definition: Definition) -> (Alphabet, Grammar) { resolve(definition, 1 << 20) }
+fn resolved(definition: Definition) -> (Alphabet, Grammar) {
+  var budget = Budget(1 << 20)
+  resolve(definition, edit budget)
+}
 
 fn set(sounds: [Sound]) -> Set<Sound> { Set.of(sounds) }
 

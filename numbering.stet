@@ -21,8 +21,14 @@ pub type Numbering {
 // Estimates the memory for one state's counts. It has one for each length, and they get longer.
 pub fn bytes_per_state(sound_count: Size, max_sounds: Size) -> i128 {
   bits_per_sound = 64 - u64(sound_count).leading_zeros()
-  average_bytes = 48 + i128(max_sounds) * bits_per_sound / 16
+  average_bytes = 64 + i128(max_sounds) * bits_per_sound / 12
   average_bytes * (max_sounds + 1)
+}
+
+// Estimates the memory that doesn't depend on the states, which is a total and a row for each
+// length.
+pub fn shared_bytes(sound_count: Size, max_sounds: Size) -> i128 {
+  bytes_per_state(sound_count, max_sounds) + 128 * i128(max_sounds)
 }
 
 pub fn Numbering.new(take automaton: Automaton, max_sounds: Size) -> Numbering {
@@ -36,6 +42,7 @@ pub fn Numbering.new(take automaton: Automaton, max_sounds: Size) -> Numbering {
     invariant counts.size == length + 1 and totals.size == length + 1
 
     var longer = List<Nat>()
+    longer.reserve(automaton.states.size)
     for state in 0..automaton.states.size {
       invariant longer.size == state
       invariant every done, count in longer {

@@ -7,6 +7,7 @@ pub module
 
 import big { Nat }
 import ./alphabet { Alphabet, Unreadable }
+import ./budget { Budget }
 import ./compiler
 import ./definition
 import ./grammar { Breach, Grammar, Sound }
@@ -84,12 +85,14 @@ pub fn Language.new(source: Definition, max_bytes: Size = default_max_bytes) -> 
   claim if succeeds { result.definition == source and source.is_valid() }
   claim if fails error { error is :too_large(_) or source.has_fault(error) }
 
-  (alphabet, grammar) = definition.resolve(source, max_bytes)
+  var budget = Budget(max_bytes)
+  (alphabet, grammar) = definition.resolve(source, edit budget)
   sound_count = alphabet.spellings.size
+  budget.spend(numbering.shared_bytes(sound_count, source.max_sounds))
   state_bytes = compiler.bytes_per_state(grammar, sound_count)
     + numbering.bytes_per_state(sound_count, source.max_sounds)
-  automaton = compiler.compile(grammar, sound_count, Size(max_bytes / state_bytes))
-    else fail DefinitionError.too_large(max_bytes)
+  automaton = compiler.compile(grammar, sound_count, Size(budget.left / state_bytes))
+    else fail budget.refusal()
 
   Language {
     definition: source,

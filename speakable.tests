@@ -177,7 +177,7 @@ table Key | letter: Text {
 
 type Keys = List<Key> where it.size <= 6
 type Lists = List<Keys> where it.size <= 3
-type Budget = Int where 0 <= it <= 1 << 20
+type MaxBytes = Int where 0 <= it <= 1 << 20
 
 fn texts(keys: [Key]) -> List<Text> { keys.map(key => key.letter) }
 
@@ -186,7 +186,7 @@ test "compiling never panics, on odd rules or at any limit" (
   forbidden: List<(Key, Key)>,
   groups: Lists?,
   max_sounds: Size,
-  max_bytes: Budget,
+  max_bytes: MaxBytes,
 ) {
   source = Definition {
     classes: [class('C', "t p"), class('V', each("a t", ""))],

@@ -1,0 +1,19 @@
+// What's left of max_bytes. Whatever can grow faster than the definition itself is paid for from
+// here, and tests/memory.tests checks that the estimates are high enough.
+import ./definition { DefinitionError }
+
+pub type Budget { max_bytes: Size, pub readonly left: Size }
+
+pub fn Budget.new(max_bytes: Size) -> Budget { Budget { max_bytes, left: max_bytes } }
+
+pub fn Budget.spend(edit self, bytes: i128) {
+  require bytes >= 0
+  claim fails == (bytes > old @left)
+  claim if fails error { error is :too_large(_) }
+  claim if succeeds { @left == old @left - bytes }
+
+  if bytes > @left { fail @refusal() }
+  @left -= Size(bytes)
+}
+
+pub fn Budget.refusal(self) -> DefinitionError { :too_large(@max_bytes) }
