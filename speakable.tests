@@ -232,3 +232,24 @@ test "the README's example gives the answers that it shows" {
   expect language.word_for_u64(2027) == "sämös" and language.number("kasha") == nat(105)
   expect language.syllables("tonshi") == ["ton", "shi"]
 }
+
+// The count was worked out without the package, by following the shape's slots as they're written.
+test "a shape may have as many optional consonants as Georgian's" {
+  source = Definition {
+    classes: [
+      class('V', "a e i o u"),
+      class('P', "b p ph m"),
+      class('R', "r"),
+      class('T', "d t th dz ts tsh j ch chh z s zh sh"),
+      class('K', "g k kh gh x q"),
+      class('W', "v"),
+      class('N', "r l m n"),
+    ],
+    shapes: ["(P)(R)(T)(K)(W)(N)V(N)(W)(K)(T)(R)(P)"],
+    max_sounds: 12,
+  }
+
+  language = Language(source, 32 << 20)
+  expect "{language.count()}" == "19788241453930860"
+  expect language.syllables("prtskvnamart") == ["prtskvna", "mart"]
+}
