@@ -253,3 +253,36 @@ test "a shape may have as many optional consonants as Georgian's" {
   expect "{language.count()}" == "19788241453930860"
   expect language.syllables("prtskvnamart") == ["prtskvna", "mart"]
 }
+
+// A slot that's always there, one that's optional, or one that opens or closes an optional part.
+type Slot = needed | optional | opening | closing
+type Slots = List<Slot> where 1 <= it.size <= 10
+
+// Gives each slot a class and a sound of its own.
+fn with_own_sounds(slots: [Slot]) -> Definition {
+  var classes = List<SoundClass>(), shape = "", open = 0
+  for at, slot in slots {
+    name = Char(u8('A' + at))
+    classes.push(class(name, "{name.lower_ascii()}"))
+    match slot {
+      :optional => shape.add("({name})")
+      :opening => {
+        shape.add("({name}")
+        open += 1
+      }
+      :closing if open > 0 => {
+        shape.add("{name})")
+        open -= 1
+      }
+      :needed | :closing => shape.add("{name}")
+    }
+  }
+
+  Definition { classes, shapes: [shape + ")".repeat(open)], max_sounds: 1 }
+}
+
+// The last sound then says where in the shape a word is, however it got there. The other two states
+// are the start and the dead end.
+test "a state for each slot is enough, whichever parts of a shape are optional" (slots: Slots) {
+  expect Language(with_own_sounds(slots)).numbering.automaton.states.size <= slots.size + 2
+}
