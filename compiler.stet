@@ -1,38 +1,39 @@
 // Compiles a grammar into an automaton. Each state stands for all that the rules need to remember
-// of a word so far. That includes every place in every shape that the word could have reached, so a
-// word that divides in several ways still has only one path.
+// of a word so far. That includes every way in which its last syllable could go on, so a word that
+// divides in several ways still has only one path.
 import ./automaton { Automaton, State }
 import ./grammar { Grammar, Harmony, Shape, Sound }
+import ./tails { Tails }
 
 part proofs/compiler
 
 data Context {
   // Whether the sounds so far divide into whole syllables.
   is_whole: Bool,
-  // For each slot of each shape, whether the next sound could go there.
-  open_slots: List<List<Bool>>,
+  // For each tail, whether the next sound could start it.
+  open_tails: List<Bool>,
   // For each ban, whether the last sound is one of its first sounds.
   armed_bans: List<Bool>,
   // For each group of each harmony rule, whether it allows all the sounds so far.
   open_groups: List<List<Bool>>,
 }
 
-fn start(grammar: Grammar) -> Context {
-  claim result.is_start(grammar)
+fn start(grammar: Grammar, tails: Tails) -> Context {
+  claim result.is_start(grammar, tails)
 
   Context {
     is_whole: true,
-    open_slots: grammar.shapes.map(shape => List.filled_by(shape.slots.size, slot => slot == 0)),
+    open_tails: first_tails(tails),
     armed_bans: List.filled(grammar.bans.size, false),
     open_groups: grammar.harmonies.map(harmony => List.filled(harmony.groups.size, true)),
   }
 }
 
 // Returns the context after one more sound, or none if no legal word goes on that way.
-fn Context.after(self, grammar: Grammar, sound: Sound) -> Context? {
-  proved require @is_sized_for(grammar)
-  claim is_step(grammar, self, sound, result)
-  claim if result is some(next) { next.is_sized_for(grammar) }
+fn Context.after(self, grammar: Grammar, tails: Tails, sound: Sound) -> Context? {
+  proved require @is_sized_for(grammar, tails)
+  claim is_step(grammar, tails, self, sound, result)
+  claim if result is some(next) { next.is_sized_for(grammar, tails) }
 
   for rule, ban in grammar.bans {
     invariant every earlier in 0..rule { not @trips(grammar, earlier, sound) }
@@ -51,40 +52,48 @@ fn Context.after(self, grammar: Grammar, sound: Sound) -> Context? {
 
   if open_groups.any(groups => not groups.has(true)) { return none }
 
-  is_whole = any index, shape in grammar.shapes {
-    fills(shape, @open_slots[index], shape.slots.size - 1, sound)
+  is_whole = any at, tail in tails.all {
+    tail.next is none and @open_tails[at] and tail.sounds.has(sound)
   }
 
-  open_slots = List.filled_by(
-    grammar.shapes.size,
-    index => slots_after(grammar.shapes[index], @open_slots[index], sound, is_whole),
-  )
-  prove every index, slots in open_slots {
-    slots.size == grammar.shapes[index].slots.size
-      and slots[0] == is_whole
-      and every slot in 1..slots.size { slots[slot] == @takes(grammar, index, slot - 1, sound) }
+  open_tails = tails_after(tails, @open_tails, sound, is_whole)
+  prove every at, tail in tails.all {
+    if takes(tails, @open_tails, at, sound) and tail.next is some(next) { open_tails[next] }
   }
 
-  if not is_whole and not open_slots.any(slots => slots.has(true)) { return none }
+  if not is_whole and not open_tails.has(true) { return none }
 
   armed_bans = grammar.bans.map(ban => ban.first.has(sound))
-  Context { is_whole, open_slots, armed_bans, open_groups }
+  Context { is_whole, open_tails, armed_bans, open_groups }
 }
 
 fn groups_after(harmony: Harmony, open: [Bool], sound: Sound) -> List<Bool> {
   List.filled_by(harmony.groups.size, group => open[group] and harmony.allows(group, sound))
 }
 
-fn slots_after(shape: Shape, open: [Bool], sound: Sound, is_whole: Bool) -> List<Bool> {
-  List.filled_by(shape.slots.size, slot => if slot == 0 {
-    is_whole
-  } else {
-    fills(shape, open, slot - 1, sound)
-  })
+fn tails_after(tails: Tails, open: [Bool], sound: Sound, is_whole: Bool) -> List<Bool> {
+  proved require open.size == tails.all.size
+  claim result.size == open.size
+  claim every at, is_open in result {
+    is_open == ((is_whole and is_first(tails, at)) or leads_to(tails, open, sound, at))
+  }
+
+  var after = if is_whole { first_tails(tails) } else { List.filled(open.size, false) }
+  for at, tail in tails.all {
+    if open[at] and tail.next is some(next) and tail.sounds.has(sound) { after[next] = true }
+  }
+
+  after
 }
 
-fn fills(shape: Shape, open: [Bool], slot: Size, sound: Sound) -> Bool {
-  open[slot] and shape.slots[slot].has(sound)
+// For each tail, whether it's a whole shape.
+fn first_tails(tails: Tails) -> List<Bool> {
+  claim result.size == tails.all.size
+  claim every at, is_open in result { is_open == is_first(tails, at) }
+
+  var open = List.filled(tails.all.size, false)
+  for path in tails.paths { open[path[0]] = true }
+  open
 }
 
 // The contexts that have been reached, each at the position of its state. The context none is the
@@ -105,11 +114,11 @@ fn Reached.state_for(edit self, take context: Context?) -> Size {
 
 // Estimates the memory that a state takes while it's compiled. Its context is kept twice, and the
 // lists and the map that have an entry for it need room to grow.
-pub fn bytes_per_state(grammar: Grammar, sound_count: Size) -> Int {
+pub fn bytes_per_state(grammar: Grammar, tails: Tails, sound_count: Size) -> Int {
   list_overhead = 40
   context = 4 * list_overhead
     + grammar.bans.size
-    + grammar.shapes.sum(shape => list_overhead + shape.slots.size)
+    + tails.all.size
     + grammar.harmonies.sum(harmony => list_overhead + harmony.groups.size)
 
   2 * context + 8 * sound_count + 512
@@ -117,31 +126,32 @@ pub fn bytes_per_state(grammar: Grammar, sound_count: Size) -> Int {
 
 // Returns an automaton that accepts the legal words and the empty one, or none if that takes more
 // than `max_states` states.
-pub fn compile(grammar: Grammar, sound_count: Size, max_states: Size) -> Automaton? {
+pub fn compile(grammar: Grammar, tails: Tails, sound_count: Size, max_states: Size) -> Automaton? {
+  proved require tails.are_of(grammar)
   claim if result is some(automaton) {
     automaton.sound_count == sound_count and is_compiled(automaton, grammar)
   }
 
   var reached = Reached { contexts: [], states: Map() }, states = List<State>()
-  _ = reached.state_for(start(grammar))
+  _ = reached.state_for(start(grammar, tails))
   while states.size < reached.contexts.size {
     // Each finished state has a true step for every sound. The contexts after those are still to
     // do.
     invariant every at, state in states {
-      is_state_of(grammar, reached.contexts, at, state, sound_count)
+      is_state_of(grammar, tails, reached.contexts, at, state, sound_count)
     }
 
     decreases max_states - states.size
 
     if reached.contexts.size > max_states { return none }
 
-    state = try reached.explore(grammar, states.size, sound_count, max_states)
+    state = try reached.explore(grammar, tails, states.size, sound_count, max_states)
     states.push(state)
   }
 
   automaton = Automaton { sound_count, states }
   prove every word: List<Sound> { agrees_on(automaton, grammar, word) } by {
-    accepts_legal_words(grammar, reached.contexts, automaton, word)
+    accepts_legal_words(grammar, tails, reached.contexts, automaton, word)
   }
 
   automaton
@@ -152,19 +162,24 @@ pub fn compile(grammar: Grammar, sound_count: Size, max_states: Size) -> Automat
 fn Reached.explore(
   edit self,
   grammar: Grammar,
+  tails: Tails,
   at: Size,
   sound_count: Size,
   max_states: Size,
 ) -> State? {
-  proved require at < @contexts.size and are_well_formed(grammar, @contexts)
-  claim (old @contexts).is_prefix_of(@contexts) and are_well_formed(grammar, @contexts)
-  claim if result is some(state) { is_state_of(grammar, @contexts, at, state, sound_count) }
+  proved require at < @contexts.size and are_well_formed(grammar, tails, @contexts)
+  claim (old @contexts).is_prefix_of(@contexts) and are_well_formed(grammar, tails, @contexts)
+  claim if result is some(state) {
+    is_state_of(grammar, tails, @contexts, at, state, sound_count)
+  }
 
   context = copy @contexts[at]
   var next = List<Size>()
   next.reserve(sound_count)
   for sound in 0..sound_count {
-    next.push(@state_for(if context is some(live) { live.after(grammar, sound) } else { none }))
+    next.push(
+      @state_for(if context is some(live) { live.after(grammar, tails, sound) } else { none })
+    )
     if @contexts.size > max_states { return none }
   }
 

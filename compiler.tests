@@ -1,3 +1,4 @@
+import ./budget { Budget }
 import ./grammar { Ban }
 
 type Three = Int where 0 <= it <= 2
@@ -7,6 +8,11 @@ type Rules = List<Sets> where it.size <= 3
 type Bans = List<(Three, Sounds)> where it.size <= 2
 
 fn set(sounds: [Three]) -> Set<Sound> { Set.of(sounds.map(sound => Sound(sound))) }
+
+fn compiled(grammar: Grammar, sound_count: Size, max_states: Size) -> Automaton? {
+  var budget = Budget(1 << 20)
+  compile(grammar, Tails(grammar, edit budget), sound_count, max_states)
+}
 
 fn accepts_word(automaton: Automaton, word: [Sound]) -> Bool {
   var state: Size = 0
@@ -25,7 +31,7 @@ test "the automaton accepts the words that break no rule" (
     harmonies: harmonies.map(groups => Harmony { groups: groups.map(group => set(group)) }),
   }
 
-  automaton = compile(grammar, 3, 10_000) else panic("a small grammar fits")
+  automaton = compiled(grammar, 3, 10_000) else panic("a small grammar fits")
   for length in 1..=5 {
     for digits in 0..3.pow(length) {
       word = List.filled_by(length, at => Sound(digits / 3.pow(at) % 3))
@@ -37,6 +43,6 @@ test "the automaton accepts the words that break no rule" (
 test "the limit on states is exact" {
   // The states are: before a syllable, inside one, and the dead end.
   grammar = Grammar { shapes: [Shape { slots: [set([0]), set([1])] }], bans: [], harmonies: [] }
-  expect compile(grammar, 2, 3)?.states.size == 3
-  expect compile(grammar, 2, 2) is none
+  expect compiled(grammar, 2, 3)?.states.size == 3
+  expect compiled(grammar, 2, 2) is none
 }

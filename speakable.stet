@@ -12,6 +12,7 @@ import ./compiler
 import ./definition
 import ./grammar { Breach, Grammar, Sound }
 import ./numbering { Numbering }
+import ./tails { Tails }
 
 part proofs/speakable
 
@@ -87,11 +88,12 @@ pub fn Language.new(source: Definition, max_bytes: Size = default_max_bytes) -> 
 
   var budget = Budget(max_bytes)
   (alphabet, grammar) = definition.resolve(source, edit budget)
+  tails = Tails(grammar, edit budget)
   sound_count = alphabet.spellings.size
   budget.spend(numbering.shared_bytes(sound_count, source.max_sounds))
-  state_bytes = compiler.bytes_per_state(grammar, sound_count)
+  state_bytes = compiler.bytes_per_state(grammar, tails, sound_count)
     + numbering.bytes_per_state(sound_count, source.max_sounds)
-  automaton = compiler.compile(grammar, sound_count, Size(budget.left / state_bytes))
+  automaton = compiler.compile(grammar, tails, sound_count, Size(budget.left / state_bytes))
     else fail budget.refusal()
 
   Language {

@@ -3,20 +3,17 @@ part of compiler
 
 // What the code does, in terms of contexts alone.
 
-spec fn Context.is_sized_for(self, grammar: Grammar) -> Bool {
+spec fn Context.is_sized_for(self, grammar: Grammar, tails: Tails) -> Bool {
   @armed_bans.size == grammar.bans.size
-    and @open_slots.size == grammar.shapes.size
+    and @open_tails.size == tails.all.size
     and @open_groups.size == grammar.harmonies.size
-    and (every index, shape in grammar.shapes { @open_slots[index].size == shape.slots.size })
     and every rule, harmony in grammar.harmonies { @open_groups[rule].size == harmony.groups.size }
 }
 
-spec fn Context.is_start(self, grammar: Grammar) -> Bool {
-  @is_sized_for(grammar)
+spec fn Context.is_start(self, grammar: Grammar, tails: Tails) -> Bool {
+  @is_sized_for(grammar, tails)
     and @is_whole
-    and (every slots in @open_slots {
-      every slot, is_open in slots { is_open == (slot == 0) }
-    })
+    and (every at, is_open in @open_tails { is_open == is_first(tails, at) })
     and (every is_armed in @armed_bans { not is_armed })
     and every groups in @open_groups {
       every is_open in groups { is_open }
@@ -24,39 +21,48 @@ spec fn Context.is_start(self, grammar: Grammar) -> Bool {
 }
 
 spec fn Context.trips(self, grammar: Grammar, rule: Int, sound: Sound) -> Bool {
-  @is_sized_for(grammar)
-    and 0 <= rule < grammar.bans.size
+  0 <= rule < grammar.bans.size
+    and rule < @armed_bans.size
     and @armed_bans[rule]
     and grammar.bans[rule].second.has(sound)
 }
 
 spec fn Context.keeps_open(self, grammar: Grammar, rule: Int, group: Int, sound: Sound) -> Bool {
-  @is_sized_for(grammar)
-    and 0 <= rule < grammar.harmonies.size
+  0 <= rule < grammar.harmonies.size
+    and rule < @open_groups.size
+    and 0 <= group < @open_groups[rule].size
     and grammar.harmonies[rule].admits(group, sound)
     and @open_groups[rule][group]
 }
 
-spec fn Context.takes(self, grammar: Grammar, index: Int, slot: Int, sound: Sound) -> Bool {
-  @is_sized_for(grammar)
-    and 0 <= index < grammar.shapes.size
-    and 0 <= slot < grammar.shapes[index].slots.size
-    and @open_slots[index][slot]
-    and grammar.shapes[index].slots[slot].has(sound)
+spec fn is_first(tails: Tails, at: Int) -> Bool {
+  any path in tails.paths { path.size > 0 and path[0] == at }
 }
 
-spec fn Context.dies(self, grammar: Grammar, sound: Sound) -> Bool {
+spec fn takes(tails: Tails, open: [Bool], at: Int, sound: Sound) -> Bool {
+  0 <= at < tails.all.size and at < open.size and open[at] and tails.all[at].sounds.has(sound)
+}
+
+spec fn ends_syllable(tails: Tails, open: [Bool], sound: Sound) -> Bool {
+  any at, tail in tails.all { tail.next is none and takes(tails, open, at, sound) }
+}
+
+spec fn leads_to(tails: Tails, open: [Bool], sound: Sound, target: Int) -> Bool {
+  any at, tail in tails.all {
+    takes(tails, open, at, sound) and tail.next is some(next) and next == target
+  }
+}
+
+spec fn Context.dies(self, grammar: Grammar, tails: Tails, sound: Sound) -> Bool {
   (any rule in 0..grammar.bans.size { @trips(grammar, rule, sound) })
     or (any rule, harmony in grammar.harmonies {
       every group in 0..harmony.groups.size { not @keeps_open(grammar, rule, group, sound) }
     })
-    or every index, shape in grammar.shapes {
-      every slot in 0..shape.slots.size { not @takes(grammar, index, slot, sound) }
-    }
+    or every at in 0..tails.all.size { not takes(tails, @open_tails, at, sound) }
 }
 
-spec fn Context.becomes(self, grammar: Grammar, sound: Sound, next: Context) -> Bool {
-  next.is_sized_for(grammar)
+spec fn Context.becomes(self, grammar: Grammar, tails: Tails, sound: Sound, next: Context) -> Bool {
+  next.is_sized_for(grammar, tails)
     and (every rule, ban in grammar.bans {
       not @trips(grammar, rule, sound) and next.armed_bans[rule] == ban.first.has(sound)
     })
@@ -64,34 +70,42 @@ spec fn Context.becomes(self, grammar: Grammar, sound: Sound, next: Context) -> 
       groups.has(true)
         and every group, is_open in groups { is_open == @keeps_open(grammar, rule, group, sound) }
     })
-    and next.is_whole == (any index, shape in grammar.shapes {
-      @takes(grammar, index, shape.slots.size - 1, sound)
-    })
-    and every index, slots in next.open_slots {
-      every slot, is_open in slots {
-        is_open == if slot == 0 { next.is_whole } else { @takes(grammar, index, slot - 1, sound) }
-      }
+    and next.is_whole == ends_syllable(tails, @open_tails, sound)
+    and every at, is_open in next.open_tails {
+      is_open
+        == ((next.is_whole and is_first(tails, at)) or leads_to(tails, @open_tails, sound, at))
     }
 }
 
-spec fn is_step(grammar: Grammar, context: Context?, sound: Sound, next: Context?) -> Bool {
+spec fn is_step(
+  grammar: Grammar,
+  tails: Tails,
+  context: Context?,
+  sound: Sound,
+  next: Context?,
+) -> Bool {
   opaque
 
   live = context else return next is none
-  if next is some(after) { live.becomes(grammar, sound, after) } else { live.dies(grammar, sound) }
+  if next is some(after) {
+    live.becomes(grammar, tails, sound, after)
+  } else {
+    live.dies(grammar, tails, sound)
+  }
 }
 
-spec fn are_well_formed(grammar: Grammar, contexts: [Context?]) -> Bool {
+spec fn are_well_formed(grammar: Grammar, tails: Tails, contexts: [Context?]) -> Bool {
   contexts.size > 0
     and contexts[0] is some(first)
-    and first.is_start(grammar)
+    and first.is_start(grammar, tails)
     and every context in contexts {
-      if context is some(live) { live.is_sized_for(grammar) }
+      if context is some(live) { live.is_sized_for(grammar, tails) }
     }
 }
 
 spec fn is_state_of(
   grammar: Grammar,
+  tails: Tails,
   contexts: [Context?],
   at: Int,
   state: State,
@@ -101,7 +115,7 @@ spec fn is_state_of(
     and state.next.size == sound_count
     and state.is_final == (contexts[at] is some(live) and live.is_whole)
     and every sound, target in state.next {
-      target < contexts.size and is_step(grammar, contexts[at], sound, contexts[target])
+      target < contexts.size and is_step(grammar, tails, contexts[at], sound, contexts[target])
     }
 }
 
@@ -115,17 +129,27 @@ spec fn reaches(grammar: Grammar, shape: Shape, slot: Int, word: [Sound], end: I
     and every at in 0..slot { shape.slots[at].has(word[end - slot + at]) }
 }
 
-spec fn Context.describes(self, grammar: Grammar, word: [Sound], end: Int) -> Bool {
+// Whether the tail at `at` is what's left of a shape that the sounds have reached.
+spec fn reaches_tail(grammar: Grammar, tails: Tails, at: Int, word: [Sound], end: Int) -> Bool {
+  tails.paths.size == grammar.shapes.size and any index, path in tails.paths {
+    any slot, position in path {
+      position == at and reaches(grammar, grammar.shapes[index], slot, word, end)
+    }
+  }
+}
+
+spec fn are_reached(grammar: Grammar, tails: Tails, open: [Bool], word: [Sound], end: Int) -> Bool {
+  open.size == tails.all.size
+    and every at, is_open in open { is_open == reaches_tail(grammar, tails, at, word, end) }
+}
+
+spec fn Context.describes(self, grammar: Grammar, tails: Tails, word: [Sound], end: Int) -> Bool {
   0 <= end <= word.size
-    and @is_sized_for(grammar)
+    and @is_sized_for(grammar, tails)
     and grammar.keeps_bans(word, end)
     and grammar.keeps_harmonies(word, end)
     and @is_whole == grammar.divides(word, end)
-    and (every index, slots in @open_slots {
-      every slot, is_open in slots {
-        is_open == reaches(grammar, grammar.shapes[index], slot, word, end)
-      }
-    })
+    and are_reached(grammar, tails, @open_tails, word, end)
     and (every rule, is_armed in @armed_bans {
       is_armed == (end > 0 and grammar.bans[rule].first.has(word[end - 1]))
     })
@@ -148,11 +172,11 @@ spec fn is_hopeless(grammar: Grammar, word: [Sound], end: Int) -> Bool {
     or is_stuck(grammar, word, end)
 }
 
-spec fn tracks(grammar: Grammar, context: Context?, word: [Sound], end: Int) -> Bool {
+spec fn tracks(grammar: Grammar, tails: Tails, context: Context?, word: [Sound], end: Int) -> Bool {
   opaque
 
   if context is some(live) {
-    live.describes(grammar, word, end)
+    live.describes(grammar, tails, word, end)
   } else {
     is_hopeless(grammar, word, end)
   }
@@ -173,6 +197,84 @@ proof fn shapes_advance(grammar: Grammar, word: [Sound], end: Int) {
     == any shape in grammar.shapes { reaches(grammar, shape, shape.slots.size, word, end + 1) }
 }
 
+// A tail that takes the sound is what's left of a real shape, so what comes after it is too.
+proof fn taken_tail_is_reached(
+  grammar: Grammar,
+  tails: Tails,
+  open: [Bool],
+  at: Int,
+  word: [Sound],
+  end: Int,
+) {
+  require 0 <= end < word.size and tails.are_of(grammar)
+  require takes(tails, open, at, word[end]) and reaches_tail(grammar, tails, at, word, end)
+  claim if tails.all[at].next is some(next) {
+    reaches_tail(grammar, tails, next, word, end + 1)
+  } else {
+    grammar.divides(word, end + 1)
+  }
+
+  shapes_advance(grammar, word, end)
+  prove every index, path in tails.paths {
+    every slot, position in path {
+      if position == at and reaches(grammar, grammar.shapes[index], slot, word, end) {
+        reaches(grammar, grammar.shapes[index], slot + 1, word, end + 1)
+          and tails.all[at].next == path.get(slot + 1)
+      }
+    }
+  }
+}
+
+proof fn filled_slots_are_taken(
+  grammar: Grammar,
+  tails: Tails,
+  open: [Bool],
+  word: [Sound],
+  end: Int,
+) {
+  require 0 <= end < word.size
+    and tails.are_of(grammar)
+    and are_reached(grammar, tails, open, word, end)
+  claim every index, shape in grammar.shapes {
+    every slot in 1..shape.slots.size + 1 {
+      if reaches(grammar, shape, slot, word, end + 1) {
+        takes(tails, open, tails.paths[index][slot - 1], word[end])
+          and tails.all[tails.paths[index][slot - 1]].next == tails.paths[index].get(slot)
+      }
+    }
+  }
+
+  shapes_advance(grammar, word, end)
+}
+
+proof fn tails_advance(grammar: Grammar, tails: Tails, open: [Bool], word: [Sound], end: Int) {
+  require 0 <= end < word.size
+    and tails.are_of(grammar)
+    and are_reached(grammar, tails, open, word, end)
+  claim grammar.divides(word, end + 1) == ends_syllable(tails, open, word[end])
+  claim every at in 0..tails.all.size {
+    reaches_tail(grammar, tails, at, word, end + 1)
+      == ((grammar.divides(word, end + 1) and is_first(tails, at))
+        or leads_to(tails, open, word[end], at))
+  }
+
+  shapes_advance(grammar, word, end)
+  filled_slots_are_taken(grammar, tails, open, word, end)
+  prove every at, tail in tails.all {
+    if takes(tails, open, at, word[end]) {
+      if tail.next is some(next) {
+        reaches_tail(grammar, tails, next, word, end + 1)
+      } else {
+        grammar.divides(word, end + 1)
+      }
+    }
+  } by {
+    if takes(tails, open, at, word[end]) {
+      taken_tail_is_reached(grammar, tails, open, at, word, end)
+    }
+  }
+}
+
 proof fn groups_advance(grammar: Grammar, word: [Sound], end: Int) {
   require 0 <= end < word.size
   claim every harmony in grammar.harmonies {
@@ -183,67 +285,88 @@ proof fn groups_advance(grammar: Grammar, word: [Sound], end: Int) {
   }
 }
 
-proof fn next_describes(grammar: Grammar, live: Context, next: Context, word: [Sound], end: Int) {
+proof fn next_describes(
+  grammar: Grammar,
+  tails: Tails,
+  live: Context,
+  next: Context,
+  word: [Sound],
+  end: Int,
+) {
   require 0 <= end < word.size
-    and live.describes(grammar, word, end)
-    and live.becomes(grammar, word[end], next)
-  claim next.describes(grammar, word, end + 1)
+    and tails.are_of(grammar)
+    and live.describes(grammar, tails, word, end)
+    and live.becomes(grammar, tails, word[end], next)
+  claim next.describes(grammar, tails, word, end + 1)
 
-  shapes_advance(grammar, word, end)
+  tails_advance(grammar, tails, live.open_tails, word, end)
   groups_advance(grammar, word, end)
 }
 
-proof fn step_tracks(grammar: Grammar, context: Context?, next: Context?, word: [Sound], end: Int) {
+proof fn step_tracks(
+  grammar: Grammar,
+  tails: Tails,
+  context: Context?,
+  next: Context?,
+  word: [Sound],
+  end: Int,
+) {
   require 0 <= end < word.size
-    and tracks(grammar, context, word, end)
-    and is_step(grammar, context, word[end], next)
-  claim tracks(grammar, next, word, end + 1)
+    and tails.are_of(grammar)
+    and tracks(grammar, tails, context, word, end)
+    and is_step(grammar, tails, context, word[end], next)
+  claim tracks(grammar, tails, next, word, end + 1)
 
   if context is some(live) {
-    if next is some(after) { next_describes(grammar, live, after, word, end) }
+    filled_slots_are_taken(grammar, tails, live.open_tails, word, end)
+    shapes_advance(grammar, word, end)
+    if next is some(after) { next_describes(grammar, tails, live, after, word, end) }
   }
 }
 
 proof fn run_tracks(
   grammar: Grammar,
+  tails: Tails,
   contexts: [Context?],
   automaton: Automaton,
   state: Int,
   word: [Sound],
   end: Int,
 ) {
-  require contexts.size == automaton.states.size
+  require tails.are_of(grammar) and contexts.size == automaton.states.size
   require every at, each_state in automaton.states {
-    is_state_of(grammar, contexts, at, each_state, automaton.sound_count)
+    is_state_of(grammar, tails, contexts, at, each_state, automaton.sound_count)
   }
 
   require automaton.has_sounds(word) and 0 <= end <= word.size
-  require 0 <= state < contexts.size and tracks(grammar, contexts[state], word, end)
+  require 0 <= state < contexts.size and tracks(grammar, tails, contexts[state], word, end)
   claim word.size == 0
     or automaton.is_final(automaton.run(state, word[end..])) == grammar.is_legal(word)
   decreases word.size - end
 
   if end < word.size {
     next = automaton.step(state, word[end])
-    step_tracks(grammar, contexts[state], contexts[next], word, end)
-    run_tracks(grammar, contexts, automaton, next, word, end + 1)
+    step_tracks(grammar, tails, contexts[state], contexts[next], word, end)
+    run_tracks(grammar, tails, contexts, automaton, next, word, end + 1)
   }
 }
 
 proof fn accepts_legal_words(
   grammar: Grammar,
+  tails: Tails,
   contexts: [Context?],
   automaton: Automaton,
   word: [Sound],
 ) {
-  require contexts.size == automaton.states.size and are_well_formed(grammar, contexts)
+  require tails.are_of(grammar)
+  require contexts.size == automaton.states.size and are_well_formed(grammar, tails, contexts)
   require every at, state in automaton.states {
-    is_state_of(grammar, contexts, at, state, automaton.sound_count)
+    is_state_of(grammar, tails, contexts, at, state, automaton.sound_count)
   }
 
   claim agrees_on(automaton, grammar, word)
 
   if automaton.has_sounds(word) and contexts[0] is some(first) {
-    run_tracks(grammar, contexts, automaton, 0, word, 0)
+    run_tracks(grammar, tails, contexts, automaton, 0, word, 0)
   }
 }
