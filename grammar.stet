@@ -116,7 +116,7 @@ fn Grammar.best_division(self, word: [Sound], end: Size, shorter: [Division?]) -
       }
     }
 
-    // No shape that's been tried would take fewer syllables.
+    // No shape that's been tried would give a better division.
     invariant every earlier in @shapes[..index] { earlier.is_no_better(best, word, shorter) }
 
     start = Size.of(end - shape.slots.size) else continue
@@ -154,6 +154,7 @@ pub fn Grammar.syllables(self, word: [Sound]) -> List<List<Sound>>? {
   claim (result is not none) == @divides(word, word.size)
   claim if result is some(syllables) { @is_breakdown(syllables, word) }
   claim if result is some(syllables) { @has_fewest(syllables.size, word) }
+  claim if result is some(syllables) { @has_longest_ends(syllables, syllables.size, word) }
 
   divisions = @divisions(word)
   var syllables = List<List<Sound>>(), end = word.size
@@ -164,10 +165,18 @@ pub fn Grammar.syllables(self, word: [Sound]) -> List<List<Sound>>? {
       divisions[end] is some(left) and left.syllables + syllables.size == whole.syllables
     }
 
+    invariant if divisions[word.size] is some(whole) {
+      @has_longest_ends(syllables, whole.syllables, word)
+    }
+
     decreases end
 
     start = (try divisions[end]).last_start
     syllable = copy word[start..end]
+    proof if divisions[word.size] is some(whole) {
+      one_more_is_longest(self, word, divisions, syllables, syllable, end, whole.syllables)
+    }
+
     syllables.insert(0, syllable)
     end = start
   }
@@ -262,6 +271,22 @@ pub spec fn Grammar.is_breakdown(self, syllables: [List<Sound>], word: [Sound]) 
 pub spec fn Grammar.has_fewest(self, count: Int, word: [Sound]) -> Bool {
   every other: List<List<Sound>> {
     if @is_breakdown(other, word) { count <= other.size }
+  }
+}
+
+// Whether no breakdown into `count` syllables ends better than with these.
+pub spec fn Grammar.has_longest_ends(self, ends: [List<Sound>], count: Int, word: [Sound]) -> Bool {
+  ends.size <= count and every other: List<List<Sound>> {
+    if @is_breakdown(other, word) and other.size == count {
+      ends_no_shorter(ends, other[count - ends.size..])
+    }
+  }
+}
+
+// Whether `cut` has the longer syllable at the last place where the two differ, if they do.
+pub spec fn ends_no_shorter(cut: [List<Sound>], other: [List<Sound>]) -> Bool {
+  cut.size == other.size and every at, syllable in cut {
+    if cut[at + 1..] == other[at + 1..] { syllable.size >= other[at].size }
   }
 }
 

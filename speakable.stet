@@ -168,6 +168,7 @@ pub fn Language.syllables(self, word: Str) -> List<Text> fails Violation {
   claim if succeeds {
     @alphabet.parsed(word) is some(sounds) and any cut: List<List<Sound>> {
       @is_breakdown(cut, sounds)
+        and @wins_ties(cut, sounds)
         and cut.size == result.size
         and every at, syllable in cut { result[at].bytes == @alphabet.spelled(syllable) }
     }
@@ -278,6 +279,15 @@ spec fn Language.is_legal(self, sounds: [Sound]) -> Bool {
 spec fn Language.is_breakdown(self, cut: [List<Sound>], sounds: [Sound]) -> Bool {
   cut.flat_map(syllable => syllable) == sounds
     and every syllable in cut { @definition.is_syllable(@alphabet.named(syllable)) }
+}
+
+// Whether its later syllables are longer than those of any other breakdown that has as many.
+spec fn Language.wins_ties(self, cut: [List<Sound>], sounds: [Sound]) -> Bool {
+  every other: List<List<Sound>> {
+    if @is_breakdown(other, sounds) and other.size == cut.size {
+      grammar.ends_no_shorter(cut, other)
+    }
+  }
 }
 
 pub spec fn Language.number_of(self, text: [u8]) -> Int {

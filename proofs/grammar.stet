@@ -1,4 +1,5 @@
-// Shows that the division that's kept for each start of a word has the fewest syllables.
+// Shows that the division that's kept for each start of a word has the fewest syllables, and
+// among those the longest last one.
 part of grammar
 
 spec fn Grammar.is_division(self, division: Division?, word: [Sound], end: Int) -> Bool {
@@ -30,10 +31,13 @@ spec fn Division.follows(self, shorter: [Division?]) -> Bool {
     and @syllables == before.syllables + 1
 }
 
-// Whether ending in a syllable of this shape would take at least as many syllables as `best` does.
+// Whether ending in a syllable of this shape would take more syllables than `best` does, or as many
+// with a last one that's no longer.
 spec fn Shape.is_no_better(self, best: Division?, word: [Sound], shorter: [Division?]) -> Bool {
   if @ends_at(word, shorter.size) and shorter[shorter.size - @slots.size] is some(before) {
-    best is some(found) and found.syllables <= before.syllables + 1
+    best is some(found)
+      and found.syllables <= before.syllables + 1
+      and (found.syllables <= before.syllables or found.last_start <= shorter.size - @slots.size)
   } else {
     true
   }
@@ -74,4 +78,78 @@ proof fn is_not_shorter(
     start = end - last.size
     is_not_shorter(grammar, word, divisions, rest, start)
   }
+}
+
+proof fn last_is_longest(
+  grammar: Grammar,
+  word: [Sound],
+  divisions: [Division?],
+  other: [List<Sound>],
+  end: Int,
+) {
+  require grammar.are_best(divisions, word)
+  require 0 <= end <= word.size and grammar.is_breakdown(other, word[..end])
+  claim if divisions[end] is some(best)
+      and best.syllables == other.size
+      and other.last() is some(last) {
+    last.size <= end - best.last_start
+  }
+
+  if other.last() is some(last) {
+    is_not_shorter(grammar, word, divisions, other[..other.size - 1], end - last.size)
+  }
+}
+
+proof fn start_is_breakdown(
+  grammar: Grammar,
+  word: [Sound],
+  cut: [List<Sound>],
+  count: Int,
+  end: Int,
+) {
+  require 0 <= count <= cut.size and 0 <= end <= word.size
+  require grammar.is_breakdown(cut, word) and grammar.is_breakdown(cut[count..], word[end..])
+  claim grammar.is_breakdown(cut[..count], word[..end])
+
+  prove cut == cut[..count] + cut[count..]
+}
+
+proof fn one_more_is_longest(
+  grammar: Grammar,
+  word: [Sound],
+  divisions: [Division?],
+  ends: [List<Sound>],
+  syllable: List<Sound>,
+  end: Int,
+  count: Int,
+) {
+  require grammar.are_best(divisions, word) and 0 < end <= word.size
+  require grammar.is_breakdown(ends, word[end..]) and grammar.has_longest_ends(ends, count, word)
+  require divisions[end] is some(best)
+    and best.syllables + ends.size == count
+    and syllable.size == end - best.last_start
+  claim grammar.has_longest_ends([syllable] + ends, count, word)
+
+  left = count - ends.size
+  prove left > 0
+  prove every other: List<List<Sound>> {
+    if grammar.is_breakdown(other, word) and other.size == count {
+      ends_no_shorter([syllable] + ends, other[left - 1..])
+    }
+  } by {
+    if grammar.is_breakdown(other, word) and other.size == count {
+      if other[left..] == ends {
+        start_is_breakdown(grammar, word, other, left, end)
+        last_is_longest(grammar, word, divisions, other[..left], end)
+      }
+
+      ends_grow(syllable, ends, other[left - 1..])
+    }
+  }
+}
+
+proof fn ends_grow(syllable: List<Sound>, ends: [List<Sound>], other: [List<Sound>]) {
+  require other.size > 0 and ends_no_shorter(ends, other[1..])
+  require if other[1..] == ends { syllable.size >= other[0].size }
+  claim ends_no_shorter([syllable] + ends, other)
 }
