@@ -61,7 +61,7 @@ Compile a language once, and keep it. The demo's takes about a millisecond. One 
 ## What's proved
 The proofs start from the `Definition` as you write it, and hold for every language that compiles and every text. meaning.stet says what a definition means, and proved.stet has the promises that span several calls.
 - A text has a number exactly when it spells a word that divides into your shapes, with each optional part kept or left out, has no forbidden neighbors anywhere, keeps every harmony rule and is within the limit.
-- Every such word has one spelling and one number, and no two share either. The numbers are those from 0 to just below `count()`.
+- Every such word has one spelling and one number, and no two share either. The numbers are those from 0 to just below `count()`, and an `OutOfRange` gives that count.
 - A number's word converts back to that number, and a word's number to that word.
 - No produced word breaks a rule, and `violation` is none for just the words that have numbers.
 - Words are numbered shortest first, and then in the order in which their sounds first appear in `classes`.
@@ -76,7 +76,7 @@ The proofs rely on the claims of Stet's standard library and of `big`. They don'
 ## What's only tested
 - That `Language.new` never panics. Its indexes and sums are checked at run time.
 - When a definition is `:too_large`. No proof says that one which fits is accepted, or that `max_bytes` is kept.
-- The wording of the messages, and the `count` in an `OutOfRange`.
+- The wording of the messages.
 
 | Test | What it checks |
 |-|-|

@@ -117,6 +117,7 @@ pub fn Language.word(self, number: Nat) -> Text fails OutOfRange {
   claim terminates
   claim succeeds == (number.value() < @word_count())
   claim if succeeds { @is_word(result) and @number_of(result) == number.value() }
+  claim if fails OutOfRange { count } { count.value() == @word_count() }
 
   sounds = @numbering.word(number) else fail OutOfRange { count: @count() }
   proof alphabet.reads_back(@alphabet, sounds)
@@ -129,6 +130,7 @@ pub fn Language.word_for_u64(self, number: u64) -> Text fails OutOfRange {
   claim terminates
   claim succeeds == (number < @word_count())
   claim if succeeds { @is_word(result) and @number_of(result) == number }
+  claim if fails OutOfRange { count } { count.value() == @word_count() }
 
   @word(Nat.from_u64(number))
 }
