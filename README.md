@@ -68,13 +68,12 @@ The proofs start from the `Definition` as you write it, and hold for every langu
 - Raising `max_sounds` keeps every word's number, and the new words come after the old ones. Rewriting the rules keeps the numbers too, if they allow the same words and you keep the sounds, their order and the separator.
 - A breakdown is the word's own sounds in order, each syllable has one of the shapes, and no other breakdown has fewer syllables. Among those with as few, it has the longest last syllable, then the longest one before that, and so on.
 - A `Violation` is true of the text: the rule that it names is yours and is really broken, by those sounds, at that byte offset. Spelling is reported ahead of shapes, then neighbors, harmony and length.
-- `word`, `word_for_u64`, `number`, `syllables` and `violation` never panic and always end, whatever number or text they're given. `Language.new` always ends.
+- `Language.new`, `word`, `word_for_u64`, `number`, `syllables` and `violation` never panic and always end, whatever they're given.
 - A definition that has a mistake, such as a name that isn't defined, is refused. Every `DefinitionError` but `:too_large` names a mistake that it really has.
 
 The proofs rely on the claims of Stet's standard library and of `big`. They don't cover time, or running out of memory. `number`, `syllables` and `violation` read the whole of a text before they refuse it as too long, so limit the size of what people send.
 
 ## What's only tested
-- That `Language.new` never panics. Its indexes and sums are checked at run time.
 - When a definition is `:too_large`. No proof says that one which fits is accepted, or that `max_bytes` is kept.
 - The wording of the messages.
 

@@ -114,12 +114,14 @@ fn Reached.state_for(edit self, take context: Context?) -> Size {
 
 // Estimates the memory that a state takes while it's compiled. Its context is kept twice, and the
 // lists and the map that have an entry for it need room to grow.
-pub fn bytes_per_state(grammar: Grammar, tails: Tails, sound_count: Size) -> Int {
+pub fn bytes_per_state(grammar: Grammar, tails: Tails, sound_count: Size) -> i128 {
+  claim 0 < result <= 1 << 120
+
   list_overhead = 40
   context = 4 * list_overhead
     + grammar.bans.size
     + tails.all.size
-    + grammar.harmonies.sum(harmony => list_overhead + harmony.groups.size)
+    + grammar.harmonies.sum(harmony => i128(list_overhead + harmony.groups.size))
 
   2 * context + 8 * sound_count + 512
 }

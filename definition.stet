@@ -93,6 +93,10 @@ pub fn resolve(definition: Definition, edit budget: Budget) -> (Alphabet, Gramma
     harmonies: names.harmonies(definition.harmonies, edit budget),
   }
 
+  prove every spelling in names.sounds.keys() { is_listed(definition.classes, spelling) }
+  prove every spelling in names.sounds.keys() { is_clean(spelling, separator) }
+
+  // allow(slow-guard): it runs once for each language.
   (Alphabet { spellings: names.sounds.keys(), separator }, grammar)
 }
 

@@ -10,7 +10,7 @@ pub type Form = List<Char>
 
 // Returns each form once. It leaves out the empty one, since a syllable has at least one sound.
 // Each optional part can double the forms, so this fails before they exceed `max_slots` in all.
-pub fn expand(pattern: Str, max_slots: Int) -> List<Form> {
+pub fn expand(pattern: Str, max_slots: Size) -> List<Form> {
   spec whole = pattern.chars.remaining()
 
   claim if succeeds {
@@ -26,31 +26,34 @@ pub fn expand(pattern: Str, max_slots: Int) -> List<Form> {
 
   // `outer` has the forms of what came before each parenthesis that's still open. They count
   // toward the limit, or each level of nesting could take that much memory.
-  var forms = only([]), outer = List<Set<Form>>(), slots_left = max_slots
+  var forms = only([]), outer = List<Set<Form>>()
+  var slots: Size = 0, limit = max_slots, outer_limits = List<Size>()
   for at, c in chars {
     invariant depth(chars[..at]) == outer.size
+    invariant outer_limits.size == outer.size and slots <= limit
     invariant tracks(chars[..at], outer, forms)
 
     spec was_outer = outer
     spec was = forms
     match c {
       '(' => {
-        slots_left -= slot_count(forms)
+        outer_limits.push(limit)
+        limit -= replace(edit slots, 0)
         outer.push(replace(edit forms, only([])))
         proof after_opening(chars[..at], was_outer, was, forms)
       }
       ')' => {
         proof stays_unbalanced(chars, at + 1)
         before = outer.pop() else fail PatternError.unbalanced
-        slots_left += slot_count(before)
+        limit = outer_limits.pop() else panic("each open parenthesis has a limit")
         forms.add([])
         spec inner = forms
-        forms = joined(before, forms, slots_left)
+        (forms, slots) = joined(before, forms, limit)
         proof after_closing(chars[..at], was_outer, was, inner, forms)
       }
       else => {
         name = only([c])
-        forms = joined(forms, name, slots_left)
+        (forms, slots) = joined(forms, name, limit)
         proof after_name(chars[..at], c, outer, was, name, forms)
       }
     }
@@ -67,17 +70,12 @@ fn only(take form: Form) -> Set<Form> {
   Set.of([form])
 }
 
-fn slot_count(forms: Set<Form>) -> Int {
-  var slots = 0
-  for form in forms { slots += form.size }
-  slots
-}
-
-fn joined(starts: Set<Form>, ends: Set<Form>, max_slots: Int) -> Set<Form> {
-  claim if succeeds { is_product(result, starts, ends) }
+// Returns each start followed by each end, and how many slots those have in all.
+fn joined(starts: Set<Form>, ends: Set<Form>, max_slots: Size) -> (Set<Form>, Size) {
+  claim if succeeds { is_product(result.0, starts, ends) and result.1 <= max_slots }
   claim never fails :unbalanced
 
-  var forms = Set<Form>(), slots = 0
+  var forms = Set<Form>(), slots: Size = 0
   for start in starts {
     invariant every form in forms { is_joined(form, starts, ends) }
 
@@ -85,13 +83,13 @@ fn joined(starts: Set<Form>, ends: Set<Form>, max_slots: Int) -> Set<Form> {
       form = copy start + end
       prove splits(form, start.size, starts, ends)
       if forms.has(form) { continue }
+      if form.size > max_slots - slots { fail PatternError.too_many_slots }
       slots += form.size
-      if slots > max_slots { fail PatternError.too_many_slots }
       forms.add(form)
     }
   }
 
-  forms
+  (forms, slots)
 }
 
 // Whether keeping or leaving out each optional part can turn the pattern into this form.

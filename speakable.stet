@@ -82,6 +82,7 @@ Violation is Shown {
 // :too_large if it estimates that it would need more memory than `max_bytes`.
 pub fn Language.new(source: Definition, max_bytes: Size = default_max_bytes) -> Language
     fails DefinitionError {
+  claim never panics
   claim terminates
   claim if succeeds { result.definition == source and source.is_valid() }
   claim if fails error { error is :too_large(_) or source.has_fault(error) }
