@@ -71,7 +71,7 @@ fn check_pins(language: Language) {
 
 fn main() {
   start = Clock.monotonic()
-  language = Language(definition())
+  language = Language(definition(), max_bytes: 64 << 20)
   compiled = Clock.monotonic()
 
   rounds = 20_000
