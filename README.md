@@ -71,7 +71,9 @@ The proofs start from the `Definition` as you write it, and hold for every langu
 - `Language.new`, `word`, `word_for_u64`, `number`, `syllables` and `violation` never panic and always end, whatever they're given.
 - A definition that has a mistake, such as a name that isn't defined, is refused. Every `DefinitionError` but `:too_large` names a mistake that it really has.
 
-The proofs rely on the claims of Stet's standard library and of `big`. They don't cover time, or running out of memory. `number`, `syllables` and `violation` read the whole of a text before they refuse it as too long, so limit the size of what people send.
+The proofs rely on the claims of Stet's standard library and of `big`. They don't cover time, or running out of memory.
+- `number`, `syllables` and `violation` check the whole of a text before they refuse it as too long, so limit the size of what people send. With twelve optional parts in a shape, a kilobyte takes about 70 ms.
+- `max_bytes` doesn't limit time. 2,000 sounds with a forbidden pair each take half a minute to compile, so run a stranger's definition in `tasks.isolated`, with a limit on CPU time.
 
 ## What's only tested
 - When a definition is `:too_large`. No proof says that one which fits is accepted, or that `max_bytes` is kept.
