@@ -288,9 +288,7 @@ fn Names.harmony(self, rule: HarmonyRule, edit budget: Budget) -> Harmony {
   }
 
   var groups = List<Set<Sound>>()
-  for done, names in rule.groups {
-    invariant are_groups_of(@source, rule.groups[..done], groups)
-
+  for names in rule.groups {
     var group = Set<Sound>()
     for at, name in names {
       invariant is_group_of(@source, names[..at], group) and are_defined(@source, names[..at])

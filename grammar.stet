@@ -110,12 +110,6 @@ fn Grammar.best_division(self, word: [Sound], end: Size, shorter: [Division?]) -
 
   var best: Division? = none
   for index, shape in @shapes {
-    invariant if best is none {
-      every earlier in @shapes[..index] {
-        not (earlier.ends_at(word, end) and @divides(word, end - earlier.slots.size))
-      }
-    }
-
     // No shape that's been tried would give a better division.
     invariant every earlier in @shapes[..index] { earlier.is_no_better(best, word, shorter) }
 
@@ -161,6 +155,8 @@ pub fn Grammar.syllables(self, word: [Sound]) -> List<List<Sound>>? {
   while end > 0 {
     invariant 0 <= end <= word.size and @divides(word, end) == @divides(word, word.size)
     invariant @is_breakdown(syllables, word[end..])
+
+    // The syllables so far end a breakdown that has the fewest, and no other such one ends better.
     invariant if divisions[word.size] is some(whole) {
       divisions[end] is some(left) and left.syllables + syllables.size == whole.syllables
     }

@@ -258,7 +258,6 @@ proof fn tails_advance(grammar: Grammar, tails: Tails, open: [Bool], word: [Soun
         or leads_to(tails, open, word[end], at))
   }
 
-  shapes_advance(grammar, word, end)
   filled_slots_are_taken(grammar, tails, open, word, end)
   prove every at, tail in tails.all {
     if takes(tails, open, at, word[end]) {

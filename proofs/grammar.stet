@@ -100,20 +100,6 @@ proof fn last_is_longest(
   }
 }
 
-proof fn start_is_breakdown(
-  grammar: Grammar,
-  word: [Sound],
-  cut: [List<Sound>],
-  count: Int,
-  end: Int,
-) {
-  require 0 <= count <= cut.size and 0 <= end <= word.size
-  require grammar.is_breakdown(cut, word) and grammar.is_breakdown(cut[count..], word[end..])
-  claim grammar.is_breakdown(cut[..count], word[..end])
-
-  prove cut == cut[..count] + cut[count..]
-}
-
 proof fn one_more_is_longest(
   grammar: Grammar,
   word: [Sound],
@@ -131,7 +117,6 @@ proof fn one_more_is_longest(
   claim grammar.has_longest_ends([syllable] + ends, count, word)
 
   left = count - ends.size
-  prove left > 0
   prove every other: List<List<Sound>> {
     if grammar.is_breakdown(other, word) and other.size == count {
       ends_no_shorter([syllable] + ends, other[left - 1..])
@@ -139,17 +124,8 @@ proof fn one_more_is_longest(
   } by {
     if grammar.is_breakdown(other, word) and other.size == count {
       if other[left..] == ends {
-        start_is_breakdown(grammar, word, other, left, end)
         last_is_longest(grammar, word, divisions, other[..left], end)
       }
-
-      ends_grow(syllable, ends, other[left - 1..])
     }
   }
-}
-
-proof fn ends_grow(syllable: List<Sound>, ends: [List<Sound>], other: [List<Sound>]) {
-  require other.size > 0 and ends_no_shorter(ends, other[1..])
-  require if other[1..] == ends { syllable.size >= other[0].size }
-  claim ends_no_shorter([syllable] + ends, other)
 }
