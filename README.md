@@ -56,7 +56,7 @@ Numbers are `big.Nat`s, so they can be of any size. Make one with `Nat.from_u64`
 
 Words are numbered from 0, shortest first, and then in the order in which their sounds first appear in `classes`. Raising `max_sounds` only adds numbers at the end. **Any other change to the sounds, their order or the rules can renumber the words,** so fix a definition before you hand out codes. A code has no check digit, and a slip that gives another legal word isn't noticed.
 
-Compile a language once, and keep it. The demo's takes about a millisecond. One the size of English, with two harmony rules and words of up to 64 sounds, takes about 50 ms and 30 MB, and then tens of microseconds for each word. A shape is written out in all its forms, so each optional part can double the work. `Language.new` fails with `:too_large` if it estimates that it needs more than its second argument, `max_bytes`, which is 1 GiB by default. Accepted or refused, it takes no more than that, apart from up to 400 bytes for each sound, name and character of a shape that you wrote, and 16 KB.
+Compile a language once, and keep it. The demo's takes about a millisecond. One the size of English, with two harmony rules and words of up to 64 sounds, takes about 50 ms and 30 MB, and then tens of microseconds for each word. A shape is written out in all its forms, so each optional part can double the work. `Language.new` fails with `:too_large` if it estimates that it needs more than its second argument, `max_bytes`, which is 1 GiB by default. Accepted or refused, it takes no more than that, plus 16 KB and its copies of the definition. Those take up to 400 bytes for each short sound, name and character of a shape.
 
 ## What's proved
 The proofs start from the `Definition` as you write it, and hold for every language that compiles and every text. meaning.stet says what a definition means, and proved.stet has the promises that span several calls.
