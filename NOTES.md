@@ -1,14 +1,7 @@
 # Notes
 
 ## Open questions about the spec
-- **What does the length limit count?** Sounds. A word that divides in several ways has no single count of syllables, and letters belong to the spelling.
-- **What if two words would be spelled alike,** as `s` + `h` and `sh` would? Both stay legal, and the first is written `s'h`. An inventor who doesn't want that forbids the pair.
-- **What about a vowel that's in none of a harmony rule's groups?** It's neutral, like Finnish `i` and `e`, and may appear in any word. The package doesn't know which sounds are vowels, so it can't tell a neutral vowel from a forgotten one.
-- **Which breakdown is given for a word that has several?** The one with the fewest syllables. Among those, later syllables take as much as they can, so it's `pa.ta` and not `pat.a`.
-- **Should a rule that can have no effect be refused?** It's accepted. A harmony rule with one group forbids nothing, since the other vowels are neutral, and a shape that needs a class with no sounds gives no words. Refusing them would catch slips, but also drafts.
-- **Should a text that's too long be refused before its other faults are looked for?** They're looked for first, so the time grows with the text. Stopping at the limit would bound it, but `:too_long` would no longer mean that the word is otherwise legal.
-- **Should compiling have a limit on time?** It has one on memory alone, which assumes that whoever writes a definition is trusted.
-- **What about characters that don't show?** A sound may have ones such as a zero-width joiner, which some scripts need, so two words can look alike. A message quotes a refused character as it is, even a line break or an escape, and could name its code point instead.
+None.
 
 ## Rules that must always hold
 1. Every legal word within the length limit has exactly one number, however many ways it divides into syllables, and no two words share a number.
@@ -17,13 +10,28 @@
 4. An illegal word gets no number, and the rule that's named is one that it really breaks.
 5. A breakdown is the word itself, cut into syllables that each have one of the shapes.
 6. A word's number never changes unless the sounds, their order or the rules do. Raising the length limit only adds numbers at the end.
+7. No word that has a number contains a forbidden sequence or a blocked spelling in its place, however its sounds and syllables divide, and the lists take away no other word.
+8. A reported entry really matches the text, in its place, at the offset given.
 
 ## Other rules
+- The length limit counts sounds, and not letters or syllables.
+- Two words that would be spelled alike, as with `s` + `h` and `sh`, both stay legal, and the first is written `s'h`.
+- A vowel that's in none of a harmony rule's groups is neutral, and may appear in any word.
+- A word that divides in several ways gets the breakdown with the fewest syllables. Among those, later syllables take as much as they can, so it's `pa.ta` and not `pat.a`.
+- A rule that can have no effect is accepted, such as a harmony rule with one group, or a shape or a sequence that needs a class with no sounds.
+- A text that's too long has its other faults looked for first, so the time grows with the text.
+- Compiling has a limit on memory, which covers both lists, and none on time.
+- A sound may have characters that don't show, such as a zero-width joiner. A message quotes a refused character as it is, even a line break or an escape.
 - The empty text isn't a word, even if every part of a shape is optional.
 - A separator that isn't needed is refused, so that each word has one text.
-- A text with several faults is refused for its spelling first, then shapes, neighbors, harmony and length. So `:too_long` means that the word is otherwise legal. It gets no breakdown either.
+- A text with several faults is refused for its spelling first, then shapes, neighbors, harmony, sequences, blocked spellings and length. So `:too_long` means that the word is otherwise legal. It gets no breakdown either.
 - Each syllable of a breakdown is spelled on its own, so `kas'ha` gives `kas` and `ha`, with no separator.
 - A shape violation points just past the longest run of whole syllables that the word starts with.
+- An entry's place is of the word, and never of a syllable. The end of an overlong text is its real end, and not the limit.
+- A blocked spelling goes by the word's letters with its separators left out, so it may begin or end inside a sound. A letter is a Unicode character, so "a" also blocks an `a` that has a combining mark after it.
+- Of several matches from one list, the one that begins first is reported, and a tie goes to the entry that's listed first. Its offset counts separators, and is that of the match's first letter.
+- A definition is refused if a sequence is empty or has a name that isn't defined, or a blocked spelling is empty or has the separator in it. Entries may repeat and overlap, and text that the language can't spell blocks nothing.
+- 500 blocked spellings on an ordinary language compile within 10 seconds, under the default memory limit.
 - A definition is refused if a sound is empty or has a space or a control character, two classes share a name, a class is named like a sound, a shape has no class, or a harmony rule has no groups.
 - The separator is one ASCII punctuation mark. Parentheses in a shape always mark an optional part, and never name a class.
 - A definition that's too large may be refused for that before a mistake in it is found.
