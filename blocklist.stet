@@ -1,5 +1,6 @@
 // Finds the entries of a list in a word. Here a word is a list of symbols, which are its sounds for
-// forbidden sequences, and the bytes of its letters for blocked spellings.
+// forbidden sequences, and the bytes of its letters for blocked spellings. A whole word is
+// searched by `first_match`, and the compiler follows one as it grows, from `start` by `after`.
 
 // Where in a word an entry applies. It's never about a syllable.
 pub table Place | needs_start: Bool | needs_end: Bool {
@@ -16,14 +17,92 @@ pub data Entry<Symbol: Plain + Equal> { slots: List<List<Symbol>>, place: Place 
 // The entry at position `entry` matches the symbols from `at` on.
 pub data Match { entry: Size, at: Size }
 
-pub type Blocklist<Symbol: Plain + Equal> { pub readonly entries: List<Entry<Symbol>> }
+// Stands for the first slots of some entries, of which `slot` is the last.
+data Node<Symbol: Plain + Equal> {
+  parent: ProofOnly<Size>,
+  slot: List<Symbol> = [],
+  children: List<Size> = [],
+  // Whether an entry ends here that blocks any word, and one that only blocks a word that ends too.
+  blocks: Bool = false,
+  blocks_end: Bool = false,
+}
 
-pub fn Blocklist.new() -> Blocklist<Symbol> { Blocklist { entries: [] } }
+// The entries that have to begin the word have a root of their own.
+const anywhere_root = 0
+const start_root = 1
+
+// The nodes are a trie, so the work for each symbol doesn't grow with the list. A node is open when
+// the last symbols match its slots. The anywhere_root always is, and isn't listed among them.
+pub type Blocklist<Symbol: Plain + Equal> {
+  pub readonly entries: List<Entry<Symbol>>,
+  nodes: List<Node<Symbol>>,
+}
+
+pub fn Blocklist.new() -> Blocklist<Symbol> {
+  claim result.entries.size == 0
+
+  root = Node<Symbol> { parent: proof_only(0) }
+  Blocklist { entries: [], nodes: [root, root] }
+}
 
 pub fn Blocklist.add(edit self, take entry: Entry<Symbol>) {
   claim @entries == old @entries + [old entry]
 
+  var node: Size = if entry.place.needs_start { start_root } else { anywhere_root }
+  for slot in entry.slots { node = child_for(edit @nodes, node, slot) }
+  if entry.place.needs_end { @nodes[node].blocks_end = true } else { @nodes[node].blocks = true }
   @entries.push(entry)
+}
+
+fn child_for<Symbol: Plain + Equal>(
+  edit nodes: List<Node<Symbol>>,
+  parent: Size,
+  slot: [Symbol],
+) -> Size {
+  if nodes[parent].children.first_where(child => nodes[child].slot == slot) is some(child) {
+    return child
+  }
+
+  added = nodes.size
+  nodes.push(Node { parent: proof_only(parent), slot })
+  nodes[parent].children.push(added)
+  added
+}
+
+// Returns the nodes that are open before a word's first symbol.
+pub fn Blocklist.start(self) -> List<Size> {
+  if @entries.any(entry => entry.place.needs_start) { [start_root] } else { [] }
+}
+
+// Returns the nodes that are open after more symbols, or none if they complete an entry that blocks
+// the word however it goes on.
+pub fn Blocklist.after(self, open: [Size], symbols: [Symbol]) -> List<Size>? {
+  var now = copy open
+  for symbol in symbols {
+    now = @step(now, symbol)
+    if now.any(node => @nodes[node].blocks) { return none }
+  }
+
+  now
+}
+
+// The result is in the trie's breadth-first order, so the same nodes always make the same list.
+fn Blocklist.step(self, open: [Size], symbol: Symbol) -> List<Size> {
+  var next = List<Size>()
+  @add_children(edit next, anywhere_root, symbol)
+  for node in open { @add_children(edit next, node, symbol) }
+  next
+}
+
+fn Blocklist.add_children(self, edit next: List<Size>, parent: Size, symbol: Symbol) {
+  for child in @nodes[parent].children {
+    if @nodes[child].slot.has(symbol) { next.push(child) }
+  }
+}
+
+// Whether a word is blocked if it ends with these nodes open.
+pub fn Blocklist.blocks_end(self, open: [Size]) -> Bool {
+  open.any(node => @nodes[node].blocks_end)
 }
 
 // Returns the match that begins first. A tie goes to the entry that was added first.
