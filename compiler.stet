@@ -2,6 +2,7 @@
 // of a word so far. That includes every way in which its last syllable could go on, so a word that
 // divides in several ways still has only one path.
 import ./automaton { Automaton, State }
+import ./budget { Budget }
 import ./grammar { Grammar, Harmony, Shape, Sound }
 import ./tails { Tails }
 
@@ -98,14 +99,19 @@ fn first_tails(tails: Tails) -> List<Bool> {
 
 // The contexts that have been reached, each at the position of its state. The context none is the
 // dead end that every hopeless word goes to.
-type Reached { contexts: List<Context?>, states: Map<Context?, Size> }
+type Reached { contexts: List<Context?>, states: Map<Context?, Size>, state_bytes: StateBytes }
   claim every context, state in @states { state < @contexts.size and @contexts[state] == context }
 
-fn Reached.state_for(edit self, take context: Context?) -> Size {
-  claim result < @contexts.size and @contexts[result] == old context
+pub type StateBytes = i128 where 0 < it <= 1 << 124
+
+fn Reached.state_for(edit self, take context: Context?, edit budget: Budget) -> Size {
+  claim if succeeds { result < @contexts.size and @contexts[result] == old context }
   claim @contexts == old @contexts or @contexts == old @contexts + [old context]
+  claim @contexts.size + budget.left <= (old @contexts).size + old budget.left
+  claim if fails error { error is :too_large(_) }
 
   if @states.get(context) is some(state) { return state }
+  budget.spend(@state_bytes)
   state = @contexts.size
   @states[context] = state
   @contexts.push(context)
@@ -126,16 +132,24 @@ pub fn bytes_per_state(grammar: Grammar, tails: Tails, sound_count: Size) -> i12
   2 * context + 8 * sound_count + 512
 }
 
-// Returns an automaton that accepts the legal words and the empty one, or none if that takes more
-// than `max_states` states.
-pub fn compile(grammar: Grammar, tails: Tails, sound_count: Size, max_states: Size) -> Automaton? {
+// Returns an automaton that accepts the legal words and the empty one. Each state is paid for as
+// soon as it's reached.
+pub fn compile(
+  grammar: Grammar,
+  tails: Tails,
+  sound_count: Size,
+  state_bytes: StateBytes,
+  edit budget: Budget,
+) -> Automaton {
   proved require tails.are_of(grammar)
-  claim if result is some(automaton) {
-    automaton.sound_count == sound_count and is_compiled(automaton, grammar)
+  claim if succeeds {
+    result.sound_count == sound_count and is_compiled(result, grammar)
   }
 
-  var reached = Reached { contexts: [], states: Map() }, states = List<State>()
-  _ = reached.state_for(start(grammar, tails))
+  claim if fails error { error is :too_large(_) }
+
+  var reached = Reached { contexts: [], states: Map(), state_bytes }, states = List<State>()
+  _ = reached.state_for(start(grammar, tails), edit budget)
   while states.size < reached.contexts.size {
     // Each finished state has a true step for every sound. The contexts after those are still to
     // do.
@@ -143,11 +157,9 @@ pub fn compile(grammar: Grammar, tails: Tails, sound_count: Size, max_states: Si
       is_state_of(grammar, tails, reached.contexts, at, state, sound_count)
     }
 
-    decreases max_states - states.size
+    decreases budget.left + reached.contexts.size - states.size
 
-    if reached.contexts.size > max_states { return none }
-
-    state = try reached.explore(grammar, tails, states.size, sound_count, max_states)
+    state = reached.explore(grammar, tails, states.size, sound_count, edit budget)
     states.push(state)
   }
 
@@ -159,30 +171,30 @@ pub fn compile(grammar: Grammar, tails: Tails, sound_count: Size, max_states: Si
   automaton
 }
 
-// Makes the state for the context at `at`, and adds any new contexts that it leads to. Each sound
-// may add one, so this gives up as soon as there are more than `max_states`.
+// Makes the state for the context at `at`, and adds any new contexts that it leads to.
 fn Reached.explore(
   edit self,
   grammar: Grammar,
   tails: Tails,
   at: Size,
   sound_count: Size,
-  max_states: Size,
-) -> State? {
+  edit budget: Budget,
+) -> State {
   proved require at < @contexts.size and are_well_formed(grammar, tails, @contexts)
   claim (old @contexts).is_prefix_of(@contexts) and are_well_formed(grammar, tails, @contexts)
-  claim if result is some(state) {
-    is_state_of(grammar, tails, @contexts, at, state, sound_count)
+  claim if succeeds {
+    is_state_of(grammar, tails, @contexts, at, result, sound_count)
   }
+
+  claim @contexts.size + budget.left <= (old @contexts).size + old budget.left
+  claim if fails error { error is :too_large(_) }
 
   context = copy @contexts[at]
   var next = List<Size>()
   next.reserve(sound_count)
   for sound in 0..sound_count {
-    next.push(
-      @state_for(if context is some(live) { live.after(grammar, tails, sound) } else { none })
-    )
-    if @contexts.size > max_states { return none }
+    after = if context is some(live) { live.after(grammar, tails, sound) } else { none }
+    next.push(@state_for(after, edit budget))
   }
 
   State { is_final: context is some(live) and live.is_whole, next }

@@ -1,4 +1,3 @@
-import ./budget { Budget }
 import ./grammar { Ban }
 
 type Three = Int where 0 <= it <= 2
@@ -11,7 +10,10 @@ fn set(sounds: [Three]) -> Set<Sound> { Set.of(sounds.map(sound => Sound(sound))
 
 fn compiled(grammar: Grammar, sound_count: Size, max_states: Size) -> Automaton? {
   var budget = Budget(1 << 20)
-  compile(grammar, Tails(grammar, edit budget), sound_count, max_states)
+  tails = Tails(grammar, edit budget)
+  state_bytes = bytes_per_state(grammar, tails, sound_count)
+  budget = Budget(Size(max_states * state_bytes))
+  compile(grammar, tails, sound_count, state_bytes, edit budget) catch :too_large(_) { none }
 }
 
 fn accepts_word(automaton: Automaton, word: [Sound]) -> Bool {

@@ -94,8 +94,7 @@ pub fn Language.new(source: Definition, max_bytes: Size = default_max_bytes) -> 
   budget.spend(numbering.shared_bytes(sound_count, source.max_sounds))
   state_bytes = compiler.bytes_per_state(grammar, tails, sound_count)
     + numbering.bytes_per_state(sound_count, source.max_sounds)
-  automaton = compiler.compile(grammar, tails, sound_count, Size(budget.left / state_bytes))
-    else fail budget.refusal()
+  automaton = compiler.compile(grammar, tails, sound_count, state_bytes, edit budget)
 
   Language {
     definition: source,
