@@ -17,6 +17,8 @@ data Context {
   armed_bans: List<Bool>,
   // For each group of each harmony rule, whether it allows all the sounds so far.
   open_groups: List<List<Bool>>,
+  // The nodes of the forbidden sequences that the word is partway through.
+  open_sequences: List<Size>,
 }
 
 fn start(grammar: Grammar, tails: Tails) -> Context {
@@ -27,6 +29,7 @@ fn start(grammar: Grammar, tails: Tails) -> Context {
     open_tails: first_tails(tails),
     armed_bans: List.filled(grammar.bans.size, false),
     open_groups: grammar.harmonies.map(harmony => List.filled(harmony.groups.size, true)),
+    open_sequences: grammar.sequences.start(),
   }
 }
 
@@ -64,9 +67,17 @@ fn Context.after(self, grammar: Grammar, tails: Tails, sound: Sound) -> Context?
 
   if not is_whole and not open_tails.has(true) { return none }
 
+  open_sequences = try grammar.sequences.after(@open_sequences, [sound])
   armed_bans = grammar.bans.map(ban => ban.first.has(sound))
-  Context { is_whole, open_tails, armed_bans, open_groups }
+  Context { is_whole, open_tails, armed_bans, open_groups, open_sequences }
 }
+
+fn Context.can_end(self, grammar: Grammar) -> Bool {
+  @is_whole and not grammar.sequences.blocks_end(@open_sequences)
+}
+
+// Estimates the memory for the open nodes, which is more in some states than in others.
+fn Context.open_bytes(self) -> i128 { 64 * i128(@open_sequences.size) }
 
 fn groups_after(harmony: Harmony, open: [Bool], sound: Sound) -> List<Bool> {
   List.filled_by(harmony.groups.size, group => open[group] and harmony.allows(group, sound))
@@ -111,7 +122,7 @@ fn Reached.state_for(edit self, take context: Context?, edit budget: Budget) -> 
   claim if fails error { error is :too_large(_) }
 
   if @states.get(context) is some(state) { return state }
-  budget.spend(@state_bytes)
+  budget.spend(@state_bytes + (context?.open_bytes() else 0))
   state = @contexts.size
   @states[context] = state
   @contexts.push(context)
@@ -197,7 +208,7 @@ fn Reached.explore(
     next.push(@state_for(after, edit budget))
   }
 
-  State { is_final: context is some(live) and live.is_whole, next }
+  State { is_final: context is some(live) and live.can_end(grammar), next }
 }
 
 // Whether the automaton accepts the grammar's legal words, and no others but the empty one.

@@ -1,5 +1,6 @@
 // A language as its inventor writes it, and the step that turns its names into numbered sounds.
 import ./alphabet { Alphabet }
+import ./blocklist { Blocklist, Entry, Place }
 import ./budget { Budget }
 import ./grammar { Ban, Grammar, Harmony, Shape, Sound }
 import ./pattern { Form }
@@ -14,6 +15,7 @@ pub data Definition {
   shapes: List<Text>,
   forbidden: List<Neighbors> = [],
   harmonies: List<HarmonyRule> = [],
+  forbidden_sequences: List<Sequence> = [],
   // The length limit. A sound counts once, however many letters it has.
   max_sounds: Size,
   // Written between sounds that would be read as another, as in s'h beside sh. It has to be ASCII
@@ -31,6 +33,9 @@ pub data Neighbors { first: Text, second: Text }
 // the names of classes, and groups may overlap.
 pub data HarmonyRule { name: Text, groups: List<List<Text>> }
 
+// Consecutive sounds may not match these names in this place. Each is a sound or a class.
+pub data Sequence { names: List<Text>, place: Place = :anywhere }
+
 pub type DefinitionError =
   | bad_separator(Char)
   | bad_sound(Text)
@@ -42,6 +47,7 @@ pub type DefinitionError =
   | unknown_class(name: Char, shape: Text)
   | unknown_name(Text)
   | no_groups(harmony: Text)
+  | empty_sequence
   | too_large(max_bytes: Size)
 
 DefinitionError is Shown {
@@ -58,6 +64,7 @@ DefinitionError is Shown {
       :unknown_class(name, shape) => "\"{name}\" in the shape \"{shape}\" isn't a class"
       :unknown_name(name) => "\"{name}\" is neither a sound nor a class"
       :no_groups(harmony) => "the harmony rule \"{harmony}\" has no groups"
+      :empty_sequence => "a forbidden sequence has no sounds or classes"
       :too_large(max_bytes) => "the language needs more memory than max_bytes, which is {max_bytes}"
     }
   }
@@ -73,7 +80,7 @@ type Names {
   claim lists_classes(@classes, @source, alphabet_of(@source))
   claim every class in @source { not is_sound(@source, "{class.name}") }
 
-// The grammar's bans and harmonies are in the order of the definition's.
+// The grammar's rules and entries are in the order of the definition's.
 pub fn resolve(definition: Definition, edit budget: Budget) -> (Alphabet, Grammar) {
   claim if succeeds {
     result.0.spellings == alphabet_of(definition.classes)
@@ -91,6 +98,7 @@ pub fn resolve(definition: Definition, edit budget: Budget) -> (Alphabet, Gramma
     shapes: names.shapes(definition.shapes, edit budget),
     bans: names.bans(definition.forbidden, edit budget),
     harmonies: names.harmonies(definition.harmonies, edit budget),
+    sequences: names.sequences(definition.forbidden_sequences, edit budget),
   }
 
   prove every spelling in names.sounds.keys() { is_listed(definition.classes, spelling) }
@@ -302,4 +310,29 @@ fn Names.harmony(self, rule: HarmonyRule, edit budget: Budget) -> Harmony {
 
   if groups.is_empty() { fail DefinitionError.no_groups(rule.name) }
   Harmony { groups }
+}
+
+// This estimate is for an entry or one of its slots. It has room for a node of the trie, the lists
+// that hold them, and the language's copy of what was written.
+const bytes_per_slot = 384
+
+fn Names.sequences(self, written: [Sequence], edit budget: Budget) -> Blocklist<Sound> {
+  var list = Blocklist<Sound>()
+  for sequence in written { list.add(@sequence(sequence, edit budget)) }
+
+  list
+}
+
+fn Names.sequence(self, sequence: Sequence, edit budget: Budget) -> Entry<Sound> {
+  if sequence.names.is_empty() { fail DefinitionError.empty_sequence }
+  budget.spend(bytes_per_slot)
+
+  var slots = List<List<Sound>>()
+  for name in sequence.names {
+    sounds = @find(name)
+    budget.spend(bytes_per_slot + 2 * i128(name.size) + 20 * i128(sounds.size))
+    slots.push(sounds.keys())
+  }
+
+  Entry { slots, place: sequence.place }
 }

@@ -1,5 +1,6 @@
 // Says which words are legal, and finds the rule that an illegal one breaks. Here a word is a list
 // of sounds, and has no spelling.
+import ./blocklist { Blocklist, Match }
 
 part proofs/grammar
 
@@ -15,7 +16,12 @@ pub data Ban { first: Set<Sound>, second: Set<Sound> }
 // One of the groups has to allow all of a word's sounds.
 pub data Harmony { groups: List<Set<Sound>> } where groups.size > 0
 
-pub data Grammar { shapes: List<Shape>, bans: List<Ban>, harmonies: List<Harmony> }
+pub data Grammar {
+  shapes: List<Shape>,
+  bans: List<Ban>,
+  harmonies: List<Harmony>,
+  sequences: Blocklist<Sound> = Blocklist(),
+}
 
 // `at` is the position of a sound in the word, and `rule` of a rule in the grammar.
 pub type Breach =
@@ -26,6 +32,7 @@ pub type Breach =
   | ban(rule: Size, at: Size)
   // The sound at `at` is the first that leaves the word with no group.
   | harmony(rule: Size, at: Size)
+  | sequence(Match)
 
 // A group allows its own sounds, and the neutral ones that are in no group.
 pub fn Harmony.allows(self, group: Size, sound: Sound) -> Bool {
@@ -62,6 +69,7 @@ pub fn Grammar.breach(self, word: [Sound]) -> Breach? {
     if at < word.size { return :harmony(rule, at) }
   }
 
+  if @sequences.first_match(word) is some(found) { return :sequence(found) }
   none
 }
 
@@ -184,6 +192,10 @@ pub fn Grammar.syllables(self, word: [Sound]) -> List<List<Sound>>? {
 // The rules, as the claims state them. Where one takes an `end`, it's about the sounds before that.
 
 pub spec fn Grammar.is_legal(self, word: [Sound]) -> Bool {
+  @is_pronounceable(word) and @sequences.allows(word)
+}
+
+pub spec fn Grammar.is_pronounceable(self, word: [Sound]) -> Bool {
   word.size > 0
     and @divides(word, word.size)
     and @keeps_bans(word, word.size)
@@ -245,15 +257,17 @@ pub spec fn Grammar.is_broken(self, breach: Breach, word: [Sound]) -> Bool {
       and at < word.size
       and @harmonies[rule].is_kept(word, at)
       and not @harmonies[rule].is_kept(word, at + 1)
+    :sequence(found) => @sequences.is_first(found, word)
   }
 }
 
-// Shapes are reported ahead of bans, and bans ahead of harmony.
+// Shapes are reported first, and then bans, harmony and sequences.
 pub spec fn Grammar.keeps_earlier_rules(self, breach: Breach, word: [Sound]) -> Bool {
   match breach {
     :empty | :shape(_) => true
     :ban(_, _) => @divides(word, word.size)
     :harmony(_, _) => @divides(word, word.size) and @keeps_bans(word, word.size)
+    :sequence(_) => @is_pronounceable(word)
   }
 }
 

@@ -4,6 +4,11 @@ part of definition
 
 // This leaves out the length limit.
 pub spec fn Definition.is_legal(self, word: [Text]) -> Bool {
+  @is_pronounceable(word) and @avoids_sequences(word)
+}
+
+// Whether the word would be legal if the lists were empty.
+pub spec fn Definition.is_pronounceable(self, word: [Text]) -> Bool {
   word.size > 0 and @divides(word) and @keeps_neighbors(word) and @keeps_harmonies(word)
 }
 
@@ -50,6 +55,39 @@ pub spec fn Definition.agrees(self, rule: HarmonyRule, sounds: [Text]) -> Bool {
 
 spec fn Definition.is_neutral(self, rule: HarmonyRule, sound: Text) -> Bool {
   every group in rule.groups { not is_in_group(@classes, group, sound) }
+}
+
+pub spec fn Definition.avoids_sequences(self, word: [Text]) -> Bool {
+  every sequence in @forbidden_sequences {
+    every at in 0..word.size { not @has_sequence_at(sequence, word, at) }
+  }
+}
+
+pub spec fn Definition.has_sequence_at(self, sequence: Sequence, word: [Text], at: Int) -> Bool {
+  is_in_place(sequence.place, at, at + sequence.names.size, word.size)
+    and every index, name in sequence.names { covers(@classes, name, word[at + index]) }
+}
+
+// Whether a match from `start` up to `end` is in this place, in a word of this size.
+spec fn is_in_place(place: Place, start: Int, end: Int, size: Int) -> Bool {
+  0 <= start and end <= size and match place {
+    :anywhere => true
+    :start => start == 0
+    :end => end == size
+    :whole => start == 0 and end == size
+  }
+}
+
+// Whether the sequence at position `rule` matches at `at`, and none begins earlier, or there and is
+// listed earlier.
+pub spec fn Definition.is_first_sequence(self, rule: Int, word: [Text], at: Int) -> Bool {
+  0 <= rule < @forbidden_sequences.size
+    and @has_sequence_at(@forbidden_sequences[rule], word, at)
+    and every index, other in @forbidden_sequences {
+      every start in 0..word.size {
+        if @has_sequence_at(other, word, start) { at < start or (at == start and rule <= index) }
+      }
+    }
 }
 
 // Whether the sounds before `at` are the longest run of whole syllables that the word starts with.
@@ -123,8 +161,10 @@ pub spec fn Definition.has_fault(self, error: DefinitionError) -> Bool {
       @shapes.has(shape) and is_shape_fault(@classes, shape, error)
     :unknown_name(name) => not is_defined(@classes, name)
       and ((any pair in @forbidden { pair.first == name or pair.second == name })
-        or any rule in @harmonies { rule.mentions(name) })
+        or (any rule in @harmonies { rule.mentions(name) })
+        or any sequence in @forbidden_sequences { sequence.names.has(name) })
     :no_groups(name) => any rule in @harmonies { rule.name == name and rule.groups.size == 0 }
+    :empty_sequence => any sequence in @forbidden_sequences { sequence.names.size == 0 }
     :too_large(_) => false
   }
 }

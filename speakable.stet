@@ -7,6 +7,7 @@ pub module
 
 import big { Nat }
 import ./alphabet { Alphabet, Unreadable }
+import ./blocklist
 import ./budget { Budget }
 import ./compiler
 import ./definition
@@ -20,6 +21,8 @@ pub type Definition = definition.Definition
 pub type SoundClass = definition.SoundClass
 pub type Neighbors = definition.Neighbors
 pub type HarmonyRule = definition.HarmonyRule
+pub type Sequence = definition.Sequence
+pub type Place = blocklist.Place
 pub type DefinitionError = definition.DefinitionError
 
 pub const default_max_bytes = 1024 * 1024 * 1024
@@ -38,6 +41,7 @@ pub type Language {
   claim @numbering.max_sounds == @definition.max_sounds
   claim @grammar.bans.size == @definition.forbidden.size
   claim @grammar.harmonies.size == @definition.harmonies.size
+  claim @grammar.sequences.entries.size == @definition.forbidden_sequences.size
 
 // No word has this number. The numbers run from 0 to `count` - 1.
 pub data OutOfRange { count: Nat }
@@ -60,6 +64,8 @@ pub type Violation =
   | neighbors(at: Size, first: Text, second: Text, rule: Neighbors)
   // No group of the rule with this name has both `sound` and the sounds before it.
   | harmony(at: Size, sound: Text, rule: Text)
+  // The sounds from `at` on match this forbidden sequence.
+  | sequence(at: Size, entry: Sequence)
   // The word keeps every rule but the length limit.
   | too_long(sounds: Size, max_sounds: Size)
 
@@ -73,9 +79,18 @@ Violation is Shown {
       :neighbors(_, first, second, rule) =>
         "\"{second}\" can't follow \"{first}\", since {rule.first} + {rule.second} is forbidden"
       :harmony(_, sound, rule) => "\"{sound}\" breaks {rule} harmony with the sounds before it"
+      :sequence(_, entry) =>
+        "the sequence {entry.names.join(" + ")} is forbidden {in_words(entry.place)}"
       :too_long(sounds, max_sounds) => "the word has {sounds} sounds, and the limit is {max_sounds}"
     }
   }
+}
+
+table in_words(place: Place) -> Str {
+  :anywhere => "anywhere in a word"
+  :start    => "at the start of a word"
+  :end      => "at the end of a word"
+  :whole    => "as a whole word"
 }
 
 // Compiles a definition. A few rules can multiply into a vast automaton, so this fails with
@@ -259,6 +274,10 @@ fn Language.describe(self, breach: Breach, word: Str, sounds: [Sound]) -> Violat
       spellings[sounds[at]],
       @definition.harmonies[rule].name,
     )
+    :sequence(found) => :sequence(
+      @alphabet.offset_of(word, sounds, found.at),
+      @definition.forbidden_sequences[found.entry],
+    )
   }
 }
 
@@ -346,6 +365,11 @@ spec fn Language.breaks_rule(self, violation: Violation, text: [u8], sounds: [So
             rule.name == name and @definition.stops_agreeing_at(rule, word, index)
           }
       }
+    :sequence(at, entry) => @definition.is_pronounceable(word) and any index in 0..word.size {
+      @is_offset(at, text, sounds, index) and any rule, listed in @definition.forbidden_sequences {
+        listed == entry and @definition.is_first_sequence(rule, word, index)
+      }
+    }
     :too_long(size, limit) => @definition.is_legal(word)
       and size == word.size
       and limit == @definition.max_sounds

@@ -116,6 +116,8 @@ proof fn breach_is_true(language: Language, breach: Breach, sounds: [Sound]) {
     :harmony(rule, at) => source.divides(word)
       and source.keeps_neighbors(word)
       and source.stops_agreeing_at(source.harmonies[rule], word, at)
+    :sequence(found) =>
+      source.is_pronounceable(word) and source.is_first_sequence(found.entry, word, found.at)
   }
 
   prove every end in 0..sounds.size + 1 {

@@ -1,6 +1,6 @@
 // A slow model of a language, written from SPEC.md and README.md. It tries every way to cut a word,
 // and calls none of the package's code.
-import speakable { Definition, HarmonyRule, Neighbors, Violation }
+import speakable { Definition, HarmonyRule, Neighbors, Place, Sequence, Violation }
 
 pub type Word = List<Text>
 
@@ -78,8 +78,37 @@ fn agrees(definition: Definition, rule: HarmonyRule, sounds: [Text]) -> Bool {
   rule.groups.any(group => vowels.all(vowel => is_in(definition, group, vowel)))
 }
 
+// Where a match of `length` items may begin, in a word of `size`.
+fn starts(place: Place, length: Int, size: Int) -> List<Int> {
+  if length > size { return [] }
+  match place {
+    :anywhere => List.filled_by(size - length + 1, at => at)
+    :start => [0]
+    :end => [size - length]
+    :whole => if length == size { [0] } else { [] }
+  }
+}
+
+// Each match of a forbidden sequence, with the position of its first sound, in the list's order.
+fn sequences_in(definition: Definition, sounds: [Text]) -> List<(Int, Sequence)> {
+  var found = List<(Int, Sequence)>()
+  for entry in definition.forbidden_sequences {
+    for start in starts(entry.place, entry.names.size, sounds.size) {
+      if every at, name in entry.names { is_named(definition, name, sounds[start + at]) } {
+        found.push((start, entry))
+      }
+    }
+  }
+
+  found
+}
+
 // This leaves out the length limit.
 pub fn is_legal(definition: Definition, sounds: [Text]) -> Bool {
+  keeps_sound_rules(definition, sounds) and sequences_in(definition, sounds).is_empty()
+}
+
+fn keeps_sound_rules(definition: Definition, sounds: [Text]) -> Bool {
   sounds.size > 0
     and keeps_neighbors(definition, sounds)
     and definition.harmonies.all(rule => agrees(definition, rule, sounds))
@@ -139,6 +168,9 @@ pub fn is_true(violation: Violation, definition: Definition, sounds: [Text]) -> 
       )
       and divisions(definition, sounds).size > 0
       and keeps_neighbors(definition, sounds)
+    :sequence(offset, entry) => position.get(offset) is some(at)
+      and sequences_in(definition, sounds).sorted_by(found => found.0).first() == (at, entry)
+      and keeps_sound_rules(definition, sounds)
     :too_long(size, limit) => size == sounds.size
       and limit == definition.max_sounds
       and size > limit
