@@ -81,6 +81,22 @@ pub fn Alphabet.offset_of(self, text: [u8], sounds: [Sound], index: Size) -> Siz
   at
 }
 
+// Returns the byte offset of what would be at `index` if the text had no separators.
+pub fn Alphabet.offset_of_letter(self, text: [u8], index: Size) -> Size {
+  proved require index < @without_separators(text).size
+  claim never panics
+  claim @is_letter_offset(result, text, index)
+
+  var letters: Size = 0
+  for at, byte in text {
+    if byte == @separator { continue }
+    if letters == index { return at }
+    letters += 1
+  }
+
+  panic("the text has a letter at that index")
+}
+
 // Returns the longest sound that the text starts with.
 fn Alphabet.longest_sound(self, text: [u8]) -> Sound? {
   claim result == @longest_among(@spellings.size, text)
@@ -128,6 +144,15 @@ pub spec fn Alphabet.spelled(self, word: [Sound]) -> [u8] {
   if word.size == 0 { return [] }
   rest = @spelled(word[1..])
   @letters(word[0]) + if @needs_separator(word[0], rest) { [@separator] + rest } else { rest }
+}
+
+pub spec fn Alphabet.without_separators(self, text: [u8]) -> [u8] {
+  text.filter(byte => byte != @separator)
+}
+
+// Whether the byte at the offset `at` is the one that's at `index` without the separators.
+pub spec fn Alphabet.is_letter_offset(self, at: Int, text: [u8], index: Int) -> Bool {
+  0 <= at < text.size and text[at] != @separator and @without_separators(text[..at]).size == index
 }
 
 // The sounds that a reader finds in the text, or none if it gets stuck.

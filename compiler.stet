@@ -17,8 +17,9 @@ data Context {
   armed_bans: List<Bool>,
   // For each group of each harmony rule, whether it allows all the sounds so far.
   open_groups: List<List<Bool>>,
-  // The nodes of the forbidden sequences that the word is partway through.
+  // The nodes of the forbidden sequences and blocked spellings that the word is partway through.
   open_sequences: List<Size>,
+  open_spellings: List<Size>,
 }
 
 fn start(grammar: Grammar, tails: Tails) -> Context {
@@ -30,12 +31,13 @@ fn start(grammar: Grammar, tails: Tails) -> Context {
     armed_bans: List.filled(grammar.bans.size, false),
     open_groups: grammar.harmonies.map(harmony => List.filled(harmony.groups.size, true)),
     open_sequences: grammar.sequences.start(),
+    open_spellings: grammar.blocked.start(),
   }
 }
 
 // Returns the context after one more sound, or none if no legal word goes on that way.
 fn Context.after(self, grammar: Grammar, tails: Tails, sound: Sound) -> Context? {
-  proved require @is_sized_for(grammar, tails)
+  proved require @is_sized_for(grammar, tails) and sound < grammar.spellings.size
   claim is_step(grammar, tails, self, sound, result)
   claim if result is some(next) { next.is_sized_for(grammar, tails) }
 
@@ -68,16 +70,19 @@ fn Context.after(self, grammar: Grammar, tails: Tails, sound: Sound) -> Context?
   if not is_whole and not open_tails.has(true) { return none }
 
   open_sequences = try grammar.sequences.after(@open_sequences, [sound])
+  open_spellings = try grammar.blocked.after(@open_spellings, grammar.spellings[sound].bytes)
   armed_bans = grammar.bans.map(ban => ban.first.has(sound))
-  Context { is_whole, open_tails, armed_bans, open_groups, open_sequences }
+  Context { is_whole, open_tails, armed_bans, open_groups, open_sequences, open_spellings }
 }
 
 fn Context.can_end(self, grammar: Grammar) -> Bool {
-  @is_whole and not grammar.sequences.blocks_end(@open_sequences)
+  @is_whole
+    and not grammar.sequences.blocks_end(@open_sequences)
+    and not grammar.blocked.blocks_end(@open_spellings)
 }
 
 // Estimates the memory for the open nodes, which is more in some states than in others.
-fn Context.open_bytes(self) -> i128 { 64 * i128(@open_sequences.size) }
+fn Context.open_bytes(self) -> i128 { 64 * (i128(@open_sequences.size) + @open_spellings.size) }
 
 fn groups_after(harmony: Harmony, open: [Bool], sound: Sound) -> List<Bool> {
   List.filled_by(harmony.groups.size, group => open[group] and harmony.allows(group, sound))
@@ -152,7 +157,7 @@ pub fn compile(
   state_bytes: StateBytes,
   edit budget: Budget,
 ) -> Automaton {
-  proved require tails.are_of(grammar)
+  proved require tails.are_of(grammar) and sound_count == grammar.spellings.size
   claim if succeeds {
     result.sound_count == sound_count and is_compiled(result, grammar)
   }
@@ -192,6 +197,7 @@ fn Reached.explore(
   edit budget: Budget,
 ) -> State {
   proved require at < @contexts.size and are_well_formed(grammar, tails, @contexts)
+  proved require sound_count == grammar.spellings.size
   claim (old @contexts).is_prefix_of(@contexts) and are_well_formed(grammar, tails, @contexts)
   claim if succeeds {
     is_state_of(grammar, tails, @contexts, at, result, sound_count)

@@ -28,6 +28,7 @@ test "the automaton accepts the words that break no rule" (
   harmonies: Rules,
 ) {
   grammar = Grammar {
+    spellings: ["a", "b", "ab"],
     shapes: shapes.map(slots => Shape { slots: slots.map(slot => set(slot)) }),
     bans: bans.map(((first, second)) => Ban { first: set([first]), second: set(second) }),
     harmonies: harmonies.map(groups => Harmony { groups: groups.map(group => set(group)) }),
@@ -44,7 +45,13 @@ test "the automaton accepts the words that break no rule" (
 
 test "the limit on states is exact" {
   // The states are: before a syllable, inside one, and the dead end.
-  grammar = Grammar { shapes: [Shape { slots: [set([0]), set([1])] }], bans: [], harmonies: [] }
+  grammar = Grammar {
+    spellings: ["a", "b"],
+    shapes: [Shape { slots: [set([0]), set([1])] }],
+    bans: [],
+    harmonies: [],
+  }
+
   expect compiled(grammar, 2, 3)?.states.size == 3
   expect compiled(grammar, 2, 2) is none
 }

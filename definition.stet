@@ -16,6 +16,7 @@ pub data Definition {
   forbidden: List<Neighbors> = [],
   harmonies: List<HarmonyRule> = [],
   forbidden_sequences: List<Sequence> = [],
+  blocked_spellings: List<Spelling> = [],
   // The length limit. A sound counts once, however many letters it has.
   max_sounds: Size,
   // Written between sounds that would be read as another, as in s'h beside sh. It has to be ASCII
@@ -36,6 +37,10 @@ pub data HarmonyRule { name: Text, groups: List<List<Text>> }
 // Consecutive sounds may not match these names in this place. Each is a sound or a class.
 pub data Sequence { names: List<Text>, place: Place = :anywhere }
 
+// A word's letters, with its separators left out, may not have this text in this place. The text
+// may begin or end inside a sound, and never names a class.
+pub data Spelling { text: Text, place: Place = :anywhere }
+
 pub type DefinitionError =
   | bad_separator(Char)
   | bad_sound(Text)
@@ -48,6 +53,8 @@ pub type DefinitionError =
   | unknown_name(Text)
   | no_groups(harmony: Text)
   | empty_sequence
+  | empty_spelling
+  | separator_in_spelling(Text)
   | too_large(max_bytes: Size)
 
 DefinitionError is Shown {
@@ -65,6 +72,9 @@ DefinitionError is Shown {
       :unknown_name(name) => "\"{name}\" is neither a sound nor a class"
       :no_groups(harmony) => "the harmony rule \"{harmony}\" has no groups"
       :empty_sequence => "a forbidden sequence has no sounds or classes"
+      :empty_spelling => "a blocked spelling is empty"
+      :separator_in_spelling(text) =>
+        "the blocked spelling \"{text}\" has the separator in it, so leave that out"
       :too_large(max_bytes) => "the language needs more memory than max_bytes, which is {max_bytes}"
     }
   }
@@ -95,10 +105,12 @@ pub fn resolve(definition: Definition, edit budget: Budget) -> (Alphabet, Gramma
     else fail DefinitionError.bad_separator(definition.separator)
   names = Names(definition.classes, separator)
   grammar = Grammar {
+    spellings: names.sounds.keys(),
     shapes: names.shapes(definition.shapes, edit budget),
     bans: names.bans(definition.forbidden, edit budget),
     harmonies: names.harmonies(definition.harmonies, edit budget),
     sequences: names.sequences(definition.forbidden_sequences, edit budget),
+    blocked: block_spellings(definition.blocked_spellings, separator, edit budget),
   }
 
   prove every spelling in names.sounds.keys() { is_listed(definition.classes, spelling) }
@@ -335,4 +347,19 @@ fn Names.sequence(self, sequence: Sequence, edit budget: Budget) -> Entry<Sound>
   }
 
   Entry { slots, place: sequence.place }
+}
+
+fn block_spellings(written: [Spelling], separator: Ascii, edit budget: Budget) -> Blocklist<u8> {
+  var list = Blocklist<u8>()
+  for spelling in written { list.add(spelling.entry(separator, edit budget)) }
+
+  list
+}
+
+fn Spelling.entry(self, separator: Ascii, edit budget: Budget) -> Entry<u8> {
+  if @text.is_empty() { fail DefinitionError.empty_spelling }
+  budget.spend(bytes_per_slot * (1 + i128(@text.size)))
+  if @text.has(separator) { fail DefinitionError.separator_in_spelling(@text) }
+
+  Entry<u8> { slots: @text.bytes.map(byte => [byte].list()), place: @place }
 }

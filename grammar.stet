@@ -1,5 +1,5 @@
 // Says which words are legal, and finds the rule that an illegal one breaks. Here a word is a list
-// of sounds, and has no spelling.
+// of sounds, and has no separators.
 import ./blocklist { Blocklist, Match }
 
 part proofs/grammar
@@ -17,10 +17,13 @@ pub data Ban { first: Set<Sound>, second: Set<Sound> }
 pub data Harmony { groups: List<Set<Sound>> } where groups.size > 0
 
 pub data Grammar {
+  // Each sound's letters, which are what `blocked` goes by.
+  spellings: List<Text>,
   shapes: List<Shape>,
   bans: List<Ban>,
   harmonies: List<Harmony>,
   sequences: Blocklist<Sound> = Blocklist(),
+  blocked: Blocklist<u8> = Blocklist(),
 }
 
 // `at` is the position of a sound in the word, and `rule` of a rule in the grammar.
@@ -33,6 +36,8 @@ pub type Breach =
   // The sound at `at` is the first that leaves the word with no group.
   | harmony(rule: Size, at: Size)
   | sequence(Match)
+  // This match is among the bytes of the word's letters, and not among its sounds.
+  | spelling(Match)
 
 // A group allows its own sounds, and the neutral ones that are in no group.
 pub fn Harmony.allows(self, group: Size, sound: Sound) -> Bool {
@@ -44,6 +49,7 @@ pub fn Harmony.allows(self, group: Size, sound: Sound) -> Bool {
 
 // Returns the first rule that the word breaks, or none if it's legal.
 pub fn Grammar.breach(self, word: [Sound]) -> Breach? {
+  proved require @has_sounds(word)
   claim (result is none) == @is_legal(word)
   claim if result is some(breach) {
     @is_broken(breach, word) and @keeps_earlier_rules(breach, word)
@@ -70,7 +76,11 @@ pub fn Grammar.breach(self, word: [Sound]) -> Breach? {
   }
 
   if @sequences.first_match(word) is some(found) { return :sequence(found) }
-  none
+  if @blocked.entries.is_empty() { return none }
+
+  var letters = List<u8>()
+  for sound in word { letters.extend(@spellings[sound]) }
+  :spelling(try @blocked.first_match(letters))
 }
 
 // Returns the size of the longest start of the word that one group allows.
@@ -192,7 +202,19 @@ pub fn Grammar.syllables(self, word: [Sound]) -> List<List<Sound>>? {
 // The rules, as the claims state them. Where one takes an `end`, it's about the sounds before that.
 
 pub spec fn Grammar.is_legal(self, word: [Sound]) -> Bool {
-  @is_pronounceable(word) and @sequences.allows(word)
+  @is_pronounceable(word) and @sequences.allows(word) and @blocked.allows(@letters(word))
+}
+
+pub spec fn Grammar.has_sounds(self, word: [Sound]) -> Bool {
+  every sound in word { sound < @spellings.size }
+}
+
+pub spec fn Grammar.letters(self, word: [Sound]) -> [u8] {
+  word.flat_map(sound => @letters_in(sound))
+}
+
+pub spec fn Grammar.letters_in(self, sound: Sound) -> [u8] {
+  if sound < @spellings.size { @spellings[sound].bytes } else { [] }
 }
 
 pub spec fn Grammar.is_pronounceable(self, word: [Sound]) -> Bool {
@@ -258,16 +280,18 @@ pub spec fn Grammar.is_broken(self, breach: Breach, word: [Sound]) -> Bool {
       and @harmonies[rule].is_kept(word, at)
       and not @harmonies[rule].is_kept(word, at + 1)
     :sequence(found) => @sequences.is_first(found, word)
+    :spelling(found) => @blocked.is_first(found, @letters(word))
   }
 }
 
-// Shapes are reported first, and then bans, harmony and sequences.
+// Shapes are reported first, and then bans, harmony, sequences and spellings.
 pub spec fn Grammar.keeps_earlier_rules(self, breach: Breach, word: [Sound]) -> Bool {
   match breach {
     :empty | :shape(_) => true
     :ban(_, _) => @divides(word, word.size)
     :harmony(_, _) => @divides(word, word.size) and @keeps_bans(word, word.size)
     :sequence(_) => @is_pronounceable(word)
+    :spelling(_) => @is_pronounceable(word) and @sequences.allows(word)
   }
 }
 

@@ -14,7 +14,12 @@ fn shape(pattern: Str) -> Shape {
 fn set(sounds: [Sound]) -> Set<Sound> { Set.of(sounds) }
 
 fn with_shapes(patterns: [Str]) -> Grammar {
-  Grammar { shapes: patterns.map(pattern => shape(pattern)), bans: [], harmonies: [] }
+  Grammar {
+    spellings: ["p", "t", "a", "e", "i"],
+    shapes: patterns.map(pattern => shape(pattern)),
+    bans: [],
+    harmonies: [],
+  }
 }
 
 test "a word has to divide into the shapes" {

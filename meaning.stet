@@ -4,7 +4,7 @@ part of definition
 
 // This leaves out the length limit.
 pub spec fn Definition.is_legal(self, word: [Text]) -> Bool {
-  @is_pronounceable(word) and @avoids_sequences(word)
+  @is_pronounceable(word) and @avoids_sequences(word) and @avoids_spellings(letters_of(word))
 }
 
 // Whether the word would be legal if the lists were empty.
@@ -68,6 +68,19 @@ pub spec fn Definition.has_sequence_at(self, sequence: Sequence, word: [Text], a
     and every index, name in sequence.names { covers(@classes, name, word[at + index]) }
 }
 
+// The bytes of a word's spelling, with its separators left out.
+pub spec fn letters_of(word: [Text]) -> [u8] { word.flat_map(sound => sound.bytes) }
+
+pub spec fn Definition.avoids_spellings(self, letters: [u8]) -> Bool {
+  every spelling in @blocked_spellings {
+    every at in 0..letters.size { not spelling.is_at(letters, at) }
+  }
+}
+
+pub spec fn Spelling.is_at(self, letters: [u8], at: Int) -> Bool {
+  is_in_place(@place, at, at + @text.size, letters.size) and appears_at(letters, @text, at)
+}
+
 // Whether a match from `start` up to `end` is in this place, in a word of this size.
 spec fn is_in_place(place: Place, start: Int, end: Int, size: Int) -> Bool {
   0 <= start and end <= size and match place {
@@ -86,6 +99,16 @@ pub spec fn Definition.is_first_sequence(self, rule: Int, word: [Text], at: Int)
     and every index, other in @forbidden_sequences {
       every start in 0..word.size {
         if @has_sequence_at(other, word, start) { at < start or (at == start and rule <= index) }
+      }
+    }
+}
+
+pub spec fn Definition.is_first_spelling(self, rule: Int, letters: [u8], at: Int) -> Bool {
+  0 <= rule < @blocked_spellings.size
+    and @blocked_spellings[rule].is_at(letters, at)
+    and every index, other in @blocked_spellings {
+      every start in 0..letters.size {
+        if other.is_at(letters, start) { at < start or (at == start and rule <= index) }
       }
     }
 }
@@ -165,6 +188,9 @@ pub spec fn Definition.has_fault(self, error: DefinitionError) -> Bool {
         or any sequence in @forbidden_sequences { sequence.names.has(name) })
     :no_groups(name) => any rule in @harmonies { rule.name == name and rule.groups.size == 0 }
     :empty_sequence => any sequence in @forbidden_sequences { sequence.names.size == 0 }
+    :empty_spelling | :separator_in_spelling(_) => any spelling in @blocked_spellings {
+      is_spelling_fault(spelling, Int(@separator), error)
+    }
     :too_large(_) => false
   }
 }
@@ -189,6 +215,15 @@ spec fn is_shape_fault(classes: [SoundClass], shape: Text, error: DefinitionErro
     :unknown_class(name, text) => text == shape
       and not is_class(classes, name)
       and any form: Form { has_form(shape, form) and form.has(name) }
+    else => false
+  }
+}
+
+spec fn is_spelling_fault(spelling: Spelling, separator: Int, error: DefinitionError) -> Bool {
+  match error {
+    :empty_spelling => spelling.text.size == 0
+    :separator_in_spelling(text) => text == spelling.text
+      and any byte in text.bytes { byte == separator }
     else => false
   }
 }

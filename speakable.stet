@@ -22,6 +22,7 @@ pub type SoundClass = definition.SoundClass
 pub type Neighbors = definition.Neighbors
 pub type HarmonyRule = definition.HarmonyRule
 pub type Sequence = definition.Sequence
+pub type Spelling = definition.Spelling
 pub type Place = blocklist.Place
 pub type DefinitionError = definition.DefinitionError
 
@@ -42,6 +43,8 @@ pub type Language {
   claim @grammar.bans.size == @definition.forbidden.size
   claim @grammar.harmonies.size == @definition.harmonies.size
   claim @grammar.sequences.entries.size == @definition.forbidden_sequences.size
+  claim @grammar.blocked.entries.size == @definition.blocked_spellings.size
+  claim @grammar.spellings == @alphabet.spellings
 
 // No word has this number. The numbers run from 0 to `count` - 1.
 pub data OutOfRange { count: Nat }
@@ -66,6 +69,8 @@ pub type Violation =
   | harmony(at: Size, sound: Text, rule: Text)
   // The sounds from `at` on match this forbidden sequence.
   | sequence(at: Size, entry: Sequence)
+  // The letters from `at` on match this blocked spelling, once separators are left out.
+  | blocked(at: Size, entry: Spelling)
   // The word keeps every rule but the length limit.
   | too_long(sounds: Size, max_sounds: Size)
 
@@ -81,6 +86,7 @@ Violation is Shown {
       :harmony(_, sound, rule) => "\"{sound}\" breaks {rule} harmony with the sounds before it"
       :sequence(_, entry) =>
         "the sequence {entry.names.join(" + ")} is forbidden {in_words(entry.place)}"
+      :blocked(_, entry) => "the spelling \"{entry.text}\" is blocked {in_words(entry.place)}"
       :too_long(sounds, max_sounds) => "the word has {sounds} sounds, and the limit is {max_sounds}"
     }
   }
@@ -278,6 +284,10 @@ fn Language.describe(self, breach: Breach, word: Str, sounds: [Sound]) -> Violat
       @alphabet.offset_of(word, sounds, found.at),
       @definition.forbidden_sequences[found.entry],
     )
+    :spelling(found) => :blocked(
+      @alphabet.offset_of_letter(word, found.at),
+      @definition.blocked_spellings[found.entry],
+    )
   }
 }
 
@@ -370,6 +380,15 @@ spec fn Language.breaks_rule(self, violation: Violation, text: [u8], sounds: [So
         listed == entry and @definition.is_first_sequence(rule, word, index)
       }
     }
+    :blocked(at, entry) => @definition.is_pronounceable(word)
+      and @definition.avoids_sequences(word)
+      and any index in 0..text.size {
+        @alphabet.is_letter_offset(at, text, index)
+          and any rule, listed in @definition.blocked_spellings {
+            listed == entry
+              and @definition.is_first_spelling(rule, @alphabet.without_separators(text), index)
+          }
+      }
     :too_long(size, limit) => @definition.is_legal(word)
       and size == word.size
       and limit == @definition.max_sounds

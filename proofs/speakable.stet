@@ -118,6 +118,9 @@ proof fn breach_is_true(language: Language, breach: Breach, sounds: [Sound]) {
       and source.stops_agreeing_at(source.harmonies[rule], word, at)
     :sequence(found) =>
       source.is_pronounceable(word) and source.is_first_sequence(found.entry, word, found.at)
+    :spelling(found) => source.is_pronounceable(word)
+      and source.avoids_sequences(word)
+      and source.is_first_spelling(found.entry, definition.letters_of(word), found.at)
   }
 
   prove every end in 0..sounds.size + 1 {

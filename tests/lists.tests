@@ -1,12 +1,16 @@
 // Examples of forbidden sequences and blocked spellings. The counts and numbers are the owner's.
 import big { Nat }
-import speakable { Definition, HarmonyRule, Language, Neighbors, Place, Sequence, SoundClass }
+import speakable {
+  Definition, HarmonyRule, Language, Neighbors, Place, Sequence, SoundClass, Spelling,
+}
 
 fn list(items: Str) -> List<Text> { items.words().map(item => copy item) }
 
 fn sequence(names: Str, place: Place = :anywhere) -> Sequence {
   Sequence { names: list(names), place }
 }
+
+fn spelling(text: Str, place: Place = :anywhere) -> Spelling { Spelling { text, place } }
 
 // This has 412698 words.
 fn base() -> Definition {
@@ -25,6 +29,10 @@ fn base() -> Definition {
 
 fn forbidding(forbidden_sequences: [Sequence]) -> Definition {
   Definition { ..base(), forbidden_sequences }
+}
+
+fn blocking(blocked_spellings: [Spelling]) -> Definition {
+  Definition { ..base(), blocked_spellings }
 }
 
 fn nat(n: u64) -> Nat { Nat.from_u64(n) }
@@ -75,4 +83,57 @@ fn refusal_of(source: Definition) -> Text {
 test "a sequence needs names, and they have to be defined" {
   expect refusal_of(forbidding([sequence("")])) == "a forbidden sequence has no sounds or classes"
   expect refusal_of(forbidding([sequence("V x")])) == `"x" is neither a sound nor a class`
+}
+
+test "a blocked spelling goes by letters, across separators and into sounds" {
+  language = Language(blocking([spelling("shit"), spelling("ass")]))
+  expect language.count() == nat(398_657) and language.word_for_u64(2027) == "sähän"
+  expect language.violation(each("mishita", "mis'hita")) == :blocked(2, spelling("shit"))
+  expect language.violation(each("kassa", "kassha")) == :blocked(1, spelling("ass"))
+  expect language.number("kas'ha") == nat(724) and language.syllables("kas'ha") == ["kas", "ha"]
+  expect language.number("kassa") fails :blocked(1, _)
+  expect language.syllables("kassa") fails :blocked(1, _)
+}
+
+test "a spelling may be blocked in one place, and allowed in the others" {
+  (whole, start, end) = (spelling("kaka", :whole), spelling("homo", :start), spelling("tas", :end))
+  language = Language(blocking([whole, start, end]))
+  expect language.count() == nat(410_599)
+  expect language.violation("kaka") == :blocked(0, whole)
+  expect language.violation("homon") == :blocked(0, start)
+  expect language.violation("mitas") == :blocked(2, end)
+  expect language.number("kakan") == nat(700) and language.number("makaka") == nat(7577)
+  expect language.number("shomo") == nat(622) and language.number("tasha") == nat(205)
+}
+
+test "harmony is reported first, and then sequences, spellings and length" {
+  language = Language(Definition {
+    ..blocking([spelling("itä"), spelling("hit"), spelling("hi")]),
+    forbidden_sequences: [sequence("m V", :end)],
+  })
+
+  expect language.count() == nat(237_623)
+  expect language.violation("käs'hitä") == :blocked(5, spelling("hit"))
+  expect language.violation("käs'himä") == :sequence(7, sequence("m V", :end))
+  expect language.violation("käs'hita") == :harmony(8, "a", "backness")
+  expect language.violation("kakakakahita") == :blocked(8, spelling("hit"))
+  expect language.violation("kakakakakaka") == :too_long(12, 8)
+}
+
+test "text that the language can't spell blocks nothing" {
+  language = Language(blocking([spelling("zed"), spelling("CV"), spelling("Kasha")]))
+  expect language.count() == nat(412_698) and language.word_for_u64(2027) == "sämös"
+  expect language.number("kasha") == nat(105)
+}
+
+test "a blocked spelling needs letters, and can't have the separator" {
+  expect refusal_of(blocking([spelling("")])) == "a blocked spelling is empty"
+  expect refusal_of(blocking([spelling("s'h")]))
+    == `the blocked spelling "s'h" has the separator in it, so leave that out`
+  expect refusal_of(Definition { ..blocking([spelling("s'h")]), separator: '-' }) == "accepted"
+}
+
+test "a blocked word's message names the entry and its place" {
+  expect Language(blocking([spelling("tas", :end)])).violation("mitas").map(found => "{found}")
+    == `the spelling "tas" is blocked at the end of a word`
 }

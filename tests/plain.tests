@@ -1,6 +1,6 @@
 // A slow model of a language, written from SPEC.md and README.md. It tries every way to cut a word,
 // and calls none of the package's code.
-import speakable { Definition, HarmonyRule, Neighbors, Place, Sequence, Violation }
+import speakable { Definition, HarmonyRule, Neighbors, Place, Sequence, Spelling, Violation }
 
 pub type Word = List<Text>
 
@@ -103,9 +103,35 @@ fn sequences_in(definition: Definition, sounds: [Text]) -> List<(Int, Sequence)>
   found
 }
 
+// Each match of a blocked spelling, with the offset in the text at which it begins, in the list's
+// order. This goes by characters, where the package goes by bytes.
+fn spellings_in(definition: Definition, sounds: [Text]) -> List<(Int, Spelling)> {
+  var letters = List<Char>(), offsets = List<Int>(), offset = 0
+  for c in spelled(definition, sounds).chars {
+    if c != definition.separator {
+      letters.push(c)
+      offsets.push(offset)
+    }
+
+    offset += c.utf8_size()
+  }
+
+  var found = List<(Int, Spelling)>()
+  for entry in definition.blocked_spellings {
+    wanted = entry.text.char_list()
+    for start in starts(entry.place, wanted.size, letters.size) {
+      if letters[start..].starts_with(wanted) { found.push((offsets[start], entry)) }
+    }
+  }
+
+  found
+}
+
 // This leaves out the length limit.
 pub fn is_legal(definition: Definition, sounds: [Text]) -> Bool {
-  keeps_sound_rules(definition, sounds) and sequences_in(definition, sounds).is_empty()
+  keeps_sound_rules(definition, sounds)
+    and sequences_in(definition, sounds).is_empty()
+    and spellings_in(definition, sounds).is_empty()
 }
 
 fn keeps_sound_rules(definition: Definition, sounds: [Text]) -> Bool {
@@ -171,6 +197,10 @@ pub fn is_true(violation: Violation, definition: Definition, sounds: [Text]) -> 
     :sequence(offset, entry) => position.get(offset) is some(at)
       and sequences_in(definition, sounds).sorted_by(found => found.0).first() == (at, entry)
       and keeps_sound_rules(definition, sounds)
+    :blocked(offset, entry) => spellings_in(definition, sounds).sorted_by(found => found.0).first()
+        == (offset, entry)
+      and keeps_sound_rules(definition, sounds)
+      and sequences_in(definition, sounds).is_empty()
     :too_long(size, limit) => size == sounds.size
       and limit == definition.max_sounds
       and size > limit
