@@ -1,6 +1,8 @@
 // Compares the package with the slow model in plain.tests, on every word of small languages.
 import big { Nat }
-import speakable { Definition, HarmonyRule, Language, Neighbors, SoundClass }
+import speakable {
+  Definition, HarmonyRule, Language, Neighbors, Place, Sequence, SoundClass, Spelling,
+}
 import ./plain { Word }
 
 // Each language has four sounds, and these are the ways in which their spellings overlap.
@@ -128,6 +130,49 @@ test "the package agrees with the model" (draft: Draft) {
   compare_with_model(draft.definition())
 }
 
+type Names = List<Name> where 1 <= it.size <= 4
+
+// Each picks one of the characters that the script's sounds have.
+type Picks = List<u8> where 1 <= it.size <= 5
+
+type Lists { sequences: List<(Names, Place)>, spellings: List<(Picks, Place)> }
+  where sequences.size <= 4 and spellings.size <= 4
+
+fn Draft.with_lists(self, lists: Lists) -> Definition {
+  letters = @script.sounds.flat_map(sound => sound.char_list())
+  Definition {
+    ..@definition(),
+    forbidden_sequences: lists.sequences.map(((names, place)) => Sequence {
+      names: names.map(name => @written(name)),
+      place,
+    }),
+    blocked_spellings: lists.spellings.map(((picks, place)) => Spelling {
+      text: picks.map(pick => "{letters[pick % letters.size]}").join(""),
+      place,
+    }),
+  }
+}
+
+test "it agrees when sequences are forbidden and spellings blocked" (draft: Draft, lists: Lists) {
+  set_time_limit(120s)
+  compare_with_model(draft.with_lists(lists))
+}
+
+// Most drafts allow few words. Here the lists are all that keeps any out.
+test "it agrees on the lists when there are no other rules" (draft: Draft, lists: Lists) {
+  set_time_limit(120s)
+  compare_with_model(Definition {
+    ..draft.with_lists(lists),
+    shapes: ["C", "V"],
+    forbidden: [],
+    harmonies: [],
+  })
+}
+
+test "raising the limit changes no number with the lists either" (draft: Draft, lists: Lists) {
+  check_longer_limit(draft.with_lists(lists))
+}
+
 test "it agrees on a language with every kind of rule, whose words divide in many ways" {
   compare_with_model(Definition {
     classes: [
@@ -142,8 +187,12 @@ test "it agrees on a language with every kind of rule, whose words divide in man
 }
 
 test "raising the length limit changes no word's number" (draft: Draft) {
-  short = Language(draft.definition())
-  long = Language(Definition { ..draft.definition(), max_sounds: 40 })
+  check_longer_limit(draft.definition())
+}
+
+fn check_longer_limit(definition: Definition) {
+  short = Language(definition)
+  long = Language(Definition { ..definition, max_sounds: 40 })
   count = short.count().to_u64() else panic("four sounds make few words")
   for number in 0..count {
     expect long.word_for_u64(number) == short.word_for_u64(number)

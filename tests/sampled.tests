@@ -2,7 +2,9 @@
 // those with large classes, long shapes and many rules.
 import big { Nat }
 import random { Rng }
-import speakable { Definition, HarmonyRule, Language, Neighbors, SoundClass }
+import speakable {
+  Definition, HarmonyRule, Language, Neighbors, Place, Sequence, SoundClass, Spelling,
+}
 import ./plain { Word }
 
 const letters: List<Text> = ["t", "s", "h", "a", "n", "ä", "ö", "ʃ", "\u{303}"]
@@ -52,6 +54,19 @@ fn any_definition(edit rng: Rng) -> Definition {
   }
 }
 
+fn add_lists(edit rng: Rng, edit definition: Definition) {
+  sounds = plain.sounds_of(definition)
+  definition.forbidden_sequences = List.filled_by(rng.below(20), _ => Sequence {
+    names: List.filled_by(rng.between(1, 3), _ => any_name(edit rng, sounds)),
+    place: pick(edit rng, Place.all),
+  })
+
+  definition.blocked_spellings = List.filled_by(rng.below(20), _ => Spelling {
+    text: any_spelling(edit rng) + any_spelling(edit rng),
+    place: pick(edit rng, Place.all),
+  })
+}
+
 fn any_syllable(edit rng: Rng, definition: Definition) -> Word {
   shape = pick(edit rng, definition.shapes).char_list()
   var sounds = List<Text>(), at = 0
@@ -78,12 +93,13 @@ fn any_word(edit rng: Rng, definition: Definition) -> Word {
   sounds
 }
 
-type Outcome = legal | shape | neighbors | harmony | too_long
+type Outcome = legal | shape | neighbors | harmony | sequence | blocked | too_long
 
 // Returns the outcomes that the sampled words had.
-fn compare_on_samples(seed: u32) -> Set<Outcome> {
+fn compare_on_samples(seed: u32, has_lists: Bool) -> Set<Outcome> {
   var rng = random.new(seed)
-  definition = any_definition(edit rng)
+  var definition = any_definition(edit rng)
+  if has_lists { add_lists(edit rng, edit definition) }
   language = Language(definition)
 
   var words = List.filled_by(40, _ => any_word(edit rng, definition))
@@ -108,6 +124,8 @@ fn compare_on_samples(seed: u32) -> Set<Outcome> {
         :shape(_, _) => :shape
         :neighbors(_, _, _, _) => :neighbors
         :harmony(_, _, _) => :harmony
+        :sequence(_, _) => :sequence
+        :blocked(_, _) => :blocked
         else => :too_long
       })
     } else {
@@ -125,12 +143,20 @@ fn compare_on_samples(seed: u32) -> Set<Outcome> {
 
 test "a large language agrees with the model, on words and numbers picked at random" (seed: u32) {
   set_time_limit(120s)
-  _ = compare_on_samples(seed)
+  _ = compare_on_samples(seed, has_lists: false)
+}
+
+test "so does one with forbidden sequences and blocked spellings" (seed: u32) {
+  set_time_limit(120s)
+  _ = compare_on_samples(seed, has_lists: true)
 }
 
 test "the words that are picked reach every outcome" {
   set_time_limit(120s)
   var outcomes = Set<Outcome>()
-  for seed in 0..20 { outcomes.add_all(compare_on_samples(u32(seed))) }
+  for seed in 0..20 {
+    for has_lists in [false, true] { outcomes.add_all(compare_on_samples(u32(seed), has_lists)) }
+  }
+
   expect outcomes == Set.of(Outcome.all)
 }
