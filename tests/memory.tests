@@ -1,8 +1,11 @@
 // Compiles definitions under a cap on memory, to show that max_bytes is kept.
-import speakable { Definition, HarmonyRule, Language, Neighbors, SoundClass }
+import speakable {
+  Definition, HarmonyRule, Language, Neighbors, Place, Sequence, SoundClass, Spelling,
+}
 import tasks
 
-// How many sounds, names and characters of shapes the definition has.
+// How many sounds, names and characters of shapes the definition has. The two lists get no such
+// allowance, since max_bytes covers their copies too.
 fn written_size(source: Definition) -> Int {
   source.classes.sum(class => 1 + class.sounds.size)
     + source.shapes.sum(shape => 1 + shape.size)
@@ -112,13 +115,58 @@ fn name(all: [Text], at: Int, naming: Naming) -> Text {
 }
 
 // This closes in on the lowest limit that's accepted, since an estimate that's short shows there.
-test "no definition takes more than its limit, whether it's accepted or refused" (draft: Draft) {
-  set_time_limit(120s)
-  source = draft.definition()
+fn close_in(source: Definition) {
   var refused: Size = 0, accepted: Size = 2 << 20
   expect not fits(source, refused)
   for _ in 0..7 {
     middle = (refused + accepted) / 2
     if fits(source, middle) { accepted = middle } else { refused = middle }
   }
+}
+
+test "no definition takes more than its limit, whether it's accepted or refused" (draft: Draft) {
+  set_time_limit(120s)
+  close_in(draft.definition())
+}
+
+test "long lists and long entries count toward the limit, even if they block nothing" {
+  spellings = each(
+    List.filled_by(5000, at => Spelling { text: "z{at}" }),
+    [Spelling { text: "z".repeat(2 << 20) }].list(),
+  )
+  expect not fits(Definition { ..vowels(2), blocked_spellings: spellings }, 1 << 20)
+
+  forbidden_sequences = List.filled(500, Sequence { names: ["V"], place: :whole })
+  expect not fits(Definition { ..vowels(500), forbidden_sequences }, 1 << 20)
+}
+
+// The ways in which a list can be made large, or its states many or large.
+type Entries = distinct(Scale) | repeated(Scale) | overlapping_itself(Scale) | with_gap(Scale)
+
+type Lists { vowels: Scale, sequences: (Entries, Place)?, spellings: (Entries, Place)? }
+
+fn Entries.names(self, all: [Text]) -> List<List<Text>> {
+  match self {
+    :distinct(scale) =>
+      List.filled_by(amount(scale), at => [all[at % all.size], all[at / all.size % all.size]])
+    :repeated(scale) => List.filled(4 * amount(scale), ["V"])
+    :overlapping_itself(scale) => [List.filled(1 + amount(scale), all[0])]
+    :with_gap(scale) => [[all[0]].list() + List.filled(2 * scale, "V") + [all[0]]]
+  }
+}
+
+test "nor does one with lists" (lists: Lists) {
+  set_time_limit(120s)
+  all = sounds(1 + amount(lists.vowels))
+  var source = Definition { ..vowels(all.size), max_sounds: 0 }
+  if lists.sequences is some((entries, place)) {
+    source.forbidden_sequences = entries.names(all).map(names => Sequence { names, place })
+  }
+
+  if lists.spellings is some((entries, place)) {
+    source.blocked_spellings =
+      entries.names(all).map(names => Spelling { text: names.join(""), place })
+  }
+
+  close_in(source)
 }
