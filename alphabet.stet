@@ -89,6 +89,8 @@ pub fn Alphabet.offset_of_letter(self, text: [u8], index: Size) -> Size {
 
   var letters: Size = 0
   for at, byte in text {
+    invariant letters == @without_separators(text[..at]).size and letters <= index
+
     if byte == @separator { continue }
     if letters == index { return at }
     letters += 1

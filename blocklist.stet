@@ -2,6 +2,8 @@
 // forbidden sequences, and the bytes of its letters for blocked spellings. A whole word is
 // searched by `first_match`, and the compiler follows one as it grows, from `start` by `after`.
 
+part proofs/blocklist
+
 // Where in a word an entry applies. It's never about a syllable.
 pub table Place | needs_start: Bool | needs_end: Bool {
   anywhere      | false             | false
@@ -37,6 +39,7 @@ pub type Blocklist<Symbol: Plain + Equal> {
   pub readonly entries: List<Entry<Symbol>>,
   nodes: List<Node<Symbol>>,
 }
+  claim is_trie_of(@nodes, @entries)
 
 pub fn Blocklist.new() -> Blocklist<Symbol> {
   claim result.entries.size == 0
@@ -49,8 +52,21 @@ pub fn Blocklist.add(edit self, take entry: Entry<Symbol>) {
   claim @entries == old @entries + [old entry]
 
   var node: Size = if entry.place.needs_start { start_root } else { anywhere_root }
-  for slot in entry.slots { node = child_for(edit @nodes, node, slot) }
+  for done, slot in entry.slots {
+    invariant are_linked(@nodes)
+      and keeps_links(old @nodes, @nodes)
+      and keeps_marks(old @nodes, @nodes)
+    invariant node < @nodes.size and is_path(@nodes, node, entry, done)
+
+    spec before = @nodes
+    node = child_for(edit @nodes, node, slot)
+    proof path_is_kept(before, @nodes, @nodes[node].parent, entry, done)
+  }
+
+  spec unmarked = @nodes
   if entry.place.needs_end { @nodes[node].blocks_end = true } else { @nodes[node].blocks = true }
+  proof path_is_kept(unmarked, @nodes, node, entry, entry.slots.size)
+  proof one_more_entry(old @nodes, @nodes, @entries, entry, node)
   @entries.push(entry)
 }
 
@@ -59,6 +75,10 @@ fn child_for<Symbol: Plain + Equal>(
   parent: Size,
   slot: [Symbol],
 ) -> Size {
+  proved require are_linked(nodes) and parent < nodes.size
+  claim are_linked(nodes) and keeps_links(old nodes, nodes) and keeps_marks(old nodes, nodes)
+  claim 2 <= result < nodes.size and nodes[result].parent == parent and nodes[result].slot == slot
+
   if nodes[parent].children.first_where(child => nodes[child].slot == slot) is some(child) {
     return child
   }
@@ -71,15 +91,28 @@ fn child_for<Symbol: Plain + Equal>(
 
 // Returns the nodes that are open before a word's first symbol.
 pub fn Blocklist.start(self) -> List<Size> {
+  claim result == @first_open() and @are_nodes(result)
+
   if @entries.any(entry => entry.place.needs_start) { [start_root] } else { [] }
 }
 
 // Returns the nodes that are open after more symbols, or none if they complete an entry that blocks
 // the word however it goes on.
 pub fn Blocklist.after(self, open: [Size], symbols: [Symbol]) -> List<Size>? {
+  proved require @are_nodes(open)
+  claim if result is some(next) {
+    @are_nodes(next) and @passes(open, symbols, next)
+  } else {
+    @stops(open, symbols)
+  }
+
   var now = copy open
-  for symbol in symbols {
+  for done, symbol in symbols {
+    invariant @are_open(now, open, symbols, done) and not @hits(open, symbols, done)
+
     now = @step(now, symbol)
+    prove @are_open(now, open, symbols, done + 1)
+    prove now.any(node => @nodes[node].blocks) == @hits_at(open, symbols, done + 1)
     if now.any(node => @nodes[node].blocks) { return none }
   }
 
@@ -88,20 +121,51 @@ pub fn Blocklist.after(self, open: [Size], symbols: [Symbol]) -> List<Size>? {
 
 // The result is in the trie's breadth-first order, so the same nodes always make the same list.
 fn Blocklist.step(self, open: [Size], symbol: Symbol) -> List<Size> {
+  proved require @are_nodes(open)
+  claim @are_nodes(result)
+  claim every node in 1..@nodes.size { result.has(node) == @follows(open, symbol, node) }
+
   var next = List<Size>()
   @add_children(edit next, anywhere_root, symbol)
-  for node in open { @add_children(edit next, node, symbol) }
+  for done, parent in open {
+    invariant @are_nodes(next)
+    invariant every node in 1..@nodes.size {
+      next.has(node) == @follows(open[..done], symbol, node)
+    }
+
+    @add_children(edit next, parent, symbol)
+  }
+
   next
 }
 
 fn Blocklist.add_children(self, edit next: List<Size>, parent: Size, symbol: Symbol) {
-  for child in @nodes[parent].children {
+  proved require parent < @nodes.size and @are_nodes(next)
+  claim @are_nodes(next)
+  claim every node in 1..@nodes.size {
+    next.has(node)
+      == ((old next).has(node)
+        or (node >= 2 and @nodes[node].parent == parent and @nodes[node].slot.has(symbol)))
+  }
+
+  prove are_linked(@nodes)
+  for done, child in @nodes[parent].children {
+    invariant @are_nodes(next)
+    invariant every node in 1..@nodes.size {
+      next.has(node)
+        == ((old next).has(node)
+          or (@nodes[parent].children[..done].has(node) and @nodes[node].slot.has(symbol)))
+    }
+
     if @nodes[child].slot.has(symbol) { next.push(child) }
   }
 }
 
 // Whether a word is blocked if it ends with these nodes open.
 pub fn Blocklist.blocks_end(self, open: [Size]) -> Bool {
+  proved require @are_nodes(open)
+  claim result == @stops_end(open)
+
   open.any(node => @nodes[node].blocks_end)
 }
 

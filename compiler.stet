@@ -76,6 +76,9 @@ fn Context.after(self, grammar: Grammar, tails: Tails, sound: Sound) -> Context?
 }
 
 fn Context.can_end(self, grammar: Grammar) -> Bool {
+  proved require @has_nodes_of(grammar)
+  claim result == @is_final(grammar)
+
   @is_whole
     and not grammar.sequences.blocks_end(@open_sequences)
     and not grammar.blocked.blocks_end(@open_spellings)

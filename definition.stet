@@ -329,18 +329,36 @@ fn Names.harmony(self, rule: HarmonyRule, edit budget: Budget) -> Harmony {
 const bytes_per_slot = 384
 
 fn Names.sequences(self, written: [Sequence], edit budget: Budget) -> Blocklist<Sound> {
+  claim if succeeds { are_sequences_of(@source, written, result.entries) }
+  claim if fails error {
+    error is :too_large(_)
+      or any sequence in written { is_sequence_fault(@source, sequence, error) }
+  }
+
   var list = Blocklist<Sound>()
-  for sequence in written { list.add(@sequence(sequence, edit budget)) }
+  for done, sequence in written {
+    invariant are_sequences_of(@source, written[..done], list.entries)
+
+    list.add(@sequence(sequence, edit budget))
+  }
 
   list
 }
 
 fn Names.sequence(self, sequence: Sequence, edit budget: Budget) -> Entry<Sound> {
+  claim if succeeds { is_sequence_of(@source, sequence, result) }
+  claim if fails error {
+    error is :too_large(_) or is_sequence_fault(@source, sequence, error)
+  }
+
   if sequence.names.is_empty() { fail DefinitionError.empty_sequence }
   budget.spend(bytes_per_slot)
 
   var slots = List<List<Sound>>()
-  for name in sequence.names {
+  for done, name in sequence.names {
+    invariant are_slots_of(@source, sequence.names[..done], slots)
+      and are_defined(@source, sequence.names[..done])
+
     sounds = @find(name)
     budget.spend(bytes_per_slot + 2 * i128(name.size) + 20 * i128(sounds.size))
     slots.push(sounds.keys())
@@ -350,13 +368,28 @@ fn Names.sequence(self, sequence: Sequence, edit budget: Budget) -> Entry<Sound>
 }
 
 fn block_spellings(written: [Spelling], separator: Ascii, edit budget: Budget) -> Blocklist<u8> {
+  claim if succeeds { are_spellings_of(written, separator, result.entries) }
+  claim if fails error {
+    error is :too_large(_)
+      or any spelling in written { is_spelling_fault(spelling, separator, error) }
+  }
+
   var list = Blocklist<u8>()
-  for spelling in written { list.add(spelling.entry(separator, edit budget)) }
+  for done, spelling in written {
+    invariant are_spellings_of(written[..done], separator, list.entries)
+
+    list.add(spelling.entry(separator, edit budget))
+  }
 
   list
 }
 
 fn Spelling.entry(self, separator: Ascii, edit budget: Budget) -> Entry<u8> {
+  claim if succeeds { is_spelling_of(self, separator, result) }
+  claim if fails error {
+    error is :too_large(_) or is_spelling_fault(self, separator, error)
+  }
+
   if @text.is_empty() { fail DefinitionError.empty_spelling }
   budget.spend(bytes_per_slot * (1 + i128(@text.size)))
   if @text.has(separator) { fail DefinitionError.separator_in_spelling(@text) }

@@ -261,6 +261,7 @@ fn Language.describe(self, breach: Breach, word: Str, sounds: [Sound]) -> Violat
   claim @breaks_rule(result, word, sounds)
 
   proof breach_is_true(self, breach, sounds)
+  proof letters_are_spelled(self, sounds)
   spellings = @alphabet.spellings
   match breach {
     :empty => :empty

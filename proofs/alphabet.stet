@@ -59,3 +59,11 @@ proof fn rest_is_utf8(text: [u8], spelling: [u8]) {
 
   utf8_match(text, spelling, 0)
 }
+
+pub proof fn first_letters(alphabet: Alphabet, word: [Sound]) {
+  require alphabet.has_sounds(word) and word.size > 0
+  claim alphabet.without_separators(alphabet.spelled(word))
+    == alphabet.spellings[word[0]].bytes + alphabet.without_separators(alphabet.spelled(word[1..]))
+
+  prove alphabet.without_separators(alphabet.letters(word[0])) == alphabet.letters(word[0])
+}

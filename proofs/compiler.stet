@@ -4,15 +4,28 @@ part of compiler
 // What the code does, in terms of contexts alone.
 
 spec fn Context.is_sized_for(self, grammar: Grammar, tails: Tails) -> Bool {
-  @armed_bans.size == grammar.bans.size
+  @has_nodes_of(grammar)
+    and @armed_bans.size == grammar.bans.size
     and @open_tails.size == tails.all.size
     and @open_groups.size == grammar.harmonies.size
     and every rule, harmony in grammar.harmonies { @open_groups[rule].size == harmony.groups.size }
 }
 
+spec fn Context.has_nodes_of(self, grammar: Grammar) -> Bool {
+  grammar.sequences.are_nodes(@open_sequences) and grammar.blocked.are_nodes(@open_spellings)
+}
+
+spec fn Context.is_final(self, grammar: Grammar) -> Bool {
+  @is_whole
+    and not grammar.sequences.stops_end(@open_sequences)
+    and not grammar.blocked.stops_end(@open_spellings)
+}
+
 spec fn Context.is_start(self, grammar: Grammar, tails: Tails) -> Bool {
   @is_sized_for(grammar, tails)
     and @is_whole
+    and @open_sequences == grammar.sequences.first_open()
+    and @open_spellings == grammar.blocked.first_open()
     and (every at, is_open in @open_tails { is_open == is_first(tails, at) })
     and (every is_armed in @armed_bans { not is_armed })
     and every groups in @open_groups {
@@ -58,6 +71,8 @@ spec fn Context.dies(self, grammar: Grammar, tails: Tails, sound: Sound) -> Bool
     or (any rule, harmony in grammar.harmonies {
       every group in 0..harmony.groups.size { not @keeps_open(grammar, rule, group, sound) }
     })
+    or grammar.sequences.stops(@open_sequences, [sound])
+    or grammar.blocked.stops(@open_spellings, grammar.letters_in(sound))
     or every at in 0..tails.all.size { not takes(tails, @open_tails, at, sound) }
 }
 
@@ -70,6 +85,8 @@ spec fn Context.becomes(self, grammar: Grammar, tails: Tails, sound: Sound, next
       groups.has(true)
         and every group, is_open in groups { is_open == @keeps_open(grammar, rule, group, sound) }
     })
+    and grammar.sequences.passes(@open_sequences, [sound], next.open_sequences)
+    and grammar.blocked.passes(@open_spellings, grammar.letters_in(sound), next.open_spellings)
     and next.is_whole == ends_syllable(tails, @open_tails, sound)
     and every at, is_open in next.open_tails {
       is_open
@@ -113,7 +130,7 @@ spec fn is_state_of(
 ) -> Bool {
   0 <= at < contexts.size
     and state.next.size == sound_count
-    and state.is_final == (contexts[at] is some(live) and live.is_whole)
+    and state.is_final == (contexts[at] is some(live) and live.is_final(grammar))
     and every sound, target in state.next {
       target < contexts.size and is_step(grammar, tails, contexts[at], sound, contexts[target])
     }
@@ -143,6 +160,16 @@ spec fn are_reached(grammar: Grammar, tails: Tails, open: [Bool], word: [Sound],
     and every at, is_open in open { is_open == reaches_tail(grammar, tails, at, word, end) }
 }
 
+spec fn Context.tracks_lists(self, grammar: Grammar, word: [Sound], end: Int) -> Bool {
+  0 <= end <= word.size
+    and grammar.sequences.tracks(@open_sequences, word, end)
+    and grammar.blocked.tracks(
+      @open_spellings,
+      grammar.letters(word),
+      grammar.letters(word[..end]).size,
+    )
+}
+
 spec fn Context.describes(self, grammar: Grammar, tails: Tails, word: [Sound], end: Int) -> Bool {
   0 <= end <= word.size
     and @is_sized_for(grammar, tails)
@@ -150,6 +177,7 @@ spec fn Context.describes(self, grammar: Grammar, tails: Tails, word: [Sound], e
     and grammar.keeps_harmonies(word, end)
     and @is_whole == grammar.divides(word, end)
     and are_reached(grammar, tails, @open_tails, word, end)
+    and @tracks_lists(grammar, word, end)
     and (every rule, is_armed in @armed_bans {
       is_armed == (end > 0 and grammar.bans[rule].first.has(word[end - 1]))
     })
@@ -170,6 +198,8 @@ spec fn is_hopeless(grammar: Grammar, word: [Sound], end: Int) -> Bool {
   not grammar.keeps_bans(word, end)
     or not grammar.keeps_harmonies(word, end)
     or is_stuck(grammar, word, end)
+    or not grammar.sequences.allows(word)
+    or not grammar.blocked.allows(grammar.letters(word))
 }
 
 spec fn tracks(grammar: Grammar, tails: Tails, context: Context?, word: [Sound], end: Int) -> Bool {
@@ -284,6 +314,50 @@ proof fn groups_advance(grammar: Grammar, word: [Sound], end: Int) {
   }
 }
 
+proof fn letters_advance(grammar: Grammar, word: [Sound], end: Int) {
+  spec done = grammar.letters(word[..end]).size
+  spec more = grammar.letters_in(word[end])
+
+  require 0 <= end < word.size
+
+  claim grammar.letters(word[..end + 1]).size == done + more.size
+  claim done + more.size <= grammar.letters(word).size
+  claim grammar.letters(word)[done..done + more.size] == more
+
+  prove grammar.letters(word[..end + 1]) == grammar.letters(word[..end]) + more
+  prove word == word[..end + 1] + word[end + 1..]
+  prove grammar.letters(word) == grammar.letters(word[..end + 1]) + grammar.letters(word[end + 1..])
+}
+
+proof fn lists_advance(grammar: Grammar, live: Context, next: Context, word: [Sound], end: Int) {
+  spec letters = grammar.letters_in(word[end])
+
+  require 0 <= end < word.size and live.tracks_lists(grammar, word, end)
+
+  claim if grammar.sequences.passes(live.open_sequences, [word[end]], next.open_sequences)
+      and grammar.blocked.passes(live.open_spellings, letters, next.open_spellings) {
+    next.tracks_lists(grammar, word, end + 1)
+  }
+
+  claim if grammar.sequences.stops(live.open_sequences, [word[end]]) {
+    not grammar.sequences.allows(word)
+  }
+
+  claim if grammar.blocked.stops(live.open_spellings, letters) {
+    not grammar.blocked.allows(grammar.letters(word))
+  }
+
+  letters_advance(grammar, word, end)
+  grammar.sequences.step_tracks(live.open_sequences, word, end, [word[end]], next.open_sequences)
+  grammar.blocked.step_tracks(
+    live.open_spellings,
+    grammar.letters(word),
+    grammar.letters(word[..end]).size,
+    letters,
+    next.open_spellings,
+  )
+}
+
 proof fn next_describes(
   grammar: Grammar,
   tails: Tails,
@@ -300,6 +374,7 @@ proof fn next_describes(
 
   tails_advance(grammar, tails, live.open_tails, word, end)
   groups_advance(grammar, word, end)
+  lists_advance(grammar, live, next, word, end)
 }
 
 proof fn step_tracks(
@@ -319,6 +394,7 @@ proof fn step_tracks(
   if context is some(live) {
     filled_slots_are_taken(grammar, tails, live.open_tails, word, end)
     shapes_advance(grammar, word, end)
+    lists_advance(grammar, live, live, word, end)
     if next is some(after) { next_describes(grammar, tails, live, after, word, end) }
   }
 }
@@ -347,6 +423,10 @@ proof fn run_tracks(
     next = automaton.step(state, word[end])
     step_tracks(grammar, tails, contexts[state], contexts[next], word, end)
     run_tracks(grammar, tails, contexts, automaton, next, word, end + 1)
+  } else if contexts[state] is some(live) {
+    prove word[..end] == word
+    grammar.sequences.end_decides(live.open_sequences, word)
+    grammar.blocked.end_decides(live.open_spellings, grammar.letters(word))
   }
 }
 
@@ -366,6 +446,8 @@ proof fn accepts_legal_words(
   claim agrees_on(automaton, grammar, word)
 
   if automaton.has_sounds(word) and contexts[0] is some(first) {
+    grammar.sequences.start_tracks(word)
+    grammar.blocked.start_tracks(grammar.letters(word))
     run_tracks(grammar, tails, contexts, automaton, 0, word, 0)
   }
 }

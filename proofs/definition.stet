@@ -10,6 +10,9 @@ internal spec fn Definition.resolves_to(self, grammar: Grammar) -> Bool {
     and grammar.bans.size == @forbidden.size
     and (every rule, pair in @forbidden { is_ban_of(@classes, pair, grammar.bans[rule]) })
     and are_harmonies_of(@classes, @harmonies, grammar.harmonies)
+    and are_sequences_of(@classes, @forbidden_sequences, grammar.sequences.entries)
+    and are_spellings_of(@blocked_spellings, Int(@separator), grammar.blocked.entries)
+    and grammar.spellings == alphabet_of(@classes)
 }
 
 spec fn is_set_of(classes: [SoundClass], name: Text, set: Set<Sound>) -> Bool {
@@ -42,6 +45,40 @@ spec fn are_harmonies_of(
     are_groups_of(classes, rule.groups, harmonies[at].groups)
       and every names in rule.groups { are_defined(classes, names) }
   }
+}
+
+spec fn are_slots_of(classes: [SoundClass], names: [Text], slots: [List<Sound>]) -> Bool {
+  slots.size == names.size and every at, name in names {
+    every sound, spelling in alphabet_of(classes) {
+      slots[at].has(sound) == covers(classes, name, spelling)
+    }
+  }
+}
+
+spec fn is_sequence_of(classes: [SoundClass], sequence: Sequence, entry: Entry<Sound>) -> Bool {
+  entry.place == sequence.place
+    and are_slots_of(classes, sequence.names, entry.slots)
+    and are_defined(classes, sequence.names)
+}
+
+spec fn are_sequences_of(
+  classes: [SoundClass],
+  written: [Sequence],
+  entries: [Entry<Sound>],
+) -> Bool {
+  entries.size == written.size
+    and every at, sequence in written { is_sequence_of(classes, sequence, entries[at]) }
+}
+
+spec fn is_spelling_of(spelling: Spelling, separator: Int, entry: Entry<u8>) -> Bool {
+  entry.place == spelling.place
+    and entry.slots.size == spelling.text.size
+    and every at, byte in spelling.text.bytes { entry.slots[at] == [byte] and byte != separator }
+}
+
+spec fn are_spellings_of(written: [Spelling], separator: Int, entries: [Entry<u8>]) -> Bool {
+  entries.size == written.size
+    and every at, spelling in written { is_spelling_of(spelling, separator, entries[at]) }
 }
 
 spec fn is_slot_of(classes: [SoundClass], name: Char, set: Set<Sound>) -> Bool {
@@ -130,6 +167,18 @@ spec fn is_harmony_fault(classes: [SoundClass], rule: HarmonyRule, error: Defini
   match error {
     :unknown_name(name) => not is_defined(classes, name) and rule.mentions(name)
     :no_groups(name) => name == rule.name and rule.groups.size == 0
+    else => false
+  }
+}
+
+spec fn is_sequence_fault(
+  classes: [SoundClass],
+  sequence: Sequence,
+  error: DefinitionError,
+) -> Bool {
+  match error {
+    :unknown_name(name) => not is_defined(classes, name) and sequence.names.has(name)
+    :empty_sequence => sequence.names.size == 0
     else => false
   }
 }
@@ -241,9 +290,45 @@ pub proof fn same_harmony(
   }
 }
 
+pub proof fn same_sequences(
+  definition: Definition,
+  grammar: Grammar,
+  sounds: [Sound],
+  texts: [Text],
+) {
+  require definition.resolves_to(grammar) and definition.spells(sounds, texts)
+  claim grammar.sequences.entries.size == definition.forbidden_sequences.size
+  claim every rule, sequence in definition.forbidden_sequences {
+    every at in 0..sounds.size {
+      grammar.sequences.entries[rule].is_at(sounds, at)
+        == definition.has_sequence_at(sequence, texts, at)
+    }
+  }
+
+  claim grammar.sequences.allows(sounds) == definition.avoids_sequences(texts)
+}
+
+pub proof fn same_spellings(definition: Definition, grammar: Grammar, letters: [u8]) {
+  require definition.resolves_to(grammar)
+  claim grammar.blocked.entries.size == definition.blocked_spellings.size
+  claim every rule, spelling in definition.blocked_spellings {
+    every at in 0..letters.size {
+      grammar.blocked.entries[rule].is_at(letters, at) == spelling.is_at(letters, at)
+    }
+  }
+
+  claim grammar.blocked.allows(letters) == definition.avoids_spellings(letters)
+}
+
 pub proof fn same_words(definition: Definition, grammar: Grammar, sounds: [Sound], texts: [Text]) {
   require definition.resolves_to(grammar) and definition.spells(sounds, texts)
+  claim grammar.is_pronounceable(sounds) == definition.is_pronounceable(texts)
+  claim grammar.letters(sounds) == letters_of(texts)
   claim grammar.is_legal(sounds) == definition.is_legal(texts)
+
+  flat_map_same(sounds, sound => grammar.letters_in(sound), texts, sound => sound.bytes)
+  same_sequences(definition, grammar, sounds, texts)
+  same_spellings(definition, grammar, letters_of(texts))
 
   prove texts[..sounds.size] == texts
 

@@ -99,6 +99,24 @@ proof fn same_breakdowns(language: Language, cut: [List<Sound>], sounds: [Sound]
   }
 }
 
+// A word's letters are its text with the separators left out.
+pub proof fn letters_are_spelled(language: Language, sounds: [Sound]) {
+  spec letters = language.alphabet
+
+  require letters.has_sounds(sounds)
+
+  claim letters.without_separators(letters.spelled(sounds))
+    == definition.letters_of(letters.named(sounds))
+
+  decreases sounds.size
+
+  if sounds.size > 0 {
+    letters_are_spelled(language, sounds[1..])
+    alphabet.first_letters(letters, sounds)
+    prove letters.named(sounds) == [letters.spellings[sounds[0]]] + letters.named(sounds[1..])
+  }
+}
+
 // A breach of the grammar is one of the definition.
 proof fn breach_is_true(language: Language, breach: Breach, sounds: [Sound]) {
   spec source = language.definition
@@ -130,6 +148,9 @@ proof fn breach_is_true(language: Language, breach: Breach, sounds: [Sound]) {
   }
 
   definition.same_neighbors(source, language.grammar, sounds, word)
+  definition.same_words(source, language.grammar, sounds, word)
+  definition.same_sequences(source, language.grammar, sounds, word)
+  definition.same_spellings(source, language.grammar, definition.letters_of(word))
   if breach is :harmony(rule, at) {
     definition.same_harmony(source, language.grammar, rule, sounds, word, at)
     definition.same_harmony(source, language.grammar, rule, sounds, word, at + 1)
