@@ -2,7 +2,7 @@
 // proofs, and users can't import it.
 import big { Nat }
 import ./definition
-import ./speakable { Definition, Language }
+import ./speakable { Definition, Language, Spelling }
 
 pub fn number_converts_back(language: Language, number: Nat) -> Nat {
   claim succeeds == (number.value() < language.word_count())
@@ -78,4 +78,71 @@ pub fn keeps_its_word(source: Definition, max_sounds: Size, number: Nat) -> Bool
   again = long.word(number) catch _ { return false }
   proof if source.max_sounds <= max_sounds { speakable.numbers_are_distinct(long, word, again) }
   again == word
+}
+
+// No code that's handed out shows a reader a blocked spelling.
+pub fn code_for(source: Definition, number: Nat) -> Text {
+  claim if succeeds {
+    every entry in source.blocked_spellings { not shows(result, source.separator, entry) }
+  }
+
+  language = Language(source)
+  word = language.word(number)
+  proof speakable.word_avoids_spellings(language, word)
+  proof all_seen_alike(source, word)
+  word
+}
+
+// Whether a word is still one once these are the blocked spellings. No innocent word is lost.
+pub fn is_still_a_word(source: Definition, blocked: List<Spelling>, word: Str) -> Bool {
+  claim if succeeds {
+    result == every entry in blocked { not shows(word, source.separator, entry) }
+  }
+
+  changed = Definition { ..source, blocked_spellings: blocked }
+  before = Language(source)
+  after = Language(changed)
+  _ = before.number(word)
+  proof speakable.only_spellings_differ(before, after, word)
+  proof all_seen_alike(changed, word)
+  after.violation(word) is none
+}
+
+// What a reader sees, who knows nothing of sounds or syllables.
+spec fn shows(word: [u8], separator: Char, entry: Spelling) -> Bool {
+  letters = word.filter(byte => byte != Int(separator))
+  text = entry.text.bytes
+  text.size <= letters.size and match entry.place {
+    :anywhere => any at in 0..letters.size - text.size + 1 { letters[at..at + text.size] == text }
+    :start => letters[..text.size] == text
+    :end => letters[letters.size - text.size..] == text
+    :whole => letters == text
+  }
+}
+
+proof fn all_seen_alike(source: Definition, word: [u8]) {
+  spec letters = word.filter(byte => byte != Int(source.separator))
+
+  require source.is_valid()
+
+  claim source.avoids_spellings(letters)
+    == every entry in source.blocked_spellings { not shows(word, source.separator, entry) }
+
+  prove not source.has_fault(:empty_spelling)
+  prove every entry in source.blocked_spellings {
+    shows(word, source.separator, entry) == any at in 0..letters.size { entry.is_at(letters, at) }
+  } by {
+    prove entry.text.size > 0
+    prove every at in 0..letters.size - entry.text.size + 1 {
+      appears_at(letters, entry.text, at) == (letters[at..at + entry.text.size] == entry.text.bytes)
+    }
+
+    prove if entry.place is :start | :whole {
+      shows(word, source.separator, entry) == entry.is_at(letters, 0)
+    }
+
+    prove if entry.place is :end {
+      shows(word, source.separator, entry) == entry.is_at(letters, letters.size - entry.text.size)
+    }
+  }
 }

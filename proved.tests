@@ -21,3 +21,10 @@ test "rewording the shapes keeps a word's number, and changing them may not" {
   expect keeps_its_number(sample(), Definition { ..sample(), shapes: ["CVC", "CV"] }, "tapa")
   expect not keeps_its_number(sample(), Definition { ..sample(), shapes: ["CV"] }, "tapa")
 }
+
+test "a blocked spelling takes away the words that show it, and leaves the others" {
+  blocked: List<Spelling> = [Spelling { text: "ta", place: :start }]
+  expect code_for(Definition { ..sample(), blocked_spellings: blocked }, Nat.zero()) == "pa"
+  expect is_still_a_word(sample(), blocked, "pata")
+  expect not is_still_a_word(sample(), blocked, "tapa")
+}

@@ -351,7 +351,7 @@ pub proof fn limit_is_ignored(a: Definition, b: Definition) {
   }
 }
 
-proof fn divide_alike(a: Definition, b: Definition, sounds: [Text]) {
+pub proof fn divide_alike(a: Definition, b: Definition, sounds: [Text]) {
   require a.classes == b.classes and a.shapes == b.shapes
   claim a.divides(sounds) == b.divides(sounds)
   decreases sounds.size

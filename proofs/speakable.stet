@@ -100,7 +100,7 @@ proof fn same_breakdowns(language: Language, cut: [List<Sound>], sounds: [Sound]
 }
 
 // A word's letters are its text with the separators left out.
-pub proof fn letters_are_spelled(language: Language, sounds: [Sound]) {
+proof fn letters_are_spelled(language: Language, sounds: [Sound]) {
   spec letters = language.alphabet
 
   require letters.has_sounds(sounds)
@@ -115,6 +115,39 @@ pub proof fn letters_are_spelled(language: Language, sounds: [Sound]) {
     alphabet.first_letters(letters, sounds)
     prove letters.named(sounds) == [letters.spellings[sounds[0]]] + letters.named(sounds[1..])
   }
+}
+
+pub proof fn word_avoids_spellings(language: Language, word: [u8]) {
+  spec source = language.definition
+
+  require language.is_word(word)
+
+  claim source.avoids_spellings(word.filter(byte => byte != Int(source.separator)))
+
+  alphabet.spells_back(language.alphabet, word)
+  if language.alphabet.parsed(word) is some(sounds) { letters_are_spelled(language, sounds) }
+  prove language.alphabet.without_separators(word)
+    == word.filter(byte => byte != Int(source.separator))
+}
+
+pub proof fn only_spellings_differ(before: Language, after: Language, word: [u8]) {
+  spec source = after.definition
+
+  require before.is_word(word)
+  require source == Definition { ..before.definition, blocked_spellings: source.blocked_spellings }
+
+  claim after.is_word(word)
+    == source.avoids_spellings(word.filter(byte => byte != Int(source.separator)))
+
+  prove before.alphabet == after.alphabet
+  alphabet.spells_back(after.alphabet, word)
+  if after.alphabet.parsed(word) is some(sounds) {
+    letters_are_spelled(after, sounds)
+    definition.divide_alike(before.definition, source, after.alphabet.named(sounds))
+  }
+
+  prove after.alphabet.without_separators(word)
+    == word.filter(byte => byte != Int(source.separator))
 }
 
 // A breach of the grammar is one of the definition.
