@@ -33,8 +33,8 @@ data Node<Symbol: Plain + Equal> {
 const anywhere_root = 0
 const start_root = 1
 
-// The nodes are a trie, so the work for each symbol doesn't grow with the list. A node is open when
-// the last symbols match its slots. The anywhere_root always is, and isn't listed among them.
+// The nodes are a trie, so entries that begin alike are followed as one. A node is open when the
+// last symbols match its slots. The anywhere_root always is, and isn't listed among them.
 pub type Blocklist<Symbol: Plain + Equal> {
   pub readonly entries: List<Entry<Symbol>>,
   nodes: List<Node<Symbol>>,
@@ -56,6 +56,8 @@ pub fn Blocklist.add(edit self, take entry: Entry<Symbol>) {
     invariant are_linked(@nodes)
       and keeps_links(old @nodes, @nodes)
       and keeps_marks(old @nodes, @nodes)
+
+    // The slots so far lead from the entry's root to `node`.
     invariant node < @nodes.size and is_path(@nodes, node, entry, done)
 
     spec before = @nodes
@@ -63,9 +65,7 @@ pub fn Blocklist.add(edit self, take entry: Entry<Symbol>) {
     proof path_is_kept(before, @nodes, @nodes[node].parent, entry, done)
   }
 
-  spec unmarked = @nodes
   if entry.place.needs_end { @nodes[node].blocks_end = true } else { @nodes[node].blocks = true }
-  proof path_is_kept(unmarked, @nodes, node, entry, entry.slots.size)
   proof one_more_entry(old @nodes, @nodes, @entries, entry, node)
   @entries.push(entry)
 }
@@ -108,11 +108,11 @@ pub fn Blocklist.after(self, open: [Size], symbols: [Symbol]) -> List<Size>? {
 
   var now = copy open
   for done, symbol in symbols {
+    // An entry may end inside a sound, so every symbol is checked and not just the last.
     invariant @are_open(now, open, symbols, done) and not @hits(open, symbols, done)
 
     now = @step(now, symbol)
     prove @are_open(now, open, symbols, done + 1)
-    prove now.any(node => @nodes[node].blocks) == @hits_at(open, symbols, done + 1)
     if now.any(node => @nodes[node].blocks) { return none }
   }
 
@@ -127,15 +127,7 @@ fn Blocklist.step(self, open: [Size], symbol: Symbol) -> List<Size> {
 
   var next = List<Size>()
   @add_children(edit next, anywhere_root, symbol)
-  for done, parent in open {
-    invariant @are_nodes(next)
-    invariant every node in 1..@nodes.size {
-      next.has(node) == @follows(open[..done], symbol, node)
-    }
-
-    @add_children(edit next, parent, symbol)
-  }
-
+  for parent in open { @add_children(edit next, parent, symbol) }
   next
 }
 
@@ -148,9 +140,7 @@ fn Blocklist.add_children(self, edit next: List<Size>, parent: Size, symbol: Sym
         or (node >= 2 and @nodes[node].parent == parent and @nodes[node].slot.has(symbol)))
   }
 
-  prove are_linked(@nodes)
   for done, child in @nodes[parent].children {
-    invariant @are_nodes(next)
     invariant every node in 1..@nodes.size {
       next.has(node)
         == ((old next).has(node)

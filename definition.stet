@@ -336,11 +336,7 @@ fn Names.sequences(self, written: [Sequence], edit budget: Budget) -> Blocklist<
   }
 
   var list = Blocklist<Sound>()
-  for done, sequence in written {
-    invariant are_sequences_of(@source, written[..done], list.entries)
-
-    list.add(@sequence(sequence, edit budget))
-  }
+  for sequence in written { list.add(@sequence(sequence, edit budget)) }
 
   list
 }
@@ -375,11 +371,7 @@ fn block_spellings(written: [Spelling], separator: Ascii, edit budget: Budget) -
   }
 
   var list = Blocklist<u8>()
-  for done, spelling in written {
-    invariant are_spellings_of(written[..done], separator, list.entries)
-
-    list.add(spelling.entry(separator, edit budget))
-  }
+  for spelling in written { list.add(spelling.entry(separator, edit budget)) }
 
   list
 }

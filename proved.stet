@@ -132,17 +132,12 @@ proof fn all_seen_alike(source: Definition, word: [u8]) {
   prove every entry in source.blocked_spellings {
     shows(word, source.separator, entry) == any at in 0..letters.size { entry.is_at(letters, at) }
   } by {
-    prove entry.text.size > 0
     prove every at in 0..letters.size - entry.text.size + 1 {
       appears_at(letters, entry.text, at) == (letters[at..at + entry.text.size] == entry.text.bytes)
     }
 
     prove if entry.place is :start | :whole {
       shows(word, source.separator, entry) == entry.is_at(letters, 0)
-    }
-
-    prove if entry.place is :end {
-      shows(word, source.separator, entry) == entry.is_at(letters, letters.size - entry.text.size)
     }
   }
 }

@@ -117,10 +117,6 @@ proof fn one_more_entry<Symbol: Plain + Equal>(
   } by {
     path_is_kept(before, after, node, earlier, earlier.slots.size)
   }
-
-  prove is_held(after, entry)
-  prove every earlier in entries { is_held(after, earlier) }
-  prove is_listed(after, entries + [entry], last, entry.place.needs_end)
 }
 
 // What the code does, in terms of open nodes alone.
@@ -238,29 +234,6 @@ proof fn Blocklist.marks_are_matches(self, word: [Symbol], end: Int, at_end: Boo
   }
 }
 
-proof fn Blocklist.goes_on(
-  self,
-  open: [Size],
-  word: [Symbol],
-  end: Int,
-  more: [Symbol],
-  count: Int,
-  node: Size,
-) {
-  require 0 <= end <= word.size - more.size and word[end..end + more.size] == more
-  require @are_open(open, @first_open(), word, end)
-    and 0 <= count <= more.size
-    and node < @nodes.size
-  claim @opens(open, more, count, node) == @opens(@first_open(), word, end + count, node)
-  decreases count
-
-  prove are_linked(@nodes)
-
-  if count > 0 and node >= 2 {
-    @goes_on(open, word, end, more, count - 1, @nodes[node].parent)
-  }
-}
-
 proof fn Blocklist.hit_is_match(self, word: [Symbol], end: Int) {
   require 0 <= end <= word.size and @hits_at(@first_open(), word, end)
   claim not @allows(word)
@@ -271,12 +244,6 @@ proof fn Blocklist.hit_is_match(self, word: [Symbol], end: Int) {
       entry.is_at(word, end - entry.slots.size)
     }
   }
-}
-
-pub proof fn Blocklist.start_tracks(self, word: [Symbol]) {
-  claim @tracks(@first_open(), word, 0)
-
-  prove are_linked(@nodes)
 }
 
 pub proof fn Blocklist.step_tracks(
@@ -296,12 +263,6 @@ pub proof fn Blocklist.step_tracks(
     every node in 1..@nodes.size {
       @opens(open, more, count, node) == @opens(@first_open(), word, end + count, node)
     }
-  } by {
-    @goes_on(open, word, end, more, count, node)
-  }
-
-  prove every later in end + 1..end + more.size + 1 {
-    @hits_at(@first_open(), word, later) == @hits_at(open, more, later - end)
   }
 
   prove every count in 1..more.size + 1 {
@@ -324,11 +285,7 @@ pub proof fn Blocklist.end_decides(self, open: [Size], word: [Symbol]) {
           and entry.reaches(entry.slots.size, word, word.size))
     }
   } by {
-    if entry.is_at(word, at) {
-      prove entry.reaches(entry.slots.size, word, at + entry.slots.size)
-      @marks_are_matches(word, at + entry.slots.size, false)
-      prove not @hits_at(@first_open(), word, at + entry.slots.size)
-    }
+    if entry.is_at(word, at) { @marks_are_matches(word, at + entry.slots.size, false) }
   }
 
   prove every entry in @entries {

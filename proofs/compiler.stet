@@ -314,21 +314,6 @@ proof fn groups_advance(grammar: Grammar, word: [Sound], end: Int) {
   }
 }
 
-proof fn letters_advance(grammar: Grammar, word: [Sound], end: Int) {
-  spec done = grammar.letters(word[..end]).size
-  spec more = grammar.letters_in(word[end])
-
-  require 0 <= end < word.size
-
-  claim grammar.letters(word[..end + 1]).size == done + more.size
-  claim done + more.size <= grammar.letters(word).size
-  claim grammar.letters(word)[done..done + more.size] == more
-
-  prove grammar.letters(word[..end + 1]) == grammar.letters(word[..end]) + more
-  prove word == word[..end + 1] + word[end + 1..]
-  prove grammar.letters(word) == grammar.letters(word[..end + 1]) + grammar.letters(word[end + 1..])
-}
-
 proof fn lists_advance(grammar: Grammar, live: Context, next: Context, word: [Sound], end: Int) {
   spec letters = grammar.letters_in(word[end])
 
@@ -347,7 +332,6 @@ proof fn lists_advance(grammar: Grammar, live: Context, next: Context, word: [So
     not grammar.blocked.allows(grammar.letters(word))
   }
 
-  letters_advance(grammar, word, end)
   grammar.sequences.step_tracks(live.open_sequences, word, end, [word[end]], next.open_sequences)
   grammar.blocked.step_tracks(
     live.open_spellings,
@@ -424,7 +408,6 @@ proof fn run_tracks(
     step_tracks(grammar, tails, contexts[state], contexts[next], word, end)
     run_tracks(grammar, tails, contexts, automaton, next, word, end + 1)
   } else if contexts[state] is some(live) {
-    prove word[..end] == word
     grammar.sequences.end_decides(live.open_sequences, word)
     grammar.blocked.end_decides(live.open_spellings, grammar.letters(word))
   }
@@ -446,8 +429,6 @@ proof fn accepts_legal_words(
   claim agrees_on(automaton, grammar, word)
 
   if automaton.has_sounds(word) and contexts[0] is some(first) {
-    grammar.sequences.start_tracks(word)
-    grammar.blocked.start_tracks(grammar.letters(word))
     run_tracks(grammar, tails, contexts, automaton, 0, word, 0)
   }
 }

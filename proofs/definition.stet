@@ -330,8 +330,6 @@ pub proof fn same_words(definition: Definition, grammar: Grammar, sounds: [Sound
   same_sequences(definition, grammar, sounds, texts)
   same_spellings(definition, grammar, letters_of(texts))
 
-  prove texts[..sounds.size] == texts
-
   same_divisions(definition, grammar, sounds, texts, sounds.size)
   same_neighbors(definition, grammar, sounds, texts)
   prove every rule, written in definition.harmonies {

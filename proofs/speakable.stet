@@ -126,8 +126,6 @@ pub proof fn word_avoids_spellings(language: Language, word: [u8]) {
 
   alphabet.spells_back(language.alphabet, word)
   if language.alphabet.parsed(word) is some(sounds) { letters_are_spelled(language, sounds) }
-  prove language.alphabet.without_separators(word)
-    == word.filter(byte => byte != Int(source.separator))
 }
 
 pub proof fn only_spellings_differ(before: Language, after: Language, word: [u8]) {
