@@ -1,5 +1,5 @@
 # speakable
-A Stet package that numbers the legal words of an invented language. You give it sound classes, syllable shapes, forbidden neighbors and harmony rules. It counts the words, converts between words and numbers, cuts a word into syllables, and says which rule an illegal word breaks.
+A Stet package that numbers the legal words of an invented language. You give it sound classes, syllable shapes, forbidden neighbors and harmony rules, and any sequences or rude words to keep out. It counts the words, converts between words and numbers, cuts a word into syllables, and says which rule an illegal word breaks.
 
 Add it to a project with `stet add path/to/this/folder lang/speakable`.
 
@@ -37,10 +37,38 @@ demo/main.stet is a larger example. Build it with `stet build demo/main.stet -o 
 | `shapes` | Runs of class names. Parentheses make a part optional, as in `(C(L))V(N)`. A word is one or more syllables. |
 | `forbidden` | Pairs of sounds or classes. `second` may not come straight after `first`, in a syllable or across a boundary. |
 | `harmonies` | Each rule has groups of sounds or classes, and a word has to keep to one group. A sound in no group is neutral. Groups may overlap. |
+| `forbidden_sequences` | Runs of one or more sounds or classes. Consecutive sounds may not match one in its place, in a syllable or across boundaries. |
+| `blocked_spellings` | Plain text. A word's spelling, with its separators left out, may not have one in its place. |
 | `max_sounds` | The length limit, in sounds. |
 | `separator` | Goes between sounds that would be read as another: with `s`, `h` and `sh`, `kas'ha` and `kasha` are two words. It's `'` unless you set it, as you must if a sound has `'` in it. To have no such words, forbid the pair. |
 
 Text is matched exactly, with no change of case or Unicode form, so normalize what people type in the way that you wrote your sounds.
+
+## Keeping out sequences and rude words
+Both lists are optional. An entry's `place` is `:anywhere` unless you set it to `:start`, `:end` or `:whole`, and it's always of the word, never of a syllable. Import `Sequence` and `Spelling`, and add these to the definition above:
+
+```stet
+forbidden_sequences: [
+  Sequence { names: ["h"], place: :start },
+  Sequence { names: ["F", "sh", "i"] },
+],
+blocked_spellings: [
+  Spelling { text: "shit" },
+  Spelling { text: "kaka", place: :whole },
+],
+```
+
+| Text | Violation | Message |
+|-|-|-|
+| `hata` | `:sequence(0, entry)` | the sequence h is forbidden at the start of a word |
+| `tonshi` | `:sequence(2, entry)` | the sequence F + sh + i is forbidden anywhere in a word |
+| `mishita`, `mis'hita` | `:blocked(2, entry)` | the spelling "shit" is blocked anywhere in a word |
+| `kaka` | `:blocked(0, entry)` | the spelling "kaka" is blocked as a whole word |
+| `kakan` | none | |
+
+A blocked spelling goes by letters, as a reader does, so it may begin or end inside a sound. It never names a class. Text that the language can't spell blocks nothing, so one list can serve many languages. If several entries of a list match, the one that begins first is reported, and a tie goes to the one that's listed first.
+
+The remaining words are numbered without gaps, so **adding an entry can renumber codes that you've already handed out.** So can removing one. Settle both lists first.
 
 ## Calls
 | Call | What it gives |
@@ -56,33 +84,37 @@ Numbers are `big.Nat`s, so they can be of any size. Make one with `Nat.from_u64`
 
 Words are numbered from 0, shortest first, and then in the order in which their sounds first appear in `classes`. Raising `max_sounds` only adds numbers at the end. **Any other change to the sounds, their order or the rules can renumber the words,** so fix a definition before you hand out codes. A code has no check digit, and a slip that gives another legal word isn't noticed.
 
-Compile a language once, and keep it. The demo's takes about a millisecond. One the size of English, with two harmony rules and words of up to 64 sounds, takes about 50 ms and 30 MB, and then tens of microseconds for each word. A shape is written out in all its forms, so each optional part can double the work. `Language.new` fails with `:too_large` if it estimates that it needs more than its second argument, `max_bytes`, which is 1 GiB by default. Accepted or refused, it takes no more than that, plus 16 KB and its copies of the definition. Those take up to 400 bytes for each short sound, name and character of a shape.
+Compile a language once, and keep it. The demo's takes about a millisecond. One the size of English, with two harmony rules and words of up to 64 sounds, takes about 50 ms and 30 MB, and then tens of microseconds for each word. 500 blocked spellings take about 15 ms in a language of 24 sounds, and 5,000 take 200 ms. A shape is written out in all its forms, so each optional part can double the work, and so can each class in a long sequence. `Language.new` fails with `:too_large` if it estimates that it needs more than its second argument, `max_bytes`, which is 1 GiB by default. Accepted or refused, it takes no more than that, plus 16 KB and its copies of the definition. Those take up to 400 bytes for each short sound, name and character of a shape, apart from the two lists, which `max_bytes` covers in full.
 
 ## What's proved
 The proofs start from the `Definition` as you write it, and hold for every language that compiles and every text. meaning.stet says what a definition means, and proved.stet has the promises that span several calls.
-- A text has a number exactly when it spells a word that divides into your shapes, with each optional part kept or left out, has no forbidden neighbors anywhere, keeps every harmony rule and is within the limit.
+- A text has a number exactly when it spells a word that divides into your shapes, with each optional part kept or left out, has no forbidden neighbors anywhere, keeps every harmony rule, has no forbidden sequence or blocked spelling in its place, and is within the limit.
 - Every such word has one spelling and one number, and no two share either. The numbers are those from 0 to just below `count()`, and an `OutOfRange` gives that count.
 - A number's word converts back to that number, and a word's number to that word.
 - No produced word breaks a rule, and `violation` is none for just the words that have numbers.
+- No produced word shows a blocked spelling in its place once its separators are left out, and blocking takes away no word that doesn't show one.
 - Words are numbered shortest first, and then in the order in which their sounds first appear in `classes`.
 - Raising `max_sounds` keeps every word's number, and the new words come after the old ones. Rewriting the rules keeps the numbers too, if they allow the same words and you keep the sounds, their order and the separator.
 - A breakdown is the word's own sounds in order, each syllable has one of the shapes, and no other breakdown has fewer syllables. Among those with as few, it has the longest last syllable, then the longest one before that, and so on.
-- A `Violation` is true of the text: the rule that it names is yours and is really broken, by those sounds, at that byte offset. Spelling is reported ahead of shapes, then neighbors, harmony and length.
+- A `Violation` is true of the text: the rule that it names is yours and is really broken, by those sounds or letters, at that byte offset. Spelling is reported ahead of shapes, then neighbors, harmony, sequences, blocked spellings and length. An entry that's reported has its list's earliest match, and no entry that's listed before it matches there.
 - `Language.new`, `word`, `word_for_u64`, `number`, `syllables` and `violation` never panic and always end, whatever they're given.
 - A definition that has a mistake, such as a name that isn't defined, is refused. Every `DefinitionError` but `:too_large` names a mistake that it really has.
 
 The proofs rely on the claims of Stet's standard library and of `big`. They don't cover time, or running out of memory.
-- `number`, `syllables` and `violation` check the whole of a text before they refuse it as too long, so limit the size of what people send. With twelve optional parts in a shape, a kilobyte takes about 70 ms.
+- `number`, `syllables` and `violation` check the whole of a text before they refuse it as too long, so limit the size of what people send. With twelve optional parts in a shape, a kilobyte takes about 70 ms, and each 500 entries in the lists add 2 ms.
 - `max_bytes` doesn't limit time. 2,000 sounds with a forbidden pair each take half a minute to compile, so run a stranger's definition in `tasks.isolated`, with a limit on CPU time.
 
 ## What's only tested
 - When a definition is `:too_large`. No proof says that one which fits is accepted, or that `max_bytes` is kept.
 - The wording of the messages.
+- That 500 blocked spellings compile within 10 seconds.
 
 | Test | What it checks |
 |-|-|
 | tests/model.tests | Every word of small generated languages, and every short text, against the brute-force model in tests/plain.tests |
 | tests/sampled.tests | Random words and numbers of languages with large classes, long shapes and many rules, against the same model |
+| tests/lists.tests | Examples of both lists, with their counts and numbers pinned |
 | tests/memory.tests | Generated definitions, compiled under a cap on memory |
 | test/large.stet | The English-sized language in the built package, with its count and twelve words pinned |
-| slow/large_reference.py | Those pins, by counting in another way without the package. Run it by hand if you change that language |
+| test/long_list.stet | 500 blocked spellings in the built package, with the count, a word and the time to compile |
+| slow/large_reference.py | The pins in test/large.stet, by counting in another way without the package. Run it by hand if you change that language |

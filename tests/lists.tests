@@ -137,3 +137,14 @@ test "a blocked word's message names the entry and its place" {
   expect Language(blocking([spelling("tas", :end)])).violation("mitas").map(found => "{found}")
     == `the spelling "tas" is blocked at the end of a word`
 }
+
+test "the README's lists give the answers that it shows" {
+  (h, cluster) = (Sequence { names: ["h"], place: :start }, Sequence { names: ["F", "sh", "i"] })
+  (shit, kaka) = (Spelling { text: "shit" }, Spelling { text: "kaka", place: :whole })
+  language = Language(Definition { ..forbidding([h, cluster]), blocked_spellings: [shit, kaka] })
+  expect language.violation("hata") == :sequence(0, h)
+  expect language.violation("tonshi") == :sequence(2, cluster)
+  expect language.violation(each("mishita", "mis'hita")) == :blocked(2, shit)
+  expect language.violation("kaka") == :blocked(0, kaka)
+  expect language.violation("kakan") is none
+}
