@@ -1,7 +1,7 @@
 # Notes
 
 ## Open questions about the spec
-None.
+- What should a text stand for when case is all that tells two words apart, as with the sounds `q` and `Q`, or `s` + `H` beside `sh`? The ticket on capitals doesn't say, and ignoring case there would break rules 1, 2 and 4. So a text that's spelled exactly as some word, legal or not, is that word, and any other is the closest word (see below). A label that prints `qa` as `QA` then reads back as `Qa`. Refusing such a text would be safer for codes, but would also refuse `Taqa` for `taqa`.
 
 ## Rules that must always hold
 1. Every legal word within the length limit has exactly one number, however many ways it divides into syllables, and no two words share a number.
@@ -11,7 +11,10 @@ None.
 5. A breakdown is the word itself, cut into syllables that each have one of the shapes.
 6. A word's number never changes unless the sounds, their order or the rules do. Raising the length limit only adds numbers at the end.
 7. No word that has a number contains a forbidden sequence or a blocked spelling in its place, however its sounds and syllables divide, and the lists take away no other word.
-8. A reported entry really matches the text, in its place, at the offset given.
+8. A reported entry really matches the word that the text stands for, in its place, at the offset given.
+9. A word that's typed in another case gets the number and the breakdown of the word that it stands for.
+10. Changing case never gets a word past a rule or a blocked spelling. A text is judged as the one word that it stands for, and a text that's spelled exactly as a word stands for no other.
+11. A violation's offset points at the fault in the text as typed.
 
 ## Other rules
 - The length limit counts sounds, and not letters or syllables.
@@ -23,7 +26,9 @@ None.
 - Compiling has a limit on memory, which covers both lists, and none on time.
 - A sound may have characters that don't show, such as a zero-width joiner. A message quotes a refused character as it is, even a line break or an escape.
 - The empty text isn't a word, even if every part of a shape is optional.
-- A separator that isn't needed is refused, so that each word has one text.
+- A separator that isn't needed in the language's own spelling is refused, so that each word has one text, apart from case.
+- Of several words that differ from a text only in case, the closest has the fewest sounds that were typed in another case, and then the fewest such letters. A tie goes to the word whose first differing sound is listed first. Whether a word is legal plays no part.
+- Case is Unicode's simple folding, in no locale, so `I` matches `i`, and neither matches `ı` or `İ`.
 - A text with several faults is refused for its spelling first, then shapes, neighbors, harmony, sequences, blocked spellings and length. So `:too_long` means that the word is otherwise legal. It gets no breakdown either.
 - Each syllable of a breakdown is spelled on its own, so `kas'ha` gives `kas` and `ha`, with no separator.
 - A shape violation points just past the longest run of whole syllables that the word starts with.
