@@ -9,6 +9,7 @@ import big { Nat }
 import ./alphabet { Alphabet, Unreadable }
 import ./blocklist
 import ./budget { Budget }
+import ./casing
 import ./compiler
 import ./definition
 import ./grammar { Breach, Grammar, Sound }
@@ -56,7 +57,9 @@ OutOfRange is Shown {
 }
 
 // Why a text has no number. If it has several faults, the one that's listed first here is given,
-// apart from the two about spelling, which go by position. `at` is a byte offset into the text.
+// apart from the two about spelling, which go by position. `at` is a byte offset into the text as
+// it was typed, and `letter` and `rest` are quoted from that. Sounds are in the language's own
+// spelling.
 pub type Violation =
   | empty
   | unknown_sound(at: Size, letter: Char)
@@ -156,7 +159,7 @@ pub fn Language.word_for_u64(self, number: u64) -> Text fails OutOfRange {
   @word(Nat.from_u64(number))
 }
 
-// Returns the word's number.
+// Returns the word's number. Like `violation` and `syllables`, this takes the word in any case.
 pub fn Language.number(self, word: Str) -> Nat fails Violation {
   claim never panics
   claim terminates
@@ -164,9 +167,9 @@ pub fn Language.number(self, word: Str) -> Nat fails Violation {
   claim if succeeds { result.value() == @number_of(word) }
   claim if fails violation { @is_true(violation, word) }
 
-  sounds = @read(word)
+  (own, sounds) = @read_typed(word)
   if @numbering.number(sounds) is some(number) { return number }
-  @check_rules(word, sounds)
+  @check_typed(word, own, sounds)
   panic("the automaton accepts every legal word")
 }
 
@@ -177,7 +180,8 @@ pub fn Language.violation(self, word: Str) -> Violation? {
   claim (result is none) == @is_word(word)
   claim if result is some(violation) { @is_true(violation, word) }
 
-  @check_rules(word, @read(word)) catch violation { return violation }
+  (own, sounds) = @read_typed(word) catch violation { return violation }
+  @check_typed(word, own, sounds) catch violation { return violation }
   none
 }
 
@@ -203,8 +207,8 @@ pub fn Language.syllables(self, word: Str) -> List<Text> fails Violation {
     }
   }
 
-  sounds = @read(word)
-  @check_rules(word, sounds)
+  (own, sounds) = @read_typed(word)
+  @check_typed(word, own, sounds)
   syllables = @grammar.syllables(sounds) else panic("a legal word divides into syllables")
   prove every cut: List<List<Sound>> {
     @is_breakdown(cut, sounds) == @grammar.is_breakdown(cut, sounds)
@@ -213,6 +217,44 @@ pub fn Language.syllables(self, word: Str) -> List<Text> fails Violation {
   }
 
   syllables.map(syllable => @alphabet.spell(syllable))
+}
+
+// Returns the text in the language's own spelling, and its sounds.
+fn Language.read_typed(self, typed: Str) -> (Text, List<Sound>) {
+  // An exact spelling comes first, since case may be all that tells two words apart.
+  sounds = @alphabet.read(typed) catch _ {
+    own = casing.respell(@alphabet, typed)
+    respelled = @read(own) catch violation { fail violation.as_typed(typed, own) }
+    return (own, respelled)
+  }
+
+  (typed, sounds)
+}
+
+fn Language.check_typed(self, typed: Str, own: Str, sounds: [Sound]) {
+  @check_rules(own, sounds) catch violation { fail violation.as_typed(typed, own) }
+}
+
+// Moves a violation from the language's own spelling to the text as it was typed.
+fn Violation.as_typed(self, typed: Str, own: Str) -> Violation {
+  match self {
+    :empty | :too_long(_, _) => self
+    :unknown_sound(at, _) => {
+      offset = casing.typed_offset(typed, own, at)
+      (letter, _) = typed.bytes.decode_char(offset) else panic("respelling keeps every letter")
+      :unknown_sound(offset, letter)
+    }
+    :needless_separator(at) => :needless_separator(casing.typed_offset(typed, own, at))
+    :shape(at, _) => {
+      offset = casing.typed_offset(typed, own, at)
+      :shape(offset, typed[offset..])
+    }
+    :neighbors(at, first, second, rule) =>
+      :neighbors(casing.typed_offset(typed, own, at), first, second, rule)
+    :harmony(at, sound, rule) => :harmony(casing.typed_offset(typed, own, at), sound, rule)
+    :sequence(at, entry) => :sequence(casing.typed_offset(typed, own, at), entry)
+    :blocked(at, entry) => :blocked(casing.typed_offset(typed, own, at), entry)
+  }
 }
 
 fn Language.read(self, word: Str) -> List<Sound> {

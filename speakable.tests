@@ -1,3 +1,5 @@
+import unicode
+
 fn nat(n: u64) -> Nat { Nat.from_u64(n) }
 
 fn class(name: Char, sounds: Str) -> SoundClass {
@@ -84,7 +86,8 @@ test violation_of {
   "kansi"     => none
   ""          => :empty
   "käxa"      => :unknown_sound(3, 'x')
-  "Ka"        => :unknown_sound(0, 'K')
+  "Ka"        => none
+  "Xa"        => :unknown_sound(0, 'X')
   "kaŋ"       => :unknown_sound(2, 'ŋ')
   "ka'sa"     => :needless_separator(2)
   "käsk"      => :shape(4, "k")
@@ -121,7 +124,7 @@ test message_for {
 test "any text either has a number or breaks a rule" (text: Text) {
   language = sample()
   if language.violation(text) is none {
-    expect language.word(language.number(text)) == text
+    expect language.word(language.number(text)) == unicode.fold_simple(text)
   } else {
     expect language.number(text) fails _
   }
