@@ -116,7 +116,7 @@ fn Alphabet.longest_sound(self, text: [u8]) -> Sound? {
 }
 
 // Whether the sound would be read as a longer one, if `rest` came straight after it.
-fn Alphabet.runs_on(self, sound: Sound, rest: [u8]) -> Bool {
+pub fn Alphabet.runs_on(self, sound: Sound, rest: [u8]) -> Bool {
   require sound < @spellings.size
   claim result == @needs_separator(sound, rest)
 
@@ -126,6 +126,19 @@ fn Alphabet.runs_on(self, sound: Sound, rest: [u8]) -> Bool {
       and other.bytes.starts_with(own)
       and rest.starts_with(other.bytes[own.size..])
   )
+}
+
+// Returns the longest start of the text that could finish a sound that began before it. That's all
+// of the text that can decide whether an earlier sound needs a separator.
+pub fn Alphabet.head(self, text: [u8]) -> List<u8> {
+  var size: Size = 0
+  for spelling in @spellings {
+    for cut in 1..spelling.size {
+      if text.starts_with(spelling.bytes[cut..]) { size = max(size, spelling.size - cut) }
+    }
+  }
+
+  text[..size]
 }
 
 pub spec fn Alphabet.has_sounds(self, word: [Sound]) -> Bool {

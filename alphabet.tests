@@ -24,6 +24,11 @@ test "a sound may have any script, and combining marks" {
   expect letters.read("ŋa\u{303}ʃa") == [0, 2, 3, 1]
 }
 
+test "a text's head is the most of it that could finish an earlier sound" {
+  letters = alphabet("t s h ts tsh a")
+  expect letters.head("sha") == "sh" and letters.head("sa") == "s" and letters.head("tsh") == ""
+}
+
 test "a separator that isn't needed is refused" {
   letters = alphabet("s h sh a")
   expect letters.read("'sa") fails Unreadable { at: 0 }

@@ -1,10 +1,11 @@
 // Puts a typed text in the case that the language writes it in, one character for one.
 import unicode
 import ./alphabet { Alphabet }
+import ./closest
 
 // Returns the text in the language's own case. A letter that the language lacks is left as it is.
 pub fn respell(alphabet: Alphabet, typed: Str) -> Text {
-  own = own_letters(alphabet) else return typed
+  own = own_letters(alphabet) else return closest.spelling(alphabet, typed)
 
   var text = ""
   for letter in typed.chars {
