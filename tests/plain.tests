@@ -1,6 +1,7 @@
 // A slow model of a language, written from SPEC.md and README.md. It tries every way to cut a word,
 // and calls none of the package's code.
 import speakable { Definition, HarmonyRule, Neighbors, Place, Sequence, Spelling, Violation }
+import unicode
 
 pub type Word = List<Text>
 
@@ -164,6 +165,55 @@ pub fn read(definition: Definition, text: Str) -> Word? {
   }
 
   if spelled(definition, sounds) == text { sounds } else { none }
+}
+
+// Every text that differs from this one only in case, and keeps to the language's own letters.
+fn recasings(definition: Definition, typed: Str) -> List<Text> {
+  letters = Set.of((sounds_of(definition).join("") + "{definition.separator}").char_list()).keys()
+  var texts: List<Text> = [""]
+  for c in typed.chars {
+    alike = letters.filter(letter => unicode.equals_no_case("{letter}", "{c}"))
+    texts = texts.flat_map(text => alike.map(letter => "{text}{letter}"))
+  }
+
+  texts
+}
+
+// How many of the word's sounds, and of its letters, were typed in another case.
+fn changes(definition: Definition, sounds: [Text], typed: Str) -> (Int, Int) {
+  var rest = typed.char_list().filter(c => c != definition.separator), counts = List<Int>()
+  for sound in sounds {
+    counts.push(sound.char_list().filter(c => c != rest.remove(0)).size)
+  }
+
+  (counts.count(count => count > 0), counts.sum())
+}
+
+// The word that a typed text stands for, legal or not, if there is one.
+pub fn stands_for(definition: Definition, typed: Str) -> Word? {
+  alphabet = sounds_of(definition)
+  recasings(definition, typed)
+    .filter_map(text => read(definition, text))
+    .min_by(
+      word => (changes(definition, word, typed), word.filter_map(sound => alphabet.find(sound)))
+    )
+}
+
+// What a violation of the language's own text becomes when that's typed in another case.
+pub fn retyped(violation: Violation, own: Str, typed: Str) -> Violation {
+  var moved = Map<Int, Size>(), offsets = unicode.char_indices(typed).map(((at, _)) => Size(at))
+  for (at, _) in unicode.char_indices(own) { moved[at] = offsets.remove(0) }
+
+  match violation {
+    :empty | :too_long(_, _) => violation
+    :unknown_sound(at, _) => :unknown_sound(moved[at], typed[moved[at]..].char_list()[0])
+    :needless_separator(at) => :needless_separator(moved[at])
+    :shape(at, _) => :shape(moved[at], typed[moved[at]..])
+    :neighbors(at, first, second, rule) => :neighbors(moved[at], first, second, rule)
+    :harmony(at, sound, rule) => :harmony(moved[at], sound, rule)
+    :sequence(at, entry) => :sequence(moved[at], entry)
+    :blocked(at, entry) => :blocked(moved[at], entry)
+  }
 }
 
 // Whether the word really breaks that rule, in that place, and none that's reported ahead of it.

@@ -1,0 +1,112 @@
+// Compares the package with the slow model in plain.tests, on texts that are typed in any case.
+import random { Rng }
+import speakable { Definition, HarmonyRule, Language, Neighbors, Sequence, SoundClass, Spelling }
+import unicode
+import ./plain
+
+// Each is one letter in all of its cases. Some have three, or differ in their number of bytes.
+const letters: List<Text> = ["hH", "kK\u{212a}", "ɫⱢ", "σςΣ"]
+
+fn pick<T: Copy>(edit rng: Rng, items: [T]) -> T { items[rng.below(items.size)] }
+
+fn recased(edit rng: Rng, text: Str) -> Text {
+  text.chars
+    .map(c => {
+      cases = letters.first_where(letter => letter.contains("{c}")) else return "{c}"
+      "{pick(edit rng, cases.char_list())}"
+    })
+    .join("")
+}
+
+fn any_text(edit rng: Rng, keys: [Char], most: Int) -> Text {
+  List.filled_by(rng.between(1, most), _ => "{pick(edit rng, keys)}").join("")
+}
+
+fn any_definition(edit rng: Rng, is_mixed: Bool) -> Definition {
+  // Few letters make sounds overlap often.
+  used = letters[rng.below(3)..][..2].map(letter => letter.char_list())
+  keys = if is_mixed {
+    used.flat_map(cases => cases)
+  } else {
+    used.map(cases => pick(edit rng, cases))
+  }
+
+  sounds = List.filled_by(rng.between(2, 8), _ => any_text(edit rng, keys, 3))
+  Definition {
+    classes: [SoundClass { name: 'C', sounds }, SoundClass { name: 'V', sounds: sounds[1..] }],
+    shapes: ["(C)V"],
+    forbidden: [Neighbors { first: pick(edit rng, sounds), second: pick(edit rng, sounds) }],
+    harmonies: [HarmonyRule { name: "", groups: List.filled_by(2, _ => [pick(edit rng, sounds)]) }],
+    forbidden_sequences: [Sequence { names: [pick(edit rng, sounds)], place: :end }],
+    blocked_spellings: [
+      Spelling { text: any_text(edit rng, keys, 2) + any_text(edit rng, keys, 2) },
+    ],
+    max_sounds: 2,
+  }
+}
+
+// A word's spelling, which sometimes has a stray character or has lost one.
+fn any_attempt(edit rng: Rng, definition: Definition) -> Text {
+  sounds = List.filled_by(rng.between(1, 3), _ => pick(edit rng, plain.sounds_of(definition)))
+  var keys = plain.spelled(definition, sounds).chars.map(c => "{c}")
+  if rng.chance(0.2) { _ = keys.remove(rng.below(keys.size)) }
+  if rng.chance(0.2) {
+    keys.insert(rng.below(keys.size + 1), pick(edit rng, ["'", "k", "é"]))
+  }
+
+  keys.first_items(7).join("")
+}
+
+fn check_text(language: Language, definition: Definition, typed: Str) {
+  found = language.violation(typed)
+  sounds = plain.stands_for(definition, typed) else {
+    expect language.number(typed) fails _
+    match found {
+      some(:needless_separator(at)) => expect typed[at..].starts_with("'")
+      some(:unknown_sound(at, letter)) => {
+        expect letter != '\'' and typed[at..].starts_with("{letter}")
+        rest = unicode.fold_simple(typed[at..])
+        expect not plain.sounds_of(definition)
+          .any(sound => rest.starts_with(unicode.fold_simple(sound)))
+      }
+      else => panic("{typed} stands for no word, and isn't refused for its spelling")
+    }
+
+    return
+  }
+
+  own = plain.spelled(definition, sounds)
+  if language.violation(own) is some(violation) {
+    expect sounds.is_empty() or plain.is_true(violation, definition, sounds)
+    expect found == plain.retyped(violation, own, typed)
+    expect language.number(typed) fails refusal and found == refusal
+  } else {
+    expect found is none and plain.is_legal(definition, sounds)
+    expect language.word(language.number(typed)) == own
+    expect language.syllables(typed) == plain.preferred_breakdown(definition, sounds)
+  }
+}
+
+test "a text is judged as the word that the model says it stands for" (seed: u32, is_mixed: Bool) {
+  set_time_limit(120s)
+  var rng = random.new(seed)
+  definition = any_definition(edit rng, is_mixed)
+  language = Language(definition)
+  for _ in 0..20 {
+    attempt = any_attempt(edit rng, definition)
+    check_text(language, definition, attempt)
+    check_text(language, definition, recased(edit rng, attempt))
+  }
+}
+
+test "where each letter has one case, a fault stays at its letter in any other" (seed: u32) {
+  var rng = random.new(seed)
+  definition = any_definition(edit rng, is_mixed: false)
+  language = Language(definition)
+  for _ in 0..20 {
+    attempt = any_attempt(edit rng, definition)
+    typed = recased(edit rng, attempt)
+    expect language.violation(typed)
+      == language.violation(attempt).map(violation => plain.retyped(violation, attempt, typed))
+  }
+}
