@@ -2,6 +2,7 @@
 import big { Nat }
 import random
 import speakable { Definition, HarmonyRule, Language, Neighbors, SoundClass }
+import unicode
 
 const consonants = "p b t d k g f v th dh s z sh zh h ch j m n ng l r w y"
 const vowels = "a e i o u aa ee ii oo uu ai au oi ei ou ä ö ü"
@@ -66,6 +67,7 @@ fn check_pins(language: Language) {
     number = Nat.parse_decimal(digits) else panic("a pinned number is decimal")
     if language.word(number) != word { panic("word {number} is {language.word(number)}") }
     if language.number(word) != number { panic("{word} has the number {language.number(word)}") }
+    if language.number(unicode.upper(word)) != number { panic("{word} changes in capitals") }
   }
 }
 
@@ -89,7 +91,9 @@ fn main() {
   check_pins(language)
 
   // Text from outside may be far longer than any word.
-  if language.violation("ta".repeat(500_000)) != :too_long(1_000_000, 64) {
-    panic("a very long word wasn't refused for its length")
+  for syllable in ["ta", "TA"] {
+    if language.violation(syllable.repeat(500_000)) != :too_long(1_000_000, 64) {
+      panic("a very long word wasn't refused for its length")
+    }
   }
 }
