@@ -86,6 +86,7 @@ pub fn Alphabet.offset_of_letter(self, text: [u8], index: Size) -> Size {
   proved require index < @without_separators(text).size
   claim never panics
   claim @is_letter_offset(result, text, index)
+  claim text[result] == @without_separators(text)[index]
 
   var letters: Size = 0
   for at, byte in text {
@@ -131,9 +132,19 @@ pub fn Alphabet.runs_on(self, sound: Sound, rest: [u8]) -> Bool {
 // Returns the longest start of the text that could finish a sound that began before it. That's all
 // of the text that can decide whether an earlier sound needs a separator.
 pub fn Alphabet.head(self, text: [u8]) -> List<u8> {
+  claim @begin_alike(result, text)
+
   var size: Size = 0
-  for spelling in @spellings {
+  for sound, spelling in @spellings {
+    invariant size <= text.size
+      and every earlier in 0..sound { @ends_within(earlier, @letters(earlier).size, text, size) }
+
     for cut in 1..spelling.size {
+      invariant size <= text.size and @ends_within(sound, cut, text, size)
+      invariant every earlier in 0..sound {
+        @ends_within(earlier, @letters(earlier).size, text, size)
+      }
+
       if text.starts_with(spelling.bytes[cut..]) { size = max(size, spelling.size - cut) }
     }
   }
@@ -207,7 +218,24 @@ spec fn Alphabet.letters(self, sound: Int) -> [u8] {
   if 0 <= sound < @spellings.size { @spellings[sound].bytes } else { [] }
 }
 
-spec fn Alphabet.needs_separator(self, sound: Sound, rest: [u8]) -> Bool {
+// A sound's letters, and then the separator if it has one.
+pub spec fn Alphabet.piece(self, sound: Sound, is_separated: Bool) -> [u8] {
+  if is_separated { @letters(sound) + [@separator] } else { @letters(sound) }
+}
+
+// Whether the two texts would finish the same sounds.
+pub spec fn Alphabet.begin_alike(self, a: [u8], b: [u8]) -> Bool {
+  every sound in 0..@spellings.size {
+    every cut in 1..@letters(sound).size { @finishes(a, sound, cut) == @finishes(b, sound, cut) }
+  }
+}
+
+// Whether the text starts with the sound's bytes from `cut` on.
+spec fn Alphabet.finishes(self, text: [u8], sound: Int, cut: Int) -> Bool {
+  0 <= cut <= @letters(sound).size and @letters(sound)[cut..].is_prefix_of(text)
+}
+
+pub spec fn Alphabet.needs_separator(self, sound: Sound, rest: [u8]) -> Bool {
   any other in 0..@spellings.size {
     @letters(other).size > @letters(sound).size
       and @letters(other).is_prefix_of(@letters(sound) + rest)

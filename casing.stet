@@ -2,14 +2,35 @@
 import unicode
 import ./alphabet { Alphabet }
 import ./closest
+import ./grammar { Sound }
+
+part proofs/casing
 
 // Returns the text in the language's own case. A letter that the language lacks is left as it is.
 pub fn respell(alphabet: Alphabet, typed: Str) -> Text {
+  claim never panics
+  claim terminates
+  claim caseless(result) == caseless(typed)
+  claim every word: List<Sound> {
+    if is_typing_of(alphabet, word, caseless(typed)) { alphabet.parsed(result) is not none }
+  }
+
+  claim if has_one_case(alphabet) { is_in_own_case(alphabet, result) }
+
   own = own_letters(alphabet) else return closest.spelling(alphabet, typed)
 
   var text = ""
-  for letter in typed.chars {
+  for done, letter in typed.char_list() {
+    invariant utf8_chars(text).size == done
+      and every at, code in utf8_chars(text) { is_own_case(alphabet, code, utf8_chars(typed)[at]) }
+
     text.push_char(own.get(unicode.fold_char(letter)) else letter)
+  }
+
+  prove every word: List<Sound> {
+    if is_typing_of(alphabet, word, caseless(typed)) { alphabet.parsed(text) is not none }
+  } by {
+    is_the_spelling(alphabet, word, text, typed)
   }
 
   text
@@ -17,9 +38,29 @@ pub fn respell(alphabet: Alphabet, typed: Str) -> Text {
 
 // Returns the language's letters by their folded forms, or none if it has a letter in two cases.
 fn own_letters(alphabet: Alphabet) -> Map<Char, Char>? {
-  var own = Map<Char, Char>()
-  for spelling in alphabet.spellings {
-    for letter in spelling.chars {
+  claim if result is some(own) {
+    are_letters(own, alphabet) and every code in letters_of(alphabet) { lists(own, code) }
+  }
+
+  claim if result is none { not has_one_case(alphabet) }
+
+  separator = Char(alphabet.separator)
+  var own = Map.of_pairs([(unicode.fold_char(separator), separator)])
+  for done, spelling in alphabet.spellings {
+    invariant are_letters(own, alphabet)
+    invariant lists(own, alphabet.separator) and every earlier in alphabet.spellings[..done] {
+      every code in utf8_chars(earlier) { lists(own, code) }
+    }
+
+    for at, letter in spelling.char_list() {
+      invariant are_letters(own, alphabet)
+      invariant lists(own, alphabet.separator) and every earlier in alphabet.spellings[..done] {
+        every code in utf8_chars(earlier) { lists(own, code) }
+      }
+
+      invariant every code in utf8_chars(spelling)[..at] { lists(own, code) }
+
+      prove utf8_chars(spelling)[at] == Int(letter) and letters_of(alphabet).has(Int(letter))
       if own.get_or_insert(unicode.fold_char(letter), letter) != letter { return none }
     }
   }
@@ -30,7 +71,64 @@ fn own_letters(alphabet: Alphabet) -> Map<Char, Char>? {
 // Returns the byte offset in `typed` of the letter that's at `at` in its respelling, `own`. The two
 // can differ, since a letter may have more bytes in one case than in another.
 pub fn typed_offset(typed: Str, own: Str, at: Size) -> Size {
+  proved require caseless(typed) == caseless(own) and own.bytes.is_boundary(at)
+  claim never panics
+  claim is_same_place(typed, result, own, at)
+  claim is_utf8(typed.bytes[result..]) and (at == own.size or result < typed.size)
+
+  proof utf8_chars_cut(own, at)
+  proof utf8_chars_size(own.bytes[..at])
   var offset: Size = 0
-  for letter in typed.char_list()[..own[..at].char_count()] { offset += letter.utf8_size() }
+  for done in 0..own[..at].char_count() {
+    invariant offset <= typed.size and is_utf8(typed.bytes[offset..])
+    invariant utf8_chars(typed.bytes[offset..]) == utf8_chars(typed)[done..]
+
+    proof utf8_rest(typed.bytes[offset..])
+    (_, size) = typed.bytes.decode_char(offset) else panic("respelling keeps every letter")
+    offset += size
+  }
+
+  proof utf8_chars_cut(typed, offset)
   offset
+}
+
+// The text's characters, as code points, after Unicode's simple case folding.
+pub spec fn caseless(text: [u8]) -> [Int] { utf8_chars(text).map(code => folded(code)) }
+
+pub spec fn folded(code: Int) -> Int {
+  if 0 <= code < 0x11_0000 and Char.of(u32(code)) is some(letter) {
+    Int(unicode.fold_char(letter))
+  } else {
+    code
+  }
+}
+
+// Whether these folded characters are the word's spelling, typed in some case.
+pub spec fn is_typing_of(alphabet: Alphabet, word: [Sound], keys: [Int]) -> Bool {
+  alphabet.has_sounds(word) and caseless(alphabet.spelled(word)) == keys
+}
+
+// Whether the two byte offsets have the same letters before them, apart from case.
+pub spec fn is_same_place(typed: [u8], offset: Int, own: [u8], at: Int) -> Bool {
+  typed.is_boundary(offset)
+    and own.is_boundary(at)
+    and caseless(typed[..offset]) == caseless(own[..at])
+}
+
+// The code points that a word can be spelled with.
+spec fn letters_of(alphabet: Alphabet) -> [Int] {
+  [Int(alphabet.separator)] + alphabet.spellings.flat_map(spelling => utf8_chars(spelling))
+}
+
+pub spec fn has_one_case(alphabet: Alphabet) -> Bool {
+  every a in letters_of(alphabet) {
+    every b in letters_of(alphabet) { a == b or folded(a) != folded(b) }
+  }
+}
+
+// Whether each of the text's letters that the language has is in the language's case.
+pub spec fn is_in_own_case(alphabet: Alphabet, text: [u8]) -> Bool {
+  every code in utf8_chars(text) {
+    every letter in letters_of(alphabet) { letter == code or folded(letter) != folded(code) }
+  }
 }

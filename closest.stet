@@ -2,7 +2,11 @@
 // There a letter's case depends on the sound that it's in, and on where separators are needed:
 // "manghom" can only be m a ng H o m, since n and gh would be written n'gh. So this is a search.
 import unicode
-import ./alphabet { Alphabet }
+import ./alphabet { Alphabet, need_alike, still_alike, still_parses }
+import ./casing { caseless, folded, is_typing_of }
+import ./grammar { Sound }
+
+part proofs/closest
 
 // How far a reading is from the text. It's compared field by field, and less is better.
 data Distance {
@@ -17,33 +21,57 @@ Distance is Ordered
 
 // A way to spell the text from some letter on. It's `piece`, which is a sound with any separator or
 // else a letter that can't be read, and then the reading at position `rest` among those from `end`.
-data Reading { piece: Text, end: Size, rest: Size, head: List<u8>, distance: Distance }
+data Reading {
+  piece: Text = "",
+  end: Size = 0,
+  rest: Size = 0,
+  head: List<u8> = [],
+  distance: Distance = Distance {},
+  text: ProofOnly<List<u8>> = proof_only([]),
+}
 
 // Returns the closest spelling that differs from the text only in case. If there's none, this
 // returns a text that can be read as far as possible.
 pub fn spelling(alphabet: Alphabet, typed: Str) -> Text {
+  claim never panics
+  claim terminates
+  claim caseless(result) == caseless(typed)
+  claim every word: List<Sound> {
+    if is_typing_of(alphabet, word, caseless(typed)) { alphabet.parsed(result) is not none }
+  }
+
   letters = typed.char_list()
+  prove keys(letters) == caseless(typed)
 
   // This goes backward, since what follows a sound decides whether it needs a separator.
   var readings = List.filled(letters.size, List<Reading>())
-  readings.push([
-    Reading { piece: "", end: letters.size, rest: 0, head: [], distance: Distance {} },
-  ])
+  readings.push([Reading {}])
+  proof starts_filled(alphabet, letters, readings)
   for at in reverse 0..letters.size {
+    invariant is_filled_from(alphabet, letters, readings, at)
+
+    spec before = readings
     readings[at] = readings_from(alphabet, letters, at, readings)
+    proof one_more_filled(alphabet, letters, before, readings, at)
   }
 
-  var text = "", at: Size = 0
-  var chosen =
+  best =
     readings[0].find_min_by(reading => reading.distance) else panic("every letter has a reading")
 
+  prove every other in readings[0] { readings[0][best].distance.unread <= other.distance.unread }
+  var text = "", at: Size = 0, chosen: Size = best
   while at < letters.size {
+    invariant at <= letters.size and chosen < readings[at].size
+    invariant text.bytes + readings[at][chosen].text == readings[0][best].text
+    decreases letters.size - at
+
     reading = readings[at][chosen]
     text.add(reading.piece)
     at = reading.end
     chosen = reading.rest
   }
 
+  prove text.bytes == readings[0][best].text
   text
 }
 
@@ -55,49 +83,172 @@ fn readings_from(
   at: Size,
   later: [List<Reading>],
 ) -> List<Reading> {
+  proved require at < letters.size and is_filled_from(alphabet, letters, later, at + 1)
+  claim never panics
+  claim result.size > 0 and are_readings(alphabet, letters, later, at, result)
+  claim covers(alphabet, keys(letters)[at..], result)
+
   var found = List<Reading>()
   for sound, spelling in alphabet.spellings {
-    if changes(spelling, letters[at..]) is none { continue }
-    for is_separated in [false, true] {
-      var piece = copy spelling
-      if is_separated { piece.push(alphabet.separator) }
-      changed = changes(piece, letters[at..]) else continue
-      end = at + piece.char_count()
-      for index, rest in later[end] {
-        if alphabet.runs_on(sound, rest.head) != is_separated { continue }
-        head = alphabet.head(concat([piece, rest.head]))
-        keep(edit found, Reading {
-          piece,
-          end,
-          rest: index,
-          head,
-          distance: rest.distance.plus(changed),
-        })
+    invariant are_readings(alphabet, letters, later, at, found)
+    invariant every word: List<Sound> {
+      if is_typing_of(alphabet, word, keys(letters)[at..]) and word.size > 0 and word[0] < sound {
+        has_like(alphabet, found, alphabet.spelled(word))
       }
     }
+
+    prove every word: List<Sound> {
+      if is_typing_of(alphabet, word, keys(letters)[at..]) and word.size > 0 and word[0] == sound {
+        caseless(spelling).is_prefix_of(keys(letters)[at..])
+      }
+    } by {
+      first_piece(alphabet, word, keys(letters)[at..])
+    }
+
+    if changes(spelling, letters, at) is none { continue }
+    add_sound(alphabet, letters, at, later, sound, is_separated: false, edit found)
+    add_sound(alphabet, letters, at, later, sound, is_separated: true, edit found)
   }
 
+  prove covers(alphabet, keys(letters)[at..], found)
   if not found.is_empty() { return found }
 
   piece = "{letters[at]}"
+  proof utf8_one(Int(letters[at]))
+  prove caseless(piece) == keys(letters)[at..at + 1]
   for index, rest in later[at + 1] {
-    head = alphabet.head(concat([piece, rest.head]))
+    invariant are_readings(alphabet, letters, later, at, found) and (index == 0 or found.size > 0)
+
     distance = Distance { unread: letters.size - at }
-    keep(edit found, Reading { piece, end: at + 1, rest: index, head, distance })
+    reading = rest.after(alphabet, piece, at + 1, index, distance)
+    proof casing.caseless_join(piece, rest.text)
+    prove is_reading(alphabet, letters, at, reading) and is_linked(later, at, reading)
+    keep(edit found, reading)
   }
 
   found
 }
 
-// Returns how many of its letters were typed in another case, or none if they aren't the first
-// ones.
-fn changes(piece: Str, letters: [Char]) -> Size? {
-  var changed: Size = 0, at: Size = 0
+// Adds the readings from `at` that start with this sound.
+fn add_sound(
+  alphabet: Alphabet,
+  letters: [Char],
+  at: Size,
+  later: [List<Reading>],
+  sound: Sound,
+  is_separated: Bool,
+  edit found: List<Reading>,
+) {
+  proved require at < letters.size and is_filled_from(alphabet, letters, later, at + 1)
+  proved require sound < alphabet.spellings.size
+    and are_readings(alphabet, letters, later, at, found)
+  claim never panics
+  claim are_readings(alphabet, letters, later, at, found) and keeps_heads(old found, found)
+  claim every word: List<Sound> {
+    if is_typing_of(alphabet, word, keys(letters)[at..])
+        and starts_with(alphabet, word, sound, is_separated) {
+      has_like(alphabet, found, alphabet.spelled(word))
+    }
+  }
+
+  var piece = copy alphabet.spellings[sound]
+  if is_separated { piece.push(alphabet.separator) }
+  prove piece.bytes == alphabet.piece(sound, is_separated)
+  proof utf8_chars_size(piece)
+  proof utf8_rest(piece)
+  prove every word: List<Sound> {
+    if is_typing_of(alphabet, word, keys(letters)[at..])
+        and starts_with(alphabet, word, sound, is_separated) {
+      caseless(piece).is_prefix_of(keys(letters)[at..])
+    }
+  } by {
+    first_piece(alphabet, word, keys(letters)[at..])
+  }
+
+  changed = changes(piece, letters, at) else return
+  end = at + piece.char_count()
+  prove at < end <= letters.size and caseless(piece) == keys(letters)[at..end]
+  for index, rest in later[end] {
+    invariant are_readings(alphabet, letters, later, at, found) and keeps_heads(old found, found)
+    invariant every earlier in later[end][..index] {
+      if earlier.distance.unread == 0
+          and alphabet.needs_separator(sound, earlier.text) == is_separated {
+        has_like(alphabet, found, piece.bytes + earlier.text)
+      }
+    }
+
+    prove is_reading(alphabet, letters, end, rest)
+    proof need_alike(alphabet, sound, rest.head, rest.text)
+    if alphabet.runs_on(sound, rest.head) != is_separated { continue }
+    reading = rest.after(alphabet, piece, end, index, rest.distance.plus(changed))
+    proof casing.caseless_join(piece, rest.text)
+    proof if rest.distance.unread == 0 { still_parses(alphabet, sound, rest.text) }
+    prove is_reading(alphabet, letters, at, reading) and is_linked(later, at, reading)
+    keep(edit found, reading)
+  }
+
+  prove every word: List<Sound> {
+    if is_typing_of(alphabet, word, keys(letters)[at..])
+        and starts_with(alphabet, word, sound, is_separated) {
+      has_like(alphabet, found, alphabet.spelled(word))
+    }
+  } by {
+    first_piece(alphabet, word, keys(letters)[at..])
+    prove is_typing_of(alphabet, word[1..], keys(letters)[end..])
+    prove covers(alphabet, keys(letters)[end..], later[end])
+    prove has_like(alphabet, later[end], alphabet.spelled(word[1..]))
+    prove every rest in later[end] {
+      if rest.distance.unread == 0
+          and alphabet.begin_alike(rest.head, alphabet.spelled(word[1..])) {
+        has_like(alphabet, found, alphabet.spelled(word))
+      }
+    } by {
+      prove is_reading(alphabet, letters, end, rest)
+      need_alike(alphabet, sound, rest.text, alphabet.spelled(word[1..]))
+      still_alike(alphabet, piece, rest.text, alphabet.spelled(word[1..]))
+    }
+  }
+}
+
+// Puts a piece before this reading, which is at position `rest` among those from `end`.
+fn Reading.after(
+  self,
+  alphabet: Alphabet,
+  piece: Str,
+  end: Size,
+  rest: Size,
+  distance: Distance,
+) -> Reading {
+  proved require alphabet.begin_alike(@head, @text)
+  claim result.piece == piece and result.text == piece.bytes + @text
+  claim result.end == end and result.rest == rest and result.distance == distance
+  claim alphabet.begin_alike(result.head, result.text)
+
+  proof still_alike(alphabet, piece, @head, @text)
+  head = alphabet.head(concat([piece, @head]))
+  Reading { piece, end, rest, head, distance, text: proof_only(piece.bytes + @text) }
+}
+
+// Returns how many of the piece's letters were typed in another case, or none if they aren't the
+// ones from `at` on.
+fn changes(piece: Str, letters: [Char], at: Size) -> Size? {
+  proved require at <= letters.size
+  claim never panics
+  claim (result is not none) == caseless(piece).is_prefix_of(keys(letters)[at..])
+  claim if result is some(changed) { changed <= caseless(piece).size }
+
+  spec all = piece.char_list()
+  var changed: Size = 0, done: Size = 0
   for own in piece.chars {
-    typed = try letters.get(at)
+    invariant changed <= done <= all.size and _rest.chars.remaining() == all[done..]
+    invariant at + done <= letters.size
+    invariant every earlier in 0..done { caseless(piece)[earlier] == keys(letters)[at + earlier] }
+
+    prove own == all[done] and caseless(piece)[done] == folded(Int(own))
+    typed = try letters.get(at + done)
     if unicode.fold_char(typed) != unicode.fold_char(own) { return none }
     if typed != own { changed += 1 }
-    at += 1
+    done += 1
   }
 
   changed
@@ -114,6 +265,11 @@ fn Distance.plus(self, changed: Size) -> Distance {
 
 // The same sounds can come before readings that have the same head, so only the closest is needed.
 fn keep(edit found: List<Reading>, take reading: Reading) {
+  claim found.size > 0 and keeps_heads(old found, found) and has_head(found, old reading)
+  claim every kept in found {
+    identical(kept, old reading) or any earlier in old found { identical(kept, earlier) }
+  }
+
   if found.find_where(other => other.head == reading.head) is some(at) {
     if found[at].distance <= reading.distance { return }
     _ = found.remove(at)

@@ -1,6 +1,7 @@
 // The package's promises, stated about the calls that a user makes. This file is only here for its
 // proofs, and users can't import it.
 import big { Nat }
+import ./casing { caseless }
 import ./definition
 import ./speakable { Definition, Language, Spelling }
 
@@ -12,35 +13,66 @@ pub fn number_converts_back(language: Language, number: Nat) -> Nat {
 }
 
 pub fn word_converts_back(language: Language, word: Str) -> Text {
-  claim succeeds == language.is_word(word)
-  claim if succeeds { result == word }
+  spec own = language.own_spelling(word)
+
+  claim succeeds == language.is_word(own)
+  claim if succeeds { result == own and caseless(result) == caseless(word) }
+  claim if language.is_word(word) { succeeds and result == word }
 
   number = language.number(word)
-  proof speakable.number_is_in_range(language, word)
+  proof speakable.number_is_in_range(language, own)
   back = language.word(number)
-  proof speakable.numbers_are_distinct(language, word, back)
+  proof speakable.numbers_are_distinct(language, own, back)
   back
 }
 
 pub fn share_a_number(language: Language, a: Str, b: Str) -> Bool {
-  claim if succeeds and result { a == b }
+  claim if succeeds and result { language.own_spelling(a) == language.own_spelling(b) }
+  claim if succeeds and result and language.is_spelling(a) and language.is_spelling(b) { a == b }
 
   same = language.number(a) == language.number(b)
-  proof speakable.numbers_are_distinct(language, a, b)
+  proof speakable.numbers_are_distinct(language, language.own_spelling(a), language.own_spelling(b))
   same
 }
 
-pub fn produces_a_violation(language: Language, number: Nat) -> Bool {
-  claim if succeeds { not result }
+// Whether `typed` is `word` in some case, and can't be taken for any other spelling.
+spec fn is_clearly(language: Language, typed: Str, word: Str) -> Bool {
+  language.is_spelling(word)
+    and caseless(typed) == caseless(word)
+    and (language.has_one_case() or every other: Text {
+      if language.is_spelling(other) and caseless(other) == caseless(typed) { other == word }
+    })
+}
 
-  language.violation(language.word(number)) is not none
+// A word's case makes no difference to its number, and can't get it past a rule.
+pub fn number_as_typed(language: Language, typed: Str, word: Str) -> Nat {
+  spec own = language.own_spelling(typed)
+
+  claim if is_clearly(language, typed, word) {
+    own == word.bytes and succeeds == language.is_word(word)
+  }
+
+  claim if succeeds and is_clearly(language, typed, word) {
+    result.value() == language.number_of(word)
+  }
+
+  // However many words the text could be, it's judged as one of them.
+  claim if language.is_spelling(word) and caseless(typed) == caseless(word) {
+    language.is_spelling(own) and caseless(own) == caseless(word)
+  }
+
+  proof speakable.spelling_is_found(language, typed, own, word)
+  language.number(typed)
 }
 
 pub fn has_smaller_number(language: Language, a: Str, b: Str) -> Bool {
-  claim if succeeds { result == language.comes_before(a, b) }
+  spec first = language.own_spelling(a)
+  spec second = language.own_spelling(b)
+
+  claim if succeeds { result == language.comes_before(first, second) }
 
   is_smaller = language.number(a).compare(language.number(b)) < 0
-  proof speakable.numbers_are_in_order(language, a, b)
+  proof speakable.numbers_are_in_order(language, first, second)
   is_smaller
 }
 
@@ -53,7 +85,8 @@ pub fn keeps_its_number(source: Definition, changed: Definition, word: Str) -> B
   short = Language(source)
   long = Language(changed)
   proof if source.has_same_words(changed) and source.max_sounds <= changed.max_sounds {
-    speakable.numbers_are_kept(short, long, word)
+    speakable.numbers_are_kept(short, long, short.own_spelling(word))
+    speakable.respelled_alike(short, long, word)
   }
 
   number = short.number(word)
@@ -95,16 +128,19 @@ pub fn code_for(source: Definition, number: Nat) -> Text {
 
 // Whether a word is still one once these are the blocked spellings. No innocent word is lost.
 pub fn is_still_a_word(source: Definition, blocked: List<Spelling>, word: Str) -> Bool {
-  claim if succeeds {
-    result == every entry in blocked { not shows(word, source.separator, entry) }
+  claim if succeeds and Language(source) returns language {
+    result == every entry in blocked {
+      not shows(language.own_spelling(word), source.separator, entry)
+    }
   }
 
   changed = Definition { ..source, blocked_spellings: blocked }
   before = Language(source)
   after = Language(changed)
   _ = before.number(word)
-  proof speakable.only_spellings_differ(before, after, word)
-  proof all_seen_alike(changed, word)
+  proof speakable.respelled_alike(before, after, word)
+  proof speakable.only_spellings_differ(before, after, before.own_spelling(word))
+  proof all_seen_alike(changed, before.own_spelling(word))
   after.violation(word) is none
 }
 

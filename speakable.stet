@@ -9,7 +9,7 @@ import big { Nat }
 import ./alphabet { Alphabet, Unreadable }
 import ./blocklist
 import ./budget { Budget }
-import ./casing
+import ./casing { caseless }
 import ./compiler
 import ./definition
 import ./grammar { Breach, Grammar, Sound }
@@ -163,9 +163,10 @@ pub fn Language.word_for_u64(self, number: u64) -> Text fails OutOfRange {
 pub fn Language.number(self, word: Str) -> Nat fails Violation {
   claim never panics
   claim terminates
-  claim succeeds == @is_word(word)
-  claim if succeeds { result.value() == @number_of(word) }
-  claim if fails violation { @is_true(violation, word) }
+  claim @stands_for(word, @own_spelling(word))
+  claim succeeds == @is_word(@own_spelling(word))
+  claim if succeeds { result.value() == @number_of(@own_spelling(word)) }
+  claim if fails violation { @is_true_as_typed(violation, word) }
 
   (own, sounds) = @read_typed(word)
   if @numbering.number(sounds) is some(number) { return number }
@@ -177,8 +178,9 @@ pub fn Language.number(self, word: Str) -> Nat fails Violation {
 pub fn Language.violation(self, word: Str) -> Violation? {
   claim never panics
   claim terminates
-  claim (result is none) == @is_word(word)
-  claim if result is some(violation) { @is_true(violation, word) }
+  claim @stands_for(word, @own_spelling(word))
+  claim (result is none) == @is_word(@own_spelling(word))
+  claim if result is some(violation) { @is_true_as_typed(violation, word) }
 
   (own, sounds) = @read_typed(word) catch violation { return violation }
   @check_typed(word, own, sounds) catch violation { return violation }
@@ -190,10 +192,11 @@ pub fn Language.violation(self, word: Str) -> Violation? {
 pub fn Language.syllables(self, word: Str) -> List<Text> fails Violation {
   claim never panics
   claim terminates
-  claim succeeds == @is_word(word)
-  claim if fails violation { @is_true(violation, word) }
+  claim @stands_for(word, @own_spelling(word))
+  claim succeeds == @is_word(@own_spelling(word))
+  claim if fails violation { @is_true_as_typed(violation, word) }
   claim if succeeds {
-    @alphabet.parsed(word) is some(sounds) and any cut: List<List<Sound>> {
+    @alphabet.parsed(@own_spelling(word)) is some(sounds) and any cut: List<List<Sound>> {
       @is_breakdown(cut, sounds)
         and @wins_ties(cut, sounds)
         and cut.size == result.size
@@ -201,7 +204,7 @@ pub fn Language.syllables(self, word: Str) -> List<Text> fails Violation {
     }
   }
 
-  claim if succeeds and @alphabet.parsed(word) is some(sounds) {
+  claim if succeeds and @alphabet.parsed(@own_spelling(word)) is some(sounds) {
     every other: List<List<Sound>> {
       if @is_breakdown(other, sounds) { result.size <= other.size }
     }
@@ -221,6 +224,14 @@ pub fn Language.syllables(self, word: Str) -> List<Text> fails Violation {
 
 // Returns the text in the language's own spelling, and its sounds.
 fn Language.read_typed(self, typed: Str) -> (Text, List<Sound>) {
+  claim never panics
+  claim @stands_for(typed, @own_spelling(typed))
+  claim succeeds == @is_spelling(@own_spelling(typed))
+  claim if fails violation { @is_true_as_typed(violation, typed) }
+  claim if succeeds { @is_reading(typed, result.0, result.1) }
+
+  proof alphabet.spells_back(@alphabet, typed)
+
   // An exact spelling comes first, since case may be all that tells two words apart.
   sounds = @alphabet.read(typed) catch _ {
     own = casing.respell(@alphabet, typed)
@@ -232,11 +243,20 @@ fn Language.read_typed(self, typed: Str) -> (Text, List<Sound>) {
 }
 
 fn Language.check_typed(self, typed: Str, own: Str, sounds: [Sound]) {
+  proved require @is_reading(typed, own, sounds)
+  claim never panics
+  claim succeeds == (@grammar.is_legal(sounds) and sounds.size <= @definition.max_sounds)
+  claim if fails violation { @is_true_as_typed(violation, typed) }
+
   @check_rules(own, sounds) catch violation { fail violation.as_typed(typed, own) }
 }
 
 // Moves a violation from the language's own spelling to the text as it was typed.
 fn Violation.as_typed(self, typed: Str, own: Str) -> Violation {
+  proved require caseless(typed) == caseless(own) and @points_into(own)
+  claim never panics
+  claim result.is_moved(typed, self, own)
+
   match self {
     :empty | :too_long(_, _) => self
     :unknown_sound(at, _) => {
@@ -259,7 +279,10 @@ fn Violation.as_typed(self, typed: Str, own: Str) -> Violation {
 
 fn Language.read(self, word: Str) -> List<Sound> {
   claim succeeds == (@alphabet.parsed(word) is not none)
-  claim if fails violation { @is_misspelled(violation, word) }
+  claim if fails violation {
+    @is_misspelled(violation, word) and violation.points_into(word)
+  }
+
   claim if succeeds {
     @alphabet.parsed(word) is some(sounds)
       and result == sounds
@@ -275,7 +298,7 @@ fn Language.misspelling(self, word: Str, at: Size) -> Violation {
   proved require at < word.size and is_utf8(word.bytes[at..])
   proved require @alphabet.is_stuck_at(word, at)
   claim never panics
-  claim @is_misspelled(result, word)
+  claim @is_misspelled(result, word) and result.points_into(word)
 
   if word[at] == @alphabet.separator { return :needless_separator(at) }
   (letter, _) = word.bytes.decode_char(at) else panic("a sound ends where a character does")
@@ -286,7 +309,9 @@ fn Language.check_rules(self, word: Str, sounds: [Sound]) {
   proved require @alphabet.has_sounds(sounds) and @alphabet.spelled(sounds) == word
   claim never panics
   claim succeeds == (@grammar.is_legal(sounds) and sounds.size <= @definition.max_sounds)
-  claim if fails violation { @breaks_rule(violation, word, sounds) }
+  claim if fails violation {
+    @breaks_rule(violation, word, sounds) and violation.points_into(word)
+  }
 
   if @grammar.breach(sounds) is some(breach) { fail @describe(breach, word, sounds) }
   if sounds.size > @numbering.max_sounds {
@@ -300,10 +325,18 @@ fn Language.describe(self, breach: Breach, word: Str, sounds: [Sound]) -> Violat
   proved require @alphabet.has_sounds(sounds) and @alphabet.spelled(sounds) == word
   proved require @grammar.is_broken(breach, sounds) and @grammar.keeps_earlier_rules(breach, sounds)
   claim never panics
-  claim @breaks_rule(result, word, sounds)
+  claim @breaks_rule(result, word, sounds) and result.points_into(word)
 
   proof breach_is_true(self, breach, sounds)
   proof letters_are_spelled(self, sounds)
+  proof sounds_start_at_letters(self, sounds)
+  proof if breach is :spelling(found) {
+    spec entry = @definition.blocked_spellings[found.entry]
+    prove entry.text.size > 0
+    prove @alphabet.without_separators(word)[found.at] == entry.text[0]
+    prove entry.text.bytes.is_boundary(0)
+  }
+
   spellings = @alphabet.spellings
   match breach {
     :empty => :empty
@@ -334,7 +367,38 @@ fn Language.describe(self, breach: Breach, word: Str, sounds: [Sound]) -> Violat
   }
 }
 
-// Whether the text spells a word that the definition allows, and that's within the length limit.
+// The text that a typed one is judged as. The claims only rely on what `stands_for` says of it.
+pub spec fn Language.own_spelling(self, typed: Str) -> [u8] {
+  if @is_spelling(typed) { typed.bytes } else { casing.respell(@alphabet, typed).bytes }
+}
+
+// Whether `own` is the text in some case, and is a spelling if any case of it is one. A text that's
+// already a spelling stands for itself.
+pub spec fn Language.stands_for(self, typed: [u8], own: [u8]) -> Bool {
+  caseless(own) == caseless(typed)
+    and (own == typed or not @is_spelling(typed))
+    and (@is_spelling(typed) or not @has_one_case() or casing.is_in_own_case(@alphabet, own))
+    and every word: List<Sound> {
+      if casing.is_typing_of(@alphabet, word, caseless(typed)) { @is_spelling(own) }
+    }
+}
+
+// Whether the text is exactly how some sounds are spelled, legal or not.
+pub spec fn Language.is_spelling(self, text: [u8]) -> Bool { @alphabet.parsed(text) is not none }
+
+// Whether no letter is in the sounds in more than one case.
+pub spec fn Language.has_one_case(self) -> Bool { casing.has_one_case(@alphabet) }
+
+spec fn Language.is_reading(self, typed: Str, own: [u8], sounds: [Sound]) -> Bool {
+  own == @own_spelling(typed)
+    and caseless(typed) == caseless(own)
+    and @alphabet.parsed(own) is some(parsed)
+    and parsed == sounds
+    and @alphabet.has_sounds(sounds)
+    and @alphabet.spelled(sounds) == own
+}
+
+// Whether the text is the exact spelling of a word that the definition allows, within the limit.
 pub spec fn Language.is_word(self, text: [u8]) -> Bool {
   @alphabet.parsed(text) is some(sounds)
     and @is_legal(sounds)
@@ -377,7 +441,48 @@ pub spec fn Language.comes_before(self, a: [u8], b: [u8]) -> Bool {
   numbering.comes_before(@alphabet.parsed(a) else [], @alphabet.parsed(b) else [])
 }
 
-// Whether the text really has this fault, in this place, and none that's reported ahead of it.
+// Whether this is a true fault of the text's own spelling, put in terms of the text as it was
+// typed.
+pub spec fn Language.is_true_as_typed(self, violation: Violation, typed: Str) -> Bool {
+  own = @own_spelling(typed)
+  any exact: Violation {
+    @is_true(exact, own) and violation.is_moved(typed, exact, own)
+  }
+}
+
+// Whether this is `exact`, but points at the same letter of `typed`, and quotes from there.
+spec fn Violation.is_moved(self, typed: [u8], exact: Violation, own: [u8]) -> Bool {
+  at = exact.offset() else return self == exact
+  offset = @offset() else return false
+  casing.is_same_place(typed, offset, own, at) and match self {
+    :unknown_sound(_, letter) =>
+      exact is :unknown_sound(_, _) and "{letter}".is_prefix_of(typed[offset..])
+    :needless_separator(_) => exact is :needless_separator(_)
+    :shape(_, rest) => exact is :shape(_, _) and rest == typed[offset..]
+    :neighbors(_, first, second, rule) => exact == :neighbors(at, first, second, rule)
+    :harmony(_, sound, rule) => exact == :harmony(at, sound, rule)
+    :sequence(_, entry) => exact == :sequence(at, entry)
+    :blocked(_, entry) => exact == :blocked(at, entry)
+    :empty | :too_long(_, _) => false
+  }
+}
+
+spec fn Violation.offset(self) -> Size? {
+  match self {
+    :empty | :too_long(_, _) => none
+    :unknown_sound(at, _) | :needless_separator(at) | :shape(at, _) | :neighbors(at, _, _, _) => at
+    :harmony(at, _, _) | :sequence(at, _) | :blocked(at, _) => at
+  }
+}
+
+// Whether its offset, if it has one, is where a character of the text starts.
+spec fn Violation.points_into(self, text: [u8]) -> Bool {
+  at = @offset() else return true
+  at < text.size and text.is_boundary(at)
+}
+
+// Whether the text, taken exactly, really has this fault, in this place, and none that's reported
+// ahead of it.
 pub spec fn Language.is_true(self, violation: Violation, text: [u8]) -> Bool {
   if @alphabet.parsed(text) is some(sounds) {
     @breaks_rule(violation, text, sounds)

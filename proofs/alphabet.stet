@@ -52,6 +52,13 @@ pub proof fn spelling_is_utf8(alphabet: Alphabet, word: [Sound]) {
   }
 }
 
+pub proof fn spelling_is_longer(alphabet: Alphabet, word: [Sound]) {
+  require alphabet.has_sounds(word)
+  claim word.size <= alphabet.spelled(word).size
+
+  if word.size > 0 { spelling_is_longer(alphabet, word[1..]) }
+}
+
 // A sound ends where a character does.
 proof fn rest_is_utf8(text: [u8], spelling: [u8]) {
   require is_utf8(text) and is_utf8(spelling) and spelling.size > 0 and spelling.is_prefix_of(text)
@@ -66,4 +73,66 @@ pub proof fn first_letters(alphabet: Alphabet, word: [Sound]) {
     == alphabet.spellings[word[0]].bytes + alphabet.without_separators(alphabet.spelled(word[1..]))
 
   prove alphabet.without_separators(alphabet.letters(word[0])) == alphabet.letters(word[0])
+}
+
+// Whether the text's first `size` bytes are enough, wherever it finishes the sound before `end`.
+spec fn Alphabet.ends_within(self, sound: Int, end: Int, text: [u8], size: Int) -> Bool {
+  every cut in 1..end {
+    if @finishes(text, sound, cut) { @letters(sound).size - cut <= size }
+  }
+}
+
+pub proof fn need_alike(alphabet: Alphabet, sound: Sound, a: [u8], b: [u8]) {
+  require sound < alphabet.spellings.size and alphabet.begin_alike(a, b)
+  claim alphabet.needs_separator(sound, a) == alphabet.needs_separator(sound, b)
+
+  prove every other in 0..alphabet.spellings.size {
+    alphabet.letters(other).is_prefix_of(alphabet.letters(sound) + a)
+      == alphabet.letters(other).is_prefix_of(alphabet.letters(sound) + b)
+  } by {
+    finish_alike(alphabet, alphabet.letters(sound), a, b, other, 0)
+  }
+}
+
+pub proof fn still_alike(alphabet: Alphabet, piece: [u8], a: [u8], b: [u8]) {
+  require alphabet.begin_alike(a, b)
+  claim alphabet.begin_alike(piece + a, piece + b)
+
+  prove every sound in 0..alphabet.spellings.size {
+    every cut in 1..alphabet.letters(sound).size {
+      alphabet.finishes(piece + a, sound, cut) == alphabet.finishes(piece + b, sound, cut)
+    }
+  } by {
+    finish_alike(alphabet, piece, a, b, sound, cut)
+  }
+}
+
+proof fn finish_alike(alphabet: Alphabet, piece: [u8], a: [u8], b: [u8], sound: Int, cut: Int) {
+  require alphabet.begin_alike(a, b) and 0 <= sound < alphabet.spellings.size
+  require 0 <= cut <= alphabet.letters(sound).size and cut + piece.size > 0
+  claim alphabet.finishes(piece + a, sound, cut) == alphabet.finishes(piece + b, sound, cut)
+
+  tail = alphabet.letters(sound)[cut..]
+  if tail.size > piece.size {
+    prove alphabet.finishes(a, sound, cut + piece.size)
+      == alphabet.finishes(b, sound, cut + piece.size)
+    prove tail.is_prefix_of(piece + a)
+      == (piece.is_prefix_of(tail) and tail[piece.size..].is_prefix_of(a))
+    prove tail.is_prefix_of(piece + b)
+      == (piece.is_prefix_of(tail) and tail[piece.size..].is_prefix_of(b))
+  }
+}
+
+pub proof fn still_parses(alphabet: Alphabet, sound: Sound, rest: [u8]) {
+  require sound < alphabet.spellings.size and alphabet.parsed(rest) is not none
+  claim alphabet.parsed(alphabet.piece(sound, alphabet.needs_separator(sound, rest)) + rest)
+    is not none
+
+  spells_back(alphabet, rest)
+  if alphabet.parsed(rest) is some(word) {
+    prove ([sound] + word)[1..] == word
+    reads_back(alphabet, [sound] + word)
+    prove alphabet.spelled([sound] + word)
+      == alphabet.piece(sound, alphabet.needs_separator(sound, rest)) + rest
+  }
 }

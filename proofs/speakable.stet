@@ -99,6 +99,49 @@ proof fn same_breakdowns(language: Language, cut: [List<Sound>], sounds: [Sound]
   }
 }
 
+pub proof fn respelled_alike(a: Language, b: Language, typed: Str) {
+  require a.definition.separator == b.definition.separator
+  require definition.alphabet_of(a.definition.classes)
+    == definition.alphabet_of(b.definition.classes)
+  claim a.own_spelling(typed) == b.own_spelling(typed)
+
+  prove identical(a.alphabet, b.alphabet)
+}
+
+pub proof fn spelling_is_found(language: Language, typed: [u8], own: [u8], word: [u8]) {
+  require word.size <= 1 << 48  // Every real text is.
+  claim if language.stands_for(typed, own)
+      and language.is_spelling(word)
+      and caseless(word) == caseless(typed) {
+    language.is_spelling(own) and (own == word or not language.has_one_case())
+  }
+
+  alphabet.spells_back(language.alphabet, word)
+  if language.stands_for(typed, own)
+      and language.alphabet.parsed(word) is some(sounds)
+      and caseless(word) == caseless(typed) {
+    alphabet.spelling_is_longer(language.alphabet, sounds)
+    prove casing.is_typing_of(language.alphabet, sounds, caseless(typed))
+    prove any listed: List<Sound> {
+      casing.is_typing_of(language.alphabet, listed, caseless(typed))
+    }
+
+    if language.has_one_case() { casing.spellings_differ(language.alphabet, own, word) }
+  }
+}
+
+proof fn sounds_start_at_letters(language: Language, sounds: [Sound]) {
+  spec letters = language.alphabet
+
+  require letters.has_sounds(sounds)
+
+  claim every at in 0..sounds.size {
+    letters.spelled(sounds[at..]).size > 0 and letters.spelled(sounds[at..]).is_boundary(0)
+  } by {
+    alphabet.spelling_is_utf8(letters, sounds[at..])
+  }
+}
+
 // A word's letters are its text with the separators left out.
 proof fn letters_are_spelled(language: Language, sounds: [Sound]) {
   spec letters = language.alphabet
