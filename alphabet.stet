@@ -140,11 +140,6 @@ pub fn Alphabet.head(self, text: [u8]) -> List<u8> {
       and every earlier in 0..sound { @ends_within(earlier, @letters(earlier).size, text, size) }
 
     for cut in 1..spelling.size {
-      invariant size <= text.size and @ends_within(sound, cut, text, size)
-      invariant every earlier in 0..sound {
-        @ends_within(earlier, @letters(earlier).size, text, size)
-      }
-
       if text.starts_with(spelling.bytes[cut..]) { size = max(size, spelling.size - cut) }
     }
   }

@@ -77,13 +77,10 @@ pub fn typed_offset(typed: Str, own: Str, at: Size) -> Size {
   claim is_utf8(typed.bytes[result..]) and (at == own.size or result < typed.size)
 
   proof utf8_chars_cut(own, at)
-  proof utf8_chars_size(own.bytes[..at])
   var offset: Size = 0
   for done in 0..own[..at].char_count() {
-    invariant offset <= typed.size and is_utf8(typed.bytes[offset..])
     invariant utf8_chars(typed.bytes[offset..]) == utf8_chars(typed)[done..]
 
-    proof utf8_rest(typed.bytes[offset..])
     (_, size) = typed.bytes.decode_char(offset) else panic("respelling keeps every letter")
     offset += size
   }

@@ -50,9 +50,7 @@ pub fn spelling(alphabet: Alphabet, typed: Str) -> Text {
   for at in reverse 0..letters.size {
     invariant is_filled_from(alphabet, letters, readings, at)
 
-    spec before = readings
     readings[at] = readings_from(alphabet, letters, at, readings)
-    proof one_more_filled(alphabet, letters, before, readings, at)
   }
 
   best =
@@ -61,7 +59,6 @@ pub fn spelling(alphabet: Alphabet, typed: Str) -> Text {
   prove every other in readings[0] { readings[0][best].distance.unread <= other.distance.unread }
   var text = "", at: Size = 0, chosen: Size = best
   while at < letters.size {
-    invariant at <= letters.size and chosen < readings[at].size
     invariant text.bytes + readings[at][chosen].text == readings[0][best].text
     decreases letters.size - at
 
@@ -90,19 +87,10 @@ fn readings_from(
 
   var found = List<Reading>()
   for sound, spelling in alphabet.spellings {
-    invariant are_readings(alphabet, letters, later, at, found)
     invariant every word: List<Sound> {
       if is_typing_of(alphabet, word, keys(letters)[at..]) and word.size > 0 and word[0] < sound {
         has_like(alphabet, found, alphabet.spelled(word))
       }
-    }
-
-    prove every word: List<Sound> {
-      if is_typing_of(alphabet, word, keys(letters)[at..]) and word.size > 0 and word[0] == sound {
-        caseless(spelling).is_prefix_of(keys(letters)[at..])
-      }
-    } by {
-      first_piece(alphabet, word, keys(letters)[at..])
     }
 
     if changes(spelling, letters, at) is none { continue }
@@ -110,19 +98,16 @@ fn readings_from(
     add_sound(alphabet, letters, at, later, sound, is_separated: true, edit found)
   }
 
-  prove covers(alphabet, keys(letters)[at..], found)
   if not found.is_empty() { return found }
 
   piece = "{letters[at]}"
   proof utf8_one(Int(letters[at]))
-  prove caseless(piece) == keys(letters)[at..at + 1]
   for index, rest in later[at + 1] {
     invariant are_readings(alphabet, letters, later, at, found) and (index == 0 or found.size > 0)
 
     distance = Distance { unread: letters.size - at }
     reading = rest.after(alphabet, piece, at + 1, index, distance)
     proof casing.caseless_join(piece, rest.text)
-    prove is_reading(alphabet, letters, at, reading) and is_linked(later, at, reading)
     keep(edit found, reading)
   }
 

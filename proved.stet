@@ -86,7 +86,6 @@ pub fn keeps_its_number(source: Definition, changed: Definition, word: Str) -> B
   long = Language(changed)
   proof if source.has_same_words(changed) and source.max_sounds <= changed.max_sounds {
     speakable.numbers_are_kept(short, long, short.own_spelling(word))
-    speakable.respelled_alike(short, long, word)
   }
 
   number = short.number(word)
@@ -138,7 +137,6 @@ pub fn is_still_a_word(source: Definition, blocked: List<Spelling>, word: Str) -
   before = Language(source)
   after = Language(changed)
   _ = before.number(word)
-  proof speakable.respelled_alike(before, after, word)
   proof speakable.only_spellings_differ(before, after, before.own_spelling(word))
   proof all_seen_alike(changed, before.own_spelling(word))
   after.violation(word) is none

@@ -333,7 +333,6 @@ fn Language.describe(self, breach: Breach, word: Str, sounds: [Sound]) -> Violat
   proof if breach is :spelling(found) {
     spec entry = @definition.blocked_spellings[found.entry]
     prove entry.text.size > 0
-    prove @alphabet.without_separators(word)[found.at] == entry.text[0]
     prove entry.text.bytes.is_boundary(0)
   }
 
@@ -342,7 +341,6 @@ fn Language.describe(self, breach: Breach, word: Str, sounds: [Sound]) -> Violat
     :empty => :empty
     :shape(at) => {
       offset = @alphabet.offset_of(word, sounds, at)
-      proof alphabet.spelling_is_utf8(@alphabet, sounds[at..])
       :shape(offset, word[offset..])
     }
     :ban(rule, at) => :neighbors(

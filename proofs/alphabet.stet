@@ -116,10 +116,6 @@ proof fn finish_alike(alphabet: Alphabet, piece: [u8], a: [u8], b: [u8], sound: 
   if tail.size > piece.size {
     prove alphabet.finishes(a, sound, cut + piece.size)
       == alphabet.finishes(b, sound, cut + piece.size)
-    prove tail.is_prefix_of(piece + a)
-      == (piece.is_prefix_of(tail) and tail[piece.size..].is_prefix_of(a))
-    prove tail.is_prefix_of(piece + b)
-      == (piece.is_prefix_of(tail) and tail[piece.size..].is_prefix_of(b))
   }
 }
 
@@ -129,10 +125,5 @@ pub proof fn still_parses(alphabet: Alphabet, sound: Sound, rest: [u8]) {
     is not none
 
   spells_back(alphabet, rest)
-  if alphabet.parsed(rest) is some(word) {
-    prove ([sound] + word)[1..] == word
-    reads_back(alphabet, [sound] + word)
-    prove alphabet.spelled([sound] + word)
-      == alphabet.piece(sound, alphabet.needs_separator(sound, rest)) + rest
-  }
+  if alphabet.parsed(rest) is some(word) { reads_back(alphabet, [sound] + word) }
 }

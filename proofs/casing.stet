@@ -4,8 +4,6 @@ part of casing
 pub proof fn caseless_join(a: [u8], b: [u8]) {
   require is_utf8(a)
   claim caseless(a + b) == caseless(a) + caseless(b)
-
-  utf8_chars_join(a, b)
 }
 
 spec fn are_letters(own: Map<Char, Char>, alphabet: Alphabet) -> Bool {
@@ -30,12 +28,7 @@ proof fn keeps_to_letters(alphabet: Alphabet, word: [Sound]) {
   decreases word.size
 
   if word.size > 0 {
-    rest = alphabet.spelled(word[1..])
     keeps_to_letters(alphabet, word[1..])
-    utf8_one(alphabet.separator)
-    utf8_chars_join([alphabet.separator], rest)
-    utf8_chars_join(alphabet.spellings[word[0]], rest)
-    utf8_chars_join(alphabet.spellings[word[0]], [alphabet.separator] + rest)
     prove every code in utf8_chars(alphabet.spellings[word[0]]) { letters_of(alphabet).has(code) }
   }
 }
@@ -49,9 +42,6 @@ proof fn is_the_spelling(letters: Alphabet, word: [Sound], text: [u8], typed: [u
   keeps_to_letters(letters, word)
   alphabet.spelling_is_utf8(letters, word)
   alphabet.reads_back(letters, word)
-  prove every at, code in utf8_chars(letters.spelled(word)) {
-    folded(code) == caseless(typed)[at] and code == utf8_chars(text)[at]
-  }
 
   utf8_back(text, letters.spelled(word))
 }
@@ -67,10 +57,6 @@ pub proof fn spellings_differ(letters: Alphabet, a: [u8], b: [u8]) {
     keeps_to_letters(letters, first)
     keeps_to_letters(letters, second)
     alphabet.spelling_is_utf8(letters, first)
-    alphabet.spelling_is_utf8(letters, second)
-    prove every at, code in utf8_chars(a) {
-      folded(code) == caseless(b)[at] and code == utf8_chars(b)[at]
-    }
 
     utf8_back(a, b)
   }

@@ -83,23 +83,7 @@ proof fn starts_filled(letters: Alphabet, typed: [Char], readings: [List<Reading
     if is_typing_of(letters, word, keys(typed)[typed.size..]) { letters.spelled(word).size == 0 }
   } by {
     alphabet.spelling_is_utf8(letters, word)
-    if letters.spelled(word).size > 0 { utf8_rest(letters.spelled(word)) }
   }
-}
-
-proof fn one_more_filled(
-  alphabet: Alphabet,
-  letters: [Char],
-  before: [List<Reading>],
-  after: [List<Reading>],
-  at: Int,
-) {
-  require 0 <= at < letters.size and is_filled_from(alphabet, letters, before, at + 1)
-  require after.size == before.size
-  require every later in at + 1..after.size { identical(after[later], before[later]) }
-  require after[at].size > 0 and are_readings(alphabet, letters, before, at, after[at])
-  require covers(alphabet, keys(letters)[at..], after[at])
-  claim is_filled_from(alphabet, letters, after, at)
 }
 
 proof fn first_piece(alphabet: Alphabet, word: [Sound], typed: [Int]) {
@@ -110,8 +94,4 @@ proof fn first_piece(alphabet: Alphabet, word: [Sound], typed: [Int]) {
 
   claim alphabet.spelled(word) == piece + rest and typed == caseless(piece) + caseless(rest)
   claim caseless(alphabet.spellings[word[0]]).is_prefix_of(typed)
-
-  utf8_join(alphabet.spellings[word[0]], [alphabet.separator])
-  casing.caseless_join(alphabet.spellings[word[0]], [alphabet.separator])
-  casing.caseless_join(piece, rest)
 }

@@ -27,12 +27,9 @@ pub proof fn numbers_are_distinct(language: Language, a: [u8], b: [u8]) {
   claim if language.number_of(a) == language.number_of(b) { a == b }
 
   alphabet.spells_back(language.alphabet, a)
-  alphabet.spells_back(language.alphabet, b)
   if language.number_of(a) == language.number_of(b)
       and language.alphabet.parsed(a) is some(first)
       and language.alphabet.parsed(b) is some(second) {
-    prove compiler.agrees_on(language.numbering.automaton, language.grammar, first)
-    prove compiler.agrees_on(language.numbering.automaton, language.grammar, second)
     numbering.positions_are_distinct(language.numbering.automaton, first, second)
   }
 }
@@ -104,8 +101,6 @@ pub proof fn respelled_alike(a: Language, b: Language, typed: Str) {
   require definition.alphabet_of(a.definition.classes)
     == definition.alphabet_of(b.definition.classes)
   claim a.own_spelling(typed) == b.own_spelling(typed)
-
-  prove identical(a.alphabet, b.alphabet)
 }
 
 pub proof fn spelling_is_found(language: Language, typed: [u8], own: [u8], word: [u8]) {
@@ -121,10 +116,6 @@ pub proof fn spelling_is_found(language: Language, typed: [u8], own: [u8], word:
       and language.alphabet.parsed(word) is some(sounds)
       and caseless(word) == caseless(typed) {
     alphabet.spelling_is_longer(language.alphabet, sounds)
-    prove casing.is_typing_of(language.alphabet, sounds, caseless(typed))
-    prove any listed: List<Sound> {
-      casing.is_typing_of(language.alphabet, listed, caseless(typed))
-    }
 
     if language.has_one_case() { casing.spellings_differ(language.alphabet, own, word) }
   }
