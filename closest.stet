@@ -25,8 +25,10 @@ data Reading {
   piece: Text = "",
   end: Size = 0,
   rest: Size = 0,
+  // The start of its text, as `Alphabet.head` gives it.
   head: List<u8> = [],
   distance: Distance = Distance {},
+  // The whole text that it spells.
   text: ProofOnly<List<u8>> = proof_only([]),
 }
 
@@ -129,38 +131,18 @@ fn add_sound(
     and are_readings(alphabet, letters, later, at, found)
   claim never panics
   claim are_readings(alphabet, letters, later, at, found) and keeps_heads(old found, found)
-  claim every word: List<Sound> {
-    if is_typing_of(alphabet, word, keys(letters)[at..])
-        and starts_with(alphabet, word, sound, is_separated) {
-      has_like(alphabet, found, alphabet.spelled(word))
-    }
-  }
+  claim covers_start(alphabet, keys(letters)[at..], sound, is_separated, found)
 
   var piece = copy alphabet.spellings[sound]
   if is_separated { piece.push(alphabet.separator) }
-  prove piece.bytes == alphabet.piece(sound, is_separated)
-  proof utf8_chars_size(piece)
-  proof utf8_rest(piece)
-  prove every word: List<Sound> {
-    if is_typing_of(alphabet, word, keys(letters)[at..])
-        and starts_with(alphabet, word, sound, is_separated) {
-      caseless(piece).is_prefix_of(keys(letters)[at..])
-    }
-  } by {
-    first_piece(alphabet, word, keys(letters)[at..])
-  }
+  proof piece_has_to_fit(alphabet, keys(letters)[at..], sound, is_separated, piece, found)
 
   changed = changes(piece, letters, at) else return
   end = at + piece.char_count()
   prove at < end <= letters.size and caseless(piece) == keys(letters)[at..end]
   for index, rest in later[end] {
     invariant are_readings(alphabet, letters, later, at, found) and keeps_heads(old found, found)
-    invariant every earlier in later[end][..index] {
-      if earlier.distance.unread == 0
-          and alphabet.needs_separator(sound, earlier.text) == is_separated {
-        has_like(alphabet, found, piece.bytes + earlier.text)
-      }
-    }
+    invariant extends_all(alphabet, sound, is_separated, later[end][..index], found)
 
     prove is_reading(alphabet, letters, end, rest)
     proof need_alike(alphabet, sound, rest.head, rest.text)
@@ -172,27 +154,7 @@ fn add_sound(
     keep(edit found, reading)
   }
 
-  prove every word: List<Sound> {
-    if is_typing_of(alphabet, word, keys(letters)[at..])
-        and starts_with(alphabet, word, sound, is_separated) {
-      has_like(alphabet, found, alphabet.spelled(word))
-    }
-  } by {
-    first_piece(alphabet, word, keys(letters)[at..])
-    prove is_typing_of(alphabet, word[1..], keys(letters)[end..])
-    prove covers(alphabet, keys(letters)[end..], later[end])
-    prove has_like(alphabet, later[end], alphabet.spelled(word[1..]))
-    prove every rest in later[end] {
-      if rest.distance.unread == 0
-          and alphabet.begin_alike(rest.head, alphabet.spelled(word[1..])) {
-        has_like(alphabet, found, alphabet.spelled(word))
-      }
-    } by {
-      prove is_reading(alphabet, letters, end, rest)
-      need_alike(alphabet, sound, rest.text, alphabet.spelled(word[1..]))
-      still_alike(alphabet, piece, rest.text, alphabet.spelled(word[1..]))
-    }
-  }
+  proof start_is_covered(alphabet, letters, at, end, sound, is_separated, later[end], found)
 }
 
 // Puts a piece before this reading, which is at position `rest` among those from `end`.

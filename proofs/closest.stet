@@ -74,6 +74,35 @@ spec fn starts_with(alphabet: Alphabet, word: [Sound], sound: Sound, is_separate
     and alphabet.needs_separator(sound, alphabet.spelled(word[1..])) == is_separated
 }
 
+// The same as `covers`, for just the words that start in this way.
+spec fn covers_start(
+  alphabet: Alphabet,
+  typed: [Int],
+  sound: Sound,
+  is_separated: Bool,
+  found: [Reading],
+) -> Bool {
+  every word: List<Sound> {
+    if is_typing_of(alphabet, word, typed) and starts_with(alphabet, word, sound, is_separated) {
+      has_like(alphabet, found, alphabet.spelled(word))
+    }
+  }
+}
+
+spec fn extends_all(
+  alphabet: Alphabet,
+  sound: Sound,
+  is_separated: Bool,
+  rests: [Reading],
+  found: [Reading],
+) -> Bool {
+  every rest in rests {
+    if rest.distance.unread == 0 and alphabet.needs_separator(sound, rest.text) == is_separated {
+      has_like(alphabet, found, alphabet.piece(sound, is_separated) + rest.text)
+    }
+  }
+}
+
 proof fn starts_filled(letters: Alphabet, typed: [Char], readings: [List<Reading>]) {
   require readings.size == typed.size + 1 and readings[typed.size].size == 1
   require identical(readings[typed.size][0], Reading {})
@@ -94,4 +123,69 @@ proof fn first_piece(alphabet: Alphabet, word: [Sound], typed: [Int]) {
 
   claim alphabet.spelled(word) == piece + rest and typed == caseless(piece) + caseless(rest)
   claim caseless(alphabet.spellings[word[0]]).is_prefix_of(typed)
+}
+
+proof fn piece_has_to_fit(
+  alphabet: Alphabet,
+  typed: [Int],
+  sound: Sound,
+  is_separated: Bool,
+  piece: [u8],
+  found: [Reading],
+) {
+  require sound < alphabet.spellings.size and is_utf8(piece)
+  require piece == alphabet.piece(sound, is_separated)
+  claim caseless(piece).size == piece.char_count() and piece.char_count() > 0
+  claim caseless(piece).is_prefix_of(typed)
+    or covers_start(alphabet, typed, sound, is_separated, found)
+
+  utf8_chars_size(piece)
+  utf8_rest(piece)
+  prove every word: List<Sound> {
+    if is_typing_of(alphabet, word, typed) and starts_with(alphabet, word, sound, is_separated) {
+      caseless(piece).is_prefix_of(typed)
+    }
+  } by {
+    first_piece(alphabet, word, typed)
+  }
+}
+
+proof fn start_is_covered(
+  alphabet: Alphabet,
+  letters: [Char],
+  at: Int,
+  end: Int,
+  sound: Sound,
+  is_separated: Bool,
+  rests: [Reading],
+  found: [Reading],
+) {
+  spec piece = alphabet.piece(sound, is_separated)
+
+  require 0 <= at < end <= letters.size and caseless(piece).size == end - at
+  require every rest in rests { is_reading(alphabet, letters, end, rest) }
+  require covers(alphabet, keys(letters)[end..], rests)
+  require extends_all(alphabet, sound, is_separated, rests, found)
+
+  claim covers_start(alphabet, keys(letters)[at..], sound, is_separated, found)
+
+  prove every word: List<Sound> {
+    if is_typing_of(alphabet, word, keys(letters)[at..])
+        and starts_with(alphabet, word, sound, is_separated) {
+      has_like(alphabet, found, alphabet.spelled(word))
+    }
+  } by {
+    first_piece(alphabet, word, keys(letters)[at..])
+    prove is_typing_of(alphabet, word[1..], keys(letters)[end..])
+    prove has_like(alphabet, rests, alphabet.spelled(word[1..]))
+    prove every rest in rests {
+      if rest.distance.unread == 0
+          and alphabet.begin_alike(rest.head, alphabet.spelled(word[1..])) {
+        has_like(alphabet, found, alphabet.spelled(word))
+      }
+    } by {
+      need_alike(alphabet, sound, rest.text, alphabet.spelled(word[1..]))
+      still_alike(alphabet, piece, rest.text, alphabet.spelled(word[1..]))
+    }
+  }
 }

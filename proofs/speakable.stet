@@ -96,13 +96,6 @@ proof fn same_breakdowns(language: Language, cut: [List<Sound>], sounds: [Sound]
   }
 }
 
-pub proof fn respelled_alike(a: Language, b: Language, typed: Str) {
-  require a.definition.separator == b.definition.separator
-  require definition.alphabet_of(a.definition.classes)
-    == definition.alphabet_of(b.definition.classes)
-  claim a.own_spelling(typed) == b.own_spelling(typed)
-}
-
 pub proof fn spelling_is_found(language: Language, typed: [u8], own: [u8], word: [u8]) {
   require word.size <= 1 << 48  // Every real text is.
   claim if language.stands_for(typed, own)
