@@ -110,3 +110,20 @@ test "where each letter has one case, a fault stays at its letter in any other" 
       == language.violation(attempt).map(violation => plain.retyped(violation, attempt, typed))
   }
 }
+
+test "a misspelling is never reported inside a start of the text that stands for a word" (
+  seed: u32,
+) {
+  set_time_limit(120s)
+  var rng = random.new(seed)
+  definition = any_definition(edit rng, is_mixed: true)
+  language = Language(definition)
+  for _ in 0..20 {
+    typed = recased(edit rng, any_attempt(edit rng, definition))
+    if language.violation(typed) is some(:unknown_sound(at, _) | :needless_separator(at)) {
+      for (end, _) in unicode.char_indices(typed) {
+        if end > at { expect plain.stands_for(definition, typed[..end]) is none }
+      }
+    }
+  }
+}
