@@ -1,7 +1,7 @@
 # Notes
 
 ## Open questions about the spec
-- What should a text stand for when case is all that tells two words apart, as with the sounds `q` and `Q`, or `s` + `H` beside `sh`? The ticket on capitals doesn't say, and ignoring case there would break rules 1, 2 and 4. So a text that's spelled exactly as some word, legal or not, is that word, and any other is the closest word (see below). A label that prints `qa` as `QA` then reads back as `Qa`. Refusing such a text would be safer for codes, but would also refuse `Taqa` for `taqa`.
+- What should a text stand for when case is all that tells two words apart, as with the sounds `q` and `Q`, or `s` + `H` beside `sh`? The ticket on capitals doesn't say, and ignoring case there would break rules 1, 2 and 4. So a text that's spelled exactly as some word, legal or not, is that word, and any other is the closest word, as README.md describes. A label that prints `qa` as `QA` then reads back as `Qa`. Refusing such a text would be safer for codes, but would also refuse `Taqa` for `taqa`.
 
 ## Rules that must always hold
 1. Every legal word within the length limit has exactly one number, however many ways it divides into syllables, and no two words share a number.
@@ -27,7 +27,7 @@
 - A sound may have characters that don't show, such as a zero-width joiner. A message quotes a refused character as it is, even a line break or an escape.
 - The empty text isn't a word, even if every part of a shape is optional.
 - A separator that isn't needed in the language's own spelling is refused, so that each word has one text, apart from case.
-- Of several words that differ from a text only in case, the closest has the fewest sounds that were typed in another case, and then the fewest such letters. A tie goes to the word whose first differing sound is listed first. Whether a word is legal plays no part.
+- Whether a word is legal plays no part in which word a text stands for, so a text may be refused though another case of it has a number.
 - Case is Unicode's simple folding, in no locale, so `I` matches `i`, and neither matches `ı` or `İ`.
 - A text with several faults is refused for its spelling first, then shapes, neighbors, harmony, sequences, blocked spellings and length. So `:too_long` means that the word is otherwise legal. It gets no breakdown either.
 - Each syllable of a breakdown is spelled on its own, so `kas'ha` gives `kas` and `ha`, with no separator.

@@ -42,7 +42,15 @@ demo/main.stet is a larger example. Build it with `stet build demo/main.stet -o 
 | `max_sounds` | The length limit, in sounds. |
 | `separator` | Goes between sounds that would be read as another: with `s`, `h` and `sh`, `kas'ha` and `kasha` are two words. It's `'` unless you set it, as you must if a sound has `'` in it. To have no such words, forbid the pair. |
 
-Text is matched exactly, with no change of case or Unicode form, so normalize what people type in the way that you wrote your sounds.
+A definition is read exactly as it's written, so write its names and blocked spellings in the same case as its sounds.
+
+## Typed words
+`number`, `syllables` and `violation` ignore case, so `Kasha` and `KASHA` both stand for `kasha`. Sounds that you define in capitals may be typed in small letters too.
+- Letters match one for one in every script, by Unicode's simple case folding. So `Ä` matches `ä`, but `SS` doesn't match `ß`. Accents matter, and so does Unicode form, so normalize what people type in the way that you wrote your sounds.
+- A text is judged as the word that it stands for, in your own spelling. Separators, both lists and the order of faults apply to that word.
+- A breakdown is in your spelling, and so is any sound that a violation names. An unknown letter, and the rest of a word that fits no shape, are quoted as they were typed. Offsets count the bytes that were typed.
+
+**Case still counts where it's all that tells two words apart,** as with the sounds `q` and `Q`, or `s` + `H` beside `sh`. A text that's spelled exactly as one of them, legal or not, is that word. Any other is taken for the closest, which has the fewest sounds in another case, then the fewest such letters, and then comes first in your order of sounds. So `Taqa` is `taqa`, but `TAQA` is `taQa`, and has that word's number or violation. Avoid such sounds in codes that may be printed in capitals.
 
 ## Keeping out sequences and rude words
 Both lists are optional. An entry's `place` is `:anywhere` unless you set it to `:start`, `:end` or `:whole`, and it's always of the word, never of a syllable. Import `Sequence` and `Spelling`, and add these to the definition above:
@@ -88,24 +96,27 @@ Compile a language once, and keep it. The demo's takes about a millisecond. One 
 
 ## What's proved
 The proofs start from the `Definition` as you write it, and hold for every language that compiles and every text. meaning.stet says what a definition means, and proved.stet has the promises that span several calls.
-- A text has a number exactly when it spells a word that divides into your shapes, with each optional part kept or left out, has no forbidden neighbors anywhere, keeps every harmony rule, has no forbidden sequence or blocked spelling in its place, and is within the limit.
+- A text is judged as one that differs from it only in case. If it's exactly how some word is spelled, legal or not, that's the text itself. Otherwise it's a word's spelling whenever any case of it is.
+- So a word that's typed in another case gets the same number, and a word that's refused can't be got past in another case, unless another word differs from it only in case. No two words do if your sounds have each letter in one case.
+- A text has a number exactly when it stands for a word that divides into your shapes, with each optional part kept or left out, has no forbidden neighbors anywhere, keeps every harmony rule, has no forbidden sequence or blocked spelling in its place, and is within the limit.
 - Every such word has one spelling and one number, and no two share either. The numbers are those from 0 to just below `count()`, and an `OutOfRange` gives that count.
-- A number's word converts back to that number, and a word's number to that word.
+- A number's word converts back to that number, and a word's number to that word, in your spelling.
 - No produced word breaks a rule, and `violation` is none for just the words that have numbers.
 - No produced word shows a blocked spelling in its place once its separators are left out, and blocking takes away no word that doesn't show one.
 - Words are numbered shortest first, and then in the order in which their sounds first appear in `classes`.
 - Raising `max_sounds` keeps every word's number, and the new words come after the old ones. Rewriting the rules keeps the numbers too, if they allow the same words and you keep the sounds, their order and the separator.
 - A breakdown is the word's own sounds in order, each syllable has one of the shapes, and no other breakdown has fewer syllables. Among those with as few, it has the longest last syllable, then the longest one before that, and so on.
-- A `Violation` is true of the text: the rule that it names is yours and is really broken, by those sounds or letters, at that byte offset. Spelling is reported ahead of shapes, then neighbors, harmony, sequences, blocked spellings and length. An entry that's reported has its list's earliest match, and no entry that's listed before it matches there.
+- A `Violation` is true of the text as it's judged: the rule that it names is yours and is really broken, by those sounds or letters. Its offset is that of the same letter in the text as typed, and what it quotes is from there. Spelling is reported ahead of shapes, then neighbors, harmony, sequences, blocked spellings and length. An entry that's reported has its list's earliest match, and no entry that's listed before it matches there.
 - `Language.new`, `word`, `word_for_u64`, `number`, `syllables` and `violation` never panic and always end, whatever they're given.
 - A definition that has a mistake, such as a name that isn't defined, is refused. Every `DefinitionError` but `:too_large` names a mistake that it really has.
 
-The proofs rely on the claims of Stet's standard library and of `big`. They don't cover time, or running out of memory.
-- `number`, `syllables` and `violation` check the whole of a text before they refuse it as too long, so limit the size of what people send. With twelve optional parts in a shape, a kilobyte takes about 70 ms, and each 500 entries in the lists add 2 ms.
+The proofs rely on the claims of Stet's standard library, `big` and `unicode`, and take `unicode`'s table of cases as given. They don't cover time, or running out of memory.
+- `number`, `syllables` and `violation` check the whole of a text before they refuse it as too long, so limit the size of what people send. With twelve optional parts in a shape, a kilobyte takes about 70 ms, and each 500 entries in the lists add 2 ms. If your sounds have a letter in two cases, a text that isn't an exact spelling also takes about 0.4 ms and 150 KB a kilobyte.
 - `max_bytes` doesn't limit time. 2,000 sounds with a forbidden pair each take half a minute to compile, so run a stranger's definition in `tasks.isolated`, with a limit on CPU time.
 
 ## What's only tested
 - When a definition is `:too_large`. No proof says that one which fits is accepted, or that `max_bytes` is kept.
+- Where your sounds have a letter in two cases: which of several words is the closest, and which case a text that's no word in any is judged in. That decides where its misspelling is reported.
 - The wording of the messages.
 - That 500 blocked spellings compile within 10 seconds.
 
@@ -113,8 +124,11 @@ The proofs rely on the claims of Stet's standard library and of `big`. They don'
 |-|-|
 | tests/model.tests | Every word of small generated languages, and every short text, against the brute-force model in tests/plain.tests |
 | tests/sampled.tests | Random words and numbers of languages with large classes, long shapes and many rules, against the same model |
+| tests/typed.tests | Words and misspellings in random cases, in generated languages, against the same model |
+| tests/capitals.tests | Examples of words that are typed in another case |
 | tests/lists.tests | Examples of both lists, with their counts and numbers pinned |
 | tests/memory.tests | Generated definitions, compiled under a cap on memory |
 | test/large.stet | The English-sized language in the built package, with its count and twelve words pinned |
 | test/long_list.stet | 500 blocked spellings in the built package, with the count, a word and the time to compile |
+| test/mixed_case.stet | A language like Klingon in the built package, typed in capitals and in small letters |
 | slow/large_reference.py | The pins in test/large.stet, by counting in another way without the package. Run it by hand if you change that language |
