@@ -65,6 +65,12 @@ pub fn number_as_typed(language: Language, typed: Str, word: Str) -> Nat {
   language.number(typed)
 }
 
+pub fn produces_a_violation(language: Language, number: Nat) -> Bool {
+  claim if succeeds { not result }
+
+  language.violation(language.word(number)) is not none
+}
+
 pub fn has_smaller_number(language: Language, a: Str, b: Str) -> Bool {
   spec first = language.own_spelling(a)
   spec second = language.own_spelling(b)
