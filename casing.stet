@@ -71,7 +71,8 @@ fn own_letters(alphabet: Alphabet) -> Map<Char, Char>? {
 // Returns the byte offset in `typed` of the letter that's at `at` in its respelling, `own`. The two
 // can differ, since a letter may have more bytes in one case than in another.
 pub fn typed_offset(typed: Str, own: Str, at: Size) -> Size {
-  proved require caseless(typed) == caseless(own) and own.bytes.is_boundary(at)
+  require typed.char_count() == own.char_count() and own.is_boundary(at)
+  proved require caseless(typed) == caseless(own)
   claim never panics
   claim is_same_place(typed, result, own, at)
   claim is_utf8(typed.bytes[result..]) and (at == own.size or result < typed.size)

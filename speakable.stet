@@ -257,6 +257,8 @@ fn Violation.as_typed(self, typed: Str, own: Str) -> Violation {
   claim never panics
   claim result.is_moved(typed, self, own)
 
+  proof utf8_chars_size(typed)
+  proof utf8_chars_size(own)
   match self {
     :empty | :too_long(_, _) => self
     :unknown_sound(at, _) => {
