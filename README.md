@@ -96,19 +96,22 @@ Compile a language once, and keep it. The demo's takes about a millisecond. One 
 
 ## What's proved
 The proofs start from the `Definition` as you write it, and hold for every language that compiles and every text. meaning.stet says what a definition means, and proved.stet has the promises that span several calls.
-- A text is judged as one that differs from it only in case. If it's exactly how some word is spelled, legal or not, that's the text itself. Otherwise it's a word's spelling whenever any case of it is.
-- So a word that's typed in another case gets the same number, and a word that's refused can't be got past in another case, unless another word differs from it only in case. No two words do if your sounds have each letter in one case.
 - A text has a number exactly when it stands for a word that divides into your shapes, with each optional part kept or left out, has no forbidden neighbors anywhere, keeps every harmony rule, has no forbidden sequence or blocked spelling in its place, and is within the limit.
 - Every such word has one spelling and one number, and no two share either. The numbers are those from 0 to just below `count()`, and an `OutOfRange` gives that count.
 - A number's word converts back to that number, and a word's number to that word, in your spelling.
 - No produced word breaks a rule, and `violation` is none for just the words that have numbers.
-- No produced word shows a blocked spelling in its place once its separators are left out, and blocking takes away no word that doesn't show one.
+- No produced word shows a blocked spelling in its place once its separators are left out, and blocking takes away no word that doesn't show one. Here case counts, so blocking `shit` doesn't keep `SHIT` out of a language that's written in capitals.
 - Words are numbered shortest first, and then in the order in which their sounds first appear in `classes`.
 - Raising `max_sounds` keeps every word's number, and the new words come after the old ones. Rewriting the rules keeps the numbers too, if they allow the same words and you keep the sounds, their order and the separator.
 - A breakdown is the word's own sounds in order, each syllable has one of the shapes, and no other breakdown has fewer syllables. Among those with as few, it has the longest last syllable, then the longest one before that, and so on.
-- A `Violation` is true of the text as it's judged: the rule that it names is yours and is really broken, by those sounds or letters. Its offset is that of the same letter in the text as typed, and what it quotes is from there. Spelling is reported ahead of shapes, then neighbors, harmony, sequences, blocked spellings and length. An entry that's reported has its list's earliest match, and no entry that's listed before it matches there.
+- A text that's exactly how some sounds are spelled stands for those sounds, whether or not they make a legal word. Any other text stands for sounds that it spells in another case, if there are any.
+- A word that's typed in another case gets the same number and breakdown, and changing case gets no word past a rule. See the exception below.
+- A `Violation` names a rule of yours that the word really breaks, with the sounds or letters that break it. Its offset and its quotes are from the text as typed.
+- Spelling is reported first, then shapes, neighbors, harmony, sequences, blocked spellings and length. Of a list's entries, the one whose match begins first is reported, and a tie goes to the one that's listed first.
 - `Language.new`, `word`, `word_for_u64`, `number`, `syllables` and `violation` never panic and always end, whatever they're given.
-- A definition that has a mistake, such as a name that isn't defined, is refused. Every `DefinitionError` but `:too_large` names a mistake that it really has.
+- A definition is refused if it has any mistake that `DefinitionError` lists, such as a name that isn't defined. Every error but `:too_large` names a mistake that it really has.
+
+**The exception is a language whose sounds have a letter in two cases,** such as `q` and `Q`, or Greek's `σ` and `ς`. There a text may be read as different sounds in different cases, and it's judged as one of those readings, legal or not. That case makes no difference is only proved for a text that has just one reading. With several, a word may get another word's number, a blocked word may be accepted, and a legal word may be refused. For example, `ΛΟΓΟΣ` can be read as `λογοσ` and refused, though `λογος` is legal.
 
 The proofs rely on the claims of Stet's standard library, `big` and `unicode`, and take `unicode`'s table of cases as given. They don't cover time, or running out of memory.
 - `number`, `syllables` and `violation` check the whole of a text before they refuse it as too long, so limit the size of what people send. With twelve optional parts in a shape, a kilobyte takes about 70 ms, and each 500 entries in the lists add 2 ms. If your sounds have a letter in two cases, a text that isn't an exact spelling also takes about 0.4 ms and 150 KB a kilobyte.
@@ -116,7 +119,7 @@ The proofs rely on the claims of Stet's standard library, `big` and `unicode`, a
 
 ## What's only tested
 - When a definition is `:too_large`. No proof says that one which fits is accepted, or that `max_bytes` is kept.
-- Where your sounds have a letter in two cases: which of several words is the closest, and which case a text that's no word in any is judged in. That decides where its misspelling is reported.
+- Where your sounds have a letter in two cases: which of several readings is the closest, and which fault is reported for a text that can't be read at all. That fault can depend on the case in which the text was typed.
 - The wording of the messages.
 - That 500 blocked spellings compile within 10 seconds.
 
