@@ -94,6 +94,20 @@ Words are numbered from 0, shortest first, and then in the order in which their 
 
 Compile a language once, and keep it. The demo's takes about a millisecond. One the size of English, with two harmony rules and words of up to 64 sounds, takes about 50 ms and 30 MB, and then tens of microseconds for each word. 500 blocked spellings take about 15 ms in a language of 24 sounds, and 5,000 take 200 ms. A shape is written out in all its forms, so each optional part can double the work, and so can each class in a long sequence. `Language.new` fails with `:too_large` if it estimates that it needs more than its second argument, `max_bytes`, which is 1 GiB by default. Accepted or refused, it takes no more than that, plus 16 KB and its copies of the definition. Those take up to 400 bytes for each short sound, name and character of a shape, apart from the two lists, which `max_bytes` covers in full.
 
+### Keeping a fixed language
+Keep the `Definition` in a constant, compile it at the start of `main`, and pass the language on:
+
+```stet
+const definition = Definition { classes: [...], shapes: ["CV(F)"], max_sounds: 8 }
+
+fn main() {
+  language = Language.new(definition)
+  Console.print(language.word_for_u64(3))
+}
+```
+
+A compiled language can be a constant too, and always builds and runs. But `stet release` then has to prove the package's claims of that very value, and it's only known to manage that for a language of a few sounds. For one like the first example, it fails and says that a claim in `deps/` isn't proved. The package can't prevent that without giving up those claims, so compile such a language in `main`.
+
 ## What's proved
 The proofs start from the `Definition` as you write it, and hold for every language that compiles and every text. meaning.stet says what a definition means, and proved.stet has the promises that span several calls.
 - A text has a number exactly when it stands for a word that divides into your shapes, with each optional part kept or left out, has no forbidden neighbors anywhere, keeps every harmony rule, has no forbidden sequence or blocked spelling in its place, and is within the limit.
@@ -134,4 +148,6 @@ The proofs rely on the claims of Stet's standard library, `big` and `unicode`, a
 | test/large.stet | The English-sized language in the built package, with its count and twelve words pinned |
 | test/long_list.stet | 500 blocked spellings in the built package, with the count, a word and the time to compile |
 | test/mixed_case.stet | A language like Klingon in the built package, typed in capitals and in small letters |
+| test/constant.sh | That a program with a tiny language in a constant releases |
+| slow/constants.sh | The same with both lists and every call, and with a `Definition` in a constant. Run it by hand if you change what a `Language` holds |
 | slow/large_reference.py | The pins in test/large.stet, by counting in another way without the package. Run it by hand if you change that language |

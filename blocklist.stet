@@ -21,7 +21,8 @@ pub data Match { entry: Size, at: Size }
 
 // Stands for the first slots of some entries, of which `slot` is the last.
 data Node<Symbol: Plain + Equal> {
-  parent: ProofOnly<Size>,
+  // Only proofs read this, but a Language that held a ProofOnly couldn't be released in a constant.
+  parent: Size,
   slot: List<Symbol> = [],
   children: List<Size> = [],
   // Whether an entry ends here that blocks any word, and one that only blocks a word that ends too.
@@ -44,7 +45,7 @@ pub type Blocklist<Symbol: Plain + Equal> {
 pub fn Blocklist.new() -> Blocklist<Symbol> {
   claim result.entries.size == 0
 
-  root = Node<Symbol> { parent: proof_only(0) }
+  root = Node<Symbol> { parent: 0 }
   Blocklist { entries: [], nodes: [root, root] }
 }
 
@@ -84,7 +85,7 @@ fn child_for<Symbol: Plain + Equal>(
   }
 
   added = nodes.size
-  nodes.push(Node { parent: proof_only(parent), slot })
+  nodes.push(Node { parent, slot })
   nodes[parent].children.push(added)
   added
 }

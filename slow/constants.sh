@@ -1,7 +1,7 @@
 #!/bin/sh
-# Releases a program that keeps each kind of value that the package has in a constant, and makes
-# every call on a constant language. Run it from the package's folder. The release proves most of
-# the package again, which takes a minute or two.
+# Releases a program that keeps its languages in both ways that README.md gives, and makes every
+# call. Run it from the package's folder. The release proves most of the package again, which takes
+# a minute or two.
 set -eu
 
 package=$PWD
@@ -30,16 +30,24 @@ const definition = Definition {
   max_sounds: 4,
 }
 
-const language = Language.new(definition) catch _ { panic("bad definition") }
-const count = language.count()
-const violation = language.violation("qo") else panic("qo is blocked")
+const tiny = Language.new(Definition {
+  classes: [SoundClass { name: 'V', sounds: ["a", "o"] }],
+  shapes: ["V"],
+  forbidden_sequences: [Sequence { names: ["a", "a"] }],
+  blocked_spellings: [Spelling { text: "oo" }],
+  max_sounds: 2,
+})
+
+const count = tiny.count()
+const violation = tiny.violation("oo") else panic("oo is blocked")
 
 fn main() {
-  Console.print("{count == language.count()} {language.violation("qo") == violation}")
-  Console.print("{language.word(language.number("TAQ"))} {language.syllables("TATA").join("-")}")
+  language = Language.new(definition)
+  Console.print("{count} {tiny.violation("oo") == violation} {tiny.word(tiny.number("OA"))}")
+  Console.print("{language.word(language.number("Taq"))} {language.syllables("TATA").join("-")}")
 }
 END
 
 stet release
-test "$(out/main)" = "true true
+test "$(out/main)" = "4 true oa
 taq ta-ta"
