@@ -45,6 +45,7 @@ pub type DefinitionError =
   | bad_separator(Char)
   | bad_sound(Text)
   | separator_in_sound(Text)
+  | invisible_in_sound(sound: Text, character: Char)
   | duplicate_class(Char)
   | class_named_like_sound(Char)
   | empty_shape(Text)
@@ -55,6 +56,7 @@ pub type DefinitionError =
   | empty_sequence
   | empty_spelling
   | separator_in_spelling(Text)
+  | invisible_in_spelling(text: Text, character: Char)
   | too_large(max_bytes: Size)
 
 DefinitionError is Shown {
@@ -64,6 +66,8 @@ DefinitionError is Shown {
       :bad_sound(sound) => "the sound \"{sound}\" is empty, or has a space or a control character"
       :separator_in_sound(sound) =>
         "the sound \"{sound}\" has the separator in it, so set another separator"
+      :invisible_in_sound(sound, character) =>
+        "the sound \"{sound}\" has {code_point(character)} in it, which doesn't show"
       :duplicate_class(name) => "two classes are named {name}"
       :class_named_like_sound(name) => "{name} is both a class and a sound"
       :empty_shape(shape) => "the shape \"{shape}\" has no classes"
@@ -75,10 +79,14 @@ DefinitionError is Shown {
       :empty_spelling => "a blocked spelling is empty"
       :separator_in_spelling(text) =>
         "the blocked spelling \"{text}\" has the separator in it, so leave that out"
+      :invisible_in_spelling(text, character) =>
+        "the blocked spelling \"{text}\" has {code_point(character)} in it, which doesn't show"
       :too_large(max_bytes) => "the language needs more memory than max_bytes, which is {max_bytes}"
     }
   }
 }
+
+fn code_point(c: Char) -> Text { "U+{Int(c).hex(4).upper_ascii()}" }
 
 // The sounds that each name stands for.
 type Names {

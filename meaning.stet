@@ -178,7 +178,9 @@ pub spec fn Definition.is_valid(self) -> Bool {
 pub spec fn Definition.has_fault(self, error: DefinitionError) -> Bool {
   match error {
     :bad_separator(separator) => separator == @separator and not is_punctuation(separator)
-    :bad_sound(_) | :separator_in_sound(_) | :duplicate_class(_) | :class_named_like_sound(_) =>
+    :bad_sound(_) | :separator_in_sound(_) | :invisible_in_sound(_, _) =>
+      is_class_fault(@classes, Int(@separator), error)
+    :duplicate_class(_) | :class_named_like_sound(_) =>
       is_class_fault(@classes, Int(@separator), error)
     :empty_shape(shape) | :unbalanced_shape(shape) | :unknown_class(_, shape) =>
       @shapes.has(shape) and is_shape_fault(@classes, shape, error)
@@ -188,9 +190,8 @@ pub spec fn Definition.has_fault(self, error: DefinitionError) -> Bool {
         or any sequence in @forbidden_sequences { sequence.names.has(name) })
     :no_groups(name) => any rule in @harmonies { rule.name == name and rule.groups.size == 0 }
     :empty_sequence => any sequence in @forbidden_sequences { sequence.names.size == 0 }
-    :empty_spelling | :separator_in_spelling(_) => any spelling in @blocked_spellings {
-      is_spelling_fault(spelling, Int(@separator), error)
-    }
+    :empty_spelling | :separator_in_spelling(_) | :invisible_in_spelling(_, _) =>
+      any spelling in @blocked_spellings { is_spelling_fault(spelling, Int(@separator), error) }
     :too_large(_) => false
   }
 }
@@ -200,6 +201,8 @@ spec fn is_class_fault(classes: [SoundClass], separator: Int, error: DefinitionE
     :bad_sound(sound) => is_listed(classes, sound) and not is_visible(sound)
     :separator_in_sound(sound) => is_listed(classes, sound)
       and any byte in sound.bytes { byte == separator }
+    :invisible_in_sound(sound, c) =>
+      is_listed(classes, sound) and sound.chars.remaining().has(c) and has_no_width(c)
     :duplicate_class(name) => any at, class in classes {
       class.name == name and is_class(classes[..at], name)
     }
@@ -224,6 +227,7 @@ spec fn is_spelling_fault(spelling: Spelling, separator: Int, error: DefinitionE
     :empty_spelling => spelling.text.size == 0
     :separator_in_spelling(text) => text == spelling.text
       and any byte in text.bytes { byte == separator }
+    :invisible_in_spelling(text, c) => text == spelling.text and hides_in(text, c)
     else => false
   }
 }
@@ -234,6 +238,16 @@ spec fn is_punctuation(c: Char) -> Bool {
 
 spec fn is_visible(sound: Text) -> Bool {
   sound.size > 0 and every c in sound.chars { not c.is_space() and not c.is_unsafe_to_print() }
+}
+
+// A byte order mark or a zero-width space. The joiners are part of how some scripts are spelled.
+spec fn has_no_width(c: Char) -> Bool { Int(c) == 0xfeff or Int(c) == 0x200b }
+
+// Whether the entry has this character, where someone who reads the list wouldn't see it.
+spec fn hides_in(entry: Text, c: Char) -> Bool {
+  letters = entry.chars.remaining()
+  (letters.has(c) and (has_no_width(c) or c.is_unsafe_to_print()))
+    or (c.is_space() and (letters.first() == c or letters.last() == c))
 }
 
 spec fn is_listed(classes: [SoundClass], sound: Text) -> Bool {

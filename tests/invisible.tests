@@ -52,3 +52,50 @@ test "a sound may have a joiner" {
 
   expect language.count() == Nat.from_u64(2)
 }
+
+// These are written out from Unicode's tables, and not taken from the package or from std.
+fn is_control(code: Int) -> Bool { code is 0..=0x1f | 0x7f..=0x9f }
+
+fn is_white_space(code: Int) -> Bool {
+  code is 9..=13 | 0x20 | 0x85 | 0xa0 | 0x1680 | 0x2000..=0x200a | 0x2028 | 0x2029 | 0x202f | 0x205f
+    or code == 0x3000
+}
+
+fn is_line_or_direction_mark(code: Int) -> Bool {
+  code is 0x61c | 0x200e | 0x200f | 0x2028..=0x202e | 0x2066..=0x2069
+}
+
+test "an entry is refused for just the characters that don't show, wherever they are in it" {
+  (before, after) = each(("", "aa"), ("a", "a"), ("aa", ""), ("", ""))
+  for code in List.filled_by(0x3100, at => at) + [0xfeff, 0x1_f600] {
+    c = Char.of(u32(code)) else panic("these are all characters")
+    if c == '\'' { continue }
+
+    text = "{before}{c}{after}"
+    definition = Definition {
+      classes: [],
+      shapes: [],
+      blocked_spellings: [Spelling { text }],
+      max_sounds: 0,
+    }
+
+    if is_control(code)
+        or is_line_or_direction_mark(code)
+        or code is 0xfeff | 0x200b
+        or (is_white_space(code) and (before == "" or after == "")) {
+      expect Language(definition) fails :invisible_in_spelling(entry, found)
+        and entry == text
+        and found == c
+    } else {
+      expect Language(definition) succeeds
+    }
+  }
+}
+
+test "a sound is refused for a mark with no width, wherever that is in it" {
+  c = each('\u{feff}', '\u{200b}')
+  sound = each("{c}", "{c}k", "k{c}", "k{c}w")
+  expect Language(base(sound)) fails :invisible_in_sound(refused, found)
+    and refused == sound
+    and found == c
+}
