@@ -24,7 +24,8 @@
 - A rule that can have no effect is accepted, such as a harmony rule with one group, or a shape or a sequence that needs a class with no sounds.
 - A text that's too long has its other faults looked for first, so the time grows with the text.
 - Compiling has a limit on memory, which covers both lists, and none on time.
-- A sound may have characters that don't show, such as a zero-width joiner. A message quotes a refused character as it is, even a line break or an escape.
+- A control character, in a sound or a blocked spelling, also means a line or paragraph separator, or a mark that changes the direction of text. Of several refused characters in an entry, the first is named.
+- Apart from those, U+FEFF and U+200B, a sound or an entry may have characters that don't show, such as a joiner or a soft hyphen. A message quotes a refused character as it is, even a line break or an escape.
 - The empty text isn't a word, even if every part of a shape is optional.
 - A separator that isn't needed in the language's own spelling is refused, so that each word has one text, apart from case.
 - Whether a word is legal plays no part in which word a text stands for, so a text may be refused though another case of it has a number.

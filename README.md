@@ -42,7 +42,7 @@ demo/main.stet is a larger example. Build it with `stet build demo/main.stet -o 
 | `max_sounds` | The length limit, in sounds. |
 | `separator` | Goes between sounds that would be read as another: with `s`, `h` and `sh`, `kas'ha` and `kasha` are two words. It's `'` unless you set it, as you must if a sound has `'` in it. To have no such words, forbid the pair. |
 
-A definition is read exactly as it's written, so write its names and blocked spellings in the same case as its sounds.
+A definition is read exactly as it's written, so write its names and blocked spellings in the same case as its sounds. It's refused if a sound or a blocked spelling has a control character, a byte order mark (U+FEFF) or a zero-width space (U+200B), or if a blocked spelling begins or ends with white space. So trim a list that you read from a file. The joiners U+200C and U+200D are allowed.
 
 ## Typed words
 `number`, `syllables` and `violation` ignore case, so `Kasha` and `KASHA` both stand for `kasha`. Sounds that you define in capitals may be typed in small letters too.
@@ -74,7 +74,7 @@ blocked_spellings: [
 | `kaka` | `:blocked(0, entry)` | the spelling "kaka" is blocked as a whole word |
 | `kakan` | none | |
 
-A blocked spelling goes by letters, as a reader does, so it may begin or end inside a sound. It never names a class. Text that the language can't spell blocks nothing, so one list can serve many languages. If several entries of a list match, the one that begins first is reported, and a tie goes to the one that's listed first.
+A blocked spelling goes by letters, as a reader does, so it may begin or end inside a sound. It never names a class. Text that the language can't spell blocks nothing, so one list can serve many languages. That also means that **an entry in another case or Unicode form than your sounds blocks nothing,** with no warning. If several entries of a list match, the one that begins first is reported, and a tie goes to the one that's listed first.
 
 The remaining words are numbered without gaps, so **adding an entry can renumber codes that you've already handed out.** So can removing one. Settle both lists first.
 
@@ -144,6 +144,7 @@ The proofs rely on the claims of Stet's standard library, `big` and `unicode`, a
 | tests/typed.tests | Words and misspellings in random cases, in generated languages, against the same model |
 | tests/capitals.tests | Examples of words that are typed in another case |
 | tests/lists.tests | Examples of both lists, with their counts and numbers pinned |
+| tests/invisible.tests | Sounds and blocked spellings with characters that don't show |
 | tests/memory.tests | Generated definitions, compiled under a cap on memory |
 | test/large.stet | The English-sized language in the built package, with its count and twelve words pinned |
 | test/long_list.stet | 500 blocked spellings in the built package, with the count, a word and the time to compile |

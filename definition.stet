@@ -187,6 +187,9 @@ fn check_spelling(spelling: Text, separator: Ascii) {
   claim if fails error {
     (error is :bad_sound(sound) and sound == spelling and not is_visible(spelling))
       or (error is :separator_in_sound(other) and other == spelling and spelling.has(separator))
+      or (error is :invisible_in_sound(marked, c)
+        and marked == spelling
+        and is_mark_in(spelling, c))
   }
 
   // "p t k" is three sounds that were run together, and would put spaces inside words.
@@ -195,7 +198,13 @@ fn check_spelling(spelling: Text, separator: Ascii) {
   }
 
   if spelling.has(separator) { fail DefinitionError.separator_in_sound(spelling) }
+  if spelling.char_list().first_where(c => is_zero_width(c)) is some(c) {
+    fail DefinitionError.invisible_in_sound(spelling, c)
+  }
 }
+
+// This leaves out the joiners U+200C and U+200D, which some scripts need.
+fn is_zero_width(c: Char) -> Bool { c is '\u{feff}' | '\u{200b}' }
 
 fn Names.find(self, name: Text) -> Set<Sound> {
   claim if succeeds { is_set_of(@source, name, result) }
@@ -373,6 +382,10 @@ fn Names.sequence(self, sequence: Sequence, edit budget: Budget) -> Entry<Sound>
 
 fn block_spellings(written: [Spelling], separator: Ascii, edit budget: Budget) -> Blocklist<u8> {
   claim if succeeds { are_spellings_of(written, separator, result.entries) }
+  claim if succeeds {
+    every spelling in written { hides_nothing(spelling.text) }
+  }
+
   claim if fails error {
     error is :too_large(_)
       or any spelling in written { is_spelling_fault(spelling, separator, error) }
@@ -385,7 +398,10 @@ fn block_spellings(written: [Spelling], separator: Ascii, edit budget: Budget) -
 }
 
 fn Spelling.entry(self, separator: Ascii, edit budget: Budget) -> Entry<u8> {
-  claim if succeeds { is_spelling_of(self, separator, result) }
+  claim if succeeds {
+    is_spelling_of(self, separator, result) and hides_nothing(@text)
+  }
+
   claim if fails error {
     error is :too_large(_) or is_spelling_fault(self, separator, error)
   }
@@ -393,6 +409,20 @@ fn Spelling.entry(self, separator: Ascii, edit budget: Budget) -> Entry<u8> {
   if @text.is_empty() { fail DefinitionError.empty_spelling }
   budget.spend(bytes_per_slot * (1 + i128(@text.size)))
   if @text.has(separator) { fail DefinitionError.separator_in_spelling(@text) }
+  if invisible_in(@text) is some(c) { fail DefinitionError.invisible_in_spelling(@text, c) }
 
   Entry<u8> { slots: @text.bytes.map(byte => [byte].list()), place: @place }
+}
+
+// Returns the first character that would keep the entry from blocking the text that it looks like.
+fn invisible_in(entry: Text) -> Char? {
+  claim if result is some(c) { hides_in(entry, c) } else { hides_nothing(entry) }
+
+  letters = entry.char_list()
+  for at, c in letters {
+    is_at_edge = at == 0 or at == letters.size - 1
+    if is_zero_width(c) or c.is_unsafe_to_print() or (c.is_space() and is_at_edge) { return c }
+  }
+
+  none
 }

@@ -190,8 +190,11 @@ pub spec fn Definition.has_fault(self, error: DefinitionError) -> Bool {
         or any sequence in @forbidden_sequences { sequence.names.has(name) })
     :no_groups(name) => any rule in @harmonies { rule.name == name and rule.groups.size == 0 }
     :empty_sequence => any sequence in @forbidden_sequences { sequence.names.size == 0 }
-    :empty_spelling | :separator_in_spelling(_) | :invisible_in_spelling(_, _) =>
-      any spelling in @blocked_spellings { is_spelling_fault(spelling, Int(@separator), error) }
+    :empty_spelling
+      | :separator_in_spelling(_)
+      | :invisible_in_spelling(_, _) => any spelling in @blocked_spellings {
+        is_spelling_fault(spelling, Int(@separator), error)
+      }
     :too_large(_) => false
   }
 }
@@ -201,8 +204,7 @@ spec fn is_class_fault(classes: [SoundClass], separator: Int, error: DefinitionE
     :bad_sound(sound) => is_listed(classes, sound) and not is_visible(sound)
     :separator_in_sound(sound) => is_listed(classes, sound)
       and any byte in sound.bytes { byte == separator }
-    :invisible_in_sound(sound, c) =>
-      is_listed(classes, sound) and sound.chars.remaining().has(c) and has_no_width(c)
+    :invisible_in_sound(sound, c) => is_listed(classes, sound) and is_mark_in(sound, c)
     :duplicate_class(name) => any at, class in classes {
       class.name == name and is_class(classes[..at], name)
     }
@@ -242,6 +244,10 @@ spec fn is_visible(sound: Text) -> Bool {
 
 // A byte order mark or a zero-width space. The joiners are part of how some scripts are spelled.
 spec fn has_no_width(c: Char) -> Bool { Int(c) == 0xfeff or Int(c) == 0x200b }
+
+spec fn is_mark_in(text: Text, c: Char) -> Bool {
+  text.chars.remaining().has(c) and has_no_width(c)
+}
 
 // Whether the entry has this character, where someone who reads the list wouldn't see it.
 spec fn hides_in(entry: Text, c: Char) -> Bool {

@@ -137,7 +137,13 @@ spec fn lists_classes(
 }
 
 spec fn is_clean(spelling: Text, separator: Int) -> Bool {
-  is_visible(spelling) and every byte in spelling.bytes { byte != separator }
+  is_visible(spelling)
+    and (every byte in spelling.bytes { byte != separator })
+    and every c in spelling.chars.remaining() { not has_no_width(c) }
+}
+
+spec fn hides_nothing(entry: Text) -> Bool {
+  every c in entry.chars.remaining() { not hides_in(entry, c) }
 }
 
 spec fn are_clean(classes: [SoundClass], separator: Int) -> Bool {
