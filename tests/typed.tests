@@ -111,6 +111,22 @@ test "where each letter has one case, a fault stays at its letter in any other" 
   }
 }
 
+test "a text that spells no sounds has its fault at the same letter, however it's typed" (
+  seed: u32,
+) {
+  set_time_limit(120s)
+  var rng = random.new(seed)
+  definition = any_definition(edit rng, is_mixed: true)
+  language = Language(definition)
+  for _ in 0..20 {
+    attempt = any_attempt(edit rng, definition)
+    if plain.stands_for(definition, attempt) is not none { continue }
+    typed = recased(edit rng, attempt)
+    expect language.violation(typed)
+      == language.violation(attempt).map(violation => plain.retyped(violation, attempt, typed))
+  }
+}
+
 test "a misspelling is never reported inside a start of the text that stands for a word" (
   seed: u32,
 ) {
