@@ -14,7 +14,7 @@
 8. A reported entry really matches the word that the text stands for, in its place, at the offset given.
 9. A word that's typed in another case gets the number and the breakdown of the word that it stands for.
 10. Changing case never gets a word past a rule or a blocked spelling. A text is judged as the one word that it stands for, and a text that's spelled exactly as a word stands for no other.
-11. A violation's offset points at the fault in the text as typed.
+11. A violation's offset points at the fault in the text as typed. A text that spells no sounds in any case has the same fault, at the same letter, however it's typed.
 
 ## Other rules
 - The length limit counts sounds, and not letters or syllables.
@@ -29,6 +29,7 @@
 - The empty text isn't a word, even if every part of a shape is optional.
 - A separator that isn't needed in the language's own spelling is refused, so that each word has one text, apart from case.
 - Whether a word is legal plays no part in which word a text stands for, so a text may be refused though another case of it has a number.
+- A letter is only reported as unknown if no sound starts there in any case.
 - Case is Unicode's simple folding, in no locale, so `I` matches `i`, and neither matches `ı` or `İ`.
 - A text with several faults is refused for its spelling first, then shapes, neighbors, harmony, sequences, blocked spellings and length. So `:too_long` means that the word is otherwise legal. It gets no breakdown either.
 - Each syllable of a breakdown is spelled on its own, so `kas'ha` gives `kas` and `ha`, with no separator.

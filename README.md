@@ -133,7 +133,7 @@ The proofs rely on the claims of Stet's standard library, `big` and `unicode`, a
 
 ## What's only tested
 - When a definition is `:too_large`. No proof says that one which fits is accepted, or that `max_bytes` is kept.
-- Where your sounds have a letter in two cases: which of several readings is the closest, and which fault is reported for a text that can't be read at all. That fault can depend on the case in which the text was typed.
+- Where your sounds have a letter in two cases: which of several readings is the closest, and which fault is reported for a text that can't be read at all. That's the same fault, at the same letter, however the text is typed.
 - The wording of the messages.
 - That 500 blocked spellings compile within 10 seconds.
 
@@ -143,6 +143,7 @@ The proofs rely on the claims of Stet's standard library, `big` and `unicode`, a
 | tests/sampled.tests | Random words and numbers of languages with large classes, long shapes and many rules, against the same model |
 | tests/typed.tests | Words and misspellings in random cases, in generated languages, against the same model |
 | tests/capitals.tests | Examples of words that are typed in another case |
+| tests/two_cases.tests | Examples of languages like Klingon and Greek, which have a letter in two cases |
 | tests/lists.tests | Examples of both lists, with their counts and numbers pinned |
 | tests/invisible.tests | Sounds and blocked spellings with characters that don't show |
 | tests/memory.tests | Generated definitions, compiled under a cap on memory |

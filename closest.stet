@@ -33,7 +33,7 @@ data Reading {
 }
 
 // Returns the closest spelling that differs from the text only in case. If there's none, this
-// returns a text that can be read as far as possible.
+// returns a text that can be read as far as possible, which is as far however it was typed.
 pub fn spelling(alphabet: Alphabet, typed: Str) -> Text {
   claim never panics
   claim terminates
@@ -102,18 +102,60 @@ fn readings_from(
 
   if not found.is_empty() { return found }
 
-  piece = "{letters[at]}"
-  proof utf8_one(Int(letters[at]))
+  // No sound starts at this letter. Its case still matters, since that decides whether the sound
+  // before it needs a separator: beside ng, the one in n'g is needed, and the one in n'G isn't.
+  for done, letter in cases_of(alphabet, letters[at]) {
+    invariant are_readings(alphabet, letters, later, at, found) and (done == 0 or found.size > 0)
+    invariant covers(alphabet, keys(letters)[at..], found)
+
+    add_unread(alphabet, letters, at, later, letter, edit found)
+  }
+
+  found
+}
+
+// Returns each case that the language has the letter in, or the letter itself if there's none.
+fn cases_of(alphabet: Alphabet, letter: Char) -> List<Char> {
+  claim result.size > 0 and every other in result { folded(Int(other)) == folded(Int(letter)) }
+
+  key = unicode.fold_char(letter)
+  var cases = List<Char>()
+  for spelling in alphabet.spellings {
+    for other in spelling.chars {
+      if unicode.fold_char(other) == key { cases.push_unique(other) }
+    }
+  }
+
+  if cases.is_empty() { [letter] } else { cases }
+}
+
+// Adds the readings from `at` that start with this case of a letter that can't be read.
+fn add_unread(
+  alphabet: Alphabet,
+  letters: [Char],
+  at: Size,
+  later: [List<Reading>],
+  letter: Char,
+  edit found: List<Reading>,
+) {
+  proved require at < letters.size and is_filled_from(alphabet, letters, later, at + 1)
+  proved require folded(Int(letter)) == keys(letters)[at]
+    and are_readings(alphabet, letters, later, at, found)
+  claim never panics
+  claim are_readings(alphabet, letters, later, at, found) and keeps_heads(old found, found)
+  claim found.size > 0
+
+  piece = "{letter}"
+  proof utf8_one(Int(letter))
   for index, rest in later[at + 1] {
     invariant are_readings(alphabet, letters, later, at, found) and (index == 0 or found.size > 0)
+    invariant keeps_heads(old found, found)
 
     distance = Distance { unread: letters.size - at }
     reading = rest.after(alphabet, piece, at + 1, index, distance)
     proof casing.caseless_join(piece, rest.text)
     keep(edit found, reading)
   }
-
-  found
 }
 
 // Adds the readings from `at` that start with this sound.
