@@ -1,7 +1,7 @@
 # Notes
 
 ## Open questions about the spec
-- What should a text stand for when case is all that tells two words apart, as with the sounds `q` and `Q`, or `s` + `H` beside `sh`? The ticket on capitals doesn't say, and ignoring case there would break rules 1, 2 and 4. So a text that's spelled exactly as some word, legal or not, is that word, and any other is the closest word, as README.md describes. A label that prints `qa` as `QA` then reads back as `Qa`. Refusing such a text would be safer for codes, but would also refuse `Taqa` for `taqa`.
+None.
 
 ## Rules that must always hold
 1. Every legal word within the length limit has exactly one number, however many ways it divides into syllables, and no two words share a number.
@@ -15,6 +15,8 @@
 9. A word that's typed in another case gets the number and the breakdown of the word that it stands for.
 10. Changing case never gets a word past a rule or a blocked spelling. A text is judged as the one word that it stands for, and a text that's spelled exactly as a word stands for no other.
 11. A violation's offset points at the fault in the text as typed. A text that spells no sounds in any case has the same fault, at the same letter, however it's typed.
+12. A word that's typed in another case never gets another word's number, unless it's then that word's exact spelling.
+13. A text that's no exact spelling, and has one candidate, is judged as that word. With several it's unclear. A candidate is a word that the text spells in another case, and that keeps every rule but the blocked spellings and the length limit.
 
 ## Other rules
 - The length limit counts sounds, and not letters or syllables.
@@ -28,7 +30,7 @@
 - Apart from those, U+FEFF and U+200B, a sound or an entry may have characters that don't show, such as a joiner or a soft hyphen. A message quotes a refused character as it is, even a line break or an escape.
 - The empty text isn't a word, even if every part of a shape is optional.
 - A separator that isn't needed in the language's own spelling is refused, so that each word has one text, apart from case.
-- Whether a word is legal plays no part in which word a text stands for, so a text may be refused though another case of it has a number.
+- An exact spelling is that word even if it's illegal, so it may be refused though another case of it has a number.
 - A letter is only reported as unknown if no sound starts there in any case.
 - Case is Unicode's simple folding, in no locale, so `I` matches `i`, and neither matches `ı` or `İ`.
 - A text with several faults is refused for its spelling first, then shapes, neighbors, harmony, sequences, blocked spellings and length. So `:too_long` means that the word is otherwise legal. It gets no breakdown either.

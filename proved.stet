@@ -65,6 +65,16 @@ pub fn number_as_typed(language: Language, typed: Str, word: Str) -> Nat {
   language.number(typed)
 }
 
+// A word that's typed in another case never gets another word's number, unless it's then that
+// word's exact spelling.
+pub fn number_on_a_label(language: Language, label: Str, word: Str) -> Nat {
+  claim if succeeds and language.is_word(word) and caseless(label) == caseless(word) {
+    result.value() == language.number_of(word) or language.is_word(label)
+  }
+
+  language.number(label)
+}
+
 pub fn produces_a_violation(language: Language, number: Nat) -> Bool {
   claim if succeeds { not result }
 

@@ -57,13 +57,15 @@ OutOfRange is Shown {
 }
 
 // Why a text has no number. If it has several faults, the one that's listed first here is given,
-// apart from the two about spelling, which go by position. `at` is a byte offset into the text as
+// apart from an unknown sound and a needless separator, which go by position. `at` is a byte offset into the text as
 // it was typed, and `letter` and `rest` are quoted from that. Sounds are in the language's own
 // spelling.
 pub type Violation =
   | empty
   | unknown_sound(at: Size, letter: Char)
   | needless_separator(at: Size)
+  // The text could be several words in another case. They first differ in the sound at `at`.
+  | unclear(at: Size)
   // No shape fits the start of `rest`, which follows the longest run of whole syllables.
   | shape(at: Size, rest: Text)
   // The sound `second`, which is at `at`, may not follow the sound `first`.
@@ -83,6 +85,7 @@ Violation is Shown {
       :empty => "a word needs at least one sound"
       :unknown_sound(_, letter) => "no sound can be read at \"{letter}\""
       :needless_separator(_) => "a separator only goes between sounds that would be read as another"
+      :unclear(_) => "this could be more than one word, so type the word in its exact case"
       :shape(_, rest) => "no syllable shape fits at \"{rest}\""
       :neighbors(_, first, second, rule) =>
         "\"{second}\" can't follow \"{first}\", since {rule.first} + {rule.second} is forbidden"
@@ -267,6 +270,7 @@ fn Violation.as_typed(self, typed: Str, own: Str) -> Violation {
       :unknown_sound(offset, letter)
     }
     :needless_separator(at) => :needless_separator(casing.typed_offset(typed, own, at))
+    :unclear(at) => :unclear(casing.typed_offset(typed, own, at))
     :shape(at, _) => {
       offset = casing.typed_offset(typed, own, at)
       :shape(offset, typed[offset..])
@@ -458,6 +462,7 @@ spec fn Violation.is_moved(self, typed: [u8], exact: Violation, own: [u8]) -> Bo
     :unknown_sound(_, letter) =>
       exact is :unknown_sound(_, _) and "{letter}".is_prefix_of(typed[offset..])
     :needless_separator(_) => exact is :needless_separator(_)
+    :unclear(_) => exact is :unclear(_)
     :shape(_, rest) => exact is :shape(_, _) and rest == typed[offset..]
     :neighbors(_, first, second, rule) => exact == :neighbors(at, first, second, rule)
     :harmony(_, sound, rule) => exact == :harmony(at, sound, rule)
@@ -471,7 +476,7 @@ spec fn Violation.offset(self) -> Size? {
   match self {
     :empty | :too_long(_, _) => none
     :unknown_sound(at, _) | :needless_separator(at) | :shape(at, _) | :neighbors(at, _, _, _) => at
-    :harmony(at, _, _) | :sequence(at, _) | :blocked(at, _) => at
+    :unclear(at) | :harmony(at, _, _) | :sequence(at, _) | :blocked(at, _) => at
   }
 }
 
@@ -541,7 +546,7 @@ spec fn Language.breaks_rule(self, violation: Violation, text: [u8], sounds: [So
       and size == word.size
       and limit == @definition.max_sounds
       and size > limit
-    :unknown_sound(_, _) | :needless_separator(_) => false
+    :unknown_sound(_, _) | :needless_separator(_) | :unclear(_) => false
   }
 }
 

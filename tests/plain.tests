@@ -189,14 +189,37 @@ fn changes(definition: Definition, sounds: [Text], typed: Str) -> (Int, Int) {
   (counts.count(count => count > 0), counts.sum())
 }
 
-// The word that a typed text stands for, legal or not, if there is one.
+// Every word that the text spells in some case, legal or not.
+pub fn readings(definition: Definition, typed: Str) -> List<Word> {
+  recasings(definition, typed).filter_map(text => read(definition, text))
+}
+
+fn candidates(definition: Definition, typed: Str) -> List<Word> {
+  readings(definition, typed).filter(
+    word => keeps_sound_rules(definition, word) and sequences_in(definition, word).is_empty()
+  )
+}
+
+// The offset at which the text is unclear, if it is.
+pub fn unclear_at(definition: Definition, typed: Str) -> Size? {
+  words = candidates(definition, typed)
+  if read(definition, typed) is not none or words.size < 2 { return none }
+
+  var shared = 0
+  while words.all(word => word[shared] == words[0][shared]) { shared += 1 }
+  left = spelled(definition, words[0][shared..]).char_count()
+  Size(unicode.char_indices(typed).list()[typed.char_count() - left].0)
+}
+
+// The word that a text stands for if it isn't unclear, legal or not, if there is one.
 pub fn stands_for(definition: Definition, typed: Str) -> Word? {
+  if read(definition, typed) is some(exact) { return exact }
+  if candidates(definition, typed) is [only] { return only }
+
   alphabet = sounds_of(definition)
-  recasings(definition, typed)
-    .filter_map(text => read(definition, text))
-    .min_by(
-      word => (changes(definition, word, typed), word.filter_map(sound => alphabet.find(sound)))
-    )
+  readings(definition, typed).min_by(
+    word => (changes(definition, word, typed), word.filter_map(sound => alphabet.find(sound)))
+  )
 }
 
 // What a violation of the language's own text becomes when that's typed in another case.
@@ -208,6 +231,7 @@ pub fn retyped(violation: Violation, own: Str, typed: Str) -> Violation {
     :empty | :too_long(_, _) => violation
     :unknown_sound(at, _) => :unknown_sound(moved[at], typed[moved[at]..].char_list()[0])
     :needless_separator(at) => :needless_separator(moved[at])
+    :unclear(at) => :unclear(moved[at])
     :shape(at, _) => :shape(moved[at], typed[moved[at]..])
     :neighbors(at, first, second, rule) => :neighbors(moved[at], first, second, rule)
     :harmony(at, sound, rule) => :harmony(moved[at], sound, rule)
@@ -255,7 +279,7 @@ pub fn is_true(violation: Violation, definition: Definition, sounds: [Text]) -> 
       and limit == definition.max_sounds
       and size > limit
       and is_legal(definition, sounds)
-    :empty | :unknown_sound(_, _) | :needless_separator(_) => false
+    :empty | :unknown_sound(_, _) | :needless_separator(_) | :unclear(_) => false
   }
 }
 

@@ -59,6 +59,13 @@ fn any_attempt(edit rng: Rng, definition: Definition) -> Text {
 
 fn check_text(language: Language, definition: Definition, typed: Str) {
   found = language.violation(typed)
+  if plain.unclear_at(definition, typed) is some(at) {
+    expect found == :unclear(at)
+    expect language.number(typed) fails refusal and found == refusal
+    expect language.syllables(typed) fails refusal and found == refusal
+    return
+  }
+
   sounds = plain.stands_for(definition, typed) else {
     expect language.number(typed) fails _
     match found {
@@ -96,6 +103,36 @@ test "a text is judged as the word that the model says it stands for" (seed: u32
     attempt = any_attempt(edit rng, definition)
     check_text(language, definition, attempt)
     check_text(language, definition, recased(edit rng, attempt))
+  }
+}
+
+// Most of those languages allow few words, and have classes that are nearly the same.
+test "so it is when the shapes and the lists decide between its readings" (seed: u32) {
+  set_time_limit(120s)
+  var rng = random.new(seed)
+  drawn = any_definition(edit rng, is_mixed: true)
+  sounds = plain.sounds_of(drawn)
+  definition = Definition {
+    ..drawn,
+    classes: ['C', 'V']
+      .map(name => SoundClass {
+        name,
+        sounds: sounds.filter(sound => name == 'C' or rng.chance(0.5)),
+      })
+      .list(),
+    shapes: [pick(edit rng, ["C", "CV", "V(C)", "(C)V(V)"])],
+    harmonies: [],
+    blocked_spellings: if rng.chance(0.5) {
+      [Spelling { text: pick(edit rng, sounds) }]
+    } else {
+      []
+    },
+    max_sounds: 3,
+  }
+
+  language = Language(definition)
+  for _ in 0..20 {
+    check_text(language, definition, recased(edit rng, any_attempt(edit rng, drawn)))
   }
 }
 
