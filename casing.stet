@@ -68,6 +68,31 @@ fn own_letters(alphabet: Alphabet) -> Map<Char, Char>? {
   own
 }
 
+// Returns how many of the piece's letters were typed in another case, or none if they aren't the
+// ones from `at` on.
+pub fn changes(piece: Str, letters: [Char], at: Size) -> Size? {
+  proved require at <= letters.size
+  claim never panics
+  claim (result is not none) == caseless(piece).is_prefix_of(keys(letters)[at..])
+  claim if result is some(changed) { changed <= caseless(piece).size }
+
+  spec all = piece.char_list()
+  var changed: Size = 0, done: Size = 0
+  for own in piece.chars {
+    invariant changed <= done <= all.size and _rest.chars.remaining() == all[done..]
+    invariant at + done <= letters.size
+    invariant every earlier in 0..done { caseless(piece)[earlier] == keys(letters)[at + earlier] }
+
+    prove own == all[done] and caseless(piece)[done] == folded(Int(own))
+    typed = try letters.get(at + done)
+    if unicode.fold_char(typed) != unicode.fold_char(own) { return none }
+    if typed != own { changed += 1 }
+    done += 1
+  }
+
+  changed
+}
+
 // Returns the byte offset in `typed` of the letter that's at `at` in its respelling, `own`. The two
 // can differ, since a letter may have more bytes in one case than in another.
 pub fn typed_offset(typed: Str, own: Str, at: Size) -> Size {
@@ -92,6 +117,8 @@ pub fn typed_offset(typed: Str, own: Str, at: Size) -> Size {
 
 // The text's characters, as code points, after Unicode's simple case folding.
 pub spec fn caseless(text: [u8]) -> [Int] { utf8_chars(text).map(code => folded(code)) }
+
+pub spec fn keys(letters: [Char]) -> [Int] { letters.map(letter => folded(Int(letter))) }
 
 pub spec fn folded(code: Int) -> Int {
   if 0 <= code < 0x11_0000 and Char.of(u32(code)) is some(letter) {

@@ -3,7 +3,7 @@
 // "manghom" can only be m a ng H o m, since n and gh would be written n'gh. So this is a search.
 import unicode
 import ./alphabet { Alphabet, need_alike, still_alike, still_parses }
-import ./casing { caseless, folded, is_typing_of }
+import ./casing { caseless, changes, first_piece, folded, is_typing_of, keys }
 import ./grammar { Sound }
 
 part proofs/closest
@@ -216,31 +216,6 @@ fn Reading.after(
   proof still_alike(alphabet, piece, @head, @text)
   head = alphabet.head(concat([piece, @head]))
   Reading { piece, end, rest, head, distance, text: proof_only(piece.bytes + @text) }
-}
-
-// Returns how many of the piece's letters were typed in another case, or none if they aren't the
-// ones from `at` on.
-fn changes(piece: Str, letters: [Char], at: Size) -> Size? {
-  proved require at <= letters.size
-  claim never panics
-  claim (result is not none) == caseless(piece).is_prefix_of(keys(letters)[at..])
-  claim if result is some(changed) { changed <= caseless(piece).size }
-
-  spec all = piece.char_list()
-  var changed: Size = 0, done: Size = 0
-  for own in piece.chars {
-    invariant changed <= done <= all.size and _rest.chars.remaining() == all[done..]
-    invariant at + done <= letters.size
-    invariant every earlier in 0..done { caseless(piece)[earlier] == keys(letters)[at + earlier] }
-
-    prove own == all[done] and caseless(piece)[done] == folded(Int(own))
-    typed = try letters.get(at + done)
-    if unicode.fold_char(typed) != unicode.fold_char(own) { return none }
-    if typed != own { changed += 1 }
-    done += 1
-  }
-
-  changed
 }
 
 // Adds a sound that has this many changed letters.

@@ -6,6 +6,16 @@ pub proof fn caseless_join(a: [u8], b: [u8]) {
   claim caseless(a + b) == caseless(a) + caseless(b)
 }
 
+pub proof fn first_piece(alphabet: Alphabet, word: [Sound], typed: [Int]) {
+  require is_typing_of(alphabet, word, typed) and word.size > 0
+
+  spec rest = alphabet.spelled(word[1..])
+  spec piece = alphabet.piece(word[0], alphabet.needs_separator(word[0], rest))
+
+  claim alphabet.spelled(word) == piece + rest and typed == caseless(piece) + caseless(rest)
+  claim caseless(alphabet.spellings[word[0]]).is_prefix_of(typed)
+}
+
 spec fn are_letters(own: Map<Char, Char>, alphabet: Alphabet) -> Bool {
   every key, letter in own {
     Int(key) == folded(Int(letter)) and letters_of(alphabet).has(Int(letter))

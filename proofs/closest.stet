@@ -1,8 +1,6 @@
 // Shows that the search only changes case, and that it finds a spelling whenever there is one.
 part of closest
 
-spec fn keys(letters: [Char]) -> [Int] { letters.map(letter => folded(Int(letter))) }
-
 spec fn is_reading(alphabet: Alphabet, letters: [Char], at: Int, reading: Reading) -> Bool {
   0 <= at <= letters.size
     and caseless(reading.text) == keys(letters)[at..]
@@ -113,16 +111,6 @@ proof fn starts_filled(letters: Alphabet, typed: [Char], readings: [List<Reading
   } by {
     alphabet.spelling_is_utf8(letters, word)
   }
-}
-
-proof fn first_piece(alphabet: Alphabet, word: [Sound], typed: [Int]) {
-  require is_typing_of(alphabet, word, typed) and word.size > 0
-
-  spec rest = alphabet.spelled(word[1..])
-  spec piece = alphabet.piece(word[0], alphabet.needs_separator(word[0], rest))
-
-  claim alphabet.spelled(word) == piece + rest and typed == caseless(piece) + caseless(rest)
-  claim caseless(alphabet.spellings[word[0]]).is_prefix_of(typed)
 }
 
 proof fn piece_has_to_fit(
