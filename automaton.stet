@@ -11,6 +11,13 @@ pub data Automaton { sound_count: Size, states: List<State> }
     state.next.size == sound_count and every target in state.next { target < states.size }
   }
 
+pub fn Automaton.next(self, state: Size, sound: Sound) -> Size {
+  require state < @states.size and sound < @sound_count
+  claim result == @step(state, sound)
+
+  @states[state].next[sound]
+}
+
 pub spec fn Automaton.accepts(self, word: [Sound]) -> Bool {
   @has_sounds(word) and @is_final(@run(0, word))
 }
