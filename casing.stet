@@ -36,6 +36,13 @@ pub fn respell(alphabet: Alphabet, typed: Str) -> Text {
   text
 }
 
+// Whether the sounds have a letter in more than one case.
+pub fn is_mixed(alphabet: Alphabet) -> Bool {
+  claim result == not has_one_case(alphabet)
+
+  own_letters(alphabet) is none
+}
+
 // Returns the language's letters by their folded forms, or none if it has a letter in two cases.
 fn own_letters(alphabet: Alphabet) -> Map<Char, Char>? {
   claim if result is some(own) {
@@ -94,10 +101,10 @@ pub fn changes(piece: Str, letters: [Char], at: Size) -> Size? {
 }
 
 // Returns the byte offset in `typed` of the letter that's at `at` in its respelling, `own`. The two
-// can differ, since a letter may have more bytes in one case than in another.
+// can differ, since a letter may have more bytes in one case than in another. `own` may stop early.
 pub fn typed_offset(typed: Str, own: Str, at: Size) -> Size {
-  require typed.char_count() == own.char_count() and own.is_boundary(at)
-  proved require caseless(typed) == caseless(own)
+  require own.char_count() <= typed.char_count() and own.is_boundary(at)
+  proved require caseless(own).is_prefix_of(caseless(typed))
   claim never panics
   claim is_same_place(typed, result, own, at)
   claim is_utf8(typed.bytes[result..]) and (at == own.size or result < typed.size)

@@ -2,6 +2,7 @@
 // of a word so far. That includes every way in which its last syllable could go on, so a word that
 // divides in several ways still has only one path.
 import ./automaton { Automaton, State }
+import ./blocklist { Blocklist }
 import ./budget { Budget }
 import ./grammar { Grammar, Harmony, Shape, Sound }
 import ./tails { Tails }
@@ -187,6 +188,24 @@ pub fn compile(
     accepts_legal_words(grammar, tails, reached.contexts, automaton, word)
   }
 
+  automaton
+}
+
+// The same, but with the blocked spellings left out. They're put back before this returns, and
+// only the finished automaton stays paid for.
+pub fn compile_unblocked(
+  edit grammar: Grammar,
+  tails: Tails,
+  sound_count: Size,
+  edit budget: Budget,
+) -> Automaton {
+  state_bytes = bytes_per_state(grammar, tails, sound_count)
+  blocked = replace(edit grammar.blocked, Blocklist())
+  var meanwhile = copy budget
+  automaton = compile(grammar, tails, sound_count, state_bytes, edit meanwhile)
+  grammar.blocked = blocked
+
+  budget.spend(i128(automaton.states.size) * (8 * sound_count + 128))
   automaton
 }
 

@@ -7,8 +7,10 @@ pub module
 
 import big { Nat }
 import ./alphabet { Alphabet, Unreadable }
+import ./automaton { Automaton }
 import ./blocklist
 import ./budget { Budget }
+import ./candidates
 import ./casing { caseless }
 import ./compiler
 import ./definition
@@ -34,6 +36,10 @@ pub type Language {
   alphabet: Alphabet,
   grammar: Grammar,
   numbering: Numbering,
+  // Whether a letter has two cases, so that a text may be several words.
+  is_mixed: Bool,
+  // If so, and any spellings are blocked, this accepts the words that would be legal without those.
+  unblocked: Automaton?,
 }
   claim @alphabet.spellings == definition.alphabet_of(@definition.classes)
   claim Int(@alphabet.separator) == Int(@definition.separator)
@@ -57,9 +63,9 @@ OutOfRange is Shown {
 }
 
 // Why a text has no number. If it has several faults, the one that's listed first here is given,
-// apart from an unknown sound and a needless separator, which go by position. `at` is a byte offset into the text as
-// it was typed, and `letter` and `rest` are quoted from that. Sounds are in the language's own
-// spelling.
+// apart from an unknown sound and a needless separator, which go by position. `at` is a byte offset
+// into the text as it was typed, and `letter` and `rest` are quoted from that. Sounds are in the
+// language's own spelling.
 pub type Violation =
   | empty
   | unknown_sound(at: Size, letter: Char)
@@ -115,9 +121,15 @@ pub fn Language.new(source: Definition, max_bytes: Size = default_max_bytes) -> 
   claim if fails error { error is :too_large(_) or source.has_fault(error) }
 
   var budget = Budget(max_bytes)
-  (alphabet, grammar) = definition.resolve(source, edit budget)
+  var (alphabet, grammar) = definition.resolve(source, edit budget)
   tails = Tails(grammar, edit budget)
   sound_count = alphabet.spellings.size
+  is_mixed = casing.is_mixed(alphabet)
+  var unblocked: Automaton? = none
+  if is_mixed and not source.blocked_spellings.is_empty() {
+    unblocked = compiler.compile_unblocked(edit grammar, tails, sound_count, edit budget)
+  }
+
   budget.spend(numbering.shared_bytes(sound_count, source.max_sounds))
   state_bytes = compiler.bytes_per_state(grammar, tails, sound_count)
     + numbering.bytes_per_state(sound_count, source.max_sounds)
@@ -128,6 +140,8 @@ pub fn Language.new(source: Definition, max_bytes: Size = default_max_bytes) -> 
     alphabet,
     grammar,
     numbering: Numbering(automaton, source.max_sounds),
+    is_mixed,
+    unblocked,
   }
 }
 
@@ -237,12 +251,32 @@ fn Language.read_typed(self, typed: Str) -> (Text, List<Sound>) {
 
   // An exact spelling comes first, since case may be all that tells two words apart.
   sounds = @alphabet.read(typed) catch _ {
-    own = casing.respell(@alphabet, typed)
+    own = match @respell(typed) {
+      :clear(text) => text
+      :unclear(at) => fail Violation.unclear(at)
+    }
+
     respelled = @read(own) catch violation { fail violation.as_typed(typed, own) }
     return (own, respelled)
   }
 
   (typed, sounds)
+}
+
+type Respelling = clear(own: Text) | unclear(at: Size)
+
+fn Language.respell(self, typed: Str) -> Respelling {
+  if @is_mixed {
+    rules = if @unblocked is some(unblocked) { unblocked } else { @numbering.automaton }
+    match candidates.search(@alphabet, rules, typed) {
+      :one(own) => return :clear(own)
+      :several(shared) => return :unclear(casing.typed_offset(typed, shared, shared.size))
+      // Whichever spelling is chosen below breaks a rule, so it only decides which one is named.
+      :no_word => {}
+    }
+  }
+
+  :clear(casing.respell(@alphabet, typed))
 }
 
 fn Language.check_typed(self, typed: Str, own: Str, sounds: [Sound]) {

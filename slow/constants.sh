@@ -44,7 +44,7 @@ const violation = tiny.violation("oo") else panic("oo is blocked")
 fn main() {
   language = Language.new(definition)
   Console.print("{count} {tiny.violation("oo") == violation} {tiny.word(tiny.number("OA"))}")
-  Console.print("{language.word(language.number("Taq"))} {language.syllables("TATA").join("-")}")
+  Console.print("{language.word(language.number("TAQ"))} {language.syllables("TATA").join("-")}")
 }
 END
 

@@ -128,20 +128,22 @@ test "sounds that differ only in case keep their own words and numbers" {
     expect language.number(language.word_for_u64(u64(number))) == nat(u64(number))
   }
 
-  expect language.syllables("Taqa") == ["ta", "qa"] and language.syllables("TAQA") == ["ta", "Qa"]
+  expect language.violation(each("Taqa", "TAQA")) == :unclear(2)
 }
 
 test "an illegal word isn't taken for a legal one that differs from it only in case" {
   qa = Spelling { text: "qa" }
   language = Language(Definition { ..open_syllables("q Q t", "a"), blocked_spellings: [qa] })
-  expect language.violation(each("taqa", "Taqa", "TAqA")) == :blocked(2, qa)
+  expect language.violation("taqa") == :blocked(2, qa)
+  expect language.violation(each("Taqa", "TAqA")) == :unclear(2)
   expect language.syllables("taQa") == ["ta", "Qa"]
 }
 
 test "two sounds that spell a third in another case stay apart from it" {
   language =
     Language(Definition { ..open_syllables("k s H sh", "a"), shapes: ["CV(C)"], max_sounds: 5 })
-  expect language.syllables(each("kasHa", "KasHa")) == ["kas", "Ha"]
-  expect language.syllables(each("kasha", "Kasha")) == ["ka", "sha"]
+  expect language.syllables("kasHa") == ["kas", "Ha"]
+  expect language.syllables("kasha") == ["ka", "sha"]
+  expect language.violation(each("KasHa", "Kasha")) == :unclear(2)
   expect language.violation(each("kas'Ha", "KAS'HA")) == :needless_separator(3)
 }

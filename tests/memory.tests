@@ -170,3 +170,12 @@ test "nor does one with lists" (lists: Lists) {
 
   close_in(source)
 }
+
+// Such a language also has an automaton that leaves its blocked spellings out.
+test "nor does one that blocks a spelling and has a letter in two cases" (draft: Draft) {
+  set_time_limit(120s)
+  var source = draft.definition()
+  source.classes.push(SoundClass { name: 'W', sounds: ["X"] })
+  source.blocked_spellings = [Spelling { text: each("v", "z") }]
+  close_in(source)
+}

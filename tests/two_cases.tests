@@ -1,6 +1,6 @@
 // Examples of languages whose sounds have a letter in two cases. The numbers are the owner's.
 import big { Nat }
-import speakable { Definition, Language, SoundClass, Spelling }
+import speakable { Definition, Language, Neighbors, Sequence, SoundClass, Spelling }
 import unicode
 
 fn nat(n: u64) -> Nat { Nat.from_u64(n) }
@@ -33,14 +33,51 @@ test "a text that could be several words gets no number" {
   language = Language(klingon())
   expect language.count() == nat(5_412_100)
   expect language.number("qat") == nat(1215) and language.number("Qat") == nat(1315)
-  expect language.number(each("QAT", "qAT", "Taqa", "TAQA")) fails _
+  (typed, at) = each(("QAT", 0), ("qAT", 0), ("Taqa", 2), ("TAQA", 2))
+  expect language.violation(typed) == :unclear(Size(at))
+  expect language.number(typed) fails :unclear(found) and found == at
+  expect language.syllables(typed) fails :unclear(found) and found == at
+}
+
+test "other texts in capitals are the only word that they can be" {
+  language = Language(klingon())
+  expect language.number("TLHINGAN") == nat(342_008)
+  expect language.syllables("TLHINGAN") == ["tlhI", "ngan"]
+  expect language.number("MANGHOM") == nat(2_185_067)
+  expect language.number("MAN'GHOM") == nat(2_182_467)
+}
+
+test "a text with no candidate is refused for a rule that its closest spelling breaks" {
+  expect Language(klingon()).violation("QATT") == :shape(3, "T")
+}
+
+test "a text is unclear before it's too long" {
+  expect Language(klingon()).violation("QA".repeat(5000)) == :unclear(0)
+}
+
+test "candidates may have different numbers of sounds, and the limit doesn't choose between them" {
+  definition = Definition {
+    classes: [class('C', "s H sh"), class('V', "a")],
+    shapes: ["(C)CV"],
+    max_sounds: 4,
+  }
+
+  expect Language(definition).number("sha") == nat(2)
+  expect Language(definition).number("sHa") == nat(4)
+  expect Language(Definition { ..definition, max_sounds: each(4, 2) }).violation(each("SHA", "Sha"))
+    == :unclear(0)
+}
+
+test "an unclear text's offset counts the bytes that were typed" {
+  definition = Definition { ..klingon(), classes: [class('C', "k q Q"), class('V', "a")] }
+  expect Language(definition).violation("\u{212a}AQA") == :unclear(4)
 }
 
 test "a blocked word is still a candidate, so its capitals don't get another's number" {
   language = Language(blocking(klingon(), "taq"))
   expect language.count() == nat(5_406_795) and language.number("taQa") == nat(9654)
   expect language.violation("taqa") == :blocked(0, Spelling { text: "taq" })
-  expect language.number("TAQA") fails _
+  expect language.violation("TAQA") == :unclear(2)
 }
 
 test "a text with one candidate is that word, though other sounds are spelled like it" {
@@ -59,6 +96,30 @@ test "every Greek word has its number in capitals, whichever sigma is listed fir
   for number in 0..1112 {
     expect language.number(unicode.upper(language.word_for_u64(u64(number)))) == nat(u64(number))
   }
+}
+
+test "the order of the sounds decides numbers, and not which word a text is" {
+  [c, v, f] = greek().classes else panic("there are three classes")
+  language = Language(Definition { ..greek(), classes: [f, c, v] })
+  expect language.number("Σοκο") == nat(85) and language.number("ΣΟΚΟΣ") == nat(338)
+}
+
+test "neighbors and sequences rule out candidates too" {
+  language = Language(Definition {
+    classes: [class('C', "κ μ σ"), class('V', "ο"), class('F', "σ ς")],
+    shapes: ["CV(F)"],
+    forbidden: [Neighbors { first: "ς", second: "C" }],
+    forbidden_sequences: [Sequence { names: ["σ"], place: :end }],
+    max_sounds: 6,
+  })
+
+  expect language.count() == nat(69)
+  expect language.number("ΚΟΣΜΟΣ") == nat(40) and language.syllables("ΚΟΣΜΟΣ") == ["κοσ", "μος"]
+}
+
+test "the message for an unclear text asks for the exact case" {
+  expect Language(klingon()).violation("QAT").map(violation => "{violation}")
+    == "this could be more than one word, so type the word in its exact case"
 }
 
 test "a misspelling has the same fault in capitals" {
