@@ -132,14 +132,17 @@ pub fn Alphabet.runs_on(self, sound: Sound, rest: [u8]) -> Bool {
 // Returns the longest start of the text that could finish a sound that began before it. That's all
 // of the text that can decide whether an earlier sound needs a separator.
 pub fn Alphabet.head(self, text: [u8]) -> List<u8> {
-  claim @begin_alike(result, text)
+  claim @is_head_of(result, text)
 
   var size: Size = 0
   for sound, spelling in @spellings {
     invariant size <= text.size
       and every earlier in 0..sound { @ends_within(earlier, @letters(earlier).size, text, size) }
+    invariant @ends_a_sound(text[..size])
 
     for cut in 1..spelling.size {
+      invariant size <= text.size and @ends_a_sound(text[..size])
+
       if text.starts_with(spelling.bytes[cut..]) { size = max(size, spelling.size - cut) }
     }
   }
@@ -218,10 +221,28 @@ pub spec fn Alphabet.piece(self, sound: Sound, is_separated: Bool) -> [u8] {
   if is_separated { @letters(sound) + [@separator] } else { @letters(sound) }
 }
 
+// Whether the words have different sounds at this position, or only one has a separator after it.
+pub spec fn Alphabet.differ_at(self, a: [Sound], b: [Sound], index: Int) -> Bool {
+  0 <= index < min(a.size, b.size)
+    and (a[index] != b[index]
+      or @needs_separator(a[index], @spelled(a[index + 1..]))
+        != @needs_separator(b[index], @spelled(b[index + 1..])))
+}
+
 // Whether the two texts would finish the same sounds.
 pub spec fn Alphabet.begin_alike(self, a: [u8], b: [u8]) -> Bool {
   every sound in 0..@spellings.size {
     every cut in 1..@letters(sound).size { @finishes(a, sound, cut) == @finishes(b, sound, cut) }
+  }
+}
+
+pub spec fn Alphabet.is_head_of(self, head: [u8], text: [u8]) -> Bool {
+  @ends_a_sound(head) and @begin_alike(head, text)
+}
+
+spec fn Alphabet.ends_a_sound(self, text: [u8]) -> Bool {
+  text.size == 0 or any sound in 0..@spellings.size {
+    any cut in 1..@letters(sound).size { @letters(sound)[cut..] == text }
   }
 }
 

@@ -10,7 +10,7 @@ fn found(spellings: Str, typed: Str) -> Candidates {
   sound_count = alphabet.spellings.size
   next = List.filled_by(sound_count, sound => Size(min(sound, 1)))
   states: List<State> = [State { is_final: false, next }, State { is_final: true, next }]
-  search(alphabet, Automaton { sound_count, states }, typed)
+  find(alphabet, Automaton { sound_count, states }, typed)
 }
 
 test found {

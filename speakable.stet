@@ -268,7 +268,7 @@ type Respelling = clear(own: Text) | unclear(at: Size)
 fn Language.respell(self, typed: Str) -> Respelling {
   if @is_mixed {
     rules = if @unblocked is some(unblocked) { unblocked } else { @numbering.automaton }
-    match candidates.search(@alphabet, rules, typed) {
+    match candidates.find(@alphabet, rules, typed) {
       :one(own) => return :clear(own)
       :several(shared) => return :unclear(casing.typed_offset(typed, shared, shared.size))
       // Whichever spelling is chosen below breaks a rule, so it only decides which one is named.

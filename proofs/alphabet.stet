@@ -52,6 +52,13 @@ pub proof fn spelling_is_utf8(alphabet: Alphabet, word: [Sound]) {
   }
 }
 
+pub proof fn piece_is_utf8(alphabet: Alphabet, sound: Sound, is_separated: Bool) {
+  require sound < alphabet.spellings.size
+  claim is_utf8(alphabet.piece(sound, is_separated))
+
+  utf8_join(alphabet.spellings[sound], [alphabet.separator])
+}
+
 pub proof fn spelling_is_longer(alphabet: Alphabet, word: [Sound]) {
   require alphabet.has_sounds(word)
   claim word.size <= alphabet.spelled(word).size
@@ -126,4 +133,65 @@ pub proof fn still_parses(alphabet: Alphabet, sound: Sound, rest: [u8]) {
 
   spells_back(alphabet, rest)
   if alphabet.parsed(rest) is some(word) { reads_back(alphabet, [sound] + word) }
+}
+
+pub proof fn has_one_head(alphabet: Alphabet, a: [u8], b: [u8], text: [u8]) {
+  require alphabet.is_head_of(a, text) and alphabet.is_head_of(b, text)
+  claim a == b
+
+  head_is_start(alphabet, a, b)
+  head_is_start(alphabet, b, a)
+}
+
+proof fn head_is_start(alphabet: Alphabet, head: [u8], text: [u8]) {
+  require alphabet.is_head_of(head, text)
+  claim head.is_prefix_of(text)
+
+  prove every sound in 0..alphabet.spellings.size {
+    every cut in 1..alphabet.letters(sound).size {
+      if alphabet.letters(sound)[cut..] == head { alphabet.finishes(head, sound, cut) }
+    }
+  }
+}
+
+// The separators among a word's first sounds only depend on how the rest begins.
+pub proof fn starts_alike(alphabet: Alphabet, start: [Sound], text: [u8], a: [Sound], b: [Sound]) {
+  require alphabet.has_sounds(start) and alphabet.spelled(start + a) == text + alphabet.spelled(a)
+  require alphabet.begin_alike(alphabet.spelled(a), alphabet.spelled(b))
+  claim alphabet.spelled(start + b) == text + alphabet.spelled(b)
+
+  spelled_before_is(alphabet, start, a)
+  spelled_before_is(alphabet, start, b)
+  spelled_before_alike(alphabet, start, alphabet.spelled(a), alphabet.spelled(b))
+}
+
+// How the sounds are spelled when this text follows them.
+spec fn Alphabet.spelled_before(self, start: [Sound], text: [u8]) -> [u8] {
+  if start.size == 0 { return [] }
+  rest = @spelled_before(start[1..], text)
+  @piece(start[0], @needs_separator(start[0], rest + text)) + rest
+}
+
+proof fn spelled_before_is(alphabet: Alphabet, start: [Sound], rest: [Sound]) {
+  claim alphabet.spelled(start + rest)
+    == alphabet.spelled_before(start, alphabet.spelled(rest)) + alphabet.spelled(rest)
+  decreases start.size
+
+  if start.size > 0 {
+    spelled_before_is(alphabet, start[1..], rest)
+    prove (start + rest)[1..] == start[1..] + rest
+  }
+}
+
+proof fn spelled_before_alike(alphabet: Alphabet, start: [Sound], a: [u8], b: [u8]) {
+  require alphabet.has_sounds(start) and alphabet.begin_alike(a, b)
+  claim alphabet.spelled_before(start, a) == alphabet.spelled_before(start, b)
+  decreases start.size
+
+  if start.size > 0 {
+    rest = alphabet.spelled_before(start[1..], a)
+    spelled_before_alike(alphabet, start[1..], a, b)
+    still_alike(alphabet, rest, a, b)
+    need_alike(alphabet, start[0], rest + a, rest + b)
+  }
 }

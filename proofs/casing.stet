@@ -71,3 +71,16 @@ pub proof fn spellings_differ(letters: Alphabet, a: [u8], b: [u8]) {
     utf8_back(a, b)
   }
 }
+
+// A word has no more sounds than letters.
+pub proof fn typing_is_longer(letters: Alphabet, word: [Sound]) {
+  require letters.has_sounds(word)
+  claim word.size <= caseless(letters.spelled(word)).size
+  decreases word.size
+
+  if word.size > 0 {
+    typing_is_longer(letters, word[1..])
+    first_piece(letters, word, caseless(letters.spelled(word)))
+    utf8_rest(letters.spellings[word[0]])
+  }
+}
