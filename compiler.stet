@@ -199,10 +199,19 @@ pub fn compile_unblocked(
   sound_count: Size,
   edit budget: Budget,
 ) -> Automaton {
+  proved require tails.are_of(grammar) and sound_count == grammar.spellings.size
+  claim if succeeds { identical(grammar, old grammar) }
+  claim if succeeds {
+    result.sound_count == sound_count and ignores_blocked(result, grammar)
+  }
+
+  claim if fails error { error is :too_large(_) }
+
   state_bytes = bytes_per_state(grammar, tails, sound_count)
   blocked = replace(edit grammar.blocked, Blocklist())
   var meanwhile = copy budget
   automaton = compile(grammar, tails, sound_count, state_bytes, edit meanwhile)
+  proof blocks_nothing(automaton, grammar, old grammar)
   grammar.blocked = blocked
 
   budget.spend(i128(automaton.states.size) * (8 * sound_count + 128))
@@ -242,6 +251,15 @@ fn Reached.explore(
 // Whether the automaton accepts the grammar's legal words, and no others but the empty one.
 pub spec fn is_compiled(automaton: Automaton, grammar: Grammar) -> Bool {
   every word: List<Sound> { agrees_on(automaton, grammar, word) }
+}
+
+// The same, for the words that would be legal if no spelling were blocked.
+pub spec fn ignores_blocked(automaton: Automaton, grammar: Grammar) -> Bool {
+  every word: List<Sound> {
+    if word.size > 0 and automaton.has_sounds(word) {
+      automaton.accepts(word) == (grammar.is_pronounceable(word) and grammar.sequences.allows(word))
+    }
+  }
 }
 
 pub spec fn agrees_on(automaton: Automaton, grammar: Grammar, word: [Sound]) -> Bool {

@@ -7,6 +7,11 @@ pub spec fn Definition.is_legal(self, word: [Text]) -> Bool {
   @is_pronounceable(word) and @avoids_sequences(word) and @avoids_spellings(letters_of(word))
 }
 
+// Whether the word would be legal if no spelling were blocked.
+pub spec fn Definition.keeps_sound_rules(self, word: [Text]) -> Bool {
+  @is_pronounceable(word) and @avoids_sequences(word)
+}
+
 // Whether the word would be legal if the lists were empty.
 pub spec fn Definition.is_pronounceable(self, word: [Text]) -> Bool {
   word.size > 0 and @divides(word) and @keeps_neighbors(word) and @keeps_harmonies(word)
@@ -131,6 +136,15 @@ pub spec fn Definition.has_same_words(self, other: Definition) -> Bool {
   alphabet_of(@classes) == alphabet_of(other.classes)
     and @separator == other.separator
     and every word: List<Text> { @is_legal(word) == other.is_legal(word) }
+}
+
+// Whether the two differ only in their blocked spellings and their length limits.
+pub spec fn Definition.has_same_sound_rules(self, other: Definition) -> Bool {
+  other == Definition {
+    ..self,
+    blocked_spellings: other.blocked_spellings,
+    max_sounds: other.max_sounds,
+  }
 }
 
 // Each sound once, in the order in which they first appear.

@@ -3,7 +3,7 @@
 import big { Nat }
 import ./casing { caseless }
 import ./definition
-import ./speakable { Definition, Language, Spelling }
+import ./speakable { Definition, Language, Spelling, Violation }
 
 pub fn number_converts_back(language: Language, number: Nat) -> Nat {
   claim succeeds == (number.value() < language.word_count())
@@ -39,9 +39,7 @@ pub fn share_a_number(language: Language, a: Str, b: Str) -> Bool {
 spec fn is_clearly(language: Language, typed: Str, word: Str) -> Bool {
   language.is_spelling(word)
     and caseless(typed) == caseless(word)
-    and (language.has_one_case() or every other: Text {
-      if language.is_spelling(other) and caseless(other) == caseless(typed) { other == word }
-    })
+    and (language.has_one_case() or not language.has_other_spelling(typed, word))
 }
 
 // A word's case makes no difference to its number, and can't get it past a rule.
@@ -56,11 +54,12 @@ pub fn number_as_typed(language: Language, typed: Str, word: Str) -> Nat {
     result.value() == language.number_of(word)
   }
 
-  // However many words the text could be, it's judged as one of them.
+  // Unless it's unclear, a text that spells some sounds is judged as one of its spellings.
   claim if language.is_spelling(word) and caseless(typed) == caseless(word) {
-    language.is_spelling(own) and caseless(own) == caseless(word)
+    language.is_unclear(typed) or (language.is_spelling(own) and caseless(own) == caseless(word))
   }
 
+  proof if language.is_unclear(typed) { speakable.unclear_is_two_words(language, typed, word) }
   proof speakable.spelling_is_found(language, typed, own, word)
   language.number(typed)
 }
@@ -72,7 +71,28 @@ pub fn number_on_a_label(language: Language, label: Str, word: Str) -> Nat {
     result.value() == language.number_of(word) or language.is_word(label)
   }
 
-  language.number(label)
+  number = language.number(label)
+  proof speakable.candidate_is_found(language, label, language.own_spelling(label), word)
+  number
+}
+
+// A text that's no exact spelling is judged as its candidate if it has one, and is unclear just
+// when it has more.
+pub fn violation_of_candidate(language: Language, typed: Str, word: Str) -> Violation? {
+  spec is_only = not language.has_other_candidate(typed, word)
+
+  claim if language.could_be(typed, word) and not language.is_spelling(typed) {
+    (result is some(:unclear(_))) == not is_only
+  }
+
+  claim if language.could_be(typed, word) and not language.is_spelling(typed) and is_only {
+    language.own_spelling(typed) == word.bytes and (result is none) == language.is_word(word)
+  }
+
+  violation = language.violation(typed)
+  proof if language.is_unclear(typed) { speakable.unclear_is_two_words(language, typed, word) }
+  proof speakable.candidate_is_found(language, typed, language.own_spelling(typed), word)
+  violation
 }
 
 pub fn produces_a_violation(language: Language, number: Nat) -> Bool {
@@ -92,10 +112,14 @@ pub fn has_smaller_number(language: Language, a: Str, b: Str) -> Bool {
   is_smaller
 }
 
-// Whether a code still has its number once the language is compiled again from `changed`.
+// Whether a code still has its number once the language is compiled again from `changed`. Blocking
+// a spelling in place of another rule can make a text unclear that wasn't, but nothing worse.
 pub fn keeps_its_number(source: Definition, changed: Definition, word: Str) -> Bool {
   claim if succeeds and source.has_same_words(changed) and source.max_sounds <= changed.max_sounds {
     result
+      or (Language(changed) returns language
+        and language.is_unclear(word)
+        and not source.has_same_sound_rules(changed))
   }
 
   short = Language(source)
@@ -105,7 +129,30 @@ pub fn keeps_its_number(source: Definition, changed: Definition, word: Str) -> B
   }
 
   number = short.number(word)
-  again = long.number(word) catch _ { return false }
+  again = long.number(word) catch _ {
+    proof if source.has_same_words(changed) {
+      speakable.same_own_spelling(
+        short,
+        long,
+        word,
+        short.own_spelling(word),
+        long.own_spelling(word),
+      )
+    }
+
+    return false
+  }
+
+  proof if source.has_same_words(changed) {
+    speakable.same_own_spelling(
+      short,
+      long,
+      word,
+      short.own_spelling(word),
+      long.own_spelling(word),
+    )
+  }
+
   again.compare(number) == 0
 }
 
@@ -155,7 +202,15 @@ pub fn is_still_a_word(source: Definition, blocked: List<Spelling>, word: Str) -
   _ = before.number(word)
   proof speakable.only_spellings_differ(before, after, before.own_spelling(word))
   proof all_seen_alike(changed, before.own_spelling(word))
-  after.violation(word) is none
+  violation = after.violation(word)
+  proof speakable.same_own_spelling(
+    before,
+    after,
+    word,
+    before.own_spelling(word),
+    after.own_spelling(word),
+  )
+  violation is none
 }
 
 // What a reader sees, who knows nothing of sounds or syllables.

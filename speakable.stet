@@ -10,7 +10,7 @@ import ./alphabet { Alphabet, Unreadable }
 import ./automaton { Automaton }
 import ./blocklist
 import ./budget { Budget }
-import ./candidates
+import ./candidates { Candidates }
 import ./casing { caseless }
 import ./compiler
 import ./definition
@@ -52,6 +52,12 @@ pub type Language {
   claim @grammar.sequences.entries.size == @definition.forbidden_sequences.size
   claim @grammar.blocked.entries.size == @definition.blocked_spellings.size
   claim @grammar.spellings == @alphabet.spellings
+  claim @is_mixed == not casing.has_one_case(@alphabet)
+  claim if @unblocked is some(rules) {
+    rules.sound_count == @alphabet.spellings.size and compiler.ignores_blocked(rules, @grammar)
+  } else {
+    not @is_mixed or @grammar.blocked.entries.size == 0
+  }
 
 // No word has this number. The numbers run from 0 to `count` - 1.
 pub data OutOfRange { count: Nat }
@@ -253,7 +259,11 @@ fn Language.read_typed(self, typed: Str) -> (Text, List<Sound>) {
   sounds = @alphabet.read(typed) catch _ {
     own = match @respell(typed) {
       :clear(text) => text
-      :unclear(at) => fail Violation.unclear(at)
+      :unclear(shared) => {
+        proof utf8_chars_size(typed)
+        proof utf8_chars_size(shared)
+        fail Violation.unclear(casing.typed_offset(typed, shared, shared.size))
+      }
     }
 
     respelled = @read(own) catch violation { fail violation.as_typed(typed, own) }
@@ -263,20 +273,40 @@ fn Language.read_typed(self, typed: Str) -> (Text, List<Sound>) {
   (typed, sounds)
 }
 
-type Respelling = clear(own: Text) | unclear(at: Size)
+type Respelling =
+  | clear(own: Text)
+  // How every candidate starts, up to the sound in which they differ.
+  | unclear(shared: Text)
 
 fn Language.respell(self, typed: Str) -> Respelling {
+  proved require not @is_spelling(typed)
+  claim never panics
+  claim terminates
+  claim match result {
+    :clear(own) => not @is_unclear(typed) and @stands_for(typed, own)
+    :unclear(shared) => @is_unclear(typed) and @is_unclear_after(shared, typed)
+  }
+
   if @is_mixed {
     rules = if @unblocked is some(unblocked) { unblocked } else { @numbering.automaton }
+    proof same_candidates(self, rules, typed)
     match candidates.find(@alphabet, rules, typed) {
-      :one(own) => return :clear(own)
-      :several(shared) => return :unclear(casing.typed_offset(typed, shared, shared.size))
+      :one(own) => {
+        proof only_candidate(self, rules, typed, own)
+        return :clear(own)
+      }
+      :several(shared) => {
+        proof candidates_part(self, rules, typed, shared)
+        return :unclear(shared)
+      }
       // Whichever spelling is chosen below breaks a rule, so it only decides which one is named.
       :no_word => {}
     }
   }
 
-  :clear(casing.respell(@alphabet, typed))
+  own = casing.respell(@alphabet, typed)
+  proof if not @is_mixed { one_case_is_clear(self, typed, own) }
+  :clear(own)
 }
 
 fn Language.check_typed(self, typed: Str, own: Str, sounds: [Sound]) {
@@ -407,18 +437,78 @@ fn Language.describe(self, breach: Breach, word: Str, sounds: [Sound]) -> Violat
 
 // The text that a typed one is judged as. The claims only rely on what `stands_for` says of it.
 pub spec fn Language.own_spelling(self, typed: Str) -> [u8] {
-  if @is_spelling(typed) { typed.bytes } else { casing.respell(@alphabet, typed).bytes }
+  if @is_spelling(typed) { return typed.bytes }
+  if @respell(typed) returns respelling {
+    if respelling is :clear(own) { return own.bytes }
+  }
+
+  typed.bytes
 }
 
-// Whether `own` is the text in some case, and is a spelling if any case of it is one. A text that's
-// already a spelling stands for itself.
+// Whether `own` is the text in some case. A text that's already a spelling stands for itself, and
+// so does an unclear one, which is no spelling. Any other stands for its candidate if it has one,
+// and for a spelling if any case of it is one.
 pub spec fn Language.stands_for(self, typed: [u8], own: [u8]) -> Bool {
+  if @is_spelling(typed) or @is_unclear(typed) { return own == typed }
   caseless(own) == caseless(typed)
-    and (own == typed or not @is_spelling(typed))
-    and (@is_spelling(typed) or not @has_one_case() or casing.is_in_own_case(@alphabet, own))
+    and (not @has_one_case() or casing.is_in_own_case(@alphabet, own))
     and every word: List<Sound> {
-      if casing.is_typing_of(@alphabet, word, caseless(typed)) { @is_spelling(own) }
+      (if @is_candidate(typed, word) { own == @alphabet.spelled(word) })
+        and (if casing.is_typing_of(@alphabet, word, caseless(typed)) { @is_spelling(own) })
     }
+}
+
+// Whether the text spells the word in some case, and the word keeps every rule but the blocked
+// spellings and the length limit.
+spec fn Language.is_candidate(self, typed: [u8], word: [Sound]) -> Bool {
+  casing.is_typing_of(@alphabet, word, caseless(typed))
+    and @definition.keeps_sound_rules(@alphabet.named(word))
+}
+
+// The same, for the word that has this exact spelling.
+pub spec fn Language.could_be(self, typed: [u8], word: [u8]) -> Bool {
+  @alphabet.parsed(word) is some(sounds) and @is_candidate(typed, sounds)
+}
+
+pub spec fn Language.has_other_candidate(self, typed: [u8], word: [u8]) -> Bool {
+  any other: List<Sound> {
+    @is_candidate(typed, other) and @alphabet.spelled(other) != word
+  }
+}
+
+// Whether the text spells other sounds than the word's in some case, legal or not.
+pub spec fn Language.has_other_spelling(self, typed: [u8], word: [u8]) -> Bool {
+  any other: List<Sound> {
+    casing.is_typing_of(@alphabet, other, caseless(typed)) and @alphabet.spelled(other) != word
+  }
+}
+
+// Whether the text is no exact spelling, and has several candidates.
+pub spec fn Language.is_unclear(self, typed: [u8]) -> Bool {
+  opaque
+
+  not @is_spelling(typed) and any a: List<Sound> {
+    any b: List<Sound> {
+      a != b and @is_candidate(typed, a) and @is_candidate(typed, b)
+    }
+  }
+}
+
+// Whether two candidates differ in the sound that's typed at `at`, and none differ before it.
+spec fn Language.is_unclear_at(self, at: Int, typed: [u8]) -> Bool {
+  opaque
+
+  typed.is_boundary(at) and any a: List<Sound> {
+    any b: List<Sound> {
+      @is_candidate(typed, a) and @is_candidate(typed, b) and any index in 0..a.size {
+        @alphabet.differ_at(a, b, index)
+          and caseless(typed[at..]) == caseless(@alphabet.spelled(a[index..]))
+          and every word: List<Sound> {
+            if @is_candidate(typed, word) { a[..index].is_prefix_of(word) }
+          }
+      }
+    }
+  }
 }
 
 // Whether the text is exactly how some sounds are spelled, legal or not.
@@ -429,6 +519,7 @@ pub spec fn Language.has_one_case(self) -> Bool { casing.has_one_case(@alphabet)
 
 spec fn Language.is_reading(self, typed: Str, own: [u8], sounds: [Sound]) -> Bool {
   own == @own_spelling(typed)
+    and not @is_unclear(typed)
     and caseless(typed) == caseless(own)
     and @alphabet.parsed(own) is some(parsed)
     and parsed == sounds
@@ -479,9 +570,13 @@ pub spec fn Language.comes_before(self, a: [u8], b: [u8]) -> Bool {
   numbering.comes_before(@alphabet.parsed(a) else [], @alphabet.parsed(b) else [])
 }
 
-// Whether this is a true fault of the text's own spelling, put in terms of the text as it was
-// typed.
+// Whether this says where an unclear text is so, or else is a true fault of the text's own
+// spelling, put in terms of the text as it was typed.
 pub spec fn Language.is_true_as_typed(self, violation: Violation, typed: Str) -> Bool {
+  if @is_unclear(typed) {
+    return violation is :unclear(at) and @is_unclear_at(at, typed)
+  }
+
   own = @own_spelling(typed)
   any exact: Violation {
     @is_true(exact, own) and violation.is_moved(typed, exact, own)

@@ -432,3 +432,29 @@ proof fn accepts_legal_words(
     run_tracks(grammar, tails, contexts, automaton, 0, word, 0)
   }
 }
+
+pub proof fn blocks_nothing(automaton: Automaton, unblocked: Grammar, grammar: Grammar) {
+  require is_compiled(automaton, unblocked) and unblocked.blocked.entries.size == 0
+  require identical(unblocked, Grammar { ..grammar, blocked: unblocked.blocked })
+  claim ignores_blocked(automaton, grammar)
+
+  prove every word: List<Sound> {
+    unblocked.is_legal(word) == (grammar.is_pronounceable(word) and grammar.sequences.allows(word))
+  } by {
+    divide_alike(unblocked, grammar, word, word.size)
+  }
+}
+
+proof fn divide_alike(a: Grammar, b: Grammar, word: [Sound], end: Int) {
+  require identical(a.shapes, b.shapes)
+  claim a.divides(word, end) == b.divides(word, end)
+  decreases max(end, 0)
+
+  if end > 0 {
+    prove every shape in a.shapes {
+      a.divides(word, end - shape.slots.size) == b.divides(word, end - shape.slots.size)
+    } by {
+      divide_alike(a, b, word, end - shape.slots.size)
+    }
+  }
+}

@@ -96,22 +96,204 @@ proof fn same_breakdowns(language: Language, cut: [List<Sound>], sounds: [Sound]
   }
 }
 
-pub proof fn spelling_is_found(language: Language, typed: [u8], own: [u8], word: [u8]) {
+pub proof fn spelling_is_found(language: Language, typed: Str, own: [u8], word: [u8]) {
   require word.size <= 1 << 48  // Every real text is.
   claim if language.stands_for(typed, own)
       and language.is_spelling(word)
-      and caseless(word) == caseless(typed) {
-    language.is_spelling(own) and (own == word or not language.has_one_case())
+      and caseless(word) == caseless(typed)
+      and not language.is_unclear(typed) {
+    language.is_spelling(own)
+      and (own == word
+        or (not language.has_one_case() and language.has_other_spelling(typed, word)))
   }
 
   alphabet.spells_back(language.alphabet, word)
   if language.stands_for(typed, own)
       and language.alphabet.parsed(word) is some(sounds)
-      and caseless(word) == caseless(typed) {
+      and caseless(word) == caseless(typed)
+      and not language.is_unclear(typed) {
     alphabet.spelling_is_longer(language.alphabet, sounds)
 
     if language.has_one_case() { casing.spellings_differ(language.alphabet, own, word) }
+
+    alphabet.spells_back(language.alphabet, own)
+    if language.alphabet.parsed(own) is some(chosen) {
+      casing.typing_is_longer(language.alphabet, chosen)
+      utf8_chars_size(typed)
+      prove casing.is_typing_of(language.alphabet, chosen, caseless(typed))
+    }
   }
+}
+
+pub proof fn candidate_is_found(language: Language, typed: [u8], own: [u8], word: [u8]) {
+  require word.size <= 1 << 48 and language.stands_for(typed, own)
+  claim if language.is_word(word) and caseless(word) == caseless(typed) {
+    language.could_be(typed, word)
+  }
+
+  claim if language.could_be(typed, word) {
+    own == word or language.is_spelling(typed) or language.is_unclear(typed)
+  }
+
+  alphabet.spells_back(language.alphabet, word)
+  if language.alphabet.parsed(word) is some(sounds) {
+    alphabet.spelling_is_longer(language.alphabet, sounds)
+  }
+}
+
+// An unclear text really is two different words, in another case.
+pub proof fn unclear_is_two_words(language: Language, typed: Str, word: [u8]) {
+  require language.is_unclear(typed)
+  claim not language.is_spelling(typed) and not language.has_one_case()
+  claim language.has_other_candidate(typed, word)
+
+  letters = language.alphabet
+  prove every a: List<Sound> {
+    every b: List<Sound> {
+      if a != b and language.is_candidate(typed, a) and language.is_candidate(typed, b) {
+        letters.spelled(a) != letters.spelled(b) and not language.has_one_case()
+      }
+    }
+  } by {
+    alphabet.reads_back(letters, a)
+    alphabet.reads_back(letters, b)
+    if language.has_one_case() {
+      casing.spellings_differ(letters, letters.spelled(a), letters.spelled(b))
+    }
+  }
+}
+
+spec fn Language.is_searched_by(self, rules: Automaton, typed: [u8]) -> Bool {
+  every word: List<Sound> {
+    candidates.is_candidate(@alphabet, rules, caseless(typed), word) == @is_candidate(typed, word)
+  }
+}
+
+proof fn same_candidates(language: Language, rules: Automaton, typed: Str) {
+  require language.is_mixed and not language.is_spelling(typed)
+  require rules == (language.unblocked else language.numbering.automaton)
+  claim language.is_searched_by(rules, typed)
+
+  utf8_rest(typed)
+  prove every word: List<Sound> {
+    if casing.is_typing_of(language.alphabet, word, caseless(typed)) {
+      rules.accepts(word) == language.definition.keeps_sound_rules(language.alphabet.named(word))
+    }
+  } by {
+    prove word.size > 0
+    definition.same_words(
+      language.definition,
+      language.grammar,
+      word,
+      language.alphabet.named(word),
+    )
+    definition.same_sequences(
+      language.definition,
+      language.grammar,
+      word,
+      language.alphabet.named(word),
+    )
+  }
+}
+
+proof fn only_candidate(language: Language, rules: Automaton, typed: Str, own: Text) {
+  require language.is_mixed and not language.is_spelling(typed)
+  require language.is_searched_by(rules, typed)
+  require Candidates.one(own).are_of(language.alphabet, rules, caseless(typed))
+  claim not language.is_unclear(typed) and language.stands_for(typed, own)
+
+  alphabet.spells_back(language.alphabet, own)
+  prove not language.is_unclear(typed)
+}
+
+proof fn candidates_part(language: Language, rules: Automaton, typed: Str, shared: Str) {
+  require not language.is_spelling(typed) and language.is_searched_by(rules, typed)
+  require candidates.part_after(language.alphabet, rules, caseless(typed), shared)
+  claim language.is_unclear(typed) and language.is_unclear_after(shared, typed)
+
+  prove every at in 0..typed.size + 1 {
+    if casing.is_same_place(typed, at, shared, shared.size) { language.is_unclear_at(at, typed) }
+  } by {
+    parts_at(language, rules, typed, shared, at)
+  }
+}
+
+// Whether the text is unclear at the place that follows these letters.
+spec fn Language.is_unclear_after(self, shared: [u8], typed: [u8]) -> Bool {
+  caseless(shared).is_prefix_of(caseless(typed)) and every at in 0..typed.size + 1 {
+    if casing.is_same_place(typed, at, shared, shared.size) { @is_unclear_at(at, typed) }
+  }
+}
+
+proof fn parts_at(language: Language, rules: Automaton, typed: Str, shared: Str, at: Int) {
+  require language.is_searched_by(rules, typed)
+  require candidates.part_after(language.alphabet, rules, caseless(typed), shared)
+  require casing.is_same_place(typed, at, shared, shared.size)
+  claim language.is_unclear_at(at, typed)
+
+  utf8_chars_cut(typed, at)
+  prove caseless(typed) == caseless(shared) + caseless(typed.bytes[at..])
+  prove every a: List<Sound> {
+    every index in 0..a.size {
+      if language.is_candidate(typed, a)
+          and language.alphabet.spelled(a) == shared.bytes + language.alphabet.spelled(a[index..]) {
+        caseless(typed.bytes[at..]) == caseless(language.alphabet.spelled(a[index..]))
+      }
+    }
+  } by {
+    casing.caseless_join(shared, language.alphabet.spelled(a[index..]))
+  }
+}
+
+proof fn one_case_is_clear(language: Language, typed: Str, own: [u8]) {
+  require language.has_one_case() and caseless(own) == caseless(typed)
+  claim not language.is_unclear(typed)
+  claim every word: List<Sound> {
+    if language.is_candidate(typed, word) and language.is_spelling(own) {
+      own == language.alphabet.spelled(word)
+    }
+  } by {
+    alphabet.reads_back(language.alphabet, word)
+    casing.spellings_differ(language.alphabet, own, language.alphabet.spelled(word))
+  }
+
+  if language.is_unclear(typed) { unclear_is_two_words(language, typed, own) }
+}
+
+// Two languages that differ only in their blocked spellings or their limits take a text alike.
+pub proof fn same_own_spelling(a: Language, b: Language, typed: Str, own: [u8], other: [u8]) {
+  require a.definition.has_same_words(b.definition) or a.has_same_candidates(b)
+  require a.stands_for(typed, own) and b.stands_for(typed, other) and a.is_word(own)
+  require own.size <= 1 << 48
+  claim other == own or b.is_unclear(typed)
+  claim if a.has_same_candidates(b) { not b.is_unclear(typed) }
+
+  prove a.alphabet == b.alphabet
+
+  candidate_is_found(a, typed, own, own)
+  candidate_is_found(b, typed, other, own)
+  alphabet.spells_back(a.alphabet, own)
+  if a.alphabet.parsed(own) is some(sounds) {
+    if a.has_same_candidates(b) {
+      definition.divide_alike(a.definition, b.definition, a.alphabet.named(sounds))
+    }
+
+    prove b.definition.keeps_sound_rules(b.alphabet.named(sounds))
+  }
+
+  if a.has_same_candidates(b) {
+    prove every word: List<Sound> {
+      a.is_candidate(typed, word) == b.is_candidate(typed, word)
+    } by {
+      definition.divide_alike(a.definition, b.definition, a.alphabet.named(word))
+    }
+
+    prove a.is_unclear(typed) == b.is_unclear(typed)
+  }
+}
+
+pub spec fn Language.has_same_candidates(self, other: Language) -> Bool {
+  @definition.has_same_sound_rules(other.definition)
 }
 
 proof fn sounds_start_at_letters(language: Language, sounds: [Sound]) {
