@@ -25,7 +25,7 @@ None.
 - A word that divides in several ways gets the breakdown with the fewest syllables. Among those, later syllables take as much as they can, so it's `pa.ta` and not `pat.a`.
 - A rule that can have no effect is accepted, such as a harmony rule with one group, or a shape or a sequence that needs a class with no sounds.
 - A text that's too long has its other faults looked for first, so the time grows with the text.
-- Compiling has a limit on memory, which covers both lists, and none on time.
+- Compiling has a limit on memory, which covers both lists, and none on time. A language that has a letter in two cases and blocks a spelling also has to fit without its blocked spellings, and needs a little more than it otherwise would.
 - A control character, in a sound or a blocked spelling, also means a line or paragraph separator, or a mark that changes the direction of text. Of several refused characters in an entry, the first is named.
 - Apart from those, U+FEFF and U+200B, a sound or an entry may have characters that don't show, such as a joiner or a soft hyphen. A message quotes a refused character as it is, even a line break or an escape.
 - The empty text isn't a word, even if every part of a shape is optional.
@@ -33,7 +33,7 @@ None.
 - An exact spelling is that word even if it's illegal, so it may be refused though another case of it has a number.
 - A letter is only reported as unknown if no sound starts there in any case.
 - Case is Unicode's simple folding, in no locale, so `I` matches `i`, and neither matches `ı` or `İ`.
-- A text with several faults is refused for its spelling first, then shapes, neighbors, harmony, sequences, blocked spellings and length. So `:too_long` means that the word is otherwise legal. It gets no breakdown either.
+- A text with several faults is refused for its spelling first, which includes being unclear, then shapes, neighbors, harmony, sequences, blocked spellings and length. So `:too_long` means that the word is otherwise legal. It gets no breakdown either.
 - Each syllable of a breakdown is spelled on its own, so `kas'ha` gives `kas` and `ha`, with no separator.
 - A shape violation points just past the longest run of whole syllables that the word starts with.
 - An entry's place is of the word, and never of a syllable. The end of an overlong text is its real end, and not the limit.

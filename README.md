@@ -50,7 +50,17 @@ A definition is read exactly as it's written, so write its names and blocked spe
 - A text is judged as the word that it stands for, in your own spelling. Separators, both lists and the order of faults apply to that word.
 - A breakdown is in your spelling, and so is any sound that a violation names. An unknown letter, and the rest of a word that fits no shape, are quoted as they were typed. Offsets count the bytes that were typed.
 
-**Case still counts where it's all that tells two words apart,** as with the sounds `q` and `Q`, or `s` + `H` beside `sh`. A text that's spelled exactly as one of them, legal or not, is that word. Any other is taken for the closest, which has the fewest sounds in another case, then the fewest such letters, and then comes first in your order of sounds. So `Taqa` is `taqa`, but `TAQA` is `taQa`, and has that word's number or violation. Avoid such sounds in codes that may be printed in capitals.
+**Case still counts if your sounds have a letter in two cases,** as with `q` and `Q`, `s` + `H` beside `sh`, or Greek's `σ` and `ς`. A text that's exactly how some sounds are spelled is that word, legal or not. For any other, the *candidates* are the words that it spells in another case, and that keep the shapes, neighbors, harmony and forbidden sequences. Blocked spellings and the length limit play no part in finding them.
+
+| Candidates | The text is | Example |
+|-|-|-|
+| One | Judged as that word, which may still be blocked or too long | `ΛΟΓΟΣ` is `λογος`, if only `ς` may end a syllable |
+| Several | Refused as `:unclear(at)`, ahead of the other rules. The offset is that of the first sound in which any two differ | `TAQA` and `Taqa` could be `taqa` or `taQa`, and are unclear at 2 |
+| None | Refused for a rule that its closest spelling breaks, or as a misspelling if it has none | `QATT` fits no shape at 3 |
+
+The closest spelling has the fewest sounds in another case, then the fewest such letters, and then comes first in your order of sounds.
+
+**A change of case that makes another exact spelling can't be noticed.** If a phone turns `qat` into `Qat`, that gets the number of `Qat`. So avoid sounds that differ only in case in codes that people will type.
 
 ## Keeping out sequences and rude words
 Both lists are optional. An entry's `place` is `:anywhere` unless you set it to `:start`, `:end` or `:whole`, and it's always of the word, never of a syllable. Import `Sequence` and `Spelling`, and add these to the definition above:
@@ -92,7 +102,7 @@ Numbers are `big.Nat`s, so they can be of any size. Make one with `Nat.from_u64`
 
 Words are numbered from 0, shortest first, and then in the order in which their sounds first appear in `classes`. Raising `max_sounds` only adds numbers at the end. **Any other change to the sounds, their order or the rules can renumber the words,** so fix a definition before you hand out codes. A code has no check digit, and a slip that gives another legal word isn't noticed.
 
-Compile a language once, and keep it. The demo's takes about a millisecond. One the size of English, with two harmony rules and words of up to 64 sounds, takes about 50 ms and 30 MB, and then tens of microseconds for each word. 500 blocked spellings take about 15 ms in a language of 24 sounds, and 5,000 take 200 ms. A shape is written out in all its forms, so each optional part can double the work, and so can each class in a long sequence. `Language.new` fails with `:too_large` if it estimates that it needs more than its second argument, `max_bytes`, which is 1 GiB by default. Accepted or refused, it takes no more than that, plus 16 KB and its copies of the definition. Those take up to 400 bytes for each short sound, name and character of a shape, apart from the two lists, which `max_bytes` covers in full.
+Compile a language once, and keep it. The demo's takes about a millisecond. One the size of English, with two harmony rules and words of up to 64 sounds, takes about 50 ms and 30 MB, and then tens of microseconds for each word. 500 blocked spellings take about 15 ms in a language of 24 sounds, and 5,000 take 200 ms. A shape is written out in all its forms, so each optional part can double the work, and so can each class in a long sequence. If your sounds have a letter in two cases and you block any spellings, the rules are compiled a second time without those. `Language.new` fails with `:too_large` if it estimates that it needs more than its second argument, `max_bytes`, which is 1 GiB by default. Accepted or refused, it takes no more than that, plus 16 KB and its copies of the definition. Those take up to 400 bytes for each short sound, name and character of a shape, apart from the two lists, which `max_bytes` covers in full.
 
 ### Keeping a fixed language
 Keep the `Definition` in a constant, compile it at the start of `main`, and pass the language on:
@@ -116,24 +126,23 @@ The proofs start from the `Definition` as you write it, and hold for every langu
 - No produced word breaks a rule, and `violation` is none for just the words that have numbers.
 - No produced word shows a blocked spelling in its place once its separators are left out, and blocking takes away no word that doesn't show one. Here case counts, so blocking `shit` doesn't keep `SHIT` out of a language that's written in capitals.
 - Words are numbered shortest first, and then in the order in which their sounds first appear in `classes`.
-- Raising `max_sounds` keeps every word's number, and the new words come after the old ones. Rewriting the rules keeps the numbers too, if they allow the same words and you keep the sounds, their order and the separator.
+- Raising `max_sounds` keeps every word's number, and the new words come after the old ones. Rewriting the rules keeps the numbers too, if they allow the same words and you keep the sounds, their order and the separator, though a text in another case may then become unclear.
 - A breakdown is the word's own sounds in order, each syllable has one of the shapes, and no other breakdown has fewer syllables. Among those with as few, it has the longest last syllable, then the longest one before that, and so on.
-- A text that's exactly how some sounds are spelled stands for those sounds, whether or not they make a legal word. Any other text stands for sounds that it spells in another case, if there are any.
-- A word that's typed in another case gets the same number and breakdown, and changing case gets no word past a rule. See the exception below.
-- A `Violation` names a rule of yours that the word really breaks, with the sounds or letters that break it. Its offset and its quotes are from the text as typed.
+- A text that's exactly how some sounds are spelled stands for those sounds, whether or not they make a legal word. Any other text stands for its candidate if it has just one, and is unclear exactly when it has several. With none, it stands for sounds that it spells in another case, if there are any.
+- A word that's typed in another case never gets another word's number, unless it's then that word's exact spelling. If each letter of your sounds has one case, it always gets the same number and breakdown, and changing case gets no word past a rule.
+- An unclear text's offset is that of a sound which all candidates agree up to, and at which two of them differ, in that sound or in the separator after it.
+- Any other `Violation` names a rule of yours that the word really breaks, with the sounds or letters that break it. Its offset and its quotes are from the text as typed.
 - Spelling is reported first, then shapes, neighbors, harmony, sequences, blocked spellings and length. Of a list's entries, the one whose match begins first is reported, and a tie goes to the one that's listed first.
 - `Language.new`, `word`, `word_for_u64`, `number`, `syllables` and `violation` never panic and always end, whatever they're given.
 - A definition is refused if it has any mistake that `DefinitionError` lists, such as a name that isn't defined. Every error but `:too_large` names a mistake that it really has.
 
-**The exception is a language whose sounds have a letter in two cases,** such as `q` and `Q`, or Greek's `σ` and `ς`. There a text may be read as different sounds in different cases, and it's judged as one of those readings, legal or not. That case makes no difference is only proved for a text that has just one reading. With several, a word may get another word's number, a blocked word may be accepted, and a legal word may be refused. For example, `ΛΟΓΟΣ` can be read as `λογοσ` and refused, though `λογος` is legal.
-
 The proofs rely on the claims of Stet's standard library, `big` and `unicode`, and take `unicode`'s table of cases as given. They don't cover time, or running out of memory.
-- `number`, `syllables` and `violation` check the whole of a text before they refuse it as too long, so limit the size of what people send. With twelve optional parts in a shape, a kilobyte takes about 70 ms, and each 500 entries in the lists add 2 ms. If your sounds have a letter in two cases, a text that isn't an exact spelling also takes about 0.4 ms and 150 KB a kilobyte.
+- `number`, `syllables` and `violation` check the whole of a text before they refuse it as too long, so limit the size of what people send. With twelve optional parts in a shape, a kilobyte takes about 70 ms, and each 500 entries in the lists add 2 ms. If your sounds have a letter in two cases, a text that isn't an exact spelling also takes about 1 ms and 400 KB a kilobyte in a language like Klingon, and more if your rules tell many of its readings apart.
 - `max_bytes` doesn't limit time. 2,000 sounds with a forbidden pair each take half a minute to compile, so run a stranger's definition in `tasks.isolated`, with a limit on CPU time.
 
 ## What's only tested
 - When a definition is `:too_large`. No proof says that one which fits is accepted, or that `max_bytes` is kept.
-- Where your sounds have a letter in two cases: which of several readings is the closest, and which fault is reported for a text that can't be read at all. That's the same fault, at the same letter, however the text is typed.
+- Where your sounds have a letter in two cases: which spelling is the closest for a text with no candidate, and that a text which spells no sounds in any case has the same fault, at the same letter, however it's typed.
 - The wording of the messages.
 - That 500 blocked spellings compile within 10 seconds.
 
@@ -149,7 +158,7 @@ The proofs rely on the claims of Stet's standard library, `big` and `unicode`, a
 | tests/memory.tests | Generated definitions, compiled under a cap on memory |
 | test/large.stet | The English-sized language in the built package, with its count and twelve words pinned |
 | test/long_list.stet | 500 blocked spellings in the built package, with the count, a word and the time to compile |
-| test/mixed_case.stet | A language like Klingon in the built package, typed in capitals and in small letters |
+| test/mixed_case.stet | A language like Klingon in the built package, typed in capitals and in small letters, and the time for a long unclear text |
 | test/constant.sh | That a program with a tiny language in a constant releases |
 | slow/constants.sh | The same with both lists and every call, and with a `Definition` in a constant. Run it by hand if you change what a `Language` holds |
 | slow/large_reference.py | The pins in test/large.stet, by counting in another way without the package. Run it by hand if you change that language |
