@@ -141,8 +141,6 @@ pub fn Alphabet.head(self, text: [u8]) -> List<u8> {
     invariant @ends_a_sound(text[..size])
 
     for cut in 1..spelling.size {
-      invariant size <= text.size and @ends_a_sound(text[..size])
-
       if text.starts_with(spelling.bytes[cut..]) { size = max(size, spelling.size - cut) }
     }
   }

@@ -47,7 +47,6 @@ pub fn find(alphabet: Alphabet, rules: Automaton, typed: Str) -> Candidates {
   claim result.are_of(alphabet, rules, caseless(typed))
 
   search = Search { alphabet, rules, letters: typed.char_list() }
-  prove search.keys() == caseless(typed)
   pieces = List.filled_by(search.letters.size, at => search.pieces_at(at))
   endings = search.all_endings(pieces)
   search.follow(pieces, endings)
@@ -60,9 +59,6 @@ fn Search.pieces_at(self, at: Size) -> List<Piece> {
 
   var pieces = List<Piece>()
   for sound, spelling in @alphabet.spellings {
-    invariant @are_pieces_before(sound, at, pieces)
-
-    proof starts_with_its_sound(self, at, sound)
     if changes(spelling, @letters, at) is none { continue }
     if @piece_at(at, sound, is_separated: false) is some(piece) { pieces.push(piece) }
     if @piece_at(at, sound, is_separated: true) is some(piece) { pieces.push(piece) }
@@ -88,8 +84,6 @@ fn Search.piece_at(self, at: Size, sound: Sound, is_separated: Bool) -> Piece? {
   }
 
   text = @text(sound, is_separated)
-  proof utf8_chars_size(text)
-  proof utf8_rest(text)
   _ = try changes(text, @letters, at)
   Piece { sound, is_separated, end: at + text.char_count() }
 }
@@ -188,7 +182,6 @@ fn Search.endings_from(
 
   var found = List<Ending>()
   for done, piece in pieces[at] {
-    invariant @are_true(at, state, found)
     invariant every earlier in pieces[at][..done] { @covers_start(at, state, earlier, found) }
 
     @add_endings(edit found, at, state, piece, later[piece.end][@rules.next(state, piece.sound)])
@@ -214,16 +207,7 @@ fn Search.add_endings(
     if has_head(old found, head) { has_head(found, head) }
   }
 
-  for done, rest in rests {
-    invariant @are_true(at, state, found)
-    invariant every head: List<u8> {
-      if has_head(old found, head) { has_head(found, head) }
-    }
-
-    invariant every earlier in rests[..done] {
-      if @can_precede(piece, earlier) { @has_like(found, [piece.sound] + earlier.sounds) }
-    }
-
+  for rest in rests {
     ending = @before(piece, rest) else continue
     proof ending_grows(self, at, state, piece, rest.sounds)
     if not has_head(found, ending.head) { found.push(ending) }
@@ -270,7 +254,6 @@ fn Search.follow(self, pieces: [List<Piece>], endings: [Endings]) -> Candidates 
 
   while progress.at < @letters.size {
     invariant @is_real(progress) and @has_all(progress) and shared == progress.text
-    invariant endings[progress.at].has(progress.state)
     decreases @letters.size - progress.at
 
     (piece, next) = @only_way(pieces, endings, progress) else return :several(shared)
@@ -343,10 +326,11 @@ fn Search.after(self, progress: Progress, piece: Piece, rests: [Ending]) -> Prog
 
   var endings = List<Ending>()
   for done, rest in rests {
-    invariant every kept in endings { rests.has(kept) and @continues(progress, piece, kept) }
-    invariant every earlier in rests[..done] {
-      if @continues(progress, piece, earlier) { endings.has(earlier) }
-    }
+    // Just those rests are kept that, after the piece, begin as one of the earlier endings does.
+    invariant (every kept in endings { rests.has(kept) and @continues(progress, piece, kept) })
+      and every earlier in rests[..done] {
+        if @continues(progress, piece, earlier) { endings.has(earlier) }
+      }
 
     ending = @before(piece, rest) else continue
     proof heads_agree(self, progress.endings, ending)

@@ -106,7 +106,6 @@ fn readings_from(
   // before it needs a separator: beside ng, the one in n'g is needed, and the one in n'G isn't.
   for done, letter in cases_of(alphabet, letters[at]) {
     invariant are_readings(alphabet, letters, later, at, found) and (done == 0 or found.size > 0)
-    invariant covers(alphabet, keys(letters)[at..], found)
 
     add_unread(alphabet, letters, at, later, letter, edit found)
   }
@@ -148,9 +147,6 @@ fn add_unread(
   piece = "{letter}"
   proof utf8_one(Int(letter))
   for index, rest in later[at + 1] {
-    invariant are_readings(alphabet, letters, later, at, found) and (index == 0 or found.size > 0)
-    invariant keeps_heads(old found, found)
-
     distance = Distance { unread: letters.size - at }
     reading = rest.after(alphabet, piece, at + 1, index, distance)
     proof casing.caseless_join(piece, rest.text)

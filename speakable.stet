@@ -260,8 +260,6 @@ fn Language.read_typed(self, typed: Str) -> (Text, List<Sound>) {
     own = match @respell(typed) {
       :clear(text) => text
       :unclear(shared) => {
-        proof utf8_chars_size(typed)
-        proof utf8_chars_size(shared)
         fail Violation.unclear(casing.typed_offset(typed, shared, shared.size))
       }
     }
@@ -324,8 +322,6 @@ fn Violation.as_typed(self, typed: Str, own: Str) -> Violation {
   claim never panics
   claim result.is_moved(typed, self, own)
 
-  proof utf8_chars_size(typed)
-  proof utf8_chars_size(own)
   match self {
     :empty | :too_long(_, _) => self
     :unknown_sound(at, _) => {

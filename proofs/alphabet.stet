@@ -135,25 +135,6 @@ pub proof fn still_parses(alphabet: Alphabet, sound: Sound, rest: [u8]) {
   if alphabet.parsed(rest) is some(word) { reads_back(alphabet, [sound] + word) }
 }
 
-pub proof fn has_one_head(alphabet: Alphabet, a: [u8], b: [u8], text: [u8]) {
-  require alphabet.is_head_of(a, text) and alphabet.is_head_of(b, text)
-  claim a == b
-
-  head_is_start(alphabet, a, b)
-  head_is_start(alphabet, b, a)
-}
-
-proof fn head_is_start(alphabet: Alphabet, head: [u8], text: [u8]) {
-  require alphabet.is_head_of(head, text)
-  claim head.is_prefix_of(text)
-
-  prove every sound in 0..alphabet.spellings.size {
-    every cut in 1..alphabet.letters(sound).size {
-      if alphabet.letters(sound)[cut..] == head { alphabet.finishes(head, sound, cut) }
-    }
-  }
-}
-
 // The separators among a word's first sounds only depend on how the rest begins.
 pub proof fn starts_alike(alphabet: Alphabet, start: [Sound], text: [u8], a: [Sound], b: [Sound]) {
   require alphabet.has_sounds(start) and alphabet.spelled(start + a) == text + alphabet.spelled(a)
@@ -161,7 +142,6 @@ pub proof fn starts_alike(alphabet: Alphabet, start: [Sound], text: [u8], a: [So
   claim alphabet.spelled(start + b) == text + alphabet.spelled(b)
 
   spelled_before_is(alphabet, start, a)
-  spelled_before_is(alphabet, start, b)
   spelled_before_alike(alphabet, start, alphabet.spelled(a), alphabet.spelled(b))
 }
 
@@ -177,10 +157,7 @@ proof fn spelled_before_is(alphabet: Alphabet, start: [Sound], rest: [Sound]) {
     == alphabet.spelled_before(start, alphabet.spelled(rest)) + alphabet.spelled(rest)
   decreases start.size
 
-  if start.size > 0 {
-    spelled_before_is(alphabet, start[1..], rest)
-    prove (start + rest)[1..] == start[1..] + rest
-  }
+  if start.size > 0 { spelled_before_is(alphabet, start[1..], rest) }
 }
 
 proof fn spelled_before_alike(alphabet: Alphabet, start: [Sound], a: [u8], b: [u8]) {

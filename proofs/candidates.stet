@@ -51,24 +51,10 @@ spec fn Search.starts(self, piece: Piece, word: [Sound]) -> Bool {
     and @alphabet.needs_separator(piece.sound, @alphabet.spelled(word[1..])) == piece.is_separated
 }
 
-proof fn starts_with_its_sound(search: Search, at: Int, sound: Sound) {
-  require 0 <= at < search.letters.size and sound < search.alphabet.spellings.size
-  claim if search.fits(at, sound, false) or search.fits(at, sound, true) {
-    caseless(search.alphabet.spellings[sound]).is_prefix_of(search.keys()[at..])
-  }
-
-  casing.caseless_join(search.alphabet.spellings[sound], [search.alphabet.separator])
-}
-
 proof fn some_piece_starts(search: Search, at: Int, pieces: [Piece], word: [Sound]) {
   require search.are_pieces_before(search.alphabet.spellings.size, at, pieces)
   require 0 <= at < search.letters.size and is_typing_of(search.alphabet, word, search.keys()[at..])
   claim any piece in pieces { search.starts(piece, word) }
-
-  casing.first_piece(search.alphabet, word, search.keys()[at..])
-  is_separated = search.alphabet.needs_separator(word[0], search.alphabet.spelled(word[1..]))
-  prove search.fits(at, word[0], is_separated)
-  prove lists(pieces, word[0], is_separated)
 }
 
 // States.
@@ -171,7 +157,6 @@ proof fn head_decides(search: Search, piece: Piece, rest: Ending) {
 
   alphabet.need_alike(letters, piece.sound, rest.head, letters.spelled(rest.sounds))
   alphabet.still_alike(letters, text, rest.head, letters.spelled(rest.sounds))
-  prove ([piece.sound] + rest.sounds)[1..] == rest.sounds
 }
 
 proof fn ending_grows(search: Search, at: Int, state: Int, piece: Piece, rest: [Sound]) {
@@ -185,11 +170,8 @@ proof fn ending_grows(search: Search, at: Int, state: Int, piece: Piece, rest: [
   claim search.finishes(at, state, [piece.sound] + rest)
     == search.finishes(piece.end, search.rules.step(state, piece.sound), rest)
 
-  prove ([piece.sound] + rest)[1..] == rest
   alphabet.piece_is_utf8(letters, piece.sound, piece.is_separated)
   casing.caseless_join(text, letters.spelled(rest))
-  prove search.keys()[at..] == search.keys()[at..piece.end] + search.keys()[piece.end..]
-  prove letters.has_sounds([piece.sound] + rest) == letters.has_sounds(rest)
 }
 
 // An ending that starts with the piece is like that piece and then any ending that's like its rest.
@@ -213,17 +195,12 @@ proof fn rest_is_like(
   b = letters.spelled(sounds[1..])
   alphabet.need_alike(letters, piece.sound, a, b)
   alphabet.still_alike(letters, letters.piece(piece.sound, piece.is_separated), a, b)
-  ending_grows(search, at, state, piece, rest.sounds)
 }
 
 proof fn rest_finishes(search: Search, at: Int, state: Int, piece: Piece, sounds: [Sound]) {
   require search.is_piece(at, piece) and search.starts(piece, sounds)
   require search.finishes(at, state, sounds)
   claim search.finishes(piece.end, search.rules.step(state, piece.sound), sounds[1..])
-
-  prove sounds == [piece.sound] + sounds[1..]
-
-  ending_grows(search, at, state, piece, sounds[1..])
 }
 
 proof fn start_is_covered(
@@ -248,7 +225,6 @@ proof fn start_is_covered(
     }
   } by {
     rest_finishes(search, at, state, piece, sounds)
-    prove search.has_like(rests, sounds[1..])
     prove every rest in rests {
       if search.alphabet.is_head_of(rest.head, search.alphabet.spelled(sounds[1..])) {
         search.has_like(found, sounds)
@@ -321,13 +297,6 @@ proof fn heads_agree(search: Search, endings: [Ending], ending: Ending) {
   require search.has_own_head(ending)
   claim search.has_like(endings, ending.sounds)
     == any other in endings { other.head == ending.head }
-
-  text = search.alphabet.spelled(ending.sounds)
-  prove every other in endings {
-    if search.alphabet.is_head_of(other.head, text) { other.head == ending.head }
-  } by {
-    alphabet.has_one_head(search.alphabet, other.head, ending.head, text)
-  }
 }
 
 proof fn none_is_lost(
@@ -351,9 +320,7 @@ proof fn none_is_lost(
     }
   } by {
     sounds = word[progress.start.size..]
-    prove word[next.start.size..] == sounds[1..] and next.start.is_prefix_of(word)
     rest_finishes(search, progress.at, progress.state, piece, sounds)
-    prove search.has_like(rests, sounds[1..])
     prove every rest in rests {
       if search.alphabet.is_head_of(rest.head, search.alphabet.spelled(sounds[1..])) {
         search.continues(progress, piece, rest)
@@ -370,7 +337,6 @@ proof fn runs_on_from(rules: Automaton, state: Int, start: [Sound], rest: [Sound
 
   if start.size > 0 {
     runs_on_from(rules, rules.step(state, start[0]), start[1..], rest)
-    prove (start + rest)[1..] == start[1..] + rest
   }
 }
 
@@ -384,14 +350,11 @@ proof fn next_is_real(search: Search, progress: Progress, piece: Piece, next: Pr
   claim search.is_real(next)
 
   runs_on_from(search.rules, 0, progress.start, [piece.sound])
-  alphabet.piece_is_utf8(letters, piece.sound, piece.is_separated)
   utf8_join(progress.text, letters.piece(piece.sound, piece.is_separated))
-  casing.caseless_join(progress.text, letters.piece(piece.sound, piece.is_separated))
   prove every rest in next.endings {
     letters.spelled(next.start + rest.sounds) == next.text + letters.spelled(rest.sounds)
   } by {
     sounds = [piece.sound] + rest.sounds
-    ending_grows(search, progress.at, progress.state, piece, rest.sounds)
     prove next.start + rest.sounds == progress.start + sounds
     prove every like in progress.endings {
       if letters.is_head_of(like.head, letters.spelled(sounds)) {
@@ -415,8 +378,6 @@ proof fn makes_a_candidate(search: Search, progress: Progress) {
 
   runs_on_from(search.rules, 0, progress.start, rest)
   casing.caseless_join(progress.text, search.alphabet.spelled(rest))
-  prove word[progress.start.size..] == rest
-  prove search.keys() == search.keys()[..progress.at] + search.keys()[progress.at..]
   casing.typing_is_longer(search.alphabet, word)
 }
 
@@ -427,14 +388,6 @@ proof fn has_a_way(search: Search, progress: Progress, pieces: [Piece], way: Pro
   claim way is some(next) and search.has_all(next)
 
   makes_a_candidate(search, progress)
-  prove every word: List<Sound> {
-    if search.is_candidate(word) { way is some(next) and search.has(next, word) }
-  } by {
-    prove search.has(progress, word)
-    some_piece_starts(search, progress.at, pieces, word[progress.start.size..])
-  }
-
-  prove search.is_candidate(progress.start + progress.endings[0].sounds)
 }
 
 proof fn ways_part(
@@ -457,7 +410,6 @@ proof fn ways_part(
   a = next.start + next.endings[0].sounds
   b = other.start + other.endings[0].sounds
   index = progress.start.size
-  ending_grows(search, progress.at, progress.state, piece, next.endings[0].sounds)
   prove a[..index] == progress.start and a[index..] == [piece.sound] + next.endings[0].sounds
   prove a[index + 1..] == next.endings[0].sounds and b[index + 1..] == other.endings[0].sounds
   prove search.alphabet.differ_at(a, b, index)
@@ -478,7 +430,5 @@ proof fn ends_with_one(search: Search, progress: Progress) {
   }
 
   makes_a_candidate(search, progress)
-  casing.typing_is_longer(search.alphabet, progress.endings[0].sounds)
-  prove progress.start + progress.endings[0].sounds == progress.start
   alphabet.reads_back(search.alphabet, progress.start)
 }

@@ -37,10 +37,7 @@ proof fn keeps_to_letters(alphabet: Alphabet, word: [Sound]) {
   claim every code in utf8_chars(alphabet.spelled(word)) { letters_of(alphabet).has(code) }
   decreases word.size
 
-  if word.size > 0 {
-    keeps_to_letters(alphabet, word[1..])
-    prove every code in utf8_chars(alphabet.spellings[word[0]]) { letters_of(alphabet).has(code) }
-  }
+  if word.size > 0 { keeps_to_letters(alphabet, word[1..]) }
 }
 
 proof fn is_the_spelling(letters: Alphabet, word: [Sound], text: [u8], typed: [u8]) {
@@ -81,6 +78,5 @@ pub proof fn typing_is_longer(letters: Alphabet, word: [Sound]) {
   if word.size > 0 {
     typing_is_longer(letters, word[1..])
     first_piece(letters, word, caseless(letters.spelled(word)))
-    utf8_rest(letters.spellings[word[0]])
   }
 }

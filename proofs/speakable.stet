@@ -156,7 +156,6 @@ pub proof fn unclear_is_two_words(language: Language, typed: Str, word: [u8]) {
     }
   } by {
     alphabet.reads_back(letters, a)
-    alphabet.reads_back(letters, b)
     if language.has_one_case() {
       casing.spellings_differ(letters, letters.spelled(a), letters.spelled(b))
     }
@@ -180,7 +179,6 @@ proof fn same_candidates(language: Language, rules: Automaton, typed: Str) {
       rules.accepts(word) == language.definition.keeps_sound_rules(language.alphabet.named(word))
     }
   } by {
-    prove word.size > 0
     definition.same_words(
       language.definition,
       language.grammar,
@@ -240,8 +238,6 @@ proof fn parts_at(language: Language, rules: Automaton, typed: Str, shared: Str,
         caseless(typed.bytes[at..]) == caseless(language.alphabet.spelled(a[index..]))
       }
     }
-  } by {
-    casing.caseless_join(shared, language.alphabet.spelled(a[index..]))
   }
 }
 
@@ -272,14 +268,6 @@ pub proof fn same_own_spelling(a: Language, b: Language, typed: Str, own: [u8], 
 
   candidate_is_found(a, typed, own, own)
   candidate_is_found(b, typed, other, own)
-  alphabet.spells_back(a.alphabet, own)
-  if a.alphabet.parsed(own) is some(sounds) {
-    if a.has_same_candidates(b) {
-      definition.divide_alike(a.definition, b.definition, a.alphabet.named(sounds))
-    }
-
-    prove b.definition.keeps_sound_rules(b.alphabet.named(sounds))
-  }
 
   if a.has_same_candidates(b) {
     prove every word: List<Sound> {
