@@ -108,7 +108,11 @@ Compile a language once, and keep it. The demo's takes about a millisecond. One 
 Keep the `Definition` in a constant, compile it at the start of `main`, and pass the language on:
 
 ```stet
-const definition = Definition { classes: [...], shapes: ["CV(F)"], max_sounds: 8 }
+const definition = Definition {
+  classes: [SoundClass { name: 'C', sounds: ["k", "t"] }, SoundClass { name: 'V', sounds: ["a"] }],
+  shapes: ["CV(C)"],
+  max_sounds: 8,
+}
 
 fn main() {
   language = Language.new(definition)

@@ -259,9 +259,7 @@ fn Language.read_typed(self, typed: Str) -> (Text, List<Sound>) {
   sounds = @alphabet.read(typed) catch _ {
     own = match @respell(typed) {
       :clear(text) => text
-      :unclear(shared) => {
-        fail Violation.unclear(casing.typed_offset(typed, shared, shared.size))
-      }
+      :unclear(shared) => fail Violation.unclear(casing.typed_offset(typed, shared, shared.size))
     }
 
     respelled = @read(own) catch violation { fail violation.as_typed(typed, own) }
@@ -276,6 +274,7 @@ type Respelling =
   // How every candidate starts, up to the sound in which they differ.
   | unclear(shared: Text)
 
+// Chooses the spelling that a text is judged as, when it isn't one itself.
 fn Language.respell(self, typed: Str) -> Respelling {
   proved require not @is_spelling(typed)
   claim never panics

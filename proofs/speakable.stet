@@ -121,6 +121,10 @@ pub proof fn spelling_is_found(language: Language, typed: Str, own: [u8], word: 
       casing.typing_is_longer(language.alphabet, chosen)
       utf8_chars_size(typed)
       prove casing.is_typing_of(language.alphabet, chosen, caseless(typed))
+
+      // This is the other spelling, if there is one. Without these steps the search is slow.
+      prove chosen.size <= typed.size
+      prove own == word or language.has_other_spelling(typed, word)
     }
   }
 }
