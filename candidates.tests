@@ -1,8 +1,5 @@
+import ./alphabet { alphabet_of }
 import ./automaton { State }
-
-fn alphabet_of(spellings: Str) -> Alphabet {
-  Alphabet { spellings: spellings.words().map(sound => copy sound), separator: '\'' }
-}
 
 // Here the only rule is that a word may not end with the first sound.
 fn found(spellings: Str, typed: Str) -> Candidates {

@@ -1,9 +1,6 @@
-fn respelled(spellings: Str, typed: Str) -> Text {
-  respell(
-    Alphabet { spellings: spellings.words().map(sound => copy sound), separator: '\'' },
-    typed,
-  )
-}
+import ./alphabet { alphabet_of }
+
+fn respelled(spellings: Str, typed: Str) -> Text { respell(alphabet_of(spellings), typed) }
 
 test respelled {
   "s h sh a", "S'HA" => "s'ha"

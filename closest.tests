@@ -1,7 +1,6 @@
-fn respelled(spellings: Str, typed: Str) -> Text {
-  sounds = spellings.words().map(sound => copy sound)
-  spelling(Alphabet { spellings: sounds, separator: '\'' }, typed)
-}
+import ./alphabet { alphabet_of }
+
+fn respelled(spellings: Str, typed: Str) -> Text { spelling(alphabet_of(spellings), typed) }
 
 test "a letter takes the case of the sound that it's in" {
   expect respelled("t Th a", "THATA") == "Thata"

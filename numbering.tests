@@ -1,6 +1,5 @@
 import ./automaton { State }
-
-fn nat(n: u64) -> Nat { Nat.from_u64(n) }
+import ./tests/helpers { nat }
 
 // Accepts the words of 0s and 1s that never have two 1s in a row.
 fn without_double_ones() -> Automaton {

@@ -1,10 +1,5 @@
 import unicode
-
-fn nat(n: u64) -> Nat { Nat.from_u64(n) }
-
-fn class(name: Char, sounds: Str) -> SoundClass {
-  SoundClass { name, sounds: sounds.words().map(sound => copy sound) }
-}
+import ./tests/helpers { class, nat, readme_language, refusal_of }
 
 fn all_words(language: Language) -> Text {
   count = language.count().to_u64() else panic("a test's language is small")
@@ -155,15 +150,10 @@ test "harmony groups that overlap in every way are refused before they fill memo
   expect Language(source, 1 << 20) fails :too_large(1_048_576)
 }
 
-fn refusal_of(source: Definition) -> Text {
-  _ = Language(source, 1 << 20) catch e { return "{e}" }
-  "accepted"
-}
-
 test "a refused definition says what to mend" {
   expect refusal_of(tiny(["CW"], 4)) == `"W" in the shape "CW" isn't a class`
   expect refusal_of(tiny(["(CV"], 4)) == `the parentheses in the shape "(CV" don't pair up`
-  expect refusal_of(tiny(["CV"], 1_000_000))
+  expect refusal_of(tiny(["CV"], 1_000_000), max_bytes: 1 << 20)
     == "the language needs more memory than max_bytes, which is 1048576"
   expect refusal_of(Definition { ..tiny(["CV"], 4), classes: [class('C', "t'")] })
     == `the sound "t'" has the separator in it, so set another separator`
@@ -223,14 +213,7 @@ test "the other errors are worded too" {
 }
 
 test "the README's example gives the answers that it shows" {
-  language = Language(Definition {
-    classes: [class('C', "k t m s h sh"), class('V', "a o ä ö i"), class('F', "n s")],
-    shapes: ["CV(F)"],
-    forbidden: [Neighbors { first: "n", second: "m" }],
-    harmonies: [HarmonyRule { name: "backness", groups: [["a", "o"], ["ä", "ö"]] }],
-    max_sounds: 8,
-  })
-
+  language = Language(readme_language())
   expect language.count() == nat(412_698)
   expect language.word_for_u64(2027) == "sämös" and language.number("kasha") == nat(105)
   expect language.syllables("tonshi") == ["ton", "shi"]

@@ -3,6 +3,7 @@ import big { Nat }
 import random
 import speakable { Definition, HarmonyRule, Language, Neighbors, SoundClass }
 import unicode
+import ./shorthand { list }
 
 const consonants = "p b t d k g f v th dh s z sh zh h ch j m n ng l r w y"
 const vowels = "a e i o u aa ee ii oo uu ai au oi ei ou ä ö ü"
@@ -32,8 +33,6 @@ const pinned_words = [
     "üüüüüüüüüüüüüüüüüüüüüüüüüüüüüüüüüüüüüüüüüüüüüüüüüüüüüüüüüüüüüüüü",
   ),
 ]
-
-fn list(sounds: Str) -> List<Text> { sounds.words().map(sound => copy sound) }
 
 fn definition() -> Definition {
   var forbidden = List<Neighbors>()

@@ -1,8 +1,7 @@
 // Blocks 500 spellings in an ordinary language, in the built package. The numbers are the owner's.
 import random
 import speakable { Definition, Language, SoundClass, Spelling }
-
-fn list(sounds: Str) -> List<Text> { sounds.words().map(sound => copy sound) }
+import ./shorthand { list }
 
 fn ordinary() -> Definition {
   Definition {

@@ -2,8 +2,7 @@
 import random
 import speakable { Definition, Language, SoundClass }
 import unicode
-
-fn list(sounds: Str) -> List<Text> { sounds.words().map(sound => copy sound) }
+import ./shorthand { list }
 
 fn main() {
   language = Language(Definition {

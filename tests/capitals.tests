@@ -1,40 +1,9 @@
 // Examples of words that are typed in another case. The counts and numbers are the owner's.
-import big { Nat }
-import speakable {
-  Definition, HarmonyRule, Language, Neighbors, Sequence, SoundClass, Spelling, Violation,
-}
-
-fn list(items: Str) -> List<Text> { items.words().map(item => copy item) }
-
-fn nat(n: u64) -> Nat { Nat.from_u64(n) }
-
-fn base() -> Definition {
-  Definition {
-    classes: [
-      SoundClass { name: 'C', sounds: list("k t m s h sh") },
-      SoundClass { name: 'V', sounds: list("a o ä ö i") },
-      SoundClass { name: 'F', sounds: list("n s") },
-    ],
-    shapes: ["CV(F)"],
-    forbidden: [Neighbors { first: "n", second: "m" }],
-    harmonies: [HarmonyRule { name: "backness", groups: [list("a o"), list("ä ö")] }],
-    max_sounds: 8,
-  }
-}
-
-fn open_syllables(consonants: Str, vowels: Str) -> Definition {
-  Definition {
-    classes: [
-      SoundClass { name: 'C', sounds: list(consonants) },
-      SoundClass { name: 'V', sounds: list(vowels) },
-    ],
-    shapes: ["CV"],
-    max_sounds: 4,
-  }
-}
+import speakable { Definition, Language, Neighbors, Sequence, Spelling, Violation }
+import ./helpers { nat, open_syllables, readme_language }
 
 test "a word in another case has the number and the breakdown of the word that it stands for" {
-  language = Language(base())
+  language = Language(readme_language())
   expect language.count() == nat(412_698) and language.word_for_u64(105) == "kasha"
   for typed in ["Kasha", "KASHA", "kasHa"] {
     expect language.number(typed) == nat(105) and language.syllables(typed) == ["ka", "sha"]
@@ -47,13 +16,13 @@ test "a word in another case has the number and the breakdown of the word that i
 }
 
 test "a separator is needed in just the same places" {
-  language = Language(base())
+  language = Language(readme_language())
   expect language.number("KAS'HA") == nat(732) and language.syllables("KAS'HA") == ["kas", "ha"]
   expect language.violation("KA'SHA") == :needless_separator(2)
 }
 
 test "a broken rule names the language's own sounds" {
-  language = Language(base())
+  language = Language(readme_language())
   expect language.violation(each("Kanma", "KANMA"))
     == :neighbors(3, "n", "m", Neighbors { first: "n", second: "m" })
   expect language.violation("KÄSA") == :harmony(4, "a", "backness")
@@ -61,7 +30,7 @@ test "a broken rule names the language's own sounds" {
 }
 
 test "an unknown letter, and the rest that fits no shape, are quoted as they were typed" {
-  language = Language(base())
+  language = Language(readme_language())
   expect language.violation("KaXa") == :unknown_sound(2, 'X')
   expect language.violation("KASHK") == :shape(2, "SHK")
 
@@ -71,7 +40,12 @@ test "an unknown letter, and the rest that fits no shape, are quoted as they wer
 
 test "changing case gets no word past either list" {
   (shit, h) = (Spelling { text: "shit" }, Sequence { names: ["h"], place: :start })
-  language = Language(Definition { ..base(), blocked_spellings: [shit], forbidden_sequences: [h] })
+  language = Language(Definition {
+    ..readme_language(),
+    blocked_spellings: [shit],
+    forbidden_sequences: [h],
+  })
+
   expect language.count() == nat(336_942) and language.number("Kasha") == nat(90)
   expect language.violation(each("MISHITA", "Mis'Hita")) == :blocked(2, shit)
   expect language.violation("Hata") == :sequence(0, h)
@@ -95,7 +69,12 @@ test "a letter matches one letter, which may have another number of bytes" {
 
 test "every offset counts the bytes that were typed, in every call" {
   (shit, ho) = (Spelling { text: "shit" }, Sequence { names: ["h", "o"] })
-  language = Language(Definition { ..base(), blocked_spellings: [shit], forbidden_sequences: [ho] })
+  language = Language(Definition {
+    ..readme_language(),
+    blocked_spellings: [shit],
+    forbidden_sequences: [ho],
+  })
+
   (rest, expected) = each(
     ("AX", Violation.unknown_sound(4, 'X')),
     ("A'SA", Violation.needless_separator(4)),
@@ -113,10 +92,10 @@ test "every offset counts the bytes that were typed, in every call" {
 }
 
 test "a definition is still read exactly as it's written" {
-  capital = Definition { ..base(), blocked_spellings: [Spelling { text: "KASHA" }] }
+  capital = Definition { ..readme_language(), blocked_spellings: [Spelling { text: "KASHA" }] }
   expect Language(capital).number("KASHA") == nat(105)
   expect Language(Definition {
-    ..base(),
+    ..readme_language(),
     forbidden: [Neighbors { first: "N", second: "m" }],
   }) fails :unknown_name("N")
 }

@@ -1,43 +1,31 @@
 // Characters that don't show, in a blocked spelling or a sound. The counts are the owner's.
-import big { Nat }
-import speakable { Definition, HarmonyRule, Language, Neighbors, SoundClass, Spelling }
+import speakable { Definition, Language, SoundClass, Spelling }
+import ./helpers { blocking, nat, readme_language, refusal_of }
 
-fn base(first_sound: Str = "k") -> Definition {
-  Definition {
-    classes: [
-      SoundClass { name: 'C', sounds: [first_sound, "t", "m", "s", "h", "sh"] },
-      SoundClass { name: 'V', sounds: ["a", "o", "ä", "ö", "i"] },
-      SoundClass { name: 'F', sounds: ["n", "s"] },
-    ],
-    shapes: ["CV(F)"],
-    forbidden: [Neighbors { first: "n", second: "m" }],
-    harmonies: [HarmonyRule { name: "backness", groups: [["a", "o"], ["ä", "ö"]] }],
-    max_sounds: 8,
-  }
-}
-
-fn blocking(text: Str) -> Definition {
-  Definition { ..base(), blocked_spellings: [Spelling { text }] }
+fn with_first_sound(sound: Str) -> Definition {
+  var definition = readme_language()
+  definition.classes[0].sounds[0] = sound
+  definition
 }
 
 fn is_refused_for(definition: Definition, text: Str, code_point: Str) -> Bool {
-  _ = Language(definition) catch e { return "{e}".contains(text) and "{e}".contains(code_point) }
-  false
+  message = refusal_of(definition)
+  message.contains(text) and message.contains(code_point)
 }
 
 test "an entry that only looks right is refused, and the message names the character" {
   (text, code_point) = each(("shit\r", "U+000D"), ("shit ", "U+0020"), ("\u{feff}shit", "U+FEFF"))
-  expect is_refused_for(blocking(text), text, code_point)
+  expect is_refused_for(blocking(readme_language(), [Spelling { text }]), text, code_point)
 }
 
 test "so is a sound" {
   (sound, code_point) = each(("\u{feff}k", "U+FEFF"), ("\u{200b}k", "U+200B"))
-  expect is_refused_for(base(sound), sound, code_point)
+  expect is_refused_for(with_first_sound(sound), sound, code_point)
 }
 
 test "an entry may have a space inside it" {
-  expect Language(blocking("shit")).count() == Nat.from_u64(404_885)
-  expect Language(blocking("oh shit")).count() == Nat.from_u64(412_698)
+  (text, count) = each(("shit", nat(404_885)), ("oh shit", nat(412_698)))
+  expect Language(blocking(readme_language(), [Spelling { text }])).count() == count
 }
 
 test "a sound may have a joiner" {
@@ -50,7 +38,7 @@ test "a sound may have a joiner" {
     max_sounds: 2,
   })
 
-  expect language.count() == Nat.from_u64(2)
+  expect language.count() == nat(2)
 }
 
 // These are written out from Unicode's tables, and not taken from the package or from std.
@@ -95,7 +83,7 @@ test "an entry is refused for just the characters that don't show, wherever they
 test "a sound is refused for a mark with no width, wherever that is in it" {
   c = each('\u{feff}', '\u{200b}')
   sound = each("{c}", "{c}k", "k{c}", "k{c}w")
-  expect Language(base(sound)) fails :invisible_in_sound(refused, found)
+  expect Language(with_first_sound(sound)) fails :invisible_in_sound(refused, found)
     and refused == sound
     and found == c
 }

@@ -1,10 +1,7 @@
 // Examples of forbidden sequences and blocked spellings. The counts and numbers are the owner's.
-import big { Nat }
-import speakable {
-  Definition, HarmonyRule, Language, Neighbors, Place, Sequence, SoundClass, Spelling,
-}
-
-fn list(items: Str) -> List<Text> { items.words().map(item => copy item) }
+import speakable { Definition, Language, Place, Sequence, Spelling }
+import /test/shorthand { list }
+import ./helpers { blocking, nat, readme_language, refusal_of }
 
 fn sequence(names: Str, place: Place = :anywhere) -> Sequence {
   Sequence { names: list(names), place }
@@ -12,30 +9,9 @@ fn sequence(names: Str, place: Place = :anywhere) -> Sequence {
 
 fn spelling(text: Str, place: Place = :anywhere) -> Spelling { Spelling { text, place } }
 
-// This has 412698 words.
-fn base() -> Definition {
-  Definition {
-    classes: [
-      SoundClass { name: 'C', sounds: list("k t m s h sh") },
-      SoundClass { name: 'V', sounds: list("a o ä ö i") },
-      SoundClass { name: 'F', sounds: list("n s") },
-    ],
-    shapes: ["CV(F)"],
-    forbidden: [Neighbors { first: "n", second: "m" }],
-    harmonies: [HarmonyRule { name: "backness", groups: [list("a o"), list("ä ö")] }],
-    max_sounds: 8,
-  }
-}
-
 fn forbidding(forbidden_sequences: [Sequence]) -> Definition {
-  Definition { ..base(), forbidden_sequences }
+  Definition { ..readme_language(), forbidden_sequences }
 }
-
-fn blocking(blocked_spellings: [Spelling]) -> Definition {
-  Definition { ..base(), blocked_spellings }
-}
-
-fn nat(n: u64) -> Nat { Nat.from_u64(n) }
 
 test "a sequence may be forbidden at the start or the end of a word, and not of a syllable" {
   (first, second) = (sequence("h", :start), sequence("F", :end))
@@ -75,18 +51,13 @@ test sequence_message {
   :whole    => "the sequence k + V is forbidden as a whole word"
 }
 
-fn refusal_of(source: Definition) -> Text {
-  _ = Language(source) catch e { return "{e}" }
-  "accepted"
-}
-
 test "a sequence needs names, and they have to be defined" {
   expect refusal_of(forbidding([sequence("")])) == "a forbidden sequence has no sounds or classes"
   expect refusal_of(forbidding([sequence("V x")])) == `"x" is neither a sound nor a class`
 }
 
 test "a blocked spelling goes by letters, across separators and into sounds" {
-  language = Language(blocking([spelling("shit"), spelling("ass")]))
+  language = Language(blocking(readme_language(), [spelling("shit"), spelling("ass")]))
   expect language.count() == nat(398_657) and language.word_for_u64(2027) == "sähän"
   expect language.violation(each("mishita", "mis'hita")) == :blocked(2, spelling("shit"))
   expect language.violation(each("kassa", "kassha")) == :blocked(1, spelling("ass"))
@@ -97,7 +68,7 @@ test "a blocked spelling goes by letters, across separators and into sounds" {
 
 test "a spelling may be blocked in one place, and allowed in the others" {
   (whole, start, end) = (spelling("kaka", :whole), spelling("homo", :start), spelling("tas", :end))
-  language = Language(blocking([whole, start, end]))
+  language = Language(blocking(readme_language(), [whole, start, end]))
   expect language.count() == nat(410_599)
   expect language.violation("kaka") == :blocked(0, whole)
   expect language.violation("homon") == :blocked(0, start)
@@ -108,7 +79,7 @@ test "a spelling may be blocked in one place, and allowed in the others" {
 
 test "harmony is reported first, and then sequences, spellings and length" {
   language = Language(Definition {
-    ..blocking([spelling("itä"), spelling("hit"), spelling("hi")]),
+    ..blocking(readme_language(), [spelling("itä"), spelling("hit"), spelling("hi")]),
     forbidden_sequences: [sequence("m V", :end)],
   })
 
@@ -121,20 +92,24 @@ test "harmony is reported first, and then sequences, spellings and length" {
 }
 
 test "text that the language can't spell blocks nothing" {
-  language = Language(blocking([spelling("zed"), spelling("CV"), spelling("Kasha")]))
+  language =
+    Language(blocking(readme_language(), [spelling("zed"), spelling("CV"), spelling("Kasha")]))
   expect language.count() == nat(412_698) and language.word_for_u64(2027) == "sämös"
   expect language.number("kasha") == nat(105)
 }
 
 test "a blocked spelling needs letters, and can't have the separator" {
-  expect refusal_of(blocking([spelling("")])) == "a blocked spelling is empty"
-  expect refusal_of(blocking([spelling("s'h")]))
+  expect refusal_of(blocking(readme_language(), [spelling("")])) == "a blocked spelling is empty"
+  expect refusal_of(blocking(readme_language(), [spelling("s'h")]))
     == `the blocked spelling "s'h" has the separator in it, so leave that out`
-  expect refusal_of(Definition { ..blocking([spelling("s'h")]), separator: '-' }) == "accepted"
+  expect refusal_of(Definition { ..blocking(readme_language(), [spelling("s'h")]), separator: '-' })
+    == "accepted"
 }
 
 test "a blocked word's message names the entry and its place" {
-  expect Language(blocking([spelling("tas", :end)])).violation("mitas").map(found => "{found}")
+  expect Language(blocking(readme_language(), [spelling("tas", :end)]))
+      .violation("mitas")
+      .map(found => "{found}")
     == `the spelling "tas" is blocked at the end of a word`
 }
 

@@ -5,12 +5,11 @@ import random { Rng }
 import speakable {
   Definition, HarmonyRule, Language, Neighbors, Place, Sequence, SoundClass, Spelling,
 }
+import ./helpers { pick }
 import ./plain { Word }
 
 const letters: List<Text> = ["t", "s", "h", "a", "n", "ä", "ö", "ʃ", "\u{303}"]
 const class_names = ['C', 'V', 'L', 'Ŋ']
-
-fn pick<T: Copy>(edit rng: Rng, items: [T]) -> T { items[rng.below(items.size)] }
 
 fn any_spelling(edit rng: Rng) -> Text {
   List.filled_by(rng.between(1, 3), _ => pick(edit rng, letters)).join("")

@@ -1,13 +1,7 @@
 // Examples of languages whose sounds have a letter in two cases. The numbers are the owner's.
-import big { Nat }
-import speakable { Definition, Language, Neighbors, Sequence, SoundClass, Spelling }
+import speakable { Definition, Language, Neighbors, Sequence, Spelling }
 import unicode
-
-fn nat(n: u64) -> Nat { Nat.from_u64(n) }
-
-fn class(name: Char, sounds: Str) -> SoundClass {
-  SoundClass { name, sounds: sounds.words().map(sound => copy sound) }
-}
+import ./helpers { blocking, class, nat }
 
 fn klingon() -> Definition {
   Definition {
@@ -23,10 +17,6 @@ fn greek() -> Definition {
     shapes: ["CV(F)"],
     max_sounds: 6,
   }
-}
-
-fn blocking(definition: Definition, text: Str) -> Definition {
-  Definition { ..definition, blocked_spellings: [Spelling { text }] }
 }
 
 test "a text that could be several words gets no number" {
@@ -74,7 +64,7 @@ test "an unclear text's offset counts the bytes that were typed" {
 }
 
 test "a blocked word is still a candidate, so its capitals don't get another's number" {
-  language = Language(blocking(klingon(), "taq"))
+  language = Language(blocking(klingon(), [Spelling { text: "taq" }]))
   expect language.count() == nat(5_406_795) and language.number("taQa") == nat(9654)
   expect language.violation("taqa") == :blocked(0, Spelling { text: "taq" })
   expect language.violation("TAQA") == :unclear(2)
@@ -85,8 +75,8 @@ test "a text with one candidate is that word, though other sounds are spelled li
   expect language.number("ΛΟΓΟΣ") == nat(126) and language.syllables("ΛΟΓΟΣ") == ["λο", "γος"]
   expect language.number("ΣΟΚΟΣ") == nat(322)
   expect language.violation("λογοσ") == :shape(8, "σ")
-  expect Language(blocking(greek(), "γος")).violation("ΛΟΓΟΣ")
-    == :blocked(4, Spelling { text: "γος" })
+  entry = Spelling { text: "γος" }
+  expect Language(blocking(greek(), [entry])).violation("ΛΟΓΟΣ") == :blocked(4, entry)
 }
 
 test "every Greek word has its number in capitals, whichever sigma is listed first" {

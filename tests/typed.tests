@@ -2,12 +2,11 @@
 import random { Rng }
 import speakable { Definition, HarmonyRule, Language, Neighbors, Sequence, SoundClass, Spelling }
 import unicode
+import ./helpers { pick }
 import ./plain
 
 // Each is one letter in all of its cases. Some have three, or differ in their number of bytes.
 const letters: List<Text> = ["hH", "kK\u{212a}", "ɫⱢ", "σςΣ"]
-
-fn pick<T: Copy>(edit rng: Rng, items: [T]) -> T { items[rng.below(items.size)] }
 
 fn recased(edit rng: Rng, text: Str) -> Text {
   text.chars
