@@ -199,7 +199,7 @@ test "compiling never panics, on odd rules or at any limit" (
   expect language.number(language.word(last)) == last
 }
 
-test "the other errors are worded too" {
+test "OutOfRange and a definition's mistakes have readable messages" {
   expect "{OutOfRange { count: nat(10) }}"
     == "the number has to be below 10, which is how many words there are"
   expect "{DefinitionError.bad_separator('x')}" == `the separator "x" isn't ASCII punctuation`

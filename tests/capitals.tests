@@ -1,4 +1,5 @@
-// Examples of words that are typed in another case. The counts and numbers are the owner's.
+// Examples of words that are typed in another case, where each letter of the sounds has one case.
+// The counts and numbers are the owner's.
 import speakable { Definition, Language, Neighbors, Sequence, Spelling, Violation }
 import ./helpers { nat, open_syllables, readme_language }
 
@@ -15,7 +16,7 @@ test "a word in another case has the number and the breakdown of the word that i
   }
 }
 
-test "a separator is needed in just the same places" {
+test "a word in capitals needs a separator in just the same places" {
   language = Language(readme_language())
   expect language.number("KAS'HA") == nat(732) and language.syllables("KAS'HA") == ["kas", "ha"]
   expect language.violation("KA'SHA") == :needless_separator(2)
@@ -98,31 +99,4 @@ test "a definition is still read exactly as it's written" {
     ..readme_language(),
     forbidden: [Neighbors { first: "N", second: "m" }],
   }) fails :unknown_name("N")
-}
-
-test "sounds that differ only in case keep their own words and numbers" {
-  language = Language(open_syllables("q Q t", "a"))
-  expect language.count() == nat(12)
-  for number in 0..12 {
-    expect language.number(language.word_for_u64(u64(number))) == nat(u64(number))
-  }
-
-  expect language.violation(each("Taqa", "TAQA")) == :unclear(2)
-}
-
-test "an illegal word isn't taken for a legal one that differs from it only in case" {
-  qa = Spelling { text: "qa" }
-  language = Language(Definition { ..open_syllables("q Q t", "a"), blocked_spellings: [qa] })
-  expect language.violation("taqa") == :blocked(2, qa)
-  expect language.violation(each("Taqa", "TAqA")) == :unclear(2)
-  expect language.syllables("taQa") == ["ta", "Qa"]
-}
-
-test "two sounds that spell a third in another case stay apart from it" {
-  language =
-    Language(Definition { ..open_syllables("k s H sh", "a"), shapes: ["CV(C)"], max_sounds: 5 })
-  expect language.syllables("kasHa") == ["kas", "Ha"]
-  expect language.syllables("kasha") == ["ka", "sha"]
-  expect language.violation(each("KasHa", "Kasha")) == :unclear(2)
-  expect language.violation(each("kas'Ha", "KAS'HA")) == :needless_separator(3)
 }

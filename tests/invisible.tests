@@ -18,7 +18,7 @@ test "an entry that only looks right is refused, and the message names the chara
   expect is_refused_for(blocking(readme_language(), [Spelling { text }]), text, code_point)
 }
 
-test "so is a sound" {
+test "a sound that only looks right is refused, and the message names the character" {
   (sound, code_point) = each(("\u{feff}k", "U+FEFF"), ("\u{200b}k", "U+200B"))
   expect is_refused_for(with_first_sound(sound), sound, code_point)
 }

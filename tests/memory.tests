@@ -38,7 +38,7 @@ test "forbidden neighbors that name a large class count toward the limit" {
   expect not fits(Definition { ..vowels(500), forbidden }, 1 << 20)
 }
 
-test "so do harmony groups that name one" {
+test "harmony groups that name a large class count toward the limit" {
   harmonies: List<HarmonyRule> = [HarmonyRule { name: "", groups: List.filled(500, ["V"]) }]
   expect not fits(Definition { ..vowels(500), harmonies }, 1 << 20)
 }
@@ -155,7 +155,7 @@ fn Entries.names(self, all: [Text]) -> List<List<Text>> {
   }
 }
 
-test "nor does one with lists" (lists: Lists) {
+test "no definition with lists takes more than its limit" (lists: Lists) {
   set_time_limit(120s)
   all = sounds(1 + amount(lists.vowels))
   var source = Definition { ..vowels(all.size), max_sounds: 0 }
@@ -172,7 +172,7 @@ test "nor does one with lists" (lists: Lists) {
 }
 
 // Such a language also has an automaton that leaves its blocked spellings out.
-test "nor does one that blocks a spelling and has a letter in two cases" (draft: Draft) {
+test "the limit is kept with a blocked spelling and a letter in two cases" (draft: Draft) {
   set_time_limit(120s)
   var source = draft.definition()
   source.classes.push(SoundClass { name: 'W', sounds: ["X"] })

@@ -153,13 +153,16 @@ fn Draft.with_lists(self, lists: Lists) -> Definition {
   }
 }
 
-test "it agrees when sequences are forbidden and spellings blocked" (draft: Draft, lists: Lists) {
+test "the package agrees with the model on languages with both lists" (draft: Draft, lists: Lists) {
   set_time_limit(120s)
   compare_with_model(draft.with_lists(lists))
 }
 
 // Most drafts allow few words. Here the lists are all that keeps any out.
-test "it agrees on the lists when there are no other rules" (draft: Draft, lists: Lists) {
+test "the package agrees with the model when the lists are the only rules" (
+  draft: Draft,
+  lists: Lists,
+) {
   set_time_limit(120s)
   compare_with_model(Definition {
     ..draft.with_lists(lists),
@@ -169,11 +172,14 @@ test "it agrees on the lists when there are no other rules" (draft: Draft, lists
   })
 }
 
-test "raising the limit changes no number with the lists either" (draft: Draft, lists: Lists) {
+test "raising the length limit changes no number in a language with lists" (
+  draft: Draft,
+  lists: Lists,
+) {
   check_longer_limit(draft.with_lists(lists))
 }
 
-test "it agrees on a language with every kind of rule, whose words divide in many ways" {
+test "the package agrees with the model on every kind of rule, where words divide in many ways" {
   compare_with_model(Definition {
     classes: [
       SoundClass { name: 'C', sounds: ["sh", "s", "h"] },
@@ -199,7 +205,7 @@ fn check_longer_limit(definition: Definition) {
   }
 }
 
-test "it agrees on nested optional parts and rules about classes, however spellings overlap" {
+test "the package agrees with the model on nested optional parts, however spellings overlap" {
   sounds = each(Script.all).sounds.map(sound => copy sound)
   compare_with_model(Definition {
     classes: [

@@ -145,7 +145,7 @@ test "a large language agrees with the model, on words and numbers picked at ran
   _ = compare_on_samples(seed, has_lists: false)
 }
 
-test "so does one with forbidden sequences and blocked spellings" (seed: u32) {
+test "a large language with sequences and blocked spellings agrees with the model" (seed: u32) {
   set_time_limit(120s)
   _ = compare_on_samples(seed, has_lists: true)
 }

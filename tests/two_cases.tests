@@ -1,7 +1,7 @@
 // Examples of languages whose sounds have a letter in two cases. The numbers are the owner's.
 import speakable { Definition, Language, Neighbors, Sequence, Spelling }
 import unicode
-import ./helpers { blocking, class, nat }
+import ./helpers { blocking, class, nat, open_syllables }
 
 fn klingon() -> Definition {
   Definition {
@@ -19,6 +19,33 @@ fn greek() -> Definition {
   }
 }
 
+test "sounds that differ only in case keep their own words and numbers" {
+  language = Language(open_syllables("q Q t", "a"))
+  expect language.count() == nat(12)
+  for number in 0..12 {
+    expect language.number(language.word_for_u64(u64(number))) == nat(u64(number))
+  }
+
+  expect language.violation(each("Taqa", "TAQA")) == :unclear(2)
+}
+
+test "an illegal word isn't taken for a legal one that differs from it only in case" {
+  qa = Spelling { text: "qa" }
+  language = Language(blocking(open_syllables("q Q t", "a"), [qa]))
+  expect language.violation("taqa") == :blocked(2, qa)
+  expect language.violation(each("Taqa", "TAqA")) == :unclear(2)
+  expect language.syllables("taQa") == ["ta", "Qa"]
+}
+
+test "two sounds that spell a third in another case stay apart from it" {
+  language =
+    Language(Definition { ..open_syllables("k s H sh", "a"), shapes: ["CV(C)"], max_sounds: 5 })
+  expect language.syllables("kasHa") == ["kas", "Ha"]
+  expect language.syllables("kasha") == ["ka", "sha"]
+  expect language.violation(each("KasHa", "Kasha")) == :unclear(2)
+  expect language.violation(each("kas'Ha", "KAS'HA")) == :needless_separator(3)
+}
+
 test "a text that could be several words gets no number" {
   language = Language(klingon())
   expect language.count() == nat(5_412_100)
@@ -29,7 +56,7 @@ test "a text that could be several words gets no number" {
   expect language.syllables(typed) fails :unclear(found) and found == at
 }
 
-test "other texts in capitals are the only word that they can be" {
+test "a text in capitals that can only be one word gets that word's number" {
   language = Language(klingon())
   expect language.number("TLHINGAN") == nat(342_008)
   expect language.syllables("TLHINGAN") == ["tlhI", "ngan"]

@@ -106,7 +106,7 @@ test "a text is judged as the word that the model says it stands for" (seed: u32
 }
 
 // Most of those languages allow few words, and have classes that are nearly the same.
-test "so it is when the shapes and the lists decide between its readings" (seed: u32) {
+test "the model agrees when shapes and lists decide between a text's readings" (seed: u32) {
   set_time_limit(120s)
   var rng = random.new(seed)
   drawn = any_definition(edit rng, is_mixed: true)
@@ -135,28 +135,16 @@ test "so it is when the shapes and the lists decide between its readings" (seed:
   }
 }
 
-test "where each letter has one case, a fault stays at its letter in any other" (seed: u32) {
-  var rng = random.new(seed)
-  definition = any_definition(edit rng, is_mixed: false)
-  language = Language(definition)
-  for _ in 0..20 {
-    attempt = any_attempt(edit rng, definition)
-    typed = recased(edit rng, attempt)
-    expect language.violation(typed)
-      == language.violation(attempt).map(violation => plain.retyped(violation, attempt, typed))
-  }
-}
-
-test "a text that spells no sounds has its fault at the same letter, however it's typed" (
-  seed: u32,
-) {
+// Where a letter has two cases, this only holds for a text that spells no sounds in any case.
+test "a fault stays at its letter, however the text is typed" (seed: u32) {
   set_time_limit(120s)
+  is_mixed = each(false, true)
   var rng = random.new(seed)
-  definition = any_definition(edit rng, is_mixed: true)
+  definition = any_definition(edit rng, is_mixed)
   language = Language(definition)
   for _ in 0..20 {
     attempt = any_attempt(edit rng, definition)
-    if plain.stands_for(definition, attempt) is not none { continue }
+    if is_mixed and plain.stands_for(definition, attempt) is not none { continue }
     typed = recased(edit rng, attempt)
     expect language.violation(typed)
       == language.violation(attempt).map(violation => plain.retyped(violation, attempt, typed))
