@@ -100,3 +100,10 @@ test "a definition is still read exactly as it's written" {
     forbidden: [Neighbors { first: "N", second: "m" }],
   }) fails :unknown_name("N")
 }
+
+test "case has no locale" {
+  language = Language(open_syllables("k t", "a i ı"))
+  expect language.count() == nat(42) and language.number(each("kita", "KITA")) == nat(15)
+  expect language.number("KıTA") == nat(21)
+  expect language.violation("KİTA") == :unknown_sound(1, 'İ')
+}

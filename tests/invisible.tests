@@ -23,9 +23,17 @@ test "a sound that only looks right is refused, and the message names the charac
   expect is_refused_for(with_first_sound(sound), sound, code_point)
 }
 
-test "an entry may have a space inside it" {
-  (text, count) = each(("shit", nat(404_885)), ("oh shit", nat(412_698)))
-  expect Language(blocking(readme_language(), [Spelling { text }])).count() == count
+test "of several refused characters in an entry, the first is named" {
+  (text, first) = each(("\u{feff}shit\r", '\u{feff}'), ("shit\u{200b}\r", '\u{200b}'))
+  definition = blocking(readme_language(), [Spelling { text }])
+  expect Language(definition) fails :invisible_in_spelling(_, found) and found == first
+}
+
+test "an entry may have a space or a soft hyphen inside it, and then blocks nothing" {
+  expect Language(blocking(readme_language(), [Spelling { text: "shit" }])).count() == nat(404_885)
+
+  text = each("oh shit", "sh\u{ad}it")
+  expect Language(blocking(readme_language(), [Spelling { text }])).count() == nat(412_698)
 }
 
 test "a sound may have a joiner" {

@@ -1,7 +1,7 @@
 // Examples of forbidden sequences and blocked spellings. The counts and numbers are the owner's.
 import speakable { Definition, Language, Place, Sequence, Spelling }
 import /test/shorthand { list }
-import ./helpers { blocking, nat, readme_language, refusal_of }
+import ./helpers { blocking, nat, open_syllables, readme_language, refusal_of }
 
 fn sequence(names: Str, place: Place = :anywhere) -> Sequence {
   Sequence { names: list(names), place }
@@ -75,6 +75,25 @@ test "a spelling may be blocked in one place, and allowed in the others" {
   expect language.violation("mitas") == :blocked(2, end)
   expect language.number("kakan") == nat(700) and language.number("makaka") == nat(7577)
   expect language.number("shomo") == nat(622) and language.number("tasha") == nat(205)
+}
+
+test "a whole word is blocked however its letters divide into sounds" {
+  entry = spelling("kasha", :whole)
+  language = Language(blocking(readme_language(), [entry]))
+  expect language.count() == nat(412_696) and language.number("kashan") == nat(749)
+  expect language.violation(each("kasha", "kas'ha", "KAS'HA")) == :blocked(0, entry)
+}
+
+test "a combining mark is a letter of its own" {
+  definition = Definition { ..open_syllables("t", "a a\u{303} o"), max_sounds: 2 }
+  expect Language(definition).count() == nat(3)
+  expect Language(definition).violation("t\u{e3}") == :unknown_sound(1, '\u{e3}')
+
+  anywhere = Language(blocking(definition, [spelling("a")]))
+  expect anywhere.count() == nat(1) and anywhere.word_for_u64(0) == "to"
+
+  at_end = Language(blocking(definition, [spelling("a", :end)]))
+  expect at_end.count() == nat(2) and at_end.word_for_u64(0) == "ta\u{303}"
 }
 
 test "harmony is reported first, and then sequences, spellings and length" {

@@ -1,5 +1,5 @@
 // Examples of languages whose sounds have a letter in two cases. The numbers are the owner's.
-import speakable { Definition, Language, Neighbors, Sequence, Spelling }
+import speakable { Definition, HarmonyRule, Language, Neighbors, Sequence, Spelling }
 import unicode
 import ./helpers { blocking, class, nat, open_syllables }
 
@@ -121,17 +121,66 @@ test "the order of the sounds decides numbers, and not which word a text is" {
   expect language.number("Σοκο") == nat(85) and language.number("ΣΟΚΟΣ") == nat(338)
 }
 
-test "neighbors and sequences rule out candidates too" {
-  language = Language(Definition {
+// Either sigma may end a syllable, but ς only ends a word.
+fn two_final_sigmas() -> Definition {
+  Definition {
     classes: [class('C', "κ μ σ"), class('V', "ο"), class('F', "σ ς")],
     shapes: ["CV(F)"],
     forbidden: [Neighbors { first: "ς", second: "C" }],
-    forbidden_sequences: [Sequence { names: ["σ"], place: :end }],
     max_sounds: 6,
+  }
+}
+
+test "neighbors and sequences rule out candidates" {
+  language = Language(Definition {
+    ..two_final_sigmas(),
+    forbidden_sequences: [Sequence { names: ["σ"], place: :end }],
   })
 
   expect language.count() == nat(69)
   expect language.number("ΚΟΣΜΟΣ") == nat(40) and language.syllables("ΚΟΣΜΟΣ") == ["κοσ", "μος"]
+}
+
+test "unlike a sequence, a blocked spelling doesn't choose between candidates" {
+  entry = Spelling { text: "σ", place: :end }
+  language = Language(blocking(two_final_sigmas(), [entry]))
+  expect language.count() == nat(69) and language.number("κοσμος") == nat(40)
+  expect language.violation("κοσμοσ") == :blocked(10, entry)
+  expect language.violation("ΚΟΣΜΟΣ") == :unclear(10)
+}
+
+test "harmony can choose between candidates" {
+  language = Language(Definition {
+    ..open_syllables("q Q t", "a o"),
+    harmonies: [HarmonyRule { name: "depth", groups: [["q", "a"], ["Q", "o"]] }],
+  })
+
+  expect language.count() == nat(12)
+  expect language.number("QATA") == nat(5) and language.syllables("QATA") == ["qa", "ta"]
+  expect language.number("QOQO") == nat(6)
+
+  // The first has no candidate, and the second is an exact spelling.
+  expect language.violation(each("QAQO", "Qata")) == :harmony(1, "a", "depth")
+}
+
+test "an only candidate may be too long" {
+  expect Language(greek()).violation("ΛΟΓΟΛΟΓΟΣ") == :too_long(9, 6)
+
+  longer = Language(Definition { ..greek(), max_sounds: 9 })
+  expect longer.count() == nat(51_288)
+  expect longer.number("ΛΟΓΟΛΟΓΟΣ") == nat(20_222) and longer.number("ΛΟΓΟΣ") == nat(126)
+}
+
+test "an exact spelling is that word even if it's illegal" {
+  language = Language(Definition {
+    classes: [class('C', "k n t"), class('V', "a o"), class('F', "N")],
+    shapes: ["CV(F)"],
+    max_sounds: 6,
+  })
+
+  expect language.count() == nat(372) and language.number(each("naka", "NAKA")) == nat(24)
+  expect language.violation("Naka") == :shape(0, "Naka")
+  expect language.number("NAKAN") == nat(72) and language.syllables("NAKAN") == ["na", "kaN"]
 }
 
 test "the message for an unclear text asks for the exact case" {
