@@ -122,7 +122,7 @@ pub fn resolve(definition: Definition, edit budget: Budget) -> (Alphabet, Gramma
   }
 
   prove every spelling in names.sounds.keys() { is_listed(definition.classes, spelling) }
-  prove every spelling in names.sounds.keys() { is_clean(spelling, separator) }
+  prove every spelling in names.sounds.keys() { is_valid_sound(spelling, separator) }
 
   // allow(slow-guard): it runs once for each language.
   (Alphabet { spellings: names.sounds.keys(), separator }, grammar)
@@ -135,13 +135,16 @@ fn ascii_punctuation(c: Char) -> Ascii? {
 }
 
 fn Names.new(classes: [SoundClass], separator: Ascii) -> Names {
-  claim if succeeds { result.source == classes and are_clean(classes, separator) }
+  claim if succeeds {
+    result.source == classes and are_valid_classes(classes, separator)
+  }
+
   claim if fails error { is_class_fault(classes, separator, error) }
 
   var names = Names { sounds: Map(), classes: Map(), source: proof_only(classes) }
   spec var seen: [Text] = []
   for done, class in classes {
-    invariant names.source == classes and are_clean(classes[..done], separator)
+    invariant names.source == classes and are_valid_classes(classes[..done], separator)
     invariant seen == classes[..done].flat_map(each => each.sounds)
     invariant numbers(names.sounds, without_repeats(seen))
     invariant lists_classes(names.classes, classes[..done], without_repeats(seen))
@@ -156,17 +159,17 @@ fn Names.new(classes: [SoundClass], separator: Ascii) -> Names {
     if names.classes.has("{class.name}") { fail DefinitionError.duplicate_class(class.name) }
 
     var members = Set<Sound>()
-    for at, spelling in class.sounds {
-      invariant every sound in class.sounds[..at] { is_clean(sound, separator) }
+    for at, sound in class.sounds {
+      invariant every checked in class.sounds[..at] { is_valid_sound(checked, separator) }
       invariant seen == earlier + class.sounds[..at]
       invariant numbers(names.sounds, without_repeats(seen))
       invariant lists_classes(names.classes, classes[..done], without_repeats(seen))
       invariant lists(members, class.sounds[..at], without_repeats(seen))
 
-      check_spelling(spelling, separator)
+      check_sound(sound, separator)
       unused = names.sounds.size
-      members.add(names.sounds.get_or_insert(spelling, unused))
-      spec seen = seen + [spelling]
+      members.add(names.sounds.get_or_insert(sound, unused))
+      spec seen = seen + [sound]
     }
 
     names.classes["{class.name}"] = members
@@ -182,24 +185,24 @@ fn Names.new(classes: [SoundClass], separator: Ascii) -> Names {
   names
 }
 
-fn check_spelling(spelling: Text, separator: Ascii) {
-  claim succeeds == is_clean(spelling, separator)
+fn check_sound(sound: Text, separator: Ascii) {
+  claim succeeds == is_valid_sound(sound, separator)
   claim if fails error {
-    (error is :bad_sound(sound) and sound == spelling and not is_visible(spelling))
-      or (error is :separator_in_sound(other) and other == spelling and spelling.has(separator))
+    (error is :bad_sound(bad) and bad == sound and is_empty_or_has_space_or_control(sound))
+      or (error is :separator_in_sound(other) and other == sound and sound.has(separator))
       or (error is :invisible_in_sound(marked, c)
-        and marked == spelling
-        and is_mark_in(spelling, c))
+        and marked == sound
+        and is_invisible_in_sound(sound, c))
   }
 
   // "p t k" is three sounds that were run together, and would put spaces inside words.
-  if spelling.is_empty() or spelling.chars.any(c => c.is_space() or c.is_unsafe_to_print()) {
-    fail DefinitionError.bad_sound(spelling)
+  if sound.is_empty() or sound.chars.any(c => c.is_space() or c.is_unsafe_to_print()) {
+    fail DefinitionError.bad_sound(sound)
   }
 
-  if spelling.has(separator) { fail DefinitionError.separator_in_sound(spelling) }
-  if spelling.char_list().first_where(c => is_zero_width(c)) is some(c) {
-    fail DefinitionError.invisible_in_sound(spelling, c)
+  if sound.has(separator) { fail DefinitionError.separator_in_sound(sound) }
+  if sound.char_list().first_where(c => is_zero_width(c)) is some(c) {
+    fail DefinitionError.invisible_in_sound(sound, c)
   }
 }
 
@@ -224,7 +227,7 @@ fn set_bytes(sounds: Set<Sound>) -> i128 { bytes_per_set + 80 * i128(sounds.size
 fn Names.shapes(self, written: [Text], edit budget: Budget) -> List<Shape> {
   claim if succeeds { are_shapes_of(@source, written, result) }
   claim if succeeds {
-    every shape in written { is_clear(@source, shape) }
+    every shape in written { is_valid_shape(@source, shape) }
   }
 
   claim if fails error {
@@ -233,7 +236,7 @@ fn Names.shapes(self, written: [Text], edit budget: Budget) -> List<Shape> {
 
   var shapes = List<Shape>()
   for done, shape in written {
-    invariant every earlier in written[..done] { is_clear(@source, earlier) }
+    invariant every earlier in written[..done] { is_valid_shape(@source, earlier) }
     invariant keeps_forms(@source, written[..done], shapes)
     invariant every made in shapes { is_written(@source, written, made) }
 
@@ -383,7 +386,7 @@ fn Names.sequence(self, sequence: Sequence, edit budget: Budget) -> Entry<Sound>
 fn block_spellings(written: [Spelling], separator: Ascii, edit budget: Budget) -> Blocklist<u8> {
   claim if succeeds { are_spellings_of(written, separator, result.entries) }
   claim if succeeds {
-    every spelling in written { hides_nothing(spelling.text) }
+    every spelling in written { has_nothing_invisible(spelling.text) }
   }
 
   claim if fails error {
@@ -399,7 +402,7 @@ fn block_spellings(written: [Spelling], separator: Ascii, edit budget: Budget) -
 
 fn Spelling.entry(self, separator: Ascii, edit budget: Budget) -> Entry<u8> {
   claim if succeeds {
-    is_spelling_of(self, separator, result) and hides_nothing(@text)
+    is_spelling_of(self, separator, result) and has_nothing_invisible(@text)
   }
 
   claim if fails error {
@@ -409,14 +412,18 @@ fn Spelling.entry(self, separator: Ascii, edit budget: Budget) -> Entry<u8> {
   if @text.is_empty() { fail DefinitionError.empty_spelling }
   budget.spend(bytes_per_slot * (1 + i128(@text.size)))
   if @text.has(separator) { fail DefinitionError.separator_in_spelling(@text) }
-  if invisible_in(@text) is some(c) { fail DefinitionError.invisible_in_spelling(@text, c) }
+  if first_invisible(@text) is some(c) { fail DefinitionError.invisible_in_spelling(@text, c) }
 
   Entry<u8> { slots: @text.bytes.map(byte => [byte].list()), place: @place }
 }
 
 // Returns the first character that would keep the entry from blocking the text that it looks like.
-fn invisible_in(entry: Text) -> Char? {
-  claim if result is some(c) { hides_in(entry, c) } else { hides_nothing(entry) }
+fn first_invisible(entry: Text) -> Char? {
+  claim if result is some(c) {
+    is_invisible_in_spelling(entry, c)
+  } else {
+    has_nothing_invisible(entry)
+  }
 
   letters = entry.char_list()
   for at, c in letters {

@@ -215,10 +215,10 @@ pub spec fn Definition.has_fault(self, error: DefinitionError) -> Bool {
 
 spec fn is_class_fault(classes: [SoundClass], separator: Int, error: DefinitionError) -> Bool {
   match error {
-    :bad_sound(sound) => is_listed(classes, sound) and not is_visible(sound)
+    :bad_sound(sound) => is_listed(classes, sound) and is_empty_or_has_space_or_control(sound)
     :separator_in_sound(sound) => is_listed(classes, sound)
       and any byte in sound.bytes { byte == separator }
-    :invisible_in_sound(sound, c) => is_listed(classes, sound) and is_mark_in(sound, c)
+    :invisible_in_sound(sound, c) => is_listed(classes, sound) and is_invisible_in_sound(sound, c)
     :duplicate_class(name) => any at, class in classes {
       class.name == name and is_class(classes[..at], name)
     }
@@ -243,7 +243,7 @@ spec fn is_spelling_fault(spelling: Spelling, separator: Int, error: DefinitionE
     :empty_spelling => spelling.text.size == 0
     :separator_in_spelling(text) => text == spelling.text
       and any byte in text.bytes { byte == separator }
-    :invisible_in_spelling(text, c) => text == spelling.text and hides_in(text, c)
+    :invisible_in_spelling(text, c) => text == spelling.text and is_invisible_in_spelling(text, c)
     else => false
   }
 }
@@ -252,19 +252,19 @@ spec fn is_punctuation(c: Char) -> Bool {
   '!' <= c <= '~' and not ('0' <= c <= '9' or 'A' <= c <= 'Z' or 'a' <= c <= 'z')
 }
 
-spec fn is_visible(sound: Text) -> Bool {
-  sound.size > 0 and every c in sound.chars { not c.is_space() and not c.is_unsafe_to_print() }
+spec fn is_empty_or_has_space_or_control(sound: Text) -> Bool {
+  sound.size == 0 or any c in sound.chars { c.is_space() or c.is_unsafe_to_print() }
 }
 
 // A byte order mark or a zero-width space. The joiners are part of how some scripts are spelled.
 spec fn has_no_width(c: Char) -> Bool { Int(c) == 0xfeff or Int(c) == 0x200b }
 
-spec fn is_mark_in(text: Text, c: Char) -> Bool {
-  text.chars.remaining().has(c) and has_no_width(c)
+spec fn is_invisible_in_sound(sound: Text, c: Char) -> Bool {
+  sound.chars.remaining().has(c) and has_no_width(c)
 }
 
 // Whether the entry has this character, where someone who reads the list wouldn't see it.
-spec fn hides_in(entry: Text, c: Char) -> Bool {
+spec fn is_invisible_in_spelling(entry: Text, c: Char) -> Bool {
   letters = entry.chars.remaining()
   (letters.has(c) and (has_no_width(c) or c.is_unsafe_to_print()))
     or (c.is_space() and (letters.first() == c or letters.last() == c))

@@ -136,24 +136,24 @@ spec fn lists_classes(
   }
 }
 
-spec fn is_clean(spelling: Text, separator: Int) -> Bool {
-  is_visible(spelling)
-    and (every byte in spelling.bytes { byte != separator })
-    and every c in spelling.chars.remaining() { not has_no_width(c) }
+spec fn is_valid_sound(sound: Text, separator: Int) -> Bool {
+  not is_empty_or_has_space_or_control(sound)
+    and (every byte in sound.bytes { byte != separator })
+    and every c in sound.chars.remaining() { not has_no_width(c) }
 }
 
-spec fn hides_nothing(entry: Text) -> Bool {
-  every c in entry.chars.remaining() { not hides_in(entry, c) }
+spec fn has_nothing_invisible(entry: Text) -> Bool {
+  every c in entry.chars.remaining() { not is_invisible_in_spelling(entry, c) }
 }
 
-spec fn are_clean(classes: [SoundClass], separator: Int) -> Bool {
+spec fn are_valid_classes(classes: [SoundClass], separator: Int) -> Bool {
   every at, class in classes {
     not is_class(classes[..at], class.name)
-      and every sound in class.sounds { is_clean(sound, separator) }
+      and every sound in class.sounds { is_valid_sound(sound, separator) }
   }
 }
 
-spec fn is_clear(classes: [SoundClass], shape: Text) -> Bool {
+spec fn is_valid_shape(classes: [SoundClass], shape: Text) -> Bool {
   pattern.is_balanced(shape.chars.remaining())
     and (any form: Form { has_form(shape, form) })
     and every form: Form {

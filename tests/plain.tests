@@ -130,12 +130,16 @@ fn spellings_in(definition: Definition, sounds: [Text]) -> List<(Int, Spelling)>
 
 // This leaves out the length limit.
 pub fn is_legal(definition: Definition, sounds: [Text]) -> Bool {
-  keeps_sound_rules(definition, sounds)
-    and sequences_in(definition, sounds).is_empty()
-    and spellings_in(definition, sounds).is_empty()
+  keeps_sound_rules(definition, sounds) and spellings_in(definition, sounds).is_empty()
 }
 
+// Whether the word would be legal if no spelling were blocked.
 fn keeps_sound_rules(definition: Definition, sounds: [Text]) -> Bool {
+  is_pronounceable(definition, sounds) and sequences_in(definition, sounds).is_empty()
+}
+
+// Whether the word would be legal if the lists were empty.
+fn is_pronounceable(definition: Definition, sounds: [Text]) -> Bool {
   sounds.size > 0
     and keeps_neighbors(definition, sounds)
     and definition.harmonies.all(rule => agrees(definition, rule, sounds))
@@ -195,9 +199,7 @@ pub fn readings(definition: Definition, typed: Str) -> List<Word> {
 }
 
 fn candidates(definition: Definition, typed: Str) -> List<Word> {
-  readings(definition, typed).filter(
-    word => keeps_sound_rules(definition, word) and sequences_in(definition, word).is_empty()
-  )
+  readings(definition, typed).filter(word => keeps_sound_rules(definition, word))
 }
 
 // The offset at which the text is unclear, if it is.
@@ -270,11 +272,10 @@ pub fn is_true(violation: Violation, definition: Definition, sounds: [Text]) -> 
       and keeps_neighbors(definition, sounds)
     :sequence(offset, entry) => position.get(offset) is some(at)
       and sequences_in(definition, sounds).sorted_by(found => found.0).first() == (at, entry)
-      and keeps_sound_rules(definition, sounds)
+      and is_pronounceable(definition, sounds)
     :blocked(offset, entry) => spellings_in(definition, sounds).sorted_by(found => found.0).first()
         == (offset, entry)
       and keeps_sound_rules(definition, sounds)
-      and sequences_in(definition, sounds).is_empty()
     :too_long(size, limit) => size == sounds.size
       and limit == definition.max_sounds
       and size > limit
