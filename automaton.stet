@@ -11,6 +11,10 @@ pub data Automaton { sound_count: Size, states: List<State> }
     state.next.size == sound_count and every target in state.next { target < states.size }
   }
 
+// Estimates the memory that a state takes. It has an 8-byte target for each sound. The rest is for
+// its record, its share of the spare room in `states`, and what the allocator adds to `next`.
+pub fn bytes_per_state(sound_count: Size) -> i128 { 8 * i128(sound_count) + 128 }
+
 pub fn Automaton.next(self, state: Size, sound: Sound) -> Size {
   require state < @states.size and sound < @sound_count
   claim result == @step(state, sound)

@@ -2,7 +2,8 @@
 // here, and tests/memory.tests checks that the estimates are high enough.
 import ./definition { DefinitionError }
 
-pub type Budget { max_bytes: Size, pub readonly left: Size }
+pub type Budget { max_bytes: Size, pub readonly left: Size, borrowed: Size = 0 }
+  claim @left + @borrowed <= @max_bytes
 
 pub fn Budget.new(max_bytes: Size) -> Budget { Budget { max_bytes, left: max_bytes } }
 
@@ -14,6 +15,24 @@ pub fn Budget.spend(edit self, bytes: i128) {
 
   if bytes > @left { fail @refusal() }
   @left -= Size(bytes)
+}
+
+// The same, for memory that's only needed until `return_borrowed` is called.
+pub fn Budget.borrow(edit self, bytes: i128) {
+  require bytes >= 0
+  claim fails == (bytes > old @left)
+  claim if fails error { error is :too_large(_) }
+  claim if succeeds { @left == old @left - bytes }
+
+  @spend(bytes)
+  @borrowed += Size(bytes)
+}
+
+pub fn Budget.return_borrowed(edit self) {
+  claim @left == old @left + old @borrowed
+
+  @left += @borrowed
+  @borrowed = 0
 }
 
 pub fn Budget.refusal(self) -> DefinitionError { :too_large(@max_bytes) }

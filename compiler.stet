@@ -9,6 +9,9 @@ import ./tails { Tails }
 
 part proofs/compiler
 
+// What an automaton is compiled from. `blocked` is the grammar's own list, or else an empty one.
+data Rules { grammar: read Grammar, tails: read Tails, blocked: read Blocklist<u8> }
+
 data Context {
   // Whether the sounds so far divide into whole syllables.
   is_whole: Bool,
@@ -23,25 +26,28 @@ data Context {
   open_spellings: List<Size>,
 }
 
-fn start(grammar: Grammar, tails: Tails) -> Context {
-  claim result.is_start(grammar, tails)
+fn start(rules: Rules) -> Context {
+  claim result.is_start(rules)
 
+  grammar = rules.grammar
   Context {
     is_whole: true,
-    open_tails: first_tails(tails),
+    open_tails: first_tails(rules.tails),
     armed_bans: List.filled(grammar.bans.size, false),
     open_groups: grammar.harmonies.map(harmony => List.filled(harmony.groups.size, true)),
     open_sequences: grammar.sequences.start(),
-    open_spellings: grammar.blocked.start(),
+    open_spellings: rules.blocked.start(),
   }
 }
 
 // Returns the context after one more sound, or none if no legal word goes on that way.
-fn Context.after(self, grammar: Grammar, tails: Tails, sound: Sound) -> Context? {
-  proved require @is_sized_for(grammar, tails) and sound < grammar.spellings.size
-  claim is_step(grammar, tails, self, sound, result)
-  claim if result is some(next) { next.is_sized_for(grammar, tails) }
+fn Context.after(self, rules: Rules, sound: Sound) -> Context? {
+  proved require @is_sized_for(rules) and sound < rules.grammar.spellings.size
+  claim is_step(rules, self, sound, result)
+  claim if result is some(next) { next.is_sized_for(rules) }
 
+  grammar = rules.grammar
+  tails = rules.tails
   for rule, ban in grammar.bans {
     invariant every earlier in 0..rule { not @trips(grammar, earlier, sound) }
 
@@ -71,18 +77,18 @@ fn Context.after(self, grammar: Grammar, tails: Tails, sound: Sound) -> Context?
   if not is_whole and not open_tails.has(true) { return none }
 
   open_sequences = try grammar.sequences.after(@open_sequences, [sound])
-  open_spellings = try grammar.blocked.after(@open_spellings, grammar.spellings[sound].bytes)
+  open_spellings = try rules.blocked.after(@open_spellings, grammar.spellings[sound].bytes)
   armed_bans = grammar.bans.map(ban => ban.first.has(sound))
   Context { is_whole, open_tails, armed_bans, open_groups, open_sequences, open_spellings }
 }
 
-fn Context.can_end(self, grammar: Grammar) -> Bool {
-  proved require @has_nodes_of(grammar)
-  claim result == @is_final(grammar)
+fn Context.can_end(self, rules: Rules) -> Bool {
+  proved require @has_nodes_of(rules)
+  claim result == @is_final(rules)
 
   @is_whole
-    and not grammar.sequences.blocks_end(@open_sequences)
-    and not grammar.blocked.blocks_end(@open_spellings)
+    and not rules.grammar.sequences.blocks_end(@open_sequences)
+    and not rules.blocked.blocks_end(@open_spellings)
 }
 
 // Estimates the memory for the open nodes, which is more in some states than in others.
@@ -119,11 +125,19 @@ fn first_tails(tails: Tails) -> List<Bool> {
 
 // The contexts that have been reached, each at the position of its state. The context none is the
 // dead end that every hopeless word goes to.
-type Reached { contexts: List<Context?>, states: Map<Context?, Size>, state_bytes: StateBytes }
+type Reached {
+  contexts: List<Context?>,
+  states: Map<Context?, Size>,
+  state_bytes: Estimate,
+  context_bytes: Estimate,
+}
   claim every context, state in @states { state < @contexts.size and @contexts[state] == context }
 
-pub type StateBytes = i128 where 0 < it <= 1 << 124
+// These bounds are far above any real estimate, and only keep the sums from overflowing.
+type Estimate = i128 where 0 < it <= 1 << 124
+pub type ExtraBytes = i128 where 0 <= it <= 1 << 123
 
+// A new state is paid for as soon as it's reached.
 fn Reached.state_for(edit self, take context: Context?, edit budget: Budget) -> Size {
   claim if succeeds { result < @contexts.size and @contexts[result] == old context }
   claim @contexts == old @contexts or @contexts == old @contexts + [old context]
@@ -131,121 +145,117 @@ fn Reached.state_for(edit self, take context: Context?, edit budget: Budget) -> 
   claim if fails error { error is :too_large(_) }
 
   if @states.get(context) is some(state) { return state }
-  budget.spend(@state_bytes + (context?.open_bytes() else 0))
+  budget.spend(@state_bytes)
+  budget.borrow(@context_bytes + (context?.open_bytes() else 0))
   state = @contexts.size
   @states[context] = state
   @contexts.push(context)
   state
 }
 
-// Estimates the memory that a state takes while it's compiled. Its context is kept twice, and the
-// lists and the map that have an entry for it need room to grow.
-pub fn bytes_per_state(grammar: Grammar, tails: Tails, sound_count: Size) -> i128 {
+// Estimates the memory for a context, apart from its open nodes. It's kept twice, and the list and
+// the map that have an entry for it need room to grow.
+fn bytes_per_context(grammar: Grammar, tails: Tails) -> i128 {
   claim 0 < result <= 1 << 120
 
   list_overhead = 40
+  room_for_entries = 384
   context = 4 * list_overhead
     + grammar.bans.size
     + tails.all.size
     + grammar.harmonies.sum(harmony => i128(list_overhead + harmony.groups.size))
 
-  2 * context + 8 * sound_count + 512
+  2 * context + room_for_entries
 }
 
-// Returns an automaton that accepts the legal words and the empty one. Each state is paid for as
-// soon as it's reached.
+// Returns an automaton that accepts the legal words and the empty one. `extra_bytes` is what the
+// caller will keep for each state, which is paid for along with it.
 pub fn compile(
   grammar: Grammar,
   tails: Tails,
-  sound_count: Size,
-  state_bytes: StateBytes,
+  extra_bytes: ExtraBytes,
   edit budget: Budget,
 ) -> Automaton {
-  proved require tails.are_of(grammar) and sound_count == grammar.spellings.size
+  proved require tails.are_of(grammar)
   claim if succeeds {
-    result.sound_count == sound_count and is_compiled(result, grammar)
+    result.sound_count == grammar.spellings.size and is_compiled(result, grammar)
   }
 
   claim if fails error { error is :too_large(_) }
 
-  var reached = Reached { contexts: [], states: Map(), state_bytes }, states = List<State>()
-  _ = reached.state_for(start(grammar, tails), edit budget)
+  Rules { grammar, tails, blocked: grammar.blocked }.compile(extra_bytes, edit budget)
+}
+
+// The same, as if no spelling were blocked.
+pub fn compile_unblocked(grammar: Grammar, tails: Tails, edit budget: Budget) -> Automaton {
+  proved require tails.are_of(grammar)
+  claim if succeeds {
+    result.sound_count == grammar.spellings.size and ignores_blocked(result, grammar)
+  }
+
+  claim if fails error { error is :too_large(_) }
+
+  nothing = Blocklist<u8>()
+  Rules { grammar, tails, blocked: nothing }.compile(extra_bytes: 0, edit budget)
+}
+
+fn Rules.compile(self, extra_bytes: ExtraBytes, edit budget: Budget) -> Automaton {
+  proved require @tails.are_of(@grammar)
+  claim if succeeds {
+    result.sound_count == @grammar.spellings.size
+      and every word: List<Sound> { @agree_on(result, word) }
+  }
+
+  claim if fails error { error is :too_large(_) }
+
+  sound_count = @grammar.spellings.size
+  var states = List<State>()
+  var reached = Reached {
+    contexts: [],
+    states: Map(),
+    state_bytes: automaton.bytes_per_state(sound_count) + extra_bytes,
+    context_bytes: bytes_per_context(@grammar, @tails),
+  }
+
+  _ = reached.state_for(start(self), edit budget)
   while states.size < reached.contexts.size {
     // Each finished state has a true step for every sound. The contexts after those are still to
     // do.
-    invariant every at, state in states {
-      is_state_of(grammar, tails, reached.contexts, at, state, sound_count)
-    }
+    invariant every at, state in states { is_state_of(self, reached.contexts, at, state) }
 
     decreases budget.left + reached.contexts.size - states.size
 
-    state = reached.explore(grammar, tails, states.size, sound_count, edit budget)
+    state = reached.explore(self, states.size, edit budget)
     states.push(state)
   }
 
-  automaton = Automaton { sound_count, states }
-  prove every word: List<Sound> { agrees_on(automaton, grammar, word) } by {
-    accepts_legal_words(grammar, tails, reached.contexts, automaton, word)
+  compiled = Automaton { sound_count, states }
+  prove every word: List<Sound> { @agree_on(compiled, word) } by {
+    accepts_legal_words(self, reached.contexts, compiled, word)
   }
 
-  automaton
-}
-
-// The same, but with the blocked spellings left out. They're put back before this returns, and
-// only the finished automaton stays paid for.
-pub fn compile_unblocked(
-  edit grammar: Grammar,
-  tails: Tails,
-  sound_count: Size,
-  edit budget: Budget,
-) -> Automaton {
-  proved require tails.are_of(grammar) and sound_count == grammar.spellings.size
-  claim if succeeds { identical(grammar, old grammar) }
-  claim if succeeds {
-    result.sound_count == sound_count and ignores_blocked(result, grammar)
-  }
-
-  claim if fails error { error is :too_large(_) }
-
-  state_bytes = bytes_per_state(grammar, tails, sound_count)
-  blocked = replace(edit grammar.blocked, Blocklist())
-  var meanwhile = copy budget
-  automaton = compile(grammar, tails, sound_count, state_bytes, edit meanwhile)
-  proof blocks_nothing(automaton, grammar, old grammar)
-  grammar.blocked = blocked
-
-  budget.spend(i128(automaton.states.size) * (8 * sound_count + 128))
-  automaton
+  // The contexts are dropped here, so only the states stay paid for.
+  budget.return_borrowed()
+  compiled
 }
 
 // Makes the state for the context at `at`, and adds any new contexts that it leads to.
-fn Reached.explore(
-  edit self,
-  grammar: Grammar,
-  tails: Tails,
-  at: Size,
-  sound_count: Size,
-  edit budget: Budget,
-) -> State {
-  proved require at < @contexts.size and are_well_formed(grammar, tails, @contexts)
-  proved require sound_count == grammar.spellings.size
-  claim (old @contexts).is_prefix_of(@contexts) and are_well_formed(grammar, tails, @contexts)
-  claim if succeeds {
-    is_state_of(grammar, tails, @contexts, at, result, sound_count)
-  }
-
+fn Reached.explore(edit self, rules: Rules, at: Size, edit budget: Budget) -> State {
+  proved require at < @contexts.size and are_well_formed(rules, @contexts)
+  claim (old @contexts).is_prefix_of(@contexts) and are_well_formed(rules, @contexts)
+  claim if succeeds { is_state_of(rules, @contexts, at, result) }
   claim @contexts.size + budget.left <= (old @contexts).size + old budget.left
   claim if fails error { error is :too_large(_) }
 
   context = copy @contexts[at]
   var next = List<Size>()
-  next.reserve(sound_count)
-  for sound in 0..sound_count {
-    after = if context is some(live) { live.after(grammar, tails, sound) } else { none }
+  next.reserve(rules.grammar.spellings.size)
+  for sound in 0..rules.grammar.spellings.size {
+    after = if context is some(live) { live.after(rules, sound) } else { none }
     next.push(@state_for(after, edit budget))
   }
 
-  State { is_final: context is some(live) and live.can_end(grammar), next }
+  State { is_final: context is some(live) and live.can_end(rules), next }
 }
 
 // Whether the automaton accepts the grammar's legal words, and no others but the empty one.
@@ -262,7 +272,7 @@ pub spec fn ignores_blocked(automaton: Automaton, grammar: Grammar) -> Bool {
   }
 }
 
-pub spec fn agrees_on(automaton: Automaton, grammar: Grammar, word: [Sound]) -> Bool {
+spec fn agrees_on(automaton: Automaton, grammar: Grammar, word: [Sound]) -> Bool {
   word.size == 0
     or not automaton.has_sounds(word)
     or automaton.accepts(word) == grammar.is_legal(word)

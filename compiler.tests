@@ -3,17 +3,18 @@ import ./grammar { Ban }
 type Three = Int where 0 <= it <= 2
 type Sounds = List<Three> where it.size <= 3
 type Sets = List<Sounds> where 1 <= it.size <= 3
-type Rules = List<Sets> where it.size <= 3
+type SetLists = List<Sets> where it.size <= 3
 type Bans = List<(Three, Sounds)> where it.size <= 2
 
 fn set(sounds: [Three]) -> Set<Sound> { Set.of(sounds.map(sound => Sound(sound))) }
 
-fn compiled(grammar: Grammar, sound_count: Size, max_states: Size) -> Automaton? {
+fn compiled(grammar: Grammar, max_states: Size) -> Automaton? {
   var budget = Budget(1 << 20)
   tails = Tails(grammar, edit budget)
-  state_bytes = bytes_per_state(grammar, tails, sound_count)
+  state_bytes =
+    automaton.bytes_per_state(grammar.spellings.size) + bytes_per_context(grammar, tails)
   budget = Budget(Size(max_states * state_bytes))
-  compile(grammar, tails, sound_count, state_bytes, edit budget) catch :too_large(_) { none }
+  compile(grammar, tails, extra_bytes: 0, edit budget) catch :too_large(_) { none }
 }
 
 fn accepts_word(automaton: Automaton, word: [Sound]) -> Bool {
@@ -23,9 +24,9 @@ fn accepts_word(automaton: Automaton, word: [Sound]) -> Bool {
 }
 
 test "the automaton accepts the words that break no rule" (
-  shapes: Rules,
+  shapes: SetLists,
   bans: Bans,
-  harmonies: Rules,
+  harmonies: SetLists,
 ) {
   grammar = Grammar {
     spellings: ["a", "b", "ab"],
@@ -34,7 +35,7 @@ test "the automaton accepts the words that break no rule" (
     harmonies: harmonies.map(groups => Harmony { groups: groups.map(group => set(group)) }),
   }
 
-  automaton = compiled(grammar, 3, 10_000) else panic("a small grammar fits")
+  automaton = compiled(grammar, 10_000) else panic("a small grammar fits")
   for length in 1..=5 {
     for digits in 0..3.pow(length) {
       word = List.filled_by(length, at => Sound(digits / 3.pow(at) % 3))
@@ -52,6 +53,21 @@ test "the limit on states is exact" {
     harmonies: [],
   }
 
-  expect compiled(grammar, 2, 3)?.states.size == 3
-  expect compiled(grammar, 2, 2) is none
+  expect compiled(grammar, 3)?.states.size == 3
+  expect compiled(grammar, 2) is none
+}
+
+test "only the states stay paid for once an automaton is compiled" {
+  grammar = Grammar {
+    spellings: ["a"],
+    shapes: [Shape { slots: [set([0])] }],
+    bans: [],
+    harmonies: [],
+  }
+
+  var budget = Budget(1 << 20)
+  tails = Tails(grammar, edit budget)
+  before = budget.left
+  states = compile_unblocked(grammar, tails, edit budget).states
+  expect before - budget.left == states.size * automaton.bytes_per_state(1)
 }

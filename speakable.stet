@@ -127,19 +127,18 @@ pub fn Language.new(source: Definition, max_bytes: Size = default_max_bytes) -> 
   claim if fails error { error is :too_large(_) or source.has_fault(error) }
 
   var budget = Budget(max_bytes)
-  var (alphabet, grammar) = definition.resolve(source, edit budget)
+  (alphabet, grammar) = definition.resolve(source, edit budget)
   tails = Tails(grammar, edit budget)
   sound_count = alphabet.spellings.size
   is_mixed = casing.is_mixed(alphabet)
   var unblocked: Automaton? = none
   if is_mixed and not source.blocked_spellings.is_empty() {
-    unblocked = compiler.compile_unblocked(edit grammar, tails, sound_count, edit budget)
+    unblocked = compiler.compile_unblocked(grammar, tails, edit budget)
   }
 
   budget.spend(numbering.shared_bytes(sound_count, source.max_sounds))
-  state_bytes = compiler.bytes_per_state(grammar, tails, sound_count)
-    + numbering.bytes_per_state(sound_count, source.max_sounds)
-  automaton = compiler.compile(grammar, tails, sound_count, state_bytes, edit budget)
+  count_bytes = numbering.bytes_per_state(sound_count, source.max_sounds)
+  automaton = compiler.compile(grammar, tails, count_bytes, edit budget)
 
   Language {
     definition: source,

@@ -1,32 +1,44 @@
 // Shows that the context of the state that a word reaches says the truth about that word.
 part of compiler
 
+spec fn Rules.allow(self, word: [Sound]) -> Bool {
+  @grammar.is_pronounceable(word)
+    and @grammar.sequences.allows(word)
+    and @blocked.allows(@grammar.letters(word))
+}
+
+spec fn Rules.agree_on(self, automaton: Automaton, word: [Sound]) -> Bool {
+  word.size == 0 or not automaton.has_sounds(word) or automaton.accepts(word) == @allow(word)
+}
+
 // What the code does, in terms of contexts alone.
 
-spec fn Context.is_sized_for(self, grammar: Grammar, tails: Tails) -> Bool {
-  @has_nodes_of(grammar)
-    and @armed_bans.size == grammar.bans.size
-    and @open_tails.size == tails.all.size
-    and @open_groups.size == grammar.harmonies.size
-    and every rule, harmony in grammar.harmonies { @open_groups[rule].size == harmony.groups.size }
+spec fn Context.is_sized_for(self, rules: Rules) -> Bool {
+  @has_nodes_of(rules)
+    and @armed_bans.size == rules.grammar.bans.size
+    and @open_tails.size == rules.tails.all.size
+    and @open_groups.size == rules.grammar.harmonies.size
+    and every rule, harmony in rules.grammar.harmonies {
+      @open_groups[rule].size == harmony.groups.size
+    }
 }
 
-spec fn Context.has_nodes_of(self, grammar: Grammar) -> Bool {
-  grammar.sequences.are_nodes(@open_sequences) and grammar.blocked.are_nodes(@open_spellings)
+spec fn Context.has_nodes_of(self, rules: Rules) -> Bool {
+  rules.grammar.sequences.are_nodes(@open_sequences) and rules.blocked.are_nodes(@open_spellings)
 }
 
-spec fn Context.is_final(self, grammar: Grammar) -> Bool {
+spec fn Context.is_final(self, rules: Rules) -> Bool {
   @is_whole
-    and not grammar.sequences.stops_end(@open_sequences)
-    and not grammar.blocked.stops_end(@open_spellings)
+    and not rules.grammar.sequences.stops_end(@open_sequences)
+    and not rules.blocked.stops_end(@open_spellings)
 }
 
-spec fn Context.is_start(self, grammar: Grammar, tails: Tails) -> Bool {
-  @is_sized_for(grammar, tails)
+spec fn Context.is_start(self, rules: Rules) -> Bool {
+  @is_sized_for(rules)
     and @is_whole
-    and @open_sequences == grammar.sequences.first_open()
-    and @open_spellings == grammar.blocked.first_open()
-    and (every at, is_open in @open_tails { is_open == is_first(tails, at) })
+    and @open_sequences == rules.grammar.sequences.first_open()
+    and @open_spellings == rules.blocked.first_open()
+    and (every at, is_open in @open_tails { is_open == is_first(rules.tails, at) })
     and (every is_armed in @armed_bans { not is_armed })
     and every groups in @open_groups {
       every is_open in groups { is_open }
@@ -66,73 +78,58 @@ spec fn leads_to(tails: Tails, open: [Bool], sound: Sound, target: Int) -> Bool 
   }
 }
 
-spec fn Context.dies(self, grammar: Grammar, tails: Tails, sound: Sound) -> Bool {
-  (any rule in 0..grammar.bans.size { @trips(grammar, rule, sound) })
-    or (any rule, harmony in grammar.harmonies {
-      every group in 0..harmony.groups.size { not @keeps_open(grammar, rule, group, sound) }
+spec fn Context.dies(self, rules: Rules, sound: Sound) -> Bool {
+  (any rule in 0..rules.grammar.bans.size { @trips(rules.grammar, rule, sound) })
+    or (any rule, harmony in rules.grammar.harmonies {
+      every group in 0..harmony.groups.size { not @keeps_open(rules.grammar, rule, group, sound) }
     })
-    or grammar.sequences.stops(@open_sequences, [sound])
-    or grammar.blocked.stops(@open_spellings, grammar.letters_in(sound))
-    or every at in 0..tails.all.size { not takes(tails, @open_tails, at, sound) }
+    or rules.grammar.sequences.stops(@open_sequences, [sound])
+    or rules.blocked.stops(@open_spellings, rules.grammar.letters_in(sound))
+    or every at in 0..rules.tails.all.size { not takes(rules.tails, @open_tails, at, sound) }
 }
 
-spec fn Context.becomes(self, grammar: Grammar, tails: Tails, sound: Sound, next: Context) -> Bool {
-  next.is_sized_for(grammar, tails)
-    and (every rule, ban in grammar.bans {
-      not @trips(grammar, rule, sound) and next.armed_bans[rule] == ban.first.has(sound)
+spec fn Context.becomes(self, rules: Rules, sound: Sound, next: Context) -> Bool {
+  next.is_sized_for(rules)
+    and (every rule, ban in rules.grammar.bans {
+      not @trips(rules.grammar, rule, sound) and next.armed_bans[rule] == ban.first.has(sound)
     })
     and (every rule, groups in next.open_groups {
-      groups.has(true)
-        and every group, is_open in groups { is_open == @keeps_open(grammar, rule, group, sound) }
+      groups.has(true) and every group, is_open in groups {
+        is_open == @keeps_open(rules.grammar, rule, group, sound)
+      }
     })
-    and grammar.sequences.passes(@open_sequences, [sound], next.open_sequences)
-    and grammar.blocked.passes(@open_spellings, grammar.letters_in(sound), next.open_spellings)
-    and next.is_whole == ends_syllable(tails, @open_tails, sound)
+    and rules.grammar.sequences.passes(@open_sequences, [sound], next.open_sequences)
+    and rules.blocked.passes(@open_spellings, rules.grammar.letters_in(sound), next.open_spellings)
+    and next.is_whole == ends_syllable(rules.tails, @open_tails, sound)
     and every at, is_open in next.open_tails {
       is_open
-        == ((next.is_whole and is_first(tails, at)) or leads_to(tails, @open_tails, sound, at))
+        == ((next.is_whole and is_first(rules.tails, at))
+          or leads_to(rules.tails, @open_tails, sound, at))
     }
 }
 
-spec fn is_step(
-  grammar: Grammar,
-  tails: Tails,
-  context: Context?,
-  sound: Sound,
-  next: Context?,
-) -> Bool {
+spec fn is_step(rules: Rules, context: Context?, sound: Sound, next: Context?) -> Bool {
   opaque
 
   live = context else return next is none
-  if next is some(after) {
-    live.becomes(grammar, tails, sound, after)
-  } else {
-    live.dies(grammar, tails, sound)
-  }
+  if next is some(after) { live.becomes(rules, sound, after) } else { live.dies(rules, sound) }
 }
 
-spec fn are_well_formed(grammar: Grammar, tails: Tails, contexts: [Context?]) -> Bool {
+spec fn are_well_formed(rules: Rules, contexts: [Context?]) -> Bool {
   contexts.size > 0
     and contexts[0] is some(first)
-    and first.is_start(grammar, tails)
+    and first.is_start(rules)
     and every context in contexts {
-      if context is some(live) { live.is_sized_for(grammar, tails) }
+      if context is some(live) { live.is_sized_for(rules) }
     }
 }
 
-spec fn is_state_of(
-  grammar: Grammar,
-  tails: Tails,
-  contexts: [Context?],
-  at: Int,
-  state: State,
-  sound_count: Int,
-) -> Bool {
+spec fn is_state_of(rules: Rules, contexts: [Context?], at: Int, state: State) -> Bool {
   0 <= at < contexts.size
-    and state.next.size == sound_count
-    and state.is_final == (contexts[at] is some(live) and live.is_final(grammar))
+    and state.next.size == rules.grammar.spellings.size
+    and state.is_final == (contexts[at] is some(live) and live.is_final(rules))
     and every sound, target in state.next {
-      target < contexts.size and is_step(grammar, tails, contexts[at], sound, contexts[target])
+      target < contexts.size and is_step(rules, contexts[at], sound, contexts[target])
     }
 }
 
@@ -160,30 +157,30 @@ spec fn are_reached(grammar: Grammar, tails: Tails, open: [Bool], word: [Sound],
     and every at, is_open in open { is_open == reaches_tail(grammar, tails, at, word, end) }
 }
 
-spec fn Context.tracks_lists(self, grammar: Grammar, word: [Sound], end: Int) -> Bool {
+spec fn Context.tracks_lists(self, rules: Rules, word: [Sound], end: Int) -> Bool {
   0 <= end <= word.size
-    and grammar.sequences.tracks(@open_sequences, word, end)
-    and grammar.blocked.tracks(
+    and rules.grammar.sequences.tracks(@open_sequences, word, end)
+    and rules.blocked.tracks(
       @open_spellings,
-      grammar.letters(word),
-      grammar.letters(word[..end]).size,
+      rules.grammar.letters(word),
+      rules.grammar.letters(word[..end]).size,
     )
 }
 
-spec fn Context.describes(self, grammar: Grammar, tails: Tails, word: [Sound], end: Int) -> Bool {
+spec fn Context.describes(self, rules: Rules, word: [Sound], end: Int) -> Bool {
   0 <= end <= word.size
-    and @is_sized_for(grammar, tails)
-    and grammar.keeps_bans(word, end)
-    and grammar.keeps_harmonies(word, end)
-    and @is_whole == grammar.divides(word, end)
-    and are_reached(grammar, tails, @open_tails, word, end)
-    and @tracks_lists(grammar, word, end)
+    and @is_sized_for(rules)
+    and rules.grammar.keeps_bans(word, end)
+    and rules.grammar.keeps_harmonies(word, end)
+    and @is_whole == rules.grammar.divides(word, end)
+    and are_reached(rules.grammar, rules.tails, @open_tails, word, end)
+    and @tracks_lists(rules, word, end)
     and (every rule, is_armed in @armed_bans {
-      is_armed == (end > 0 and grammar.bans[rule].first.has(word[end - 1]))
+      is_armed == (end > 0 and rules.grammar.bans[rule].first.has(word[end - 1]))
     })
     and every rule, groups in @open_groups {
       every group, is_open in groups {
-        is_open == grammar.harmonies[rule].group_admits(group, word, end)
+        is_open == rules.grammar.harmonies[rule].group_admits(group, word, end)
       }
     }
 }
@@ -194,21 +191,21 @@ spec fn is_stuck(grammar: Grammar, word: [Sound], end: Int) -> Bool {
   }
 }
 
-spec fn is_hopeless(grammar: Grammar, word: [Sound], end: Int) -> Bool {
-  not grammar.keeps_bans(word, end)
-    or not grammar.keeps_harmonies(word, end)
-    or is_stuck(grammar, word, end)
-    or not grammar.sequences.allows(word)
-    or not grammar.blocked.allows(grammar.letters(word))
+spec fn is_hopeless(rules: Rules, word: [Sound], end: Int) -> Bool {
+  not rules.grammar.keeps_bans(word, end)
+    or not rules.grammar.keeps_harmonies(word, end)
+    or is_stuck(rules.grammar, word, end)
+    or not rules.grammar.sequences.allows(word)
+    or not rules.blocked.allows(rules.grammar.letters(word))
 }
 
-spec fn tracks(grammar: Grammar, tails: Tails, context: Context?, word: [Sound], end: Int) -> Bool {
+spec fn tracks(rules: Rules, context: Context?, word: [Sound], end: Int) -> Bool {
   opaque
 
   if context is some(live) {
-    live.describes(grammar, tails, word, end)
+    live.describes(rules, word, end)
   } else {
-    is_hopeless(grammar, word, end)
+    is_hopeless(rules, word, end)
   }
 }
 
@@ -314,147 +311,106 @@ proof fn groups_advance(grammar: Grammar, word: [Sound], end: Int) {
   }
 }
 
-proof fn lists_advance(grammar: Grammar, live: Context, next: Context, word: [Sound], end: Int) {
-  spec letters = grammar.letters_in(word[end])
+proof fn lists_advance(rules: Rules, live: Context, next: Context, word: [Sound], end: Int) {
+  spec letters = rules.grammar.letters_in(word[end])
 
-  require 0 <= end < word.size and live.tracks_lists(grammar, word, end)
+  require 0 <= end < word.size and live.tracks_lists(rules, word, end)
 
-  claim if grammar.sequences.passes(live.open_sequences, [word[end]], next.open_sequences)
-      and grammar.blocked.passes(live.open_spellings, letters, next.open_spellings) {
-    next.tracks_lists(grammar, word, end + 1)
+  claim if rules.grammar.sequences.passes(live.open_sequences, [word[end]], next.open_sequences)
+      and rules.blocked.passes(live.open_spellings, letters, next.open_spellings) {
+    next.tracks_lists(rules, word, end + 1)
   }
 
-  claim if grammar.sequences.stops(live.open_sequences, [word[end]]) {
-    not grammar.sequences.allows(word)
+  claim if rules.grammar.sequences.stops(live.open_sequences, [word[end]]) {
+    not rules.grammar.sequences.allows(word)
   }
 
-  claim if grammar.blocked.stops(live.open_spellings, letters) {
-    not grammar.blocked.allows(grammar.letters(word))
+  claim if rules.blocked.stops(live.open_spellings, letters) {
+    not rules.blocked.allows(rules.grammar.letters(word))
   }
 
-  grammar.sequences.step_tracks(live.open_sequences, word, end, [word[end]], next.open_sequences)
-  grammar.blocked.step_tracks(
+  rules.grammar.sequences.step_tracks(
+    live.open_sequences,
+    word,
+    end,
+    [word[end]],
+    next.open_sequences,
+  )
+  rules.blocked.step_tracks(
     live.open_spellings,
-    grammar.letters(word),
-    grammar.letters(word[..end]).size,
+    rules.grammar.letters(word),
+    rules.grammar.letters(word[..end]).size,
     letters,
     next.open_spellings,
   )
 }
 
-proof fn next_describes(
-  grammar: Grammar,
-  tails: Tails,
-  live: Context,
-  next: Context,
-  word: [Sound],
-  end: Int,
-) {
+proof fn next_describes(rules: Rules, live: Context, next: Context, word: [Sound], end: Int) {
   require 0 <= end < word.size
-    and tails.are_of(grammar)
-    and live.describes(grammar, tails, word, end)
-    and live.becomes(grammar, tails, word[end], next)
-  claim next.describes(grammar, tails, word, end + 1)
+    and rules.tails.are_of(rules.grammar)
+    and live.describes(rules, word, end)
+    and live.becomes(rules, word[end], next)
+  claim next.describes(rules, word, end + 1)
 
-  tails_advance(grammar, tails, live.open_tails, word, end)
-  groups_advance(grammar, word, end)
-  lists_advance(grammar, live, next, word, end)
+  tails_advance(rules.grammar, rules.tails, live.open_tails, word, end)
+  groups_advance(rules.grammar, word, end)
+  lists_advance(rules, live, next, word, end)
 }
 
-proof fn step_tracks(
-  grammar: Grammar,
-  tails: Tails,
-  context: Context?,
-  next: Context?,
-  word: [Sound],
-  end: Int,
-) {
+proof fn step_tracks(rules: Rules, context: Context?, next: Context?, word: [Sound], end: Int) {
   require 0 <= end < word.size
-    and tails.are_of(grammar)
-    and tracks(grammar, tails, context, word, end)
-    and is_step(grammar, tails, context, word[end], next)
-  claim tracks(grammar, tails, next, word, end + 1)
+    and rules.tails.are_of(rules.grammar)
+    and tracks(rules, context, word, end)
+    and is_step(rules, context, word[end], next)
+  claim tracks(rules, next, word, end + 1)
 
   if context is some(live) {
-    filled_slots_are_taken(grammar, tails, live.open_tails, word, end)
-    shapes_advance(grammar, word, end)
-    lists_advance(grammar, live, live, word, end)
-    if next is some(after) { next_describes(grammar, tails, live, after, word, end) }
+    filled_slots_are_taken(rules.grammar, rules.tails, live.open_tails, word, end)
+    shapes_advance(rules.grammar, word, end)
+    lists_advance(rules, live, live, word, end)
+    if next is some(after) { next_describes(rules, live, after, word, end) }
   }
 }
 
 proof fn run_tracks(
-  grammar: Grammar,
-  tails: Tails,
+  rules: Rules,
   contexts: [Context?],
   automaton: Automaton,
   state: Int,
   word: [Sound],
   end: Int,
 ) {
-  require tails.are_of(grammar) and contexts.size == automaton.states.size
-  require every at, each_state in automaton.states {
-    is_state_of(grammar, tails, contexts, at, each_state, automaton.sound_count)
-  }
+  require rules.tails.are_of(rules.grammar) and contexts.size == automaton.states.size
+  require every at, each_state in automaton.states { is_state_of(rules, contexts, at, each_state) }
 
   require automaton.has_sounds(word) and 0 <= end <= word.size
-  require 0 <= state < contexts.size and tracks(grammar, tails, contexts[state], word, end)
-  claim word.size == 0
-    or automaton.is_final(automaton.run(state, word[end..])) == grammar.is_legal(word)
+  require 0 <= state < contexts.size and tracks(rules, contexts[state], word, end)
+  claim word.size == 0 or automaton.is_final(automaton.run(state, word[end..])) == rules.allow(word)
   decreases word.size - end
 
   if end < word.size {
     next = automaton.step(state, word[end])
-    step_tracks(grammar, tails, contexts[state], contexts[next], word, end)
-    run_tracks(grammar, tails, contexts, automaton, next, word, end + 1)
+    step_tracks(rules, contexts[state], contexts[next], word, end)
+    run_tracks(rules, contexts, automaton, next, word, end + 1)
   } else if contexts[state] is some(live) {
-    grammar.sequences.end_decides(live.open_sequences, word)
-    grammar.blocked.end_decides(live.open_spellings, grammar.letters(word))
+    rules.grammar.sequences.end_decides(live.open_sequences, word)
+    rules.blocked.end_decides(live.open_spellings, rules.grammar.letters(word))
   }
 }
 
 proof fn accepts_legal_words(
-  grammar: Grammar,
-  tails: Tails,
+  rules: Rules,
   contexts: [Context?],
   automaton: Automaton,
   word: [Sound],
 ) {
-  require tails.are_of(grammar)
-  require contexts.size == automaton.states.size and are_well_formed(grammar, tails, contexts)
-  require every at, state in automaton.states {
-    is_state_of(grammar, tails, contexts, at, state, automaton.sound_count)
-  }
+  require rules.tails.are_of(rules.grammar)
+  require contexts.size == automaton.states.size and are_well_formed(rules, contexts)
+  require every at, state in automaton.states { is_state_of(rules, contexts, at, state) }
 
-  claim agrees_on(automaton, grammar, word)
+  claim rules.agree_on(automaton, word)
 
   if automaton.has_sounds(word) and contexts[0] is some(first) {
-    run_tracks(grammar, tails, contexts, automaton, 0, word, 0)
-  }
-}
-
-pub proof fn blocks_nothing(automaton: Automaton, unblocked: Grammar, grammar: Grammar) {
-  require is_compiled(automaton, unblocked) and unblocked.blocked.entries.size == 0
-  require identical(unblocked, Grammar { ..grammar, blocked: unblocked.blocked })
-  claim ignores_blocked(automaton, grammar)
-
-  prove every word: List<Sound> {
-    unblocked.is_legal(word) == (grammar.is_pronounceable(word) and grammar.sequences.allows(word))
-  } by {
-    divide_alike(unblocked, grammar, word, word.size)
-  }
-}
-
-proof fn divide_alike(a: Grammar, b: Grammar, word: [Sound], end: Int) {
-  require identical(a.shapes, b.shapes)
-  claim a.divides(word, end) == b.divides(word, end)
-  decreases max(end, 0)
-
-  if end > 0 {
-    prove every shape in a.shapes {
-      a.divides(word, end - shape.slots.size) == b.divides(word, end - shape.slots.size)
-    } by {
-      divide_alike(a, b, word, end - shape.slots.size)
-    }
+    run_tracks(rules, contexts, automaton, 0, word, 0)
   }
 }
