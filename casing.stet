@@ -1,13 +1,13 @@
-// Puts a typed text in the case that the language writes it in, one character for one.
+// Compares letters apart from their case, and finds the case that a language writes them in.
 import unicode
 import ./alphabet { Alphabet }
-import ./closest
 import ./grammar { Sound }
 
 part proofs/casing
 
 // Returns the text in the language's own case. A letter that the language lacks is left as it is.
-pub fn respell(alphabet: Alphabet, typed: Str) -> Text {
+pub fn in_own_case(alphabet: Alphabet, typed: Str) -> Text {
+  proved require has_one_case(alphabet)
   claim never panics
   claim terminates
   claim caseless(result) == caseless(typed)
@@ -15,10 +15,9 @@ pub fn respell(alphabet: Alphabet, typed: Str) -> Text {
     if is_typing_of(alphabet, word, caseless(typed)) { alphabet.parsed(result) is not none }
   }
 
-  claim if has_one_case(alphabet) { is_in_own_case(alphabet, result) }
+  claim is_in_own_case(alphabet, result)
 
-  own = own_letters(alphabet) else return closest.spelling(alphabet, typed)
-
+  own = own_letters(alphabet)
   var text = ""
   for done, letter in typed.char_list() {
     invariant utf8_chars(text).size == done
@@ -40,35 +39,46 @@ pub fn respell(alphabet: Alphabet, typed: Str) -> Text {
 pub fn is_mixed(alphabet: Alphabet) -> Bool {
   claim result == not has_one_case(alphabet)
 
-  own_letters(alphabet) is none
-}
-
-// Returns the language's letters by their folded forms, or none if it has a letter in two cases.
-fn own_letters(alphabet: Alphabet) -> Map<Char, Char>? {
-  claim if result is some(own) {
-    are_letters(own, alphabet) and every code in letters_of(alphabet) { lists(own, code) }
-  }
-
-  claim if result is none { not has_one_case(alphabet) }
-
-  separator = Char(alphabet.separator)
-  var own = Map.of_pairs([(unicode.fold_char(separator), separator)])
+  own = own_letters(alphabet)
   for done, spelling in alphabet.spellings {
-    invariant are_letters(own, alphabet)
-    invariant lists(own, alphabet.separator) and every earlier in alphabet.spellings[..done] {
+    invariant every earlier in alphabet.spellings[..done] {
       every code in utf8_chars(earlier) { lists(own, code) }
     }
 
     for at, letter in spelling.char_list() {
-      invariant are_letters(own, alphabet)
-      invariant lists(own, alphabet.separator) and every earlier in alphabet.spellings[..done] {
-        every code in utf8_chars(earlier) { lists(own, code) }
-      }
-
       invariant every code in utf8_chars(spelling)[..at] { lists(own, code) }
 
       prove utf8_chars(spelling)[at] == Int(letter) and letters_of(alphabet).has(Int(letter))
-      if own.get_or_insert(unicode.fold_char(letter), letter) != letter { return none }
+      if own.get(unicode.fold_char(letter)) != letter { return true }
+    }
+  }
+
+  false
+}
+
+// Returns the language's letters by their folded forms. Of a letter's cases, the first is kept.
+fn own_letters(alphabet: Alphabet) -> Map<Char, Char> {
+  claim are_letters(result, alphabet) and lists(result, alphabet.separator)
+  claim every code in letters_of(alphabet) { has_a_case(result, code) }
+
+  separator = Char(alphabet.separator)
+  var own = Map.of_pairs([(unicode.fold_char(separator), separator)])
+  for done, spelling in alphabet.spellings {
+    invariant are_letters(own, alphabet) and lists(own, alphabet.separator)
+    invariant every earlier in alphabet.spellings[..done] {
+      every code in utf8_chars(earlier) { has_a_case(own, code) }
+    }
+
+    for at, letter in spelling.char_list() {
+      invariant are_letters(own, alphabet) and lists(own, alphabet.separator)
+      invariant every earlier in alphabet.spellings[..done] {
+        every code in utf8_chars(earlier) { has_a_case(own, code) }
+      }
+
+      invariant every code in utf8_chars(spelling)[..at] { has_a_case(own, code) }
+
+      prove utf8_chars(spelling)[at] == Int(letter) and letters_of(alphabet).has(Int(letter))
+      _ = own.get_or_insert(unicode.fold_char(letter), letter)
     }
   }
 

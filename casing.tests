@@ -1,6 +1,6 @@
 import ./alphabet { alphabet_of }
 
-fn respelled(spellings: Str, typed: Str) -> Text { respell(alphabet_of(spellings), typed) }
+fn respelled(spellings: Str, typed: Str) -> Text { in_own_case(alphabet_of(spellings), typed) }
 
 test respelled {
   "s h sh a", "S'HA" => "s'ha"
@@ -15,6 +15,17 @@ test respelled {
   "i", "Iıİ"         => "iıİ"
   "ı İ", "Ii"        => "Ii"
   "k a", ""          => ""
+}
+
+fn is_mixed_in(spellings: Str) -> Bool { is_mixed(alphabet_of(spellings)) }
+
+test is_mixed_in {
+  "Th t a" => true
+  "σ ο ς"  => true
+  "qQ"     => true
+  "Th T a" => false
+  "i ı İ"  => false
+  ""       => false
 }
 
 test typed_offset {

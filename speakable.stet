@@ -12,6 +12,7 @@ import ./blocklist
 import ./budget { Budget }
 import ./candidates { Candidates }
 import ./casing { caseless }
+import ./closest
 import ./compiler
 import ./definition
 import ./grammar { Breach, Grammar, Sound }
@@ -36,10 +37,7 @@ pub type Language {
   alphabet: Alphabet,
   grammar: Grammar,
   numbering: Numbering,
-  // Whether a letter has two cases, so that a text may be several words.
-  is_mixed: Bool,
-  // If so, and any spellings are blocked, this accepts the words that would be legal without those.
-  unblocked: Automaton?,
+  cases: Cases,
 }
   claim @alphabet.spellings == definition.alphabet_of(@definition.classes)
   claim Int(@alphabet.separator) == Int(@definition.separator)
@@ -52,12 +50,19 @@ pub type Language {
   claim @grammar.sequences.entries.size == @definition.forbidden_sequences.size
   claim @grammar.blocked.entries.size == @definition.blocked_spellings.size
   claim @grammar.spellings == @alphabet.spellings
-  claim @is_mixed == not casing.has_one_case(@alphabet)
-  claim if @unblocked is some(rules) {
+  claim (@cases is :one_each) == casing.has_one_case(@alphabet)
+  claim if @cases is :mixed { @grammar.blocked.entries.size == 0 }
+  claim if @cases is :mixed_with_blocked(rules) {
     rules.sound_count == @alphabet.spellings.size and compiler.ignores_blocked(rules, @grammar)
-  } else {
-    not @is_mixed or @grammar.blocked.entries.size == 0
   }
+
+// Where a letter of the sounds has two cases, a text may be several words, and every rule but the
+// blocked spellings chooses among them.
+type Cases =
+  | one_each
+  // No spelling is blocked, so the numbering's automaton has just those rules.
+  | mixed
+  | mixed_with_blocked(sound_rules: Automaton)
 
 // No word has this number. The numbers run from 0 to `count` - 1.
 pub data OutOfRange { count: Nat }
@@ -129,13 +134,15 @@ pub fn Language.new(source: Definition, max_bytes: Size = default_max_bytes) -> 
   var budget = Budget(max_bytes)
   (alphabet, grammar) = definition.resolve(source, edit budget)
   tails = Tails(grammar, edit budget)
-  sound_count = alphabet.spellings.size
-  is_mixed = casing.is_mixed(alphabet)
-  var unblocked: Automaton? = none
-  if is_mixed and not source.blocked_spellings.is_empty() {
-    unblocked = compiler.compile_unblocked(grammar, tails, edit budget)
+  cases: Cases = if not casing.is_mixed(alphabet) {
+    :one_each
+  } else if source.blocked_spellings.is_empty() {
+    :mixed
+  } else {
+    :mixed_with_blocked(compiler.compile_unblocked(grammar, tails, edit budget))
   }
 
+  sound_count = alphabet.spellings.size
   budget.spend(numbering.shared_bytes(sound_count, source.max_sounds))
   count_bytes = numbering.bytes_per_state(sound_count, source.max_sounds)
   automaton = compiler.compile(grammar, tails, count_bytes, edit budget)
@@ -145,8 +152,7 @@ pub fn Language.new(source: Definition, max_bytes: Size = default_max_bytes) -> 
     alphabet,
     grammar,
     numbering: Numbering(automaton, source.max_sounds),
-    is_mixed,
-    unblocked,
+    cases,
   }
 }
 
@@ -283,26 +289,39 @@ fn Language.respell(self, typed: Str) -> Respelling {
     :unclear(shared) => @is_unclear(typed) and @is_unclear_after(shared, typed)
   }
 
-  if @is_mixed {
-    rules = if @unblocked is some(unblocked) { unblocked } else { @numbering.automaton }
-    proof same_candidates(self, rules, typed)
-    match candidates.find(@alphabet, rules, typed) {
-      :one(own) => {
-        proof only_candidate(self, rules, typed, own)
-        return :clear(own)
-      }
-      :several(shared) => {
-        proof candidates_part(self, rules, typed, shared)
-        return :unclear(shared)
-      }
-      // Whichever spelling is chosen below breaks a rule, so it only decides which one is named.
-      :no_word => {}
-    }
+  rules = @candidate_rules() else {
+    own = casing.in_own_case(@alphabet, typed)
+    proof one_case_is_clear(self, typed, own)
+    return :clear(own)
   }
 
-  own = casing.respell(@alphabet, typed)
-  proof if not @is_mixed { one_case_is_clear(self, typed, own) }
-  :clear(own)
+  proof same_candidates(self, rules, typed)
+  match candidates.find(@alphabet, rules, typed) {
+    :one(own) => {
+      proof only_candidate(self, rules, typed, own)
+      :clear(own)
+    }
+    :several(shared) => {
+      proof candidates_part(self, rules, typed, shared)
+      :unclear(shared)
+    }
+    // Every spelling of the text breaks a rule, so this only decides which one is named.
+    :no_word => :clear(closest.spelling(@alphabet, typed))
+  }
+}
+
+// Returns the automaton that chooses a text's candidates, or none if each letter has one case.
+fn Language.candidate_rules(self) -> read Automaton? {
+  claim (result is none) == @has_one_case()
+  claim if result is some(rules) {
+    rules.sound_count == @alphabet.spellings.size and compiler.ignores_blocked(rules, @grammar)
+  }
+
+  match @cases {
+    :one_each => none
+    :mixed => @numbering.automaton
+    :mixed_with_blocked(sound_rules) => sound_rules
+  }
 }
 
 fn Language.check_typed(self, typed: Str, own: Str, sounds: [Sound]) {

@@ -26,6 +26,10 @@ spec fn lists(own: Map<Char, Char>, code: Int) -> Bool {
   any key, letter in own { Int(key) == folded(code) and Int(letter) == code }
 }
 
+spec fn has_a_case(own: Map<Char, Char>, code: Int) -> Bool {
+  any key, _ in own { Int(key) == folded(code) }
+}
+
 // Whether `code` is the typed letter, in the only case that the language could have it in.
 spec fn is_own_case(alphabet: Alphabet, code: Int, typed: Int) -> Bool {
   folded(code) == folded(typed)

@@ -173,8 +173,8 @@ spec fn Language.is_searched_by(self, rules: Automaton, typed: [u8]) -> Bool {
 }
 
 proof fn same_candidates(language: Language, rules: Automaton, typed: Str) {
-  require language.is_mixed and not language.is_spelling(typed)
-  require rules == (language.unblocked else language.numbering.automaton)
+  require rules.sound_count == language.alphabet.spellings.size
+  require compiler.ignores_blocked(rules, language.grammar) and not language.is_spelling(typed)
   claim language.is_searched_by(rules, typed)
 
   utf8_rest(typed)
@@ -199,7 +199,7 @@ proof fn same_candidates(language: Language, rules: Automaton, typed: Str) {
 }
 
 proof fn only_candidate(language: Language, rules: Automaton, typed: Str, own: Text) {
-  require language.is_mixed and not language.is_spelling(typed)
+  require not language.has_one_case() and not language.is_spelling(typed)
   require language.is_searched_by(rules, typed)
   require Candidates.one(own).are_of(language.alphabet, rules, caseless(typed))
   claim not language.is_unclear(typed) and language.stands_for(typed, own)
