@@ -132,7 +132,7 @@ pub fn Alphabet.runs_on(self, sound: Sound, rest: [u8]) -> Bool {
 // Returns the longest start of the text that could finish a sound that began before it. That's all
 // of the text that can decide whether an earlier sound needs a separator.
 pub fn Alphabet.head(self, text: [u8]) -> List<u8> {
-  claim @is_head_of(result, text)
+  claim result == @head_of(text)
 
   var size: Size = 0
   for sound, spelling in @spellings {
@@ -145,6 +145,7 @@ pub fn Alphabet.head(self, text: [u8]) -> List<u8> {
     }
   }
 
+  proof only_head(self, text[..size], text)
   text[..size]
 }
 
@@ -234,8 +235,13 @@ pub spec fn Alphabet.begin_alike(self, a: [u8], b: [u8]) -> Bool {
   }
 }
 
-pub spec fn Alphabet.is_head_of(self, head: [u8], text: [u8]) -> Bool {
-  @ends_a_sound(head) and @begin_alike(head, text)
+// The longest start of the text that's the end of a longer sound.
+pub spec fn Alphabet.head_of(self, text: [u8]) -> [u8] {
+  opaque
+
+  decreases text.size
+
+  if @ends_a_sound(text) { text } else { @head_of(text[..text.size - 1]) }
 }
 
 spec fn Alphabet.ends_a_sound(self, text: [u8]) -> Bool {

@@ -1,13 +1,14 @@
 // Finds the words that a text could be, for a language that has a letter in two cases. There may be
 // far too many to list, as in QAQAQA, so this only tells apart none, one and several.
 //
-// The rules read a word forward, but what follows a sound decides whether it needs a separator. So
-// this goes forward to find the states that each letter can be reached in, backward to find how the
-// word can end from each, and then forward again for as long as there's only one way on.
+// The rules read a word forward, and pieces are put together backward. So this goes forward to find
+// the states that each letter can be reached in, backward to find how the word can end from each,
+// and then forward again for as long as there's only one way on.
 import ./alphabet { Alphabet }
 import ./automaton { Automaton }
-import ./casing { caseless, changes, is_typing_of, keys }
+import ./casing { caseless, is_typing_of }
 import ./grammar { Sound }
+import ./pieces { Piece, Pieces }
 
 part proofs/candidates
 
@@ -17,14 +18,10 @@ pub type Candidates =
   // The spelling of the sounds that they all start with, and any separator after those.
   | several(shared: Text)
 
-type Search { alphabet: read Alphabet, rules: read Automaton, letters: List<Char> }
-  where rules.sound_count == alphabet.spellings.size
+type Search { typed: read Pieces, rules: read Automaton }
+  where rules.sound_count == typed.alphabet.spellings.size
 
-// A sound, with or without a separator, that matches the letters from some place up to `end`.
-data Piece { sound: Sound, is_separated: Bool, end: Size }
-
-// Stands for all the ways to finish a word that have this head, as `Alphabet.head` gives it.
-// `sounds` is one of them.
+// Stands for all the ways to finish a word that have this head. `sounds` is one of them.
 data Ending { head: List<u8>, sounds: ProofOnly<List<Sound>> }
 
 // The endings from one letter, by the state that it's reached in.
@@ -40,77 +37,29 @@ data Progress {
   text: ProofOnly<List<u8>>,
 }
 
-pub fn find(alphabet: Alphabet, rules: Automaton, typed: Str) -> Candidates {
-  require rules.sound_count == alphabet.spellings.size
+pub fn find(typed: Pieces, rules: Automaton) -> Candidates {
+  require rules.sound_count == typed.alphabet.spellings.size
   claim never panics
   claim terminates
-  claim result.are_of(alphabet, rules, caseless(typed))
+  claim result.are_of(typed.alphabet, rules, typed.keys())
 
-  search = Search { alphabet, rules, letters: typed.char_list() }
-  pieces = List.filled_by(search.letters.size, at => search.pieces_at(at))
-  endings = search.all_endings(pieces)
-  search.follow(pieces, endings)
-}
-
-fn Search.pieces_at(self, at: Size) -> List<Piece> {
-  proved require at < @letters.size
-  claim never panics
-  claim @are_pieces(at, result)
-
-  var pieces = List<Piece>()
-  for sound, spelling in @alphabet.spellings {
-    if changes(spelling, @letters, at) is none { continue }
-    if @piece_at(at, sound, is_separated: false) is some(piece) { pieces.push(piece) }
-    if @piece_at(at, sound, is_separated: true) is some(piece) { pieces.push(piece) }
-  }
-
-  prove every word: List<Sound> {
-    if is_typing_of(@alphabet, word, @keys()[at..]) {
-      any piece in pieces { @starts(piece, word) }
-    }
-  } by {
-    some_piece_starts(self, at, pieces, word)
-  }
-
-  pieces
-}
-
-fn Search.piece_at(self, at: Size, sound: Sound, is_separated: Bool) -> Piece? {
-  proved require at < @letters.size and sound < @alphabet.spellings.size
-  claim never panics
-  claim (result is not none) == @fits(at, sound, is_separated)
-  claim if result is some(piece) {
-    piece.sound == sound and piece.is_separated == is_separated and @is_piece(at, piece)
-  }
-
-  text = @text(sound, is_separated)
-  _ = try changes(text, @letters, at)
-  Piece { sound, is_separated, end: at + text.char_count() }
-}
-
-fn Search.text(self, sound: Sound, is_separated: Bool) -> Text {
-  require sound < @alphabet.spellings.size
-  claim result == @alphabet.piece(sound, is_separated)
-
-  var text = copy @alphabet.spellings[sound]
-  if is_separated { text.push(@alphabet.separator) }
-  text
+  search = Search { typed, rules }
+  search.follow(search.all_endings())
 }
 
 // Returns the states that each letter can be reached in, and then those for the end of the text.
-fn Search.reached_states(self, pieces: [List<Piece>]) -> List<Set<Size>> {
-  proved require @are_all_pieces(pieces)
+fn Search.reached_states(self) -> List<Set<Size>> {
   claim never panics
-  claim @are_reached(pieces, result, pieces.size)
+  claim @are_reached(result, @typed.letters.size)
 
-  var reached = List.filled(pieces.size + 1, Set<Size>())
+  var reached = List.filled(@typed.letters.size + 1, Set<Size>())
   reached[0].add(0)
-  for at, starting in pieces {
-    invariant @are_reached(pieces, reached, at)
+  for at, starting in @typed.starting {
+    invariant @are_reached(reached, at)
 
     here = copy reached[at]
     for done, piece in starting {
-      invariant @are_reached(pieces, reached, at) and identical(reached[at], here)
+      invariant @are_reached(reached, at) and identical(reached[at], here)
       invariant every earlier in starting[..done] { @leads(here, earlier, reached) }
 
       reached[piece.end].add_all(@states_after(here, piece.sound))
@@ -130,15 +79,14 @@ fn Search.states_after(self, states: Set<Size>, sound: Sound) -> Set<Size> {
   after
 }
 
-fn Search.all_endings(self, pieces: [List<Piece>]) -> List<Endings> {
-  proved require @are_all_pieces(pieces)
+fn Search.all_endings(self) -> List<Endings> {
   claim never panics
-  claim @is_filled_from(pieces, result, 0) and result[0].has(0)
+  claim @is_filled_from(result, 0) and result[0].has(0)
 
-  reached = @reached_states(pieces)
+  reached = @reached_states()
   var endings = List.filled(reached.size, Endings())
   for at in reverse 0..reached.size {
-    invariant @is_filled_from(pieces, endings, at)
+    invariant @is_filled_from(endings, at)
     invariant every later in at..reached.size {
       every state in reached[later] { endings[later].has(state) }
     }
@@ -147,12 +95,12 @@ fn Search.all_endings(self, pieces: [List<Piece>]) -> List<Endings> {
     states = reached[at]
     for state in states {
       invariant every done, found in here {
-        @goes_on(pieces, endings, at, done) and @are_endings(at, done, found)
+        @goes_on(endings, at, done) and @are_endings(at, done, found)
       }
 
       invariant every done in states { _rest.has(done) or here.has(done) }
 
-      here[state] = @endings_from(pieces, endings, at, state)
+      here[state] = @endings_from(endings, at, state)
     }
 
     endings[at] = here
@@ -162,31 +110,28 @@ fn Search.all_endings(self, pieces: [List<Piece>]) -> List<Endings> {
 }
 
 // Given the endings from each later letter, returns those from `at`.
-fn Search.endings_from(
-  self,
-  pieces: [List<Piece>],
-  later: [Endings],
-  at: Size,
-  state: Size,
-) -> List<Ending> {
-  proved require @are_all_pieces(pieces) and @is_filled_from(pieces, later, at + 1)
-  proved require @goes_on(pieces, later, at, state)
+fn Search.endings_from(self, later: [Endings], at: Size, state: Size) -> List<Ending> {
+  proved require @is_filled_from(later, at + 1) and @goes_on(later, at, state)
   claim never panics
   claim @are_endings(at, state, result)
 
-  if at == @letters.size {
-    proof only_nothing_is_left(self, state)
+  if at == @typed.letters.size {
+    proof pieces.only_nothing_is_left(@typed)
     if not @rules.states[state].is_final { return [] }
     return [Ending { head: [], sounds: proof_only([]) }]
   }
 
   var found = List<Ending>()
-  for done, piece in pieces[at] {
-    invariant every earlier in pieces[at][..done] { @covers_start(at, state, earlier, found) }
+  for done, piece in @typed.starting[at] {
+    invariant @are_true(at, state, found)
+    invariant every earlier in @typed.starting[at][..done] {
+      @extends(earlier, later[earlier.end][@rules.step(state, earlier.sound)], found)
+    }
 
     @add_endings(edit found, at, state, piece, later[piece.end][@rules.next(state, piece.sound)])
   }
 
+  proof no_ending_is_lost(self, later, at, state, found)
   found
 }
 
@@ -199,47 +144,36 @@ fn Search.add_endings(
   piece: Piece,
   rests: [Ending],
 ) {
-  proved require @is_piece(at, piece) and @are_true(at, state, found)
-  proved require @are_endings(piece.end, @rules.step(state, piece.sound), rests)
+  proved require @typed.is_at(at, piece) and @are_true(at, state, found)
+  proved require @are_true(piece.end, @rules.step(state, piece.sound), rests)
   claim never panics
-  claim @are_true(at, state, found) and @covers_start(at, state, piece, found)
-  claim every head: List<u8> {
-    if has_head(old found, head) { has_head(found, head) }
-  }
+  claim @are_true(at, state, found) and @extends(piece, rests, found)
+  claim every ending in old found { lists_head(found, ending.head) }
 
-  for rest in rests {
-    ending = @before(piece, rest) else continue
-    proof ending_grows(self, at, state, piece, rest.sounds)
-    if not has_head(found, ending.head) { found.push(ending) }
-  }
+  for done, rest in rests {
+    invariant @are_true(at, state, found) and @extends(piece, rests[..done], found)
+    invariant every ending in old found { lists_head(found, ending.head) }
 
-  proof start_is_covered(self, at, state, piece, rests, found)
+    head = @typed.head_before(piece, rest.head) else continue
+    proof ending_grows(self, at, state, piece, rest)
+    if not has_head(found, head) {
+      found.push(Ending { head, sounds: proof_only([piece.sound] + rest.sounds) })
+    }
+  }
 }
 
-fn has_head(endings: [Ending], head: [u8]) -> Bool { endings.any(ending => ending.head == head) }
+fn has_head(endings: [Ending], head: [u8]) -> Bool {
+  claim result == lists_head(endings, head)
 
-// Puts the piece before an ending, or returns none if its separator would be wrong there.
-fn Search.before(self, piece: Piece, rest: Ending) -> Ending? {
-  proved require piece.sound < @alphabet.spellings.size and @has_own_head(rest)
-  claim never panics
-  claim (result is not none) == @can_precede(piece, rest)
-  claim if result is some(ending) {
-    ending.sounds == [piece.sound] + rest.sounds and @has_own_head(ending)
-  }
-
-  proof head_decides(self, piece, rest)
-  if @alphabet.runs_on(piece.sound, rest.head) != piece.is_separated { return none }
-  head = @alphabet.head(concat([@text(piece.sound, piece.is_separated), rest.head]))
-  Ending { head, sounds: proof_only([piece.sound] + rest.sounds) }
+  endings.any(ending => ending.head == head)
 }
 
 // Follows the candidates from the start, up to the end or to where they part.
-fn Search.follow(self, pieces: [List<Piece>], endings: [Endings]) -> Candidates {
-  proved require @are_all_pieces(pieces)
-  proved require @is_filled_from(pieces, endings, 0) and endings[0].has(0)
+fn Search.follow(self, endings: [Endings]) -> Candidates {
+  proved require @is_filled_from(endings, 0) and endings[0].has(0)
   claim never panics
   claim terminates
-  claim result.are_of(@alphabet, @rules, @keys())
+  claim result.are_of(@typed.alphabet, @rules, @typed.keys())
 
   if endings[0][0].is_empty() { return :no_word }
 
@@ -252,12 +186,12 @@ fn Search.follow(self, pieces: [List<Piece>], endings: [Endings]) -> Candidates 
     text: proof_only([]),
   }
 
-  while progress.at < @letters.size {
+  while progress.at < @typed.letters.size {
     invariant @is_real(progress) and @has_all(progress) and shared == progress.text
-    decreases @letters.size - progress.at
+    decreases @typed.letters.size - progress.at
 
-    (piece, next) = @only_way(pieces, endings, progress) else return :several(shared)
-    shared.add(@text(piece.sound, piece.is_separated))
+    (piece, next) = @only_way(endings, progress) else return :several(shared)
+    shared.add(@typed.text(piece))
     progress = next
   }
 
@@ -266,32 +200,27 @@ fn Search.follow(self, pieces: [List<Piece>], endings: [Endings]) -> Candidates 
 }
 
 // Returns the piece that every candidate goes on with, or none if they differ there.
-fn Search.only_way(
-  self,
-  pieces: [List<Piece>],
-  endings: [Endings],
-  progress: Progress,
-) -> (Piece, Progress)? {
-  proved require @are_all_pieces(pieces) and @is_filled_from(pieces, endings, 0)
+fn Search.only_way(self, endings: [Endings], progress: Progress) -> (Piece, Progress)? {
+  proved require @is_filled_from(endings, 0)
   proved require @is_real(progress) and @has_all(progress)
-  proved require progress.at < @letters.size and endings[progress.at].has(progress.state)
+  proved require progress.at < @typed.letters.size and endings[progress.at].has(progress.state)
   claim never panics
   claim if result is some((piece, next)) {
-    @is_piece(progress.at, piece)
+    @typed.is_at(progress.at, piece)
       and @is_next(progress, piece, next)
       and @has_all(next)
       and endings[next.at].has(next.state)
   } else {
-    part_after(@alphabet, @rules, @keys(), progress.text)
+    part_after(@typed.alphabet, @rules, @typed.keys(), progress.text)
   }
 
   var way: (Piece, Progress)? = none
-  for done, piece in pieces[progress.at] {
+  for done, piece in @typed.starting[progress.at] {
     invariant if way is some((chosen, next)) {
-      pieces[progress.at][..done].has(chosen) and @is_next(progress, chosen, next)
+      @typed.starting[progress.at][..done].has(chosen) and @is_next(progress, chosen, next)
     }
 
-    invariant every earlier in pieces[progress.at][..done] {
+    invariant every earlier in @typed.starting[progress.at][..done] {
       @passes_on(progress, earlier, if way is some((_, next)) { next } else { none })
     }
 
@@ -305,19 +234,14 @@ fn Search.only_way(
     way = (piece, next)
   }
 
-  proof has_a_way(
-    self,
-    progress,
-    pieces[progress.at],
-    if way is some((_, next)) { next } else { none },
-  )
+  proof has_a_way(self, progress, if way is some((_, next)) { next } else { none })
   if way is none { panic("an ending starts with some piece") }
   way
 }
 
 // Returns none if no candidate goes on with this piece. `rests` are the endings after it.
 fn Search.after(self, progress: Progress, piece: Piece, rests: [Ending]) -> Progress? {
-  proved require @is_real(progress) and @is_piece(progress.at, piece)
+  proved require @is_real(progress) and @typed.is_at(progress.at, piece)
   proved require progress.state < @rules.states.size
   proved require @are_endings(piece.end, @rules.step(progress.state, piece.sound), rests)
   claim never panics
@@ -332,9 +256,8 @@ fn Search.after(self, progress: Progress, piece: Piece, rests: [Ending]) -> Prog
         if @continues(progress, piece, earlier) { endings.has(earlier) }
       }
 
-    ending = @before(piece, rest) else continue
-    proof heads_agree(self, progress.endings, ending)
-    if has_head(progress.endings, ending.head) { endings.push(rest) }
+    head = @typed.head_before(piece, rest.head) else continue
+    if has_head(progress.endings, head) { endings.push(rest) }
   }
 
   next = Progress {
@@ -342,7 +265,7 @@ fn Search.after(self, progress: Progress, piece: Piece, rests: [Ending]) -> Prog
     state: @rules.next(progress.state, piece.sound),
     endings,
     start: proof_only(progress.start + [piece.sound]),
-    text: proof_only(progress.text + @alphabet.piece(piece.sound, piece.is_separated)),
+    text: proof_only(progress.text + @typed.alphabet.piece(piece.sound, piece.is_separated)),
   }
 
   proof none_is_lost(self, progress, piece, rests, next)

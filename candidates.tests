@@ -7,7 +7,7 @@ fn found(spellings: Str, typed: Str) -> Candidates {
   sound_count = alphabet.spellings.size
   next = List.filled_by(sound_count, sound => Size(min(sound, 1)))
   states: List<State> = [State { is_final: false, next }, State { is_final: true, next }]
-  find(alphabet, Automaton { sound_count, states }, typed)
+  find(Pieces(alphabet, typed), Automaton { sound_count, states })
 }
 
 test found {

@@ -17,6 +17,7 @@ import ./compiler
 import ./definition
 import ./grammar { Breach, Grammar, Sound }
 import ./numbering { Numbering }
+import ./pieces { Pieces }
 import ./tails { Tails }
 
 part proofs/speakable
@@ -296,7 +297,8 @@ fn Language.respell(self, typed: Str) -> Respelling {
   }
 
   proof same_candidates(self, rules, typed)
-  match candidates.find(@alphabet, rules, typed) {
+  pieces = Pieces(@alphabet, typed)
+  match candidates.find(pieces, rules) {
     :one(own) => {
       proof only_candidate(self, rules, typed, own)
       :clear(own)
