@@ -1,10 +1,12 @@
-// Respells a typed text for a language that has a letter in two cases, as Klingon has in H and gh.
-// There a letter's case depends on the sound that it's in, and on where separators are needed:
-// "manghom" can only be m a ng H o m, since n and gh would be written n'gh. So this is a search.
+// Respells a text that has no candidate, so that its refusal can name a fault. Where the language
+// has a letter in two cases, a letter's case depends on the sound that it's in, and on where
+// separators are needed. In Klingon, NGHA can only be ng H a, since n and gh would be written n'gh.
+// That spelling is then refused for its shape.
 import unicode
-import ./alphabet { Alphabet, need_alike, still_alike, still_parses }
-import ./casing { caseless, changes, first_piece, folded, is_typing_of, keys }
+import ./alphabet { Alphabet }
+import ./casing { caseless, folded, is_typing_of }
 import ./grammar { Sound }
+import ./pieces { Piece, Pieces }
 
 part proofs/closest
 
@@ -19,13 +21,13 @@ data Distance {
 
 Distance is Ordered
 
-// A way to spell the text from some letter on. It's `piece`, which is a sound with any separator or
-// else a letter that can't be read, and then the reading at position `rest` among those from `end`.
+// The closest way to spell the text from some letter on that has this head. It's `first`, which is
+// a piece or else a letter that can't be read, and then the reading at position `rest` among those
+// from `end`.
 data Reading {
-  piece: Text = "",
+  first: Text = "",
   end: Size = 0,
   rest: Size = 0,
-  // The start of its text, as `Alphabet.head` gives it.
   head: List<u8> = [],
   distance: Distance = Distance {},
   // The whole text that it spells.
@@ -34,25 +36,24 @@ data Reading {
 
 // Returns the closest spelling that differs from the text only in case. If there's none, this
 // returns a text that can be read as far as possible, which is as far however it was typed.
-pub fn spelling(alphabet: Alphabet, typed: Str) -> Text {
+pub fn spelling(typed: Pieces) -> Text {
   claim never panics
   claim terminates
-  claim caseless(result) == caseless(typed)
+  claim caseless(result) == typed.keys()
   claim every word: List<Sound> {
-    if is_typing_of(alphabet, word, caseless(typed)) { alphabet.parsed(result) is not none }
+    if is_typing_of(typed.alphabet, word, typed.keys()) {
+      typed.alphabet.parsed(result) is not none
+    }
   }
 
-  letters = typed.char_list()
-  prove keys(letters) == caseless(typed)
-
-  // This goes backward, since what follows a sound decides whether it needs a separator.
+  letters = typed.letters
   var readings = List.filled(letters.size, List<Reading>())
   readings.push([Reading {}])
-  proof starts_filled(alphabet, letters, readings)
+  proof starts_filled(typed, readings)
   for at in reverse 0..letters.size {
-    invariant is_filled_from(alphabet, letters, readings, at)
+    invariant is_filled_from(typed, readings, at)
 
-    readings[at] = readings_from(alphabet, letters, at, readings)
+    readings[at] = readings_from(typed, at, readings)
   }
 
   best =
@@ -65,7 +66,7 @@ pub fn spelling(alphabet: Alphabet, typed: Str) -> Text {
     decreases letters.size - at
 
     reading = readings[at][chosen]
-    text.add(reading.piece)
+    text.add(reading.first)
     at = reading.end
     chosen = reading.rest
   }
@@ -74,43 +75,71 @@ pub fn spelling(alphabet: Alphabet, typed: Str) -> Text {
   text
 }
 
-// Given the readings from each later letter, returns the best one from `at` for each head. They're
-// in alphabetical order, which settles ties.
-fn readings_from(
-  alphabet: Alphabet,
-  letters: [Char],
-  at: Size,
-  later: [List<Reading>],
-) -> List<Reading> {
-  proved require at < letters.size and is_filled_from(alphabet, letters, later, at + 1)
+// Given the readings from each later letter, returns those from `at`. They're in alphabetical
+// order, which settles ties.
+fn readings_from(typed: Pieces, at: Size, later: [List<Reading>]) -> List<Reading> {
+  proved require at < typed.letters.size and is_filled_from(typed, later, at + 1)
   claim never panics
-  claim result.size > 0 and are_readings(alphabet, letters, later, at, result)
-  claim covers(alphabet, keys(letters)[at..], result)
+  claim result.size > 0 and are_readings(typed, later, at, result) and covers(typed, at, result)
 
   var found = List<Reading>()
-  for sound, spelling in alphabet.spellings {
-    invariant every word: List<Sound> {
-      if is_typing_of(alphabet, word, keys(letters)[at..]) and word.size > 0 and word[0] < sound {
-        has_like(alphabet, found, alphabet.spelled(word))
-      }
+  for done, piece in typed.starting[at] {
+    invariant are_readings(typed, later, at, found)
+    invariant every earlier in typed.starting[at][..done] {
+      extends(typed, earlier, later[earlier.end], found)
     }
 
-    if changes(spelling, letters, at) is none { continue }
-    add_sound(alphabet, letters, at, later, sound, is_separated: false, edit found)
-    add_sound(alphabet, letters, at, later, sound, is_separated: true, edit found)
+    add_piece(typed, at, later, piece, edit found)
   }
 
+  proof no_spelling_is_lost(typed, later, at, found)
   if not found.is_empty() { return found }
 
   // No sound starts at this letter. Its case still matters, since that decides whether the sound
   // before it needs a separator: beside ng, the one in n'g is needed, and the one in n'G isn't.
-  for done, letter in cases_of(alphabet, letters[at]) {
-    invariant are_readings(alphabet, letters, later, at, found) and (done == 0 or found.size > 0)
+  for done, letter in cases_of(typed.alphabet, typed.letters[at]) {
+    invariant are_readings(typed, later, at, found) and (done == 0 or found.size > 0)
 
-    add_unread(alphabet, letters, at, later, letter, edit found)
+    add_unread(typed, at, later, letter, edit found)
   }
 
   found
+}
+
+// Adds the readings from `at` that start with this piece.
+fn add_piece(
+  typed: Pieces,
+  at: Size,
+  later: [List<Reading>],
+  piece: Piece,
+  edit found: List<Reading>,
+) {
+  proved require typed.is_at(at, piece) and is_filled_from(typed, later, at + 1)
+  proved require are_readings(typed, later, at, found)
+  claim never panics
+  claim are_readings(typed, later, at, found) and keeps_heads(old found, found)
+  claim extends(typed, piece, later[piece.end], found)
+
+  for index, rest in later[piece.end] {
+    invariant are_readings(typed, later, at, found) and keeps_heads(old found, found)
+    invariant extends(typed, piece, later[piece.end][..index], found)
+
+    prove is_reading(typed, piece.end, rest)
+    head = typed.head_before(piece, rest.head) else continue
+    first = typed.text(piece)
+    reading = Reading {
+      text: proof_only(first.bytes + rest.text),
+      first,
+      end: piece.end,
+      rest: index,
+      head,
+      distance: rest.distance.plus(piece.changed),
+    }
+
+    proof reading_grows(typed, at, piece, rest.text)
+    prove is_reading(typed, at, reading) and is_linked(later, at, reading)
+    keep(edit found, reading)
+  }
 }
 
 // Returns each case that the language has the letter in, or the letter itself if there's none.
@@ -130,88 +159,31 @@ fn cases_of(alphabet: Alphabet, letter: Char) -> List<Char> {
 
 // Adds the readings from `at` that start with this case of a letter that can't be read.
 fn add_unread(
-  alphabet: Alphabet,
-  letters: [Char],
+  typed: Pieces,
   at: Size,
   later: [List<Reading>],
   letter: Char,
   edit found: List<Reading>,
 ) {
-  proved require at < letters.size and is_filled_from(alphabet, letters, later, at + 1)
-  proved require folded(Int(letter)) == keys(letters)[at]
-    and are_readings(alphabet, letters, later, at, found)
+  proved require at < typed.letters.size and is_filled_from(typed, later, at + 1)
+  proved require folded(Int(letter)) == typed.keys()[at] and are_readings(typed, later, at, found)
   claim never panics
-  claim are_readings(alphabet, letters, later, at, found) and keeps_heads(old found, found)
+  claim are_readings(typed, later, at, found) and keeps_heads(old found, found)
   claim found.size > 0
 
-  piece = "{letter}"
+  first = "{letter}"
   proof utf8_one(Int(letter))
   for index, rest in later[at + 1] {
-    distance = Distance { unread: letters.size - at }
-    reading = rest.after(alphabet, piece, at + 1, index, distance)
-    proof casing.caseless_join(piece, rest.text)
-    keep(edit found, reading)
+    proof casing.caseless_join(first, rest.text)
+    keep(edit found, Reading {
+      first,
+      end: at + 1,
+      rest: index,
+      head: typed.alphabet.head(concat([first, rest.head])),
+      distance: Distance { unread: typed.letters.size - at },
+      text: proof_only(first.bytes + rest.text),
+    })
   }
-}
-
-// Adds the readings from `at` that start with this sound.
-fn add_sound(
-  alphabet: Alphabet,
-  letters: [Char],
-  at: Size,
-  later: [List<Reading>],
-  sound: Sound,
-  is_separated: Bool,
-  edit found: List<Reading>,
-) {
-  proved require at < letters.size and is_filled_from(alphabet, letters, later, at + 1)
-  proved require sound < alphabet.spellings.size
-    and are_readings(alphabet, letters, later, at, found)
-  claim never panics
-  claim are_readings(alphabet, letters, later, at, found) and keeps_heads(old found, found)
-  claim covers_start(alphabet, keys(letters)[at..], sound, is_separated, found)
-
-  var piece = copy alphabet.spellings[sound]
-  if is_separated { piece.push(alphabet.separator) }
-  proof piece_has_to_fit(alphabet, keys(letters)[at..], sound, is_separated, piece, found)
-
-  changed = changes(piece, letters, at) else return
-  end = at + piece.char_count()
-  prove at < end <= letters.size and caseless(piece) == keys(letters)[at..end]
-  for index, rest in later[end] {
-    invariant are_readings(alphabet, letters, later, at, found) and keeps_heads(old found, found)
-    invariant extends_all(alphabet, sound, is_separated, later[end][..index], found)
-
-    prove is_reading(alphabet, letters, end, rest)
-    proof need_alike(alphabet, sound, rest.head, rest.text)
-    if alphabet.runs_on(sound, rest.head) != is_separated { continue }
-    reading = rest.after(alphabet, piece, end, index, rest.distance.plus(changed))
-    proof casing.caseless_join(piece, rest.text)
-    proof if rest.distance.unread == 0 { still_parses(alphabet, sound, rest.text) }
-    prove is_reading(alphabet, letters, at, reading) and is_linked(later, at, reading)
-    keep(edit found, reading)
-  }
-
-  proof start_is_covered(alphabet, letters, at, end, sound, is_separated, later[end], found)
-}
-
-// Puts a piece before this reading, which is at position `rest` among those from `end`.
-fn Reading.after(
-  self,
-  alphabet: Alphabet,
-  piece: Str,
-  end: Size,
-  rest: Size,
-  distance: Distance,
-) -> Reading {
-  proved require alphabet.begin_alike(@head, @text)
-  claim result.piece == piece and result.text == piece.bytes + @text
-  claim result.end == end and result.rest == rest and result.distance == distance
-  claim alphabet.begin_alike(result.head, result.text)
-
-  proof still_alike(alphabet, piece, @head, @text)
-  head = alphabet.head(concat([piece, @head]))
-  Reading { piece, end, rest, head, distance, text: proof_only(piece.bytes + @text) }
 }
 
 // Adds a sound that has this many changed letters.

@@ -1,6 +1,9 @@
 import ./alphabet { alphabet_of }
 
-fn respelled(spellings: Str, typed: Str) -> Text { spelling(alphabet_of(spellings), typed) }
+fn respelled(spellings: Str, typed: Str) -> Text {
+  letters = alphabet_of(spellings)
+  spelling(Pieces(letters, typed))
+}
 
 test "a letter takes the case of the sound that it's in" {
   expect respelled("t Th a", "THATA") == "Thata"
@@ -8,6 +11,7 @@ test "a letter takes the case of the sound that it's in" {
 }
 
 test "only a spelling that has its separators in the right places is chosen" {
+  expect respelled("m n ng gh H a o", "NGHA") == "ngHa"
   expect respelled("m n ng gh H a o", "manghom") == "mangHom"
   expect respelled("m n ng gh H a o", "MAN'GHOM") == "man'ghom"
   expect respelled("S H s h sh a", "AS'HA") == "as'ha"

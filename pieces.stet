@@ -12,7 +12,8 @@ import ./grammar { Sound }
 part proofs/pieces
 
 // A sound, with or without a separator, that matches the letters from some place up to `end`.
-pub data Piece { sound: Sound, is_separated: Bool, end: Size }
+// `changed` of those were typed in another case.
+pub data Piece { sound: Sound, is_separated: Bool, end: Size, changed: Size }
 
 pub type Pieces {
   pub readonly alphabet: read Alphabet,
@@ -71,8 +72,8 @@ fn piece_at(
   }
 
   text = text_of(alphabet, sound, is_separated)
-  _ = try changes(text, letters, at)
-  Piece { sound, is_separated, end: at + text.char_count() }
+  changed = try changes(text, letters, at)
+  Piece { sound, is_separated, end: at + text.char_count(), changed }
 }
 
 // Returns the piece in the language's own case.

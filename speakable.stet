@@ -308,7 +308,7 @@ fn Language.respell(self, typed: Str) -> Respelling {
       :unclear(shared)
     }
     // Every spelling of the text breaks a rule, so this only decides which one is named.
-    :no_word => :clear(closest.spelling(@alphabet, typed))
+    :no_word => :clear(closest.spelling(pieces))
   }
 }
 

@@ -100,15 +100,7 @@ proof fn no_ending_is_lost(search: Search, later: [Endings], at: Int, state: Int
   claim every sounds: List<Sound> {
     if search.finishes(at, state, sounds) { lists_head(found, typed.head_of(sounds)) }
   } by {
-    pieces.some_piece_starts(typed, at, sounds)
-    prove every piece in typed.starting[at] {
-      if typed.starts(piece, sounds) { lists_head(found, typed.head_of(sounds)) }
-    } by {
-      pieces.piece_then_rest(typed, at, piece, sounds)
-      next = search.rules.step(state, piece.sound)
-      prove search.finishes(piece.end, next, sounds[1..])
-      prove lists_head(later[piece.end][next], typed.head_of(sounds[1..]))
-    }
+    pieces.splits(typed, at, sounds)
   }
 }
 
@@ -265,7 +257,7 @@ proof fn has_a_way(search: Search, progress: Progress, way: Progress?) {
   prove every word: List<Sound> {
     if search.is_candidate(word) { way is some(after) and search.has(after, word) }
   } by {
-    pieces.some_piece_starts(search.typed, progress.at, word[progress.start.size..])
+    pieces.splits(search.typed, progress.at, word[progress.start.size..])
   }
 }
 

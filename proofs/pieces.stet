@@ -9,6 +9,7 @@ spec fn fits(alphabet: Alphabet, typed: [Int], at: Int, sound: Sound, is_separat
 spec fn Piece.matches(self, alphabet: Alphabet, typed: [Int], at: Int) -> Bool {
   @sound < alphabet.spellings.size
     and 0 <= at < @end <= typed.size
+    and @changed <= @end - at
     and caseless(alphabet.piece(@sound, @is_separated)) == typed[at..@end]
 }
 
@@ -73,11 +74,21 @@ pub proof fn piece_then_rest(typed: Pieces, at: Int, piece: Piece, sounds: [Soun
   head_decides(typed, piece, letters.spelled(rest))
 }
 
-pub proof fn some_piece_starts(typed: Pieces, at: Int, sounds: [Sound]) {
+// This is the step that both searches take, from the later letters to the one at `at`.
+pub proof fn splits(typed: Pieces, at: Int, sounds: [Sound]) {
   require at < typed.letters.size and typed.spell_from(at, sounds)
-  claim any piece in typed.starting[at] { typed.starts(piece, sounds) }
+  claim any piece in typed.starting[at] {
+    typed.starts(piece, sounds)
+      and typed.spell_from(piece.end, sounds[1..])
+      and typed.can_precede(piece, typed.head_of(sounds[1..]))
+      and typed.head_of(sounds) == typed.head_with(piece, typed.head_of(sounds[1..]))
+  }
 
   casing.first_piece(typed.alphabet, sounds, typed.keys()[at..])
+  prove any piece in typed.starting[at] { typed.starts(piece, sounds) }
+  if typed.starting[at].first_where(piece => typed.starts(piece, sounds)) is some(first) {
+    piece_then_rest(typed, at, first, sounds)
+  }
 }
 
 pub proof fn only_nothing_is_left(typed: Pieces) {

@@ -66,6 +66,7 @@ test "a text in capitals that can only be one word gets that word's number" {
 
 test "a text with no candidate is refused for a rule that its closest spelling breaks" {
   expect Language(klingon()).violation("QATT") == :shape(3, "T")
+  expect Language(klingon()).violation("NGHA") == :shape(0, "NGHA")
 }
 
 test "a text is unclear before it's too long" {
