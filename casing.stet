@@ -40,20 +40,26 @@ pub fn is_mixed(alphabet: Alphabet) -> Bool {
   claim result == not has_one_case(alphabet)
 
   own = own_letters(alphabet)
-  for done, spelling in alphabet.spellings {
-    invariant every earlier in alphabet.spellings[..done] {
-      every code in utf8_chars(earlier) { lists(own, code) }
-    }
+  proof one_case_is_listed(alphabet, own)
+  not alphabet.spellings.all(spelling => has_all_letters(own, spelling))
+}
 
-    for at, letter in spelling.char_list() {
-      invariant every code in utf8_chars(spelling)[..at] { lists(own, code) }
+fn has_all_letters(own: Map<Char, Char>, spelling: Str) -> Bool {
+  proved require every key, letter in own { Int(key) == folded(Int(letter)) }
+  claim result == every code in utf8_chars(spelling) { lists(own, code) }
 
-      prove utf8_chars(spelling)[at] == Int(letter) and letters_of(alphabet).has(Int(letter))
-      if own.get(unicode.fold_char(letter)) != letter { return true }
-    }
+  spec all = spelling.char_list()
+  spec var at = 0
+  for letter in spelling.chars {
+    invariant 0 <= at <= all.size and _rest.chars.remaining() == all[at..]
+    invariant every code in utf8_chars(spelling)[..at] { lists(own, code) }
+
+    prove utf8_chars(spelling)[at] == Int(letter)
+    if own.get(unicode.fold_char(letter)) != letter { return false }
+    spec at += 1
   }
 
-  false
+  true
 }
 
 // Returns the language's letters by their folded forms. Of a letter's cases, the first is kept.
@@ -69,7 +75,10 @@ fn own_letters(alphabet: Alphabet) -> Map<Char, Char> {
       every code in utf8_chars(earlier) { has_a_case(own, code) }
     }
 
-    for at, letter in spelling.char_list() {
+    spec all = spelling.char_list()
+    spec var at = 0
+    for letter in spelling.chars {
+      invariant 0 <= at <= all.size and _rest.chars.remaining() == all[at..]
       invariant are_letters(own, alphabet) and lists(own, alphabet.separator)
       invariant every earlier in alphabet.spellings[..done] {
         every code in utf8_chars(earlier) { has_a_case(own, code) }
@@ -78,6 +87,7 @@ fn own_letters(alphabet: Alphabet) -> Map<Char, Char> {
       invariant every code in utf8_chars(spelling)[..at] { has_a_case(own, code) }
 
       prove utf8_chars(spelling)[at] == Int(letter) and letters_of(alphabet).has(Int(letter))
+      spec at += 1
       _ = own.get_or_insert(unicode.fold_char(letter), letter)
     }
   }

@@ -5,8 +5,9 @@
 // Both searches go backward, since what follows a sound decides whether it needs a separator. Only
 // the head of what follows can decide that (see `Alphabet.head`). So of all the ways to spell the
 // text from some letter on, they keep one for each head, and put pieces before it by `head_before`.
+import unicode
 import ./alphabet { Alphabet }
-import ./casing { caseless, changes, is_typing_of, keys }
+import ./casing { caseless, changes, folded, is_typing_of, keys }
 import ./grammar { Sound }
 
 part proofs/pieces
@@ -42,38 +43,18 @@ fn pieces_at(alphabet: Alphabet, letters: [Char], at: Size) -> List<Piece> {
   for sound, spelling in alphabet.spellings {
     invariant are_pieces_before(alphabet, sound, keys(letters), at, pieces)
 
-    if changes(spelling, letters, at) is none { continue }
-    if piece_at(alphabet, letters, at, sound, is_separated: false) is some(piece) {
-      pieces.push(piece)
-    }
+    proof folds_by_letter(alphabet, sound)
+    changed = changes(spelling, letters, at) else continue
+    end = at + spelling.char_count()
+    pieces.push(Piece { sound, is_separated: false, end, changed })
 
-    if piece_at(alphabet, letters, at, sound, is_separated: true) is some(piece) {
-      pieces.push(piece)
+    next = letters.get(end) else continue
+    if unicode.fold_char(next) == unicode.fold_char(Char(alphabet.separator)) {
+      pieces.push(Piece { sound, is_separated: true, end: end + 1, changed })
     }
   }
 
   pieces
-}
-
-fn piece_at(
-  alphabet: Alphabet,
-  letters: [Char],
-  at: Size,
-  sound: Sound,
-  is_separated: Bool,
-) -> Piece? {
-  proved require at < letters.size and sound < alphabet.spellings.size
-  claim never panics
-  claim (result is not none) == fits(alphabet, keys(letters), at, sound, is_separated)
-  claim if result is some(piece) {
-    piece.sound == sound
-      and piece.is_separated == is_separated
-      and piece.matches(alphabet, keys(letters), at)
-  }
-
-  text = text_of(alphabet, sound, is_separated)
-  changed = try changes(text, letters, at)
-  Piece { sound, is_separated, end: at + text.char_count(), changed }
 }
 
 // Returns the piece in the language's own case.
@@ -81,15 +62,8 @@ pub fn Pieces.text(self, piece: Piece) -> Text {
   require piece.sound < @alphabet.spellings.size
   claim result == @alphabet.piece(piece.sound, piece.is_separated)
 
-  text_of(@alphabet, piece.sound, piece.is_separated)
-}
-
-fn text_of(alphabet: Alphabet, sound: Sound, is_separated: Bool) -> Text {
-  require sound < alphabet.spellings.size
-  claim result == alphabet.piece(sound, is_separated)
-
-  var text = copy alphabet.spellings[sound]
-  if is_separated { text.push(alphabet.separator) }
+  var text = copy @alphabet.spellings[piece.sound]
+  if piece.is_separated { text.push(@alphabet.separator) }
   text
 }
 

@@ -30,6 +30,17 @@ spec fn has_a_case(own: Map<Char, Char>, code: Int) -> Bool {
   any key, _ in own { Int(key) == folded(code) }
 }
 
+// Where each letter has one case, that's the one that's listed.
+proof fn one_case_is_listed(alphabet: Alphabet, own: Map<Char, Char>) {
+  require are_letters(own, alphabet) and lists(own, alphabet.separator)
+  require every code in letters_of(alphabet) { has_a_case(own, code) }
+  claim has_one_case(alphabet) == every spelling in alphabet.spellings {
+    every code in utf8_chars(spelling) { lists(own, code) }
+  }
+
+  prove has_one_case(alphabet) == every code in letters_of(alphabet) { lists(own, code) }
+}
+
 // Whether `code` is the typed letter, in the only case that the language could have it in.
 spec fn is_own_case(alphabet: Alphabet, code: Int, typed: Int) -> Bool {
   folded(code) == folded(typed)

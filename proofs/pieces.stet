@@ -40,6 +40,21 @@ spec fn are_pieces(alphabet: Alphabet, typed: [Int], at: Int, pieces: [Piece]) -
   are_pieces_before(alphabet, alphabet.spellings.size, typed, at, pieces)
 }
 
+proof fn folds_by_letter(letters: Alphabet, sound: Sound) {
+  require sound < letters.spellings.size
+
+  spec own = caseless(letters.spellings[sound])
+
+  claim own.size == letters.spellings[sound].char_count() and own.size > 0
+  claim caseless(letters.piece(sound, false)) == own
+  claim caseless(letters.piece(sound, true)) == own + [folded(letters.separator)]
+
+  utf8_chars_size(letters.spellings[sound])
+  utf8_rest(letters.spellings[sound])
+  utf8_one(letters.separator)
+  casing.caseless_join(letters.spellings[sound], [letters.separator])
+}
+
 // The head of a text stands in for all of it.
 pub proof fn head_decides(typed: Pieces, piece: Piece, rest: [u8]) {
   spec letters = typed.alphabet
