@@ -1,8 +1,10 @@
-// Finds the word that a typed text stands for, and the rule that it breaks.
+// Judges a typed text in two steps. `identify_word` finds the word that it stands for, in the
+// language's own spelling, and `check_rules` finds the rule that the word breaks. A fault is found
+// in that spelling, and `as_typed` then moves it to the text as it was typed.
 part of speakable
 
-// Returns the text in the language's own spelling, and its sounds.
-fn Language.read_typed(self, typed: Str) -> (Text, List<Sound>) {
+// Returns the word that the text stands for, legal or not, as its own spelling and as sounds.
+fn Language.identify_word(self, typed: Str) -> (Text, List<Sound>) {
   claim never panics
   claim @stands_for(typed, @own_spelling(typed))
   claim succeeds == @is_spelling(@own_spelling(typed))
@@ -13,37 +15,32 @@ fn Language.read_typed(self, typed: Str) -> (Text, List<Sound>) {
 
   // An exact spelling comes first, since case may be all that tells two words apart.
   sounds = @alphabet.read(typed) catch _ {
-    own = match @respell(typed) {
-      :clear(text) => text
-      :unclear(shared) => fail Violation.unclear(casing.typed_offset(typed, shared, shared.size))
+    own = @choose_spelling(typed)
+    proof alphabet.spells_back(@alphabet, own)
+    respelled = @alphabet.read(own) catch Unreadable { at } {
+      fail @describe_misspelling(own, at).as_typed(typed, own)
     }
 
-    respelled = @read(own) catch violation { fail violation.as_typed(typed, own) }
     return (own, respelled)
   }
 
   (typed, sounds)
 }
 
-type Respelling =
-  | clear(own: Text)
-  // How every candidate starts, up to the sound in which they differ.
-  | unclear(shared: Text)
-
-// Chooses the spelling that a text is judged as, when it isn't one itself.
-fn Language.respell(self, typed: Str) -> Respelling {
+// Chooses the spelling that a text is judged as, when it isn't one itself. This fails if the text
+// is unclear.
+fn Language.choose_spelling(self, typed: Str) -> Text {
   proved require not @is_spelling(typed)
   claim never panics
   claim terminates
-  claim match result {
-    :clear(own) => not @is_unclear(typed) and @stands_for(typed, own)
-    :unclear(shared) => @is_unclear(typed) and @is_unclear_after(shared, typed)
-  }
+  claim fails == @is_unclear(typed)
+  claim if succeeds { @stands_for(typed, result) }
+  claim if fails violation { violation is :unclear(at) and @is_unclear_at(at, typed) }
 
   rules = @candidate_rules() else {
     own = casing.in_own_case(@alphabet, typed)
     proof one_case_is_clear(self, typed, own)
-    return :clear(own)
+    return own
   }
 
   proof same_candidates(self, rules, typed)
@@ -51,14 +48,15 @@ fn Language.respell(self, typed: Str) -> Respelling {
   match candidates.find(pieces, rules) {
     :one(own) => {
       proof only_candidate(self, rules, typed, own)
-      :clear(own)
+      own
     }
     :several(shared) => {
-      proof candidates_part(self, rules, typed, shared)
-      :unclear(shared)
+      at = casing.typed_offset(typed, shared, shared.size)
+      proof parts_at(self, rules, typed, shared, at)
+      fail Violation.unclear(at)
     }
     // Every spelling of the text breaks a rule, so this only decides which one is named.
-    :no_word => :clear(closest.spelling(pieces))
+    :no_word => closest.spelling(pieces)
   }
 }
 
@@ -76,60 +74,26 @@ fn Language.candidate_rules(self) -> read Automaton? {
   }
 }
 
-fn Language.check_typed(self, typed: Str, own: Str, sounds: [Sound]) {
+// Fails if the word, which `identify_word` gave for this text, is illegal or too long.
+fn Language.check_rules(self, typed: Str, own: Str, sounds: [Sound]) {
   proved require @is_reading(typed, own, sounds)
   claim never panics
   claim succeeds == (@grammar.is_legal(sounds) and sounds.size <= @definition.max_sounds)
   claim if fails violation { @is_true_as_typed(violation, typed) }
 
-  @check_rules(own, sounds) catch violation { fail violation.as_typed(typed, own) }
-}
+  if @grammar.breach(sounds) is some(breach) {
+    fail @describe_breach(breach, own, sounds).as_typed(typed, own)
+  }
 
-// Moves a violation from the language's own spelling to the text as it was typed.
-fn Violation.as_typed(self, typed: Str, own: Str) -> Violation {
-  proved require caseless(typed) == caseless(own) and @points_into(own)
-  claim never panics
-  claim result.is_moved(typed, self, own)
-
-  match self {
-    :empty | :too_long(_, _) => self
-    :unknown_sound(at, _) => {
-      offset = casing.typed_offset(typed, own, at)
-      (letter, _) = typed.bytes.decode_char(offset) else panic("respelling keeps every letter")
-      :unknown_sound(offset, letter)
-    }
-    :needless_separator(at) => :needless_separator(casing.typed_offset(typed, own, at))
-    :unclear(at) => :unclear(casing.typed_offset(typed, own, at))
-    :shape(at, _) => {
-      offset = casing.typed_offset(typed, own, at)
-      :shape(offset, typed[offset..])
-    }
-    :neighbors(at, first, second, rule) =>
-      :neighbors(casing.typed_offset(typed, own, at), first, second, rule)
-    :harmony(at, sound, rule) => :harmony(casing.typed_offset(typed, own, at), sound, rule)
-    :sequence(at, entry) => :sequence(casing.typed_offset(typed, own, at), entry)
-    :blocked(at, entry) => :blocked(casing.typed_offset(typed, own, at), entry)
+  if sounds.size > @numbering.max_sounds {
+    too_long = Violation.too_long(sounds.size, @numbering.max_sounds)
+    prove @is_legal(sounds) and @is_true(too_long, own) and too_long.is_moved(typed, too_long, own)
+    fail too_long
   }
 }
 
-fn Language.read(self, word: Str) -> List<Sound> {
-  claim succeeds == (@alphabet.parsed(word) is not none)
-  claim if fails violation {
-    @is_misspelled(violation, word) and violation.points_into(word)
-  }
-
-  claim if succeeds {
-    @alphabet.parsed(word) is some(sounds)
-      and result == sounds
-      and @alphabet.has_sounds(result)
-      and @alphabet.spelled(result) == word
-  }
-
-  proof alphabet.spells_back(@alphabet, word)
-  @alphabet.read(word) catch Unreadable { at } { fail @misspelling(word, at) }
-}
-
-fn Language.misspelling(self, word: Str, at: Size) -> Violation {
+// Says why no sound can be read at `at`.
+fn Language.describe_misspelling(self, word: Str, at: Size) -> Violation {
   proved require at < word.size and is_utf8(word.bytes[at..])
   proved require @alphabet.is_stuck_at(word, at)
   claim never panics
@@ -140,23 +104,8 @@ fn Language.misspelling(self, word: Str, at: Size) -> Violation {
   :unknown_sound(at, letter)
 }
 
-fn Language.check_rules(self, word: Str, sounds: [Sound]) {
-  proved require @alphabet.has_sounds(sounds) and @alphabet.spelled(sounds) == word
-  claim never panics
-  claim succeeds == (@grammar.is_legal(sounds) and sounds.size <= @definition.max_sounds)
-  claim if fails violation {
-    @breaks_rule(violation, word, sounds) and violation.points_into(word)
-  }
-
-  if @grammar.breach(sounds) is some(breach) { fail @describe(breach, word, sounds) }
-  if sounds.size > @numbering.max_sounds {
-    prove @is_legal(sounds)
-    fail Violation.too_long(sounds.size, @numbering.max_sounds)
-  }
-}
-
-// Puts a breach in terms of the caller's text and definition.
-fn Language.describe(self, breach: Breach, word: Str, sounds: [Sound]) -> Violation {
+// Puts a breach in terms of the word's spelling and the caller's definition.
+fn Language.describe_breach(self, breach: Breach, word: Str, sounds: [Sound]) -> Violation {
   proved require @alphabet.has_sounds(sounds) and @alphabet.spelled(sounds) == word
   proved require @grammar.is_broken(breach, sounds) and @grammar.keeps_earlier_rules(breach, sounds)
   claim never panics
@@ -197,5 +146,33 @@ fn Language.describe(self, breach: Breach, word: Str, sounds: [Sound]) -> Violat
       @alphabet.offset_of_letter(word, found.at),
       @definition.blocked_spellings[found.entry],
     )
+  }
+}
+
+// Moves a violation from the language's own spelling to the text as it was typed.
+fn Violation.as_typed(self, typed: Str, own: Str) -> Violation {
+  proved require caseless(typed) == caseless(own) and @points_into(own)
+  proved require self is not :unclear(_)
+  claim never panics
+  claim result.is_moved(typed, self, own)
+
+  match self {
+    :empty | :too_long(_, _) => self
+    :unknown_sound(at, _) => {
+      offset = casing.typed_offset(typed, own, at)
+      (letter, _) = typed.bytes.decode_char(offset) else panic("respelling keeps every letter")
+      :unknown_sound(offset, letter)
+    }
+    :needless_separator(at) => :needless_separator(casing.typed_offset(typed, own, at))
+    :shape(at, _) => {
+      offset = casing.typed_offset(typed, own, at)
+      :shape(offset, typed[offset..])
+    }
+    :neighbors(at, first, second, rule) =>
+      :neighbors(casing.typed_offset(typed, own, at), first, second, rule)
+    :harmony(at, sound, rule) => :harmony(casing.typed_offset(typed, own, at), sound, rule)
+    :sequence(at, entry) => :sequence(casing.typed_offset(typed, own, at), entry)
+    :blocked(at, entry) => :blocked(casing.typed_offset(typed, own, at), entry)
+    :unclear(_) => panic("an unclear text has no spelling of its own to move a fault from")
   }
 }

@@ -197,9 +197,9 @@ pub fn Language.number(self, word: Str) -> Nat fails Violation {
   claim if succeeds { result.value() == @number_of(@own_spelling(word)) }
   claim if fails violation { @is_true_as_typed(violation, word) }
 
-  (own, sounds) = @read_typed(word)
+  (own, sounds) = @identify_word(word)
   if @numbering.number(sounds) is some(number) { return number }
-  @check_typed(word, own, sounds)
+  @check_rules(word, own, sounds)
   panic("the automaton accepts every legal word")
 }
 
@@ -211,8 +211,8 @@ pub fn Language.violation(self, word: Str) -> Violation? {
   claim (result is none) == @is_word(@own_spelling(word))
   claim if result is some(violation) { @is_true_as_typed(violation, word) }
 
-  (own, sounds) = @read_typed(word) catch violation { return violation }
-  @check_typed(word, own, sounds) catch violation { return violation }
+  (own, sounds) = @identify_word(word) catch violation { return violation }
+  @check_rules(word, own, sounds) catch violation { return violation }
   none
 }
 
@@ -239,8 +239,8 @@ pub fn Language.syllables(self, word: Str) -> List<Text> fails Violation {
     }
   }
 
-  (own, sounds) = @read_typed(word)
-  @check_typed(word, own, sounds)
+  (own, sounds) = @identify_word(word)
+  @check_rules(word, own, sounds)
   syllables = @grammar.syllables(sounds) else panic("a legal word divides into syllables")
   prove every cut: List<List<Sound>> {
     @is_breakdown(cut, sounds) == @grammar.is_breakdown(cut, sounds)

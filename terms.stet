@@ -5,10 +5,7 @@ part of speakable
 // The text that a typed one is judged as. The claims only rely on what `stands_for` says of it.
 pub spec fn Language.own_spelling(self, typed: Str) -> [u8] {
   if @is_spelling(typed) { return typed.bytes }
-  if @respell(typed) returns respelling {
-    if respelling is :clear(own) { return own.bytes }
-  }
-
+  if @choose_spelling(typed) returns own { return own.bytes }
   typed.bytes
 }
 

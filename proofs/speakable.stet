@@ -208,30 +208,11 @@ proof fn only_candidate(language: Language, rules: Automaton, typed: Str, own: T
   prove not language.is_unclear(typed)
 }
 
-proof fn candidates_part(language: Language, rules: Automaton, typed: Str, shared: Str) {
+proof fn parts_at(language: Language, rules: Automaton, typed: Str, shared: Str, at: Int) {
   require not language.is_spelling(typed) and language.is_searched_by(rules, typed)
   require candidates.part_after(language.alphabet, rules, caseless(typed), shared)
-  claim language.is_unclear(typed) and language.is_unclear_after(shared, typed)
-
-  prove every at in 0..typed.size + 1 {
-    if casing.is_same_place(typed, at, shared, shared.size) { language.is_unclear_at(at, typed) }
-  } by {
-    parts_at(language, rules, typed, shared, at)
-  }
-}
-
-// Whether the text is unclear at the place that follows these letters.
-spec fn Language.is_unclear_after(self, shared: [u8], typed: [u8]) -> Bool {
-  caseless(shared).is_prefix_of(caseless(typed)) and every at in 0..typed.size + 1 {
-    if casing.is_same_place(typed, at, shared, shared.size) { @is_unclear_at(at, typed) }
-  }
-}
-
-proof fn parts_at(language: Language, rules: Automaton, typed: Str, shared: Str, at: Int) {
-  require language.is_searched_by(rules, typed)
-  require candidates.part_after(language.alphabet, rules, caseless(typed), shared)
   require casing.is_same_place(typed, at, shared, shared.size)
-  claim language.is_unclear_at(at, typed)
+  claim language.is_unclear(typed) and language.is_unclear_at(at, typed)
 
   utf8_chars_cut(typed, at)
   prove caseless(typed) == caseless(shared) + caseless(typed.bytes[at..])
