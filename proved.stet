@@ -35,46 +35,8 @@ pub fn share_a_number(language: Language, a: Str, b: Str) -> Bool {
   same
 }
 
-// Whether `typed` is `word` in some case, and can't be taken for any other spelling.
-spec fn is_clearly(language: Language, typed: Str, word: Str) -> Bool {
-  language.is_spelling(word)
-    and caseless(typed) == caseless(word)
-    and (language.has_one_case() or not language.has_other_spelling(typed, word))
-}
-
-// A word's case makes no difference to its number, and can't get it past a rule.
-pub fn number_as_typed(language: Language, typed: Str, word: Str) -> Nat {
-  spec own = language.own_spelling(typed)
-
-  claim if is_clearly(language, typed, word) {
-    own == word.bytes and succeeds == language.is_word(word)
-  }
-
-  claim if succeeds and is_clearly(language, typed, word) {
-    result.value() == language.number_of(word)
-  }
-
-  // Unless it's unclear, a text that spells some sounds is judged as one of its spellings.
-  claim if language.is_spelling(word) and caseless(typed) == caseless(word) {
-    language.is_unclear(typed) or (language.is_spelling(own) and caseless(own) == caseless(word))
-  }
-
-  proof if language.is_unclear(typed) { speakable.unclear_is_two_words(language, typed, word) }
-  proof speakable.spelling_is_found(language, typed, own, word)
-  language.number(typed)
-}
-
-// A word that's typed in another case never gets another word's number, unless it's then that
-// word's exact spelling.
-pub fn number_on_a_label(language: Language, label: Str, word: Str) -> Nat {
-  claim if succeeds and language.is_word(word) and caseless(label) == caseless(word) {
-    result.value() == language.number_of(word) or language.is_word(label)
-  }
-
-  number = language.number(label)
-  proof speakable.candidate_is_found(language, label, language.own_spelling(label), word)
-  number
-}
+// The next four are about case. The first two speak of words that keep the rules, and the other two
+// add the spellings that break one, and so are never candidates.
 
 // A text that's no exact spelling is judged as its candidate if it has one, and is unclear just
 // when it has more.
@@ -93,6 +55,46 @@ pub fn violation_of_candidate(language: Language, typed: Str, word: Str) -> Viol
   proof if language.is_unclear(typed) { speakable.unclear_is_two_words(language, typed, word) }
   proof speakable.candidate_is_found(language, typed, language.own_spelling(typed), word)
   violation
+}
+
+// A word that's typed in another case never gets another word's number, unless it's then that
+// word's exact spelling.
+pub fn number_on_a_label(language: Language, label: Str, word: Str) -> Nat {
+  claim if succeeds and language.is_word(word) and caseless(label) == caseless(word) {
+    result.value() == language.number_of(word) or language.is_word(label)
+  }
+
+  number = language.number(label)
+  proof speakable.candidate_is_found(language, label, language.own_spelling(label), word)
+  number
+}
+
+// A text that only has one spelling is judged as that, legal or not, so changing its case gets it
+// past no rule. If each letter has one case, no text has more than one.
+pub fn number_of_only_spelling(language: Language, typed: Str, word: Str) -> Nat {
+  spec own = language.own_spelling(typed)
+  spec is_only = language.is_spelling(word)
+    and caseless(typed) == caseless(word)
+    and (language.has_one_case() or not language.has_other_spelling(typed, word))
+
+  claim if is_only { own == word.bytes and succeeds == language.is_word(word) }
+  claim if is_only and succeeds { result.value() == language.number_of(word) }
+
+  proof if language.is_unclear(typed) { speakable.unclear_is_two_words(language, typed, word) }
+  proof speakable.spelling_is_found(language, typed, own, word)
+  language.number(typed)
+}
+
+// A text that has any spelling at all is unclear, or else is judged as one of its spellings.
+pub fn number_of_some_spelling(language: Language, typed: Str, word: Str) -> Nat {
+  spec own = language.own_spelling(typed)
+
+  claim if language.is_spelling(word) and caseless(typed) == caseless(word) {
+    language.is_unclear(typed) or (language.is_spelling(own) and caseless(own) == caseless(word))
+  }
+
+  proof speakable.spelling_is_found(language, typed, own, word)
+  language.number(typed)
 }
 
 pub fn produces_a_violation(language: Language, number: Nat) -> Bool {
@@ -124,36 +126,16 @@ pub fn keeps_its_number(source: Definition, changed: Definition, word: Str) -> B
 
   short = Language(source)
   long = Language(changed)
-  proof if source.has_same_words(changed) and source.max_sounds <= changed.max_sounds {
-    speakable.numbers_are_kept(short, long, short.own_spelling(word))
-  }
-
   number = short.number(word)
-  again = long.number(word) catch _ {
-    proof if source.has_same_words(changed) {
-      speakable.same_own_spelling(
-        short,
-        long,
-        word,
-        short.own_spelling(word),
-        long.own_spelling(word),
-      )
-    }
+  again: Nat? = long.number(word) catch _ { none }
 
-    return false
+  spec own = short.own_spelling(word)
+  proof if source.has_same_words(changed) and source.max_sounds <= changed.max_sounds {
+    speakable.numbers_are_kept(short, long, own)
+    speakable.same_own_spelling(short, long, word, own, long.own_spelling(word))
   }
 
-  proof if source.has_same_words(changed) {
-    speakable.same_own_spelling(
-      short,
-      long,
-      word,
-      short.own_spelling(word),
-      long.own_spelling(word),
-    )
-  }
-
-  again.compare(number) == 0
+  again is some(kept) and kept.compare(number) == 0
 }
 
 // Whether a number still has its word once the length limit is changed.

@@ -81,6 +81,11 @@ pub spec fn Language.is_spelling(self, text: [u8]) -> Bool { @alphabet.parsed(te
 // Whether no letter is in the sounds in more than one case.
 pub spec fn Language.has_one_case(self) -> Bool { casing.has_one_case(@alphabet) }
 
+// For a caller's claims, which can't reach a language's definition to ask this of it.
+pub spec fn Language.has_same_candidates(self, other: Language) -> Bool {
+  @definition.has_same_sound_rules(other.definition)
+}
+
 spec fn Language.is_reading(self, typed: Str, own: [u8], sounds: [Sound]) -> Bool {
   own == @own_spelling(typed)
     and not @is_unclear(typed)

@@ -1,6 +1,11 @@
 // Carries the facts about numbering and spelling over to a Language's texts.
 part of speakable
 
+// No real text has more bytes than this, but one in a proof may have any number. `every` and `any`
+// only range over real lists, so a lemma that finds a text's sounds among those requires this
+// bound.
+const longest_text = 1 << 48
+
 // Spelling loses no word: any sounds that keep the rules are spelled as a text that has a number.
 pub proof fn legal_sounds_are_a_word(language: Language, sounds: [Sound]) {
   require language.alphabet.has_sounds(sounds)
@@ -97,7 +102,7 @@ proof fn same_breakdowns(language: Language, cut: [List<Sound>], sounds: [Sound]
 }
 
 pub proof fn spelling_is_found(language: Language, typed: Str, own: [u8], word: [u8]) {
-  require word.size <= 1 << 48  // Every real text is.
+  require word.size <= longest_text
   claim if language.stands_for(typed, own)
       and language.is_spelling(word)
       and caseless(word) == caseless(typed)
@@ -117,20 +122,24 @@ pub proof fn spelling_is_found(language: Language, typed: Str, own: [u8], word: 
     if language.has_one_case() { casing.spellings_differ(language.alphabet, own, word) }
 
     alphabet.spells_back(language.alphabet, own)
-    if language.alphabet.parsed(own) is some(chosen) {
+    if own != word and language.alphabet.parsed(own) is some(chosen) {
       casing.typing_is_longer(language.alphabet, chosen)
-      utf8_chars_size(typed)
-      prove casing.is_typing_of(language.alphabet, chosen, caseless(typed))
-
-      // This is the other spelling, if there is one. Without these steps the search is slow.
-      prove chosen.size <= typed.size
-      prove own == word or language.has_other_spelling(typed, word)
+      utf8_chars_size(word)
+      prove caseless(word).size <= word.size
+      prove caseless(language.alphabet.spelled(chosen)) == caseless(word)
+      is_other_spelling(language, typed, word, chosen)
     }
   }
 }
 
+proof fn is_other_spelling(language: Language, typed: [u8], word: [u8], other: [Sound]) {
+  require casing.is_typing_of(language.alphabet, other, caseless(typed))
+  require language.alphabet.spelled(other) != word and other.size <= longest_text
+  claim language.has_other_spelling(typed, word)
+}
+
 pub proof fn candidate_is_found(language: Language, typed: [u8], own: [u8], word: [u8]) {
-  require word.size <= 1 << 48 and language.stands_for(typed, own)
+  require word.size <= longest_text and language.stands_for(typed, own)
   claim if language.is_word(word) and caseless(word) == caseless(typed) {
     language.could_be(typed, word)
   }
@@ -243,18 +252,19 @@ proof fn one_case_is_clear(language: Language, typed: Str, own: [u8]) {
 
 // Two languages that differ only in their blocked spellings or their limits take a text alike.
 pub proof fn same_own_spelling(a: Language, b: Language, typed: Str, own: [u8], other: [u8]) {
-  require a.definition.has_same_words(b.definition) or a.has_same_candidates(b)
+  require a.definition.has_same_words(b.definition)
+    or a.definition.has_same_sound_rules(b.definition)
   require a.stands_for(typed, own) and b.stands_for(typed, other) and a.is_word(own)
-  require own.size <= 1 << 48
+  require own.size <= longest_text
   claim other == own or b.is_unclear(typed)
-  claim if a.has_same_candidates(b) { not b.is_unclear(typed) }
+  claim if a.definition.has_same_sound_rules(b.definition) { not b.is_unclear(typed) }
 
   prove a.alphabet == b.alphabet
 
   candidate_is_found(a, typed, own, own)
   candidate_is_found(b, typed, other, own)
 
-  if a.has_same_candidates(b) {
+  if a.definition.has_same_sound_rules(b.definition) {
     prove every word: List<Sound> {
       a.is_candidate(typed, word) == b.is_candidate(typed, word)
     } by {
@@ -263,10 +273,6 @@ pub proof fn same_own_spelling(a: Language, b: Language, typed: Str, own: [u8], 
 
     prove a.is_unclear(typed) == b.is_unclear(typed)
   }
-}
-
-pub spec fn Language.has_same_candidates(self, other: Language) -> Bool {
-  @definition.has_same_sound_rules(other.definition)
 }
 
 proof fn sounds_start_at_letters(language: Language, sounds: [Sound]) {
