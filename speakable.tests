@@ -272,3 +272,17 @@ fn with_own_sounds(slots: [Slot]) -> Definition {
 test "a state for each slot is enough, whichever parts of a shape are optional" (slots: Slots) {
   expect Language(with_own_sounds(slots)).numbering.automaton.states.size <= slots.size + 2
 }
+
+test "normalizing can join or reorder marks that are sounds, so that a legal word is refused" {
+  language = Language(Definition {
+    classes: [class('V', "a"), class('M', "\u{303} \u{323}")],
+    shapes: ["V(M)(M)"],
+    forbidden: [Neighbors { first: "\u{323}", second: "\u{303}" }],
+    max_sounds: 3,
+  })
+
+  (one_mark, two_marks) = ("a\u{303}", "a\u{303}\u{323}")
+  expect language.violation(each(one_mark, two_marks)) is none
+  expect language.violation(unicode.nfc(one_mark)) == :unknown_sound(0, '\u{e3}')
+  expect language.violation(unicode.nfd(two_marks)) is some(:neighbors(3, _, _, _))
+}
