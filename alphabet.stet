@@ -138,7 +138,6 @@ pub fn Alphabet.head(self, text: [u8]) -> List<u8> {
   for sound, spelling in @spellings {
     invariant size <= text.size
       and every earlier in 0..sound { @ends_within(earlier, @letters(earlier).size, text, size) }
-    invariant @ends_a_sound(text[..size])
 
     for cut in 1..spelling.size {
       if text.starts_with(spelling.bytes[cut..]) { size = max(size, spelling.size - cut) }

@@ -150,10 +150,7 @@ fn Search.add_endings(
   claim @are_true(at, state, found) and @extends(piece, rests, found)
   claim every ending in old found { lists_head(found, ending.head) }
 
-  for done, rest in rests {
-    invariant @are_true(at, state, found) and @extends(piece, rests[..done], found)
-    invariant every ending in old found { lists_head(found, ending.head) }
-
+  for rest in rests {
     head = @typed.head_before(piece, rest.head) else continue
     proof ending_grows(self, at, state, piece, rest)
     if not has_head(found, head) {

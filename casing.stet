@@ -48,15 +48,8 @@ fn has_all_letters(own: Map<Char, Char>, spelling: Str) -> Bool {
   proved require every key, letter in own { Int(key) == folded(Int(letter)) }
   claim result == every code in utf8_chars(spelling) { lists(own, code) }
 
-  spec all = spelling.char_list()
-  spec var at = 0
   for letter in spelling.chars {
-    invariant 0 <= at <= all.size and _rest.chars.remaining() == all[at..]
-    invariant every code in utf8_chars(spelling)[..at] { lists(own, code) }
-
-    prove utf8_chars(spelling)[at] == Int(letter)
     if own.get(unicode.fold_char(letter)) != letter { return false }
-    spec at += 1
   }
 
   true

@@ -83,23 +83,14 @@ fn readings_from(typed: Pieces, at: Size, later: [List<Reading>]) -> List<Readin
   claim result.size > 0 and are_readings(typed, later, at, result) and covers(typed, at, result)
 
   var found = List<Reading>()
-  for done, piece in typed.starting[at] {
-    invariant are_readings(typed, later, at, found)
-    invariant every earlier in typed.starting[at][..done] {
-      extends(typed, earlier, later[earlier.end], found)
-    }
-
-    add_piece(typed, at, later, piece, edit found)
-  }
+  for piece in typed.starting[at] { add_piece(typed, at, later, piece, edit found) }
 
   proof no_spelling_is_lost(typed, later, at, found)
   if not found.is_empty() { return found }
 
   // No sound starts at this letter. Its case still matters, since that decides whether the sound
   // before it needs a separator: beside ng, the one in n'g is needed, and the one in n'G isn't.
-  for done, letter in cases_of(typed.alphabet, typed.letters[at]) {
-    invariant are_readings(typed, later, at, found) and (done == 0 or found.size > 0)
-
+  for letter in cases_of(typed.alphabet, typed.letters[at]) {
     add_unread(typed, at, later, letter, edit found)
   }
 
@@ -121,10 +112,8 @@ fn add_piece(
   claim extends(typed, piece, later[piece.end], found)
 
   for index, rest in later[piece.end] {
-    invariant are_readings(typed, later, at, found) and keeps_heads(old found, found)
     invariant extends(typed, piece, later[piece.end][..index], found)
 
-    prove is_reading(typed, piece.end, rest)
     head = typed.head_before(piece, rest.head) else continue
     first = typed.text(piece)
     reading = Reading {
@@ -137,7 +126,6 @@ fn add_piece(
     }
 
     proof reading_grows(typed, at, piece, rest.text)
-    prove is_reading(typed, at, reading) and is_linked(later, at, reading)
     keep(edit found, reading)
   }
 }

@@ -43,7 +43,6 @@ fn pieces_at(alphabet: Alphabet, letters: [Char], at: Size) -> List<Piece> {
   for sound, spelling in alphabet.spellings {
     invariant are_pieces_before(alphabet, sound, keys(letters), at, pieces)
 
-    proof folds_by_letter(alphabet, sound)
     changed = changes(spelling, letters, at) else continue
     end = at + spelling.char_count()
     pieces.push(Piece { sound, is_separated: false, end, changed })

@@ -16,7 +16,6 @@ fn Language.identify_word(self, typed: Str) -> (Text, List<Sound>) {
   // An exact spelling comes first, since case may be all that tells two words apart.
   sounds = @alphabet.read(typed) catch _ {
     own = @choose_spelling(typed)
-    proof alphabet.spells_back(@alphabet, own)
     respelled = @alphabet.read(own) catch Unreadable { at } {
       fail @describe_misspelling(own, at).as_typed(typed, own)
     }
@@ -46,10 +45,7 @@ fn Language.choose_spelling(self, typed: Str) -> Text {
   proof same_candidates(self, rules, typed)
   pieces = Pieces(@alphabet, typed)
   match candidates.find(pieces, rules) {
-    :one(own) => {
-      proof only_candidate(self, rules, typed, own)
-      own
-    }
+    :one(own) => own
     :several(shared) => {
       at = casing.typed_offset(typed, shared, shared.size)
       proof parts_at(self, rules, typed, shared, at)

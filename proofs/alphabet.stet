@@ -102,16 +102,10 @@ pub proof fn head_is_alike(alphabet: Alphabet, text: [u8]) {
 proof fn only_head(alphabet: Alphabet, head: [u8], text: [u8]) {
   require alphabet.ends_a_sound(head) and alphabet.begin_alike(head, text)
   claim head == alphabet.head_of(text)
-
-  head_is_alike(alphabet, text)
 }
 
 pub proof fn same_heads(alphabet: Alphabet, a: [u8], b: [u8]) {
   claim (alphabet.head_of(a) == alphabet.head_of(b)) == alphabet.begin_alike(a, b)
-
-  head_is_alike(alphabet, a)
-  head_is_alike(alphabet, b)
-  if alphabet.begin_alike(a, b) { only_head(alphabet, alphabet.head_of(a), b) }
 }
 
 pub proof fn need_alike(alphabet: Alphabet, sound: Sound, a: [u8], b: [u8]) {

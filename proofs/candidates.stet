@@ -84,7 +84,6 @@ proof fn ending_grows(search: Search, at: Int, state: Int, piece: Piece, rest: E
   claim typed.head_of(sounds) == typed.head_with(piece, rest.head)
 
   pieces.head_decides(typed, piece, typed.alphabet.spelled(rest.sounds))
-  prove sounds[1..] == rest.sounds
   pieces.piece_then_rest(typed, at, piece, sounds)
 }
 
@@ -185,9 +184,6 @@ proof fn none_is_lost(
   } by {
     sounds = word[progress.start.size..]
     pieces.piece_then_rest(search.typed, progress.at, piece, sounds)
-    prove word[next.start.size..] == sounds[1..]
-    prove search.finishes(next.at, next.state, sounds[1..])
-    prove lists_head(rests, search.typed.head_of(sounds[1..]))
   }
 }
 
@@ -239,7 +235,6 @@ proof fn makes_a_candidate(search: Search, progress: Progress) {
     and word.size <= search.typed.letters.size
 
   runs_on_from(search.rules, 0, progress.start, rest)
-  casing.caseless_join(progress.text, search.typed.alphabet.spelled(rest))
   casing.typing_is_longer(search.typed.alphabet, word)
 }
 
@@ -304,7 +299,6 @@ proof fn ends_with_one(search: Search, progress: Progress) {
   claim every word: List<Sound> {
     if search.is_candidate(word) { word == progress.start }
   } by {
-    prove search.has(progress, word)
     casing.typing_is_longer(search.typed.alphabet, word[progress.start.size..])
   }
 

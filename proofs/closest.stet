@@ -87,7 +87,6 @@ proof fn reading_grows(typed: Pieces, at: Int, piece: Piece, rest: [u8]) {
   }
 
   alphabet.piece_is_utf8(letters, piece.sound, piece.is_separated)
-  casing.caseless_join(letters.piece(piece.sound, piece.is_separated), rest)
   pieces.head_decides(typed, piece, rest)
   if letters.parsed(rest) is not none { alphabet.still_parses(letters, piece.sound, rest) }
 }

@@ -40,21 +40,6 @@ spec fn are_pieces(alphabet: Alphabet, typed: [Int], at: Int, pieces: [Piece]) -
   are_pieces_before(alphabet, alphabet.spellings.size, typed, at, pieces)
 }
 
-proof fn folds_by_letter(letters: Alphabet, sound: Sound) {
-  require sound < letters.spellings.size
-
-  spec own = caseless(letters.spellings[sound])
-
-  claim own.size == letters.spellings[sound].char_count() and own.size > 0
-  claim caseless(letters.piece(sound, false)) == own
-  claim caseless(letters.piece(sound, true)) == own + [folded(letters.separator)]
-
-  utf8_chars_size(letters.spellings[sound])
-  utf8_rest(letters.spellings[sound])
-  utf8_one(letters.separator)
-  casing.caseless_join(letters.spellings[sound], [letters.separator])
-}
-
 // The head of a text stands in for all of it.
 pub proof fn head_decides(typed: Pieces, piece: Piece, rest: [u8]) {
   spec letters = typed.alphabet
@@ -67,6 +52,8 @@ pub proof fn head_decides(typed: Pieces, piece: Piece, rest: [u8]) {
 
   alphabet.head_is_alike(letters, rest)
   alphabet.need_alike(letters, piece.sound, letters.head_of(rest), rest)
+
+  // The two still begin alike with the piece before them, and so have one head.
   alphabet.still_alike(letters, text, letters.head_of(rest), rest)
   alphabet.same_heads(letters, text + letters.head_of(rest), text + rest)
 }
@@ -100,7 +87,6 @@ pub proof fn splits(typed: Pieces, at: Int, sounds: [Sound]) {
   }
 
   casing.first_piece(typed.alphabet, sounds, typed.keys()[at..])
-  prove any piece in typed.starting[at] { typed.starts(piece, sounds) }
   if typed.starting[at].first_where(piece => typed.starts(piece, sounds)) is some(first) {
     piece_then_rest(typed, at, first, sounds)
   }

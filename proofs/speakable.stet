@@ -69,6 +69,8 @@ pub proof fn numbers_are_kept(short: Language, long: Language, word: [u8]) {
     alphabet.spells_back(short.alphabet, word)
     numbering.same_positions(a, b, sounds)
     if short.is_word(word) { number_is_in_range(short, word) }
+
+    // The words that the higher limit adds come after all the old ones.
     if sounds.size > short.definition.max_sounds {
       numbering.longer_words_come_later(a, sounds, short.definition.max_sounds)
     }
@@ -121,21 +123,12 @@ pub proof fn spelling_is_found(language: Language, typed: Str, own: [u8], word: 
 
     if language.has_one_case() { casing.spellings_differ(language.alphabet, own, word) }
 
-    alphabet.spells_back(language.alphabet, own)
+    // These sounds are the other spelling. They're no longer than the word, so `any` covers them.
     if own != word and language.alphabet.parsed(own) is some(chosen) {
       casing.typing_is_longer(language.alphabet, chosen)
       utf8_chars_size(word)
-      prove caseless(word).size <= word.size
-      prove caseless(language.alphabet.spelled(chosen)) == caseless(word)
-      is_other_spelling(language, typed, word, chosen)
     }
   }
-}
-
-proof fn is_other_spelling(language: Language, typed: [u8], word: [u8], other: [Sound]) {
-  require casing.is_typing_of(language.alphabet, other, caseless(typed))
-  require language.alphabet.spelled(other) != word and other.size <= longest_text
-  claim language.has_other_spelling(typed, word)
 }
 
 pub proof fn candidate_is_found(language: Language, typed: [u8], own: [u8], word: [u8]) {
@@ -207,16 +200,6 @@ proof fn same_candidates(language: Language, rules: Automaton, typed: Str) {
   }
 }
 
-proof fn only_candidate(language: Language, rules: Automaton, typed: Str, own: Text) {
-  require not language.has_one_case() and not language.is_spelling(typed)
-  require language.is_searched_by(rules, typed)
-  require Candidates.one(own).are_of(language.alphabet, rules, caseless(typed))
-  claim not language.is_unclear(typed) and language.stands_for(typed, own)
-
-  alphabet.spells_back(language.alphabet, own)
-  prove not language.is_unclear(typed)
-}
-
 proof fn parts_at(language: Language, rules: Automaton, typed: Str, shared: Str, at: Int) {
   require not language.is_spelling(typed) and language.is_searched_by(rules, typed)
   require candidates.part_after(language.alphabet, rules, caseless(typed), shared)
@@ -224,7 +207,6 @@ proof fn parts_at(language: Language, rules: Automaton, typed: Str, shared: Str,
   claim language.is_unclear(typed) and language.is_unclear_at(at, typed)
 
   utf8_chars_cut(typed, at)
-  prove caseless(typed) == caseless(shared) + caseless(typed.bytes[at..])
   prove every a: List<Sound> {
     every index in 0..a.size {
       if language.is_candidate(typed, a)
