@@ -111,8 +111,14 @@ def word(number):
 count = sum(words_from([], length) for length in range(1, MAX_SOUNDS + 1))
 numbers = [0, 18, 2027, 10**6, 10**9, 2**32, 10**15, 2**64, 10**30, 2**128, 2**256, count - 1]
 pins = [str(count)] + [value for number in numbers for value in (str(number), word(number))]
-script = (Path(__file__).parent.parent / "test/large.stet").read_text(encoding="utf-8")
-print("\n".join(pins))
-pinned = script[script.index("const count") : script.index("fn list")]
-if re.findall(r'"(.*?)"', pinned) != pins:
-    sys.exit("test/large.stet doesn't pin these")
+
+
+def has_pins(script):
+    pinned = script[script.index("const count") : script.index("fn list")]
+    return re.findall(r'"(.*?)"', pinned) == pins
+
+
+if __name__ == "__main__":
+    print("\n".join(pins))
+    if not has_pins((Path(__file__).parent.parent / "test/large.stet").read_text(encoding="utf-8")):
+        sys.exit("test/large.stet doesn't pin these")
