@@ -190,6 +190,7 @@ Each module has its own tests beside it, and these files test the whole package.
 | tests/invisible.tests | Sounds and blocked spellings with characters that don't show |
 | tests/memory.tests | Generated definitions, compiled under a cap on memory |
 | test/large.stet | The English-sized language in the built package, with its count and twelve words pinned |
+| test/pin_check.py | That slow/large_reference.py passes on those pins, and fails if one is wrong or missing, whatever else is in their file |
 | test/long_list.stet | 500 blocked spellings in the built package, with the count, a word and the time to compile |
 | test/mixed_case.stet | A language like Klingon in the built package, typed in capitals and in small letters, and the time for a long unclear text |
 | test/readme.sh | That each whole program on this page builds, and prints what its comments say |

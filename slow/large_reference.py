@@ -7,7 +7,7 @@ lists those clusters, and counts harmony by inclusion and exclusion.
 """
 from collections import defaultdict
 from functools import cache
-from itertools import combinations, product
+from itertools import combinations, product, zip_longest
 from pathlib import Path
 import re
 import sys
@@ -113,9 +113,20 @@ numbers = [0, 18, 2027, 10**6, 10**9, 2**32, 10**15, 2**64, 10**30, 2**128, 2**2
 pins = [str(count)] + [value for number in numbers for value in (str(number), word(number))]
 
 
+def texts_in(constant, script):
+    """The quoted texts in a constant, which runs up to the next item at the left margin, if any."""
+    code = re.sub(r"//.*", "", script)
+    found = re.search(rf"^const {constant}\b.*?(?=^\w|\Z)", code, re.MULTILINE | re.DOTALL)
+    return re.findall(r'"(.*?)"', found[0]) if found else []
+
+
+def paired(values):
+    return set(zip_longest(values[::2], values[1::2]))
+
+
 def has_pins(script):
-    pinned = script[script.index("const count") : script.index("fn list")]
-    return re.findall(r'"(.*?)"', pinned) == pins
+    counts, words = texts_in("count", script), texts_in("pinned_words", script)
+    return counts == pins[:1] and paired(words) == paired(pins[1:])
 
 
 if __name__ == "__main__":
